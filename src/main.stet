@@ -2,6 +2,7 @@
 import cli
 import io
 import scan
+import ./analysis
 import ./grammar { Grammar }
 import ./notation
 
@@ -21,9 +22,16 @@ const file_error_code = 2
 data Refusal { problem: Problem, message: Text }
 
 fn read_grammar(file: cli.File) -> Grammar {
-  notation.read(io.read(file.path()).utf8_lossy()) catch scan.ParseError(e) {
+  grammar = notation.read(io.read(file.path()).utf8_lossy()) catch scan.ParseError(e) {
     fail Refusal { problem: :bad_grammar, message: "{file}:{e.line}:{e.column}: {e.message}" }
   }
+
+  if analysis.find_useless(grammar) is some(flaw) { fail flawed(file, flaw) }
+  grammar
+}
+
+fn flawed(file: cli.File, flaw: analysis.Flaw) -> Refusal {
+  Refusal { problem: :bad_grammar, message: "{file}:{flaw.line}: {flaw.message}" }
 }
 
 fn perform(command: Command) {

@@ -31,6 +31,9 @@ test "a mistake in a grammar, a missing file and a wrong command" with scenarios
   with_tool(() => {
     write_file("bad", "job : move ;")
     expect run_command("rules bad") == refused(3, "bad:1:7: move has no rules")
+    write_file("unused", "job : NAME ;\nmove : NAME ;")
+    expect run_command("rules unused")
+      == refused(3, "unused:2: move can't be reached from the first rule")
     expect run_command("rules x") == refused(2, `lathe: "x": no such file or folder`)
     expect run_command("polish").exit_code == 2
     expect run_command("--help").stdout.contains("usage")
