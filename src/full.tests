@@ -1,0 +1,55 @@
+import ./automaton
+import ./notation
+
+fn tables_of(grammar: Grammar) -> FullTables { build(grammar, automaton.build(grammar)) }
+
+// Returns what the tables do on a token, after they've read the symbols from the start.
+fn action_after(text: Str, symbols: Str, token: Str) -> Action? {
+  grammar = notation.read(text)
+  states = automaton.build(grammar)
+  var state = 0
+  for name in symbols.words() {
+    state = states[state].successors[try grammar.names.find(name)]
+  }
+
+  tables_of(grammar).action(u32(state), u32(try grammar.names.find(token)))
+}
+
+const operators = """
+  %nonassoc "<"
+  %left "+"
+  %right "^"
+  e : NAME | e "<" e | e "+" e | e "^" e ;
+  """
+
+test "a state shifts, reduces, accepts or stops" {
+  expect action_after(operators, "", "NAME") is some(:shift(_))
+  expect action_after(operators, "NAME", `"+"`) == Action.reduce(1)
+  expect action_after(operators, "NAME", "NAME") == Action.error
+  expect action_after(operators, "e", "the end of the job") == Action.accept
+}
+
+test "precedence settles a shift against a reduction" {
+  expect action_after(operators, `e "+" e`, `"^"`) is some(:shift(_))
+  expect action_after(operators, `e "+" e`, `"<"`) == Action.reduce(3)
+  expect action_after(operators, `e "+" e`, `"+"`) == Action.reduce(3)
+  expect action_after(operators, `e "^" e`, `"^"`) is some(:shift(_))
+  expect action_after(operators, `e "<" e`, `"<"`) == Action.forbidden
+}
+
+fn conflict_count(text: Str) -> Int {
+  _ = tables_of(notation.read(text)) catch Conflicts(conflicts) { return conflicts.all.size }
+  0
+}
+
+test conflict_count {
+  `e : NAME | e "+" e ;`                            => 1
+  "%left \"+\"\ne : NAME | e \"+\" e ;"             => 0
+  "%left \"+\"\ne : NAME | e \"+\" e | e \"*\" e ;" => 3
+  "%left NAME\ns : a | b ; a : NAME ; b : NAME ;"   => 1
+}
+
+test "a grammar that could loop is refused, even if precedence settles its conflicts" {
+  grammar = notation.read("%left NAME\ns : e s NUMBER | NAME ; e : %empty %prec NAME ;")
+  expect tables_of(grammar) fails analysis.Flaw { line: 2, .. }
+}
