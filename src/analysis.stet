@@ -46,9 +46,8 @@ pub fn find_loop(grammar: Grammar) -> Flaw? {
     can_vanish(rule.right[..at], nullable) and can_vanish(rule.right[at + 1..], nullable)
   })
 
-  is_first = leads_to(grammar, (rule, at) => can_vanish(rule.right[..at], nullable))
   wholes = is_whole.strongly_connected_components()
-  firsts = is_first.strongly_connected_components()
+  firsts = begins_with(grammar, nullable).strongly_connected_components()
   for rule in grammar.rules {
     for at, symbol in rule.right {
       if at > 0 and firsts.root_of(symbol) == firsts.root_of(rule.left) {
@@ -67,9 +66,17 @@ pub fn find_loop(grammar: Grammar) -> Flaw? {
   none
 }
 
-pub fn can_vanish(symbols: [Int], nullable: [Bool]) -> Bool {
-  symbols.all(symbol => nullable[symbol])
+// Says, for each symbol, whether it can derive a string that begins with the terminal.
+pub fn symbols_beginning_with(grammar: Grammar, nullable: [Bool], terminal: Int) -> List<Bool> {
+  begins_with(grammar, nullable).reversed().reached([terminal])
 }
+
+// Returns the graph from each nonterminal to the symbols that one of its rules can begin with.
+fn begins_with(grammar: Grammar, nullable: [Bool]) -> Graph {
+  leads_to(grammar, (rule, at) => can_vanish(rule.right[..at], nullable))
+}
+
+fn can_vanish(symbols: [Int], nullable: [Bool]) -> Bool { symbols.all(symbol => nullable[symbol]) }
 
 // Returns the graph from each rule's left side to the symbols at the positions that `counts` picks.
 fn leads_to(grammar: Grammar, counts: fn(Rule, Int) -> Bool) -> Graph {
