@@ -8,7 +8,11 @@ import ./automaton { Item, State }
 import ./grammar { Grammar, Symbol, start_rule }
 import ./terminals { Builtin }
 
-pub type Finder { grammar: read Grammar, states: [State], predecessors: List<List<Int>> }
+pub type Finder {
+  pub readonly grammar: read Grammar,
+  pub readonly states: [State],
+  predecessors: List<List<Int>>,
+}
 
 pub fn Finder.new(grammar: Grammar, states: [State]) -> Finder {
   var predecessors = List.filled(states.size, List<Int>())

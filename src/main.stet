@@ -3,12 +3,16 @@ import cli
 import io
 import scan
 import ./analysis
+import ./automaton
+import ./conflicts
+import ./full { FullTables }
 import ./grammar { Grammar }
 import ./notation
 
 // Packs a grammar into a small image of LALR(1) tables, and parses lathe jobs from that image.
 type Command =
   | rules(grammar: cli.File)  // list a grammar's rules by number
+  | check(grammar: cli.File)  // explain a grammar's conflicts, if it has any
 
 Command is cli.Cli
 
@@ -30,13 +34,36 @@ fn read_grammar(file: cli.File) -> Grammar {
   grammar
 }
 
+fn build_tables(file: cli.File, grammar: Grammar) -> FullTables {
+  states = automaton.build(grammar)
+  full.build(grammar, states) catch e {
+    match e {
+      analysis.Flaw(flaw) => fail flawed(file, flaw)
+      full.Conflicts(found) => {
+        paragraphs = conflicts.explain(grammar, states, found.all)
+        message = paragraphs.map(paragraph => "{file}:{paragraph}\n\n").join("")
+          + "{file}: {paragraphs.size.with_noun("conflict", "conflicts")}"
+        fail Refusal { problem: :bad_grammar, message }
+      }
+    }
+  }
+}
+
 fn flawed(file: cli.File, flaw: analysis.Flaw) -> Refusal {
   Refusal { problem: :bad_grammar, message: "{file}:{flaw.line}: {flaw.message}" }
+}
+
+fn check(file: cli.File) {
+  grammar = read_grammar(file)
+  state_count = build_tables(file, grammar).rows.size
+  rules = (grammar.rules.size - 1).with_noun("rule", "rules")
+  Console.print("{file}: {rules}, {state_count} states, no conflicts")
 }
 
 fn perform(command: Command) {
   match command {
     :rules(file) => io.with_stdout(add => add(read_grammar(file).listing()))
+    :check(file) => check(file)
   }
 }
 

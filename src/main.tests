@@ -39,3 +39,24 @@ test "a mistake in a grammar, a missing file and a wrong command" with scenarios
     expect run_command("--help").stdout.contains("usage")
   })
 }
+
+test "check passes a good grammar, and explains a bad one" with scenarios {
+  explanation = """
+    sums:1: shift/reduce conflict on "+"
+      After sum "+" sum, with "+" next, the parser could
+        shift for rule 2, sum : sum . "+" sum
+        reduce by rule 2, sum : sum "+" sum .
+      Give "+" and rule 2 a precedence, or rewrite the rules.
+
+    sums: 1 conflict
+    """
+  with_tool(() => {
+    expect run_command("check moves")
+      == CommandResult { stdout: "moves: 4 rules, 10 states, no conflicts\n" }
+    write_file("sums", `sum : NUMBER | sum "+" sum ;`)
+    expect run_command("check sums") == refused(3, explanation)
+    write_file("loops", "%left NAME\ns : e s NUMBER | NAME ; e : %empty %prec NAME ;")
+    expect run_command("check loops")
+      == refused(3, "loops:2: s can begin with itself after a part that may be empty")
+  })
+}

@@ -1,0 +1,103 @@
+// Explains a grammar's conflicts to its author.
+import ./automaton { Item, State }
+import ./contexts { Finder }
+import ./full { Conflict }
+import ./grammar { Grammar, Symbol }
+
+// Two things that a state can't choose between, perhaps on several terminals.
+type Dilemma = shift_or_reduce(Int) | reduce_either(Int, Int)
+
+// Returns a paragraph for each dilemma. Each begins with the number of a line in the grammar.
+pub fn explain(grammar: Grammar, states: [State], conflicts: [Conflict]) -> List<Text> {
+  var terminals_of = Map<(Int, Dilemma), List<Symbol>>()
+  for conflict in conflicts {
+    for dilemma in dilemmas(grammar, conflict) {
+      terminals_of.get_or_insert((conflict.state, dilemma), []).push(conflict.terminal)
+    }
+  }
+
+  finder = Finder(grammar, states)
+  terminals_of.map(((state, dilemma), terminals) => {
+    names = terminals.map(terminal => grammar.names[terminal]).join(", ")
+    match dilemma {
+      :shift_or_reduce(rule) => {
+        "{grammar.rules[rule].line}: shift/reduce conflict on {names}\n"
+          + explain_shift(finder, state, terminals[0], rule)
+      }
+      :reduce_either(first, second) => {
+        "{grammar.rules[second].line}: reduce/reduce conflict on {names}\n"
+          + explain_reductions(finder, state, terminals[0], [first, second])
+      }
+    }
+  })
+}
+
+fn dilemmas(grammar: Grammar, conflict: Conflict) -> List<Dilemma> {
+  rules = conflict.choices.rules
+  var found = rules[1..].map(rule => Dilemma.reduce_either(rules[0], rule))
+  if conflict.choices.shift is none { return found }
+  for rule in rules {
+    if grammar.rules[rule].precedence is none or grammar.precedences[conflict.terminal] is none {
+      found.push(:shift_or_reduce(rule))
+    }
+  }
+
+  found
+}
+
+fn explain_shift(finder: Finder, state: Int, terminal: Symbol, rule: Int) -> Text {
+  grammar = finder.grammar
+  var text = situation(grammar, context_of(finder, state, terminal, rule), terminal)
+  for item in finder.states[state].items {
+    if item.next_symbol(grammar) == terminal {
+      text.add("    shift for rule {item.rule}, {item_text(grammar, item)}\n")
+    }
+  }
+
+  var unranked = List<Text>()
+  if grammar.precedences[terminal] is none { unranked.push(grammar.names[terminal]) }
+  if grammar.rules[rule].precedence is none { unranked.push("rule {rule}") }
+  text.add(reduction(grammar, rule))
+  text + "  Give {unranked.join(" and ")} a precedence, or rewrite the rules."
+}
+
+fn explain_reductions(finder: Finder, state: Int, terminal: Symbol, rules: [Int]) -> Text {
+  grammar = finder.grammar
+  if finder.context(state, terminal, rules) is some(context) {
+    return situation(grammar, context, terminal)
+      + rules.map(rule => reduction(grammar, rule)).join("")
+      + "  Rewrite the rules so that the next token tells them apart."
+  }
+
+  cases = rules.map(rule => {
+    situation(grammar, context_of(finder, state, terminal, rule), terminal)
+      + reduction(grammar, rule)
+  })
+
+  cases.join("")
+    + "  Neither place is in doubt by itself, but LALR(1) gives them one state. Write out\n"
+    + "  separate rules for one of them."
+}
+
+fn context_of(finder: Finder, state: Int, terminal: Symbol, rule: Int) -> List<Symbol> {
+  finder.context(state, terminal, [rule]) else panic("every lookahead comes from some context")
+}
+
+fn situation(grammar: Grammar, context: [Symbol], terminal: Symbol) -> Text {
+  names = context.map(symbol => grammar.names[symbol]).join(" ")
+  place = if context.is_empty() { "At the start" } else { "After {names}" }
+  "  {place}, with {grammar.names[terminal]} next, the parser could\n"
+}
+
+fn reduction(grammar: Grammar, rule: Int) -> Text {
+  item = Item { rule, dot: grammar.rules[rule].right.size }
+  "    reduce by rule {rule}, {item_text(grammar, item)}\n"
+}
+
+// Shows a rule with a dot at the place that the parser has reached.
+fn item_text(grammar: Grammar, item: Item) -> Text {
+  rule = grammar.rules[item.rule]
+  var words = rule.right.map(symbol => grammar.names[symbol])
+  words.insert(item.dot, ".")
+  "{grammar.names[rule.left]} : {words.join(" ")}"
+}
