@@ -1,0 +1,67 @@
+// A grammar's literals, as the controller looks them up in an image. They take four sections:
+//
+//   numbers   just one: 1 if the grammar uses NEWLINE, and 0 if line breaks are blanks
+//   bytes     the literals' spellings, one after another
+//   numbers   0, and then where each spelling ends
+//   numbers   a hash table with linear probing, of literals counted from 1, with 0 for a free slot
+must not panic
+
+import fnv
+import ./sections { Malformed, Numbers, Reader }
+import ./terminals { Builtin, first_literal, punctuation }
+
+pub type Lexicon {
+  pub readonly has_newline: Bool,
+  pub readonly longest_punctuation: Size,
+  spellings: [u8],
+  ends: Numbers,
+  slots: Numbers,
+}
+
+pub fn read(edit reader: Reader) -> Lexicon fails Malformed {
+  has_newline = (reader.numbers().get(0) else fail Malformed {}) == 1
+  spellings = reader.bytes()
+  ends = reader.numbers()
+  slots = reader.numbers()
+  if ends.size == 0 { fail Malformed {} }
+
+  var lexicon = Lexicon { has_newline, longest_punctuation: 0, spellings, ends, slots }
+  for terminal in first_literal..lexicon.terminal_count() {
+    spelling = lexicon.spelling(terminal) else fail Malformed {}
+    if not terminals.is_literal(spelling) { fail Malformed {} }
+    if spelling.find_in(punctuation) is not none and spelling.size > lexicon.longest_punctuation {
+      lexicon.longest_punctuation = spelling.size
+    }
+  }
+
+  lexicon
+}
+
+pub fn Lexicon.terminal_count(self) -> Size { first_literal + Int(@ends.size) - 1 }
+
+// Returns none unless the terminal is a literal.
+pub inline fn Lexicon.spelling(self, terminal: Size) -> [u8]? {
+  literal = terminal - first_literal
+  @spellings.slice(try @ends.get(literal), try @ends.get(literal + 1))
+}
+
+// Where the search for a spelling starts.
+pub inline fn home_slot(spelling: [u8], slot_count: u32) -> Size {
+  // FNV's high bits hardly depend on the last byte, so they're mixed once more.
+  hash = fnv.hash_32(spelling) *% 0x9e37_79b1
+  Int((u64(hash) * u64(slot_count)) >> 32)
+}
+
+// Returns the terminal of the literal that's spelled this way.
+pub inline fn Lexicon.find(self, spelling: [u8]) -> u32? {
+  var slot = home_slot(spelling, @slots.size)
+  for _ in 0..@slots.size {
+    entry = try @slots.get(slot)
+    if entry == 0 { break }
+    terminal = Int(entry) - 1 + first_literal
+    if @spelling(terminal) == spelling { return u32.of(terminal) }
+    slot = if slot + 1 == @slots.size { 0 } else { slot + 1 }
+  }
+
+  none
+}
