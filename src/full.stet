@@ -22,8 +22,6 @@ pub FullTables is Tables {
   }
 
   fn rule(self, rule: u32) -> RuleShape? { @rules.get(rule) }
-
-  fn state_count(self) -> Size { @rows.size }
 }
 
 // All that a state could do on one terminal.

@@ -15,5 +15,4 @@ pub trait Tables {
   action(self, state: u32, terminal: u32) -> Action?
   goto(self, state: u32, nonterminal: u32) -> u32?
   rule(self, rule: u32) -> RuleShape?
-  state_count(self) -> Size
 }

@@ -1,0 +1,103 @@
+import ./automaton
+import ./full { FullTables, Row }
+import ./lexicon_writer
+import ./notation
+import ./tables { Action, RuleShape }
+
+// Returns the rules that were reduced, or else where the job was stopped and what could be there.
+fn parse_with(tables: FullTables, grammar_text: Str, job: Str) -> Text {
+  grammar = notation.read(grammar_text)
+  bytes = lexicon_writer.lexicon_alone(grammar)
+  var reader = sections.Reader(bytes), rules = List<u32>()
+  words = lexicon.read(edit reader)
+  outcome = parse(tables, words, job, step => if step is :reduce(rule) { rules.push(rule) })
+  expect outcome.reductions == rules.size
+  if outcome.stop is none { return "{rules}" }
+  names = expected(tables, words, job, outcome.tokens).map(terminal => grammar.names[terminal])
+  "after {outcome.tokens}: {names.join(" ")}"
+}
+
+fn parse_by(grammar_text: Str, job: Str) -> Text {
+  grammar = notation.read(grammar_text)
+  parse_with(full.build(grammar, automaton.build(grammar)), grammar_text, job)
+}
+
+const operators = """
+  %nonassoc "<"
+  %left "-"
+  %right "^"
+  e : NAME | e "<" e | e "-" e | e "^" e | "(" e ")" ;
+  """
+
+fn formula(job: Str) -> Text { parse_by(operators, job) }
+
+test formula {
+  "a - b - c"   => "[1, 1, 3, 1, 3]"
+  "a ^ b ^ c"   => "[1, 1, 1, 4, 4]"
+  "a - b ^ c"   => "[1, 1, 1, 4, 3]"
+  "(a - b) ^ c" => "[1, 1, 3, 5, 1, 4]"
+  ""            => `after 0: NAME "("`
+  "a < b < c"   => `after 3: the end of the job "-" "^"`
+  "(a"          => `after 2: "<" "-" "^" ")"`
+  "a ? b"       => `after 1: the end of the job "<" "-" "^"`
+}
+
+test "a long run of reductions isn't taken for a loop" {
+  expect parse_by("s : NAME | NAME s ;", "a ".repeat(1000)).count(",") == 999
+
+  // These 255 reductions all come before the first token, and visit the same states many times.
+  doubling = List.filled_by(7, n => "n{n} : n{n + 1} n{n + 1} ;").join("") + "n7 : %empty ;"
+  expect parse_by(doubling, "").count(",") == 254
+}
+
+// Parses a job with tables that no grammar gives, in which every state does the same on any token.
+fn parse_forged(actions: [Action], gotos: [u32], rule_size: u32, job: Str) -> Text {
+  rows = List.filled_by(actions.size, state => {
+    Row { actions: List.filled(terminals.first_literal, actions[state]), gotos: [gotos[state]] }
+  })
+
+  tables = FullTables { rows, rules: [RuleShape { nonterminal: 0, size: rule_size }] }
+  parse_with(tables, "s : NAME ;", job)
+}
+
+test "impossible tables are refused" {
+  // A missing state, a missing rule, and popping more than the stack has.
+  expect parse_forged([:shift(1)], [0], 0, "a") fails Malformed {}
+  expect parse_forged([:reduce(1)], [0], 0, "a") fails Malformed {}
+  expect parse_forged([:reduce(0)], [0], 1, "a") fails Malformed {}
+
+  // Shifting the end of the job, and accepting before it.
+  expect parse_forged([:shift(0)], [0], 0, "a") fails Malformed {}
+  expect parse_forged([:accept], [0], 0, "a") fails Malformed {}
+
+  // Reducing forever, on the spot or with a stack that grows.
+  expect parse_forged([:shift(1), :reduce(0)], [1, 1], 1, "a") fails Malformed {}
+  expect parse_forged([:reduce(0), :reduce(0), :reduce(0)], [1, 2, 0], 0, "") fails Malformed {}
+}
+
+type Cell = shift | reduce | error
+type Few = u32 where it < 4
+
+test "whatever the tables say, parsing ends" (cells: [(Cell, Few, Few); 4], sizes: [Few; 4]) {
+  rows = cells.map(((cell, number, goto)) => {
+    action: Action = match cell {
+      :shift => :shift(number)
+      :reduce => :reduce(number)
+      :error => :error
+    }
+
+    Row {
+      actions: List.filled(terminals.first_literal, action),
+      gotos: [goto, (goto + number) % 4],
+    }
+  })
+
+  rules = List.filled_by(4, rule => RuleShape { nonterminal: u32(rule % 2), size: sizes[rule] })
+
+  // Nothing in these tables accepts.
+  answer = parse_with(FullTables { rows, rules }, "s : NAME ;", "a a a") catch Malformed {} {
+    "malformed"
+  }
+
+  expect answer == "malformed" or answer.starts_with("after")
+}
