@@ -1,7 +1,11 @@
+import random
 import ./automaton
+import ./earley_model
 import ./full { FullTables, Row }
+import ./grammar { Grammar }
 import ./lexicon_writer
 import ./notation
+import ./random_grammars
 import ./tables { Action, RuleShape }
 
 // Returns the rules that were reduced, or else where the job was stopped and what could be there.
@@ -40,6 +44,49 @@ test formula {
   "a < b < c"   => `after 3: the end of the job "-" "^"`
   "(a"          => `after 2: "<" "-" "^" ")"`
   "a ? b"       => `after 1: the end of the job "<" "-" "^"`
+}
+
+// Whether the steps read the whole job, and reduce it to the start symbol by the grammar's rules.
+fn is_derivation(grammar: Grammar, job: [Int], steps: [Step]) -> Bool {
+  var symbols = List<Int>(), shifted = List<Int>()
+  for step in steps {
+    match step {
+      :shift(token) => {
+        symbols.push(token.terminal)
+        shifted.push(token.terminal)
+      }
+      :reduce(number) => {
+        rule = grammar.rules[number]
+        if not symbols.ends_with(rule.right) { return false }
+        symbols.truncate(symbols.size - rule.right.size)
+        symbols.push(rule.left)
+      }
+    }
+  }
+
+  shifted == job and symbols == grammar.rules[0].right
+}
+
+test "the full tables agree with Earley's recogniser" (seed: u64, has_precedence: Bool) {
+  var rng = random.new(seed)
+  (grammar, tables) = random_grammars.good_grammar(edit rng, has_precedence)
+  bytes = lexicon_writer.lexicon_alone(grammar)
+  var reader = sections.Reader(bytes)
+  words = lexicon.read(edit reader)
+  for _ in 0..10 {
+    job = random_grammars.any_job(edit rng, grammar)
+    var steps = List<Step>()
+    outcome = parse(tables, words, random_grammars.job_text(grammar, job), step => steps.push(step))
+    bad_token = earley_model.first_bad_token(grammar, job)
+    if outcome.stop is none {
+      expect bad_token is none and is_derivation(grammar, job, steps)
+    } else if has_precedence {
+      // Settling a conflict can rule out jobs that the rules allow, so it may stop sooner.
+      expect outcome.tokens <= (bad_token else job.size)
+    } else {
+      expect bad_token == outcome.tokens
+    }
+  }
 }
 
 test "a long run of reductions isn't taken for a loop" {

@@ -1,8 +1,11 @@
 // Small random grammars, for the tests that compare the real code with a plain model.
 import random { Rng }
 import ./analysis
+import ./automaton
+import ./full { FullTables }
 import ./grammar { Grammar }
 import ./notation
+import ./terminals { first_literal }
 
 pub const tokens: List<Text> = ["a", "b", "c"]
 
@@ -13,6 +16,43 @@ pub fn any_grammar(edit rng: Rng, has_precedence: Bool = false) -> Grammar {
     grammar = notation.read(declarations + rules(edit rng))
     if analysis.find_useless(grammar) is none { return grammar }
   }
+}
+
+// Returns a grammar that has no conflicts left, and isn't trivial, with its tables.
+pub fn good_grammar(edit rng: Rng, has_precedence: Bool) -> (Grammar, FullTables) {
+  loop {
+    grammar = any_grammar(edit rng, has_precedence)
+    if grammar.rules.size <= 3 or grammar.literals.is_empty() { continue }
+    return (grammar, full.build(grammar, automaton.build(grammar)) catch _ { continue })
+  }
+}
+
+// Returns a job's terminals. It's derived from the grammar, and half of the time it's then edited.
+pub fn any_job(edit rng: Rng, grammar: Grammar) -> List<Int> {
+  var job = List<Int>(), pending = [grammar.rules[0].left].list()
+  for _ in 0..40 {
+    symbol = pending.pop() else break
+    if rng.choice(grammar.rules_of[symbol]) is some(rule) {
+      pending.append(grammar.rules[rule].right.reversed())
+    } else {
+      job.push(symbol)
+    }
+  }
+
+  while rng.chance(0.5) {
+    at = rng.below(job.size + 1)
+    if at < job.size and rng.chance(0.5) {
+      _ = job.remove(at)
+    } else {
+      job.insert(at, first_literal + rng.below(grammar.literals.size))
+    }
+  }
+
+  job
+}
+
+pub fn job_text(grammar: Grammar, job: [Int]) -> Text {
+  job.map(terminal => grammar.literals[terminal - first_literal]).join(" ")
 }
 
 fn precedences(edit rng: Rng) -> Text {
