@@ -5,18 +5,30 @@ import scan
 import ./analysis
 import ./automaton
 import ./conflicts
+import ./controller
 import ./full { FullTables }
 import ./grammar { Grammar }
+import ./lexicon { Lexicon }
+import ./lexicon_writer
 import ./notation
+import ./sections
+import ./tables { Tables }
 
 // Packs a grammar into a small image of LALR(1) tables, and parses lathe jobs from that image.
 type Command =
   | rules(grammar: cli.File)  // list a grammar's rules by number
   | check(grammar: cli.File)  // explain a grammar's conflicts, if it has any
+  | full(grammar: cli.File, job: cli.FileOrDash, Run)  // parse a job from a grammar's full tables
+
+data Run {
+  trace: Bool,  // print each shift and reduction
+}
 
 Command is cli.Cli
+Run is cli.Cli
 
 table Problem | exit_code: u8 {
+  bad_job     | 1
   bad_grammar | 3
 }
 
@@ -60,10 +72,32 @@ fn check(file: cli.File) {
   Console.print("{file}: {rules}, {state_count} states, no conflicts")
 }
 
+fn run_job<T: Tables>(tables: T, words: Lexicon, file: cli.FileOrDash, options: Run) {
+  job = io.reader_or_stdin(file.path()).read_all()
+  io.with_stdout(add => {
+    summary = controller.run(tables, words, job, options.trace, add) catch controller.Rejection(e) {
+      fail Refusal { problem: :bad_job, message: "{file}:{e.message}" }
+    }
+
+    add("{file}: {summary}\n")
+  })
+}
+
+fn run_full(grammar_file: cli.File, job: cli.FileOrDash, options: Run) {
+  grammar = read_grammar(grammar_file)
+  tables = build_tables(grammar_file, grammar)
+  bytes = lexicon_writer.lexicon_alone(grammar)
+  var reader = sections.Reader(bytes)
+  run_job(tables, lexicon.read(edit reader), job, options) catch sections.Malformed {} {
+    panic("tables that were just built are well formed")
+  }
+}
+
 fn perform(command: Command) {
   match command {
     :rules(file) => io.with_stdout(add => add(read_grammar(file).listing()))
     :check(file) => check(file)
+    :full(grammar, job, options) => run_full(grammar, job, options)
   }
 }
 

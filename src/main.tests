@@ -60,3 +60,47 @@ test "check passes a good grammar, and explains a bad one" with scenarios {
       == refused(3, "loops:2: s can begin with itself after a part that may be empty")
   })
 }
+
+// These are the commands that parse a job by `moves`.
+fn each_parser() -> Str { "full moves" }
+
+test "an accepted job, and its trace" with scenarios {
+  command = each_parser()
+  steps = """
+    reduce 1
+    shift "cut"
+    shift "z"
+    shift NUMBER 1.5
+    reduce 4
+    shift NEWLINE
+    reduce 2
+    -: accepted, with 4 tokens and 3 reductions
+
+    """
+  with_tool(() => {
+    write_file("job", "rapid x 20  # clear of the bar\ncut z 3")
+    expect run_command("{command} job")
+      == CommandResult { stdout: "job: accepted, with 8 tokens and 5 reductions\n" }
+    expect run_command("{command} - --trace", input: "cut z 1.5\n")
+      == CommandResult { stdout: steps }
+  })
+}
+
+test "a rejected job says where it stopped, and what could have been there" with scenarios {
+  command = each_parser()
+  any_move = `expected the end of the job, "rapid" or "cut"`
+  cases = [
+    ("cut z 1\ncut x 2\n", `2:5: found "x", but expected "z"`),
+    ("cut z", "1:6: found NEWLINE, but expected NUMBER"),
+    ("cut z 1\n  polish", "2:3: found NAME polish, but {any_move}"),
+    ("cut z 1 \"\x1b\"", "1:9: found STRING \"\u{fffd}\", but expected NEWLINE"),
+    ("\"oops", "1:1: found a string with no closing quote, but {any_move}"),
+    ("cut z -1", "1:7: found the stray character -, but expected NUMBER"),
+    ("cut z 1°", "1:8: found the stray byte 0xc2, but expected NEWLINE"),
+  ]
+  with_tool(
+    () => for (job, message) in cases {
+      expect run_command("{command} -", input: job) == refused(1, "-:{message}")
+    }
+  )
+}
