@@ -22,7 +22,7 @@ pub table Damage | message: Str {
   bad_checksum   | "the image fails its checksum"
 }
 
-spec fn is_intact(image: [u8]) -> Bool {
+pub spec fn is_intact(image: [u8]) -> Bool {
   image.size >= 16
     and image[..4] == "LPT1".bytes
     and image.load_le32(4) == image.size

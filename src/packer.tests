@@ -1,0 +1,84 @@
+import random
+import ./automaton
+import ./image
+import ./lexicon { Lexicon }
+import ./lexicon_writer
+import ./notation
+import ./parser { Step }
+import ./random_grammars
+import ./sections
+import ./tables { Tables }
+
+data Parse { steps: List<Step>, outcome: parser.Outcome, expected: List<u32> }
+
+fn parse_with<T: Tables>(tables: T, words: Lexicon, job: Str) -> Parse {
+  var steps = List<Step>()
+  outcome = parser.parse(tables, words, job, step => steps.push(step))
+  Parse { steps, outcome, expected: parser.expected(tables, words, job, outcome.tokens) }
+}
+
+// Returns how many more reductions the image made than the full tables.
+fn expect_same(grammar: Grammar, tables: FullTables, jobs: [Text]) -> List<Int> {
+  bytes = pack(grammar, tables)
+  opened = image.open(bytes)
+  lexicon_bytes = lexicon_writer.lexicon_alone(grammar)
+  var reader = sections.Reader(lexicon_bytes)
+  words = lexicon.read(edit reader)
+  jobs.map(job => {
+    plain = parse_with(tables, words, job)
+    packed = parse_with(opened, opened.lexicon, job)
+    expect packed.outcome.stop == plain.outcome.stop and packed.expected == plain.expected
+    expect packed.steps.starts_with(plain.steps)
+
+    extra = packed.steps[plain.steps.size..]
+    expect extra.all(step => step is :reduce(_) and plain.outcome.stop is not none)
+    extra.size
+  })
+}
+
+fn extra_reductions(grammar_text: Str, jobs: [Text]) -> List<Int> {
+  grammar = notation.read(grammar_text)
+  expect_same(grammar, full.build(grammar, automaton.build(grammar)), jobs)
+}
+
+test "an image gives the same parses as the full tables, and stops at the same token" (
+  seed: u64,
+  has_precedence: Bool,
+) {
+  var rng = random.new(seed)
+  for _ in 0..5 {
+    (grammar, tables) = random_grammars.good_grammar(edit rng, has_precedence)
+    jobs = List.filled_by(20, _ => {
+      random_grammars.job_text(grammar, random_grammars.any_job(edit rng, grammar))
+    })
+
+    _ = expect_same(grammar, tables, jobs)
+  }
+}
+
+test "defaults make extra reductions before an error" {
+  grammar = `e : e "+" t | t ; t : t "*" f | f ; f : "(" e ")" | NAME ;`
+  expect extra_reductions(grammar, ["a + b", "a b", "a + b ?", "a +"]) == [0, 3, 3, 0]
+}
+
+test "a default doesn't replace the error that %nonassoc asks for" {
+  grammar = "%nonassoc \"<\"\ne : NAME | e \"<\" e ;"
+  expect extra_reductions(grammar, ["a < b", "a < b < c"]) == [0, 0]
+}
+
+test "a state's commonest reduction is its default" {
+  grammar = notation.read(`s : a "x" | b "y" | b "z" ; a : NAME ; b : NAME ;`)
+  states = automaton.build(grammar)
+  bytes = pack(grammar, full.build(grammar, states))
+  after_name = states[0].successors[try grammar.names.find("NAME")]
+  expect image.open(bytes).default_action(u32(after_name)) == Action.reduce(5)
+  expect image.open(bytes).default_action(0) == Action.error
+}
+
+test "a grammar can have more terminals and nonterminals than a check byte counts" {
+  numbers = List.filled_by(300, n => n)
+  grammar = "s : {numbers.map(n => "\"k{n}\" n{n}").join(" | ")} ;"
+    + numbers.map(n => "n{n} : \"k{299 - n}\" | NUMBER n{n} ;").join("")
+  jobs: List<Text> = ["k0 k299", "k0 k44", "k255 1 2 k44", "k255 1 k299", "k299 k255"]
+  expect extra_reductions(grammar, jobs) == [0, 0, 0, 0, 0]
+}
