@@ -1,16 +1,12 @@
 // Row displacement: sparse rows are slid over one another until their entries fall in free slots
 // of one shared array. A row's entry for a column is in the slot at the row's base plus the column,
 // and it's the row's own if that slot's check byte is the column's.
+import ./image { check_byte, free_check }
 
 pub data Entry { column: Size, value: u32 }
 
 // `bases` is by row, and the others are by slot. Any slot past their end is free.
 pub data Overlay { bases: List<u32>, checks: List<u8>, values: List<u32> }
-
-// The check byte of a free slot, which is no column's.
-const free_check = 255
-
-pub inline fn check_byte(column: u32) -> u8 { u8(column % free_check) }
 
 // Each row's columns have to be below `width`.
 pub fn overlay(rows: [List<Entry>], width: Size) -> Overlay {

@@ -13,12 +13,15 @@
 // of states plus a rule to reduce by. No state shifts to state 0, and reducing by rule 0 accepts.
 must not panic
 
-import ./displacement { check_byte }
-import ./grammar { start_rule }
 import ./lexicon { Lexicon }
 import ./seal { Damage }
 import ./sections { Malformed, Numbers }
 import ./tables { Action, RuleShape, Tables }
+
+// The check byte of a free slot, which is no column's.
+pub const free_check = 255
+
+pub inline fn check_byte(column: u32) -> u8 { u8(column % free_check) }
 
 pub type Image {
   pub readonly lexicon: Lexicon,
@@ -64,7 +67,7 @@ pub Image is Tables {
     state_count = @action_bases.size
     if value == 0 { return :forbidden }
     if value < state_count { return :shift(value) }
-    if value - state_count == start_rule { :accept } else { :reduce(value - state_count) }
+    if value == state_count { :accept } else { :reduce(value - state_count) }
   }
 
   inline fn goto(self, state: u32, nonterminal: u32) -> u32? {

@@ -1,13 +1,24 @@
 // Packs full tables into the image that image.stet describes.
+import ./agreement
 import ./displacement { Entry }
 import ./full { FullTables, Row }
-import ./grammar { Grammar, start_rule }
+import ./grammar { Grammar }
+import ./image
 import ./lexicon_writer { put_lexicon }
 import ./seal
 import ./section_writer { put_bytes, put_numbers }
 import ./tables { Action }
 
 pub fn pack(grammar: Grammar, tables: FullTables) -> List<u8> {
+  claim agreement.agree(tables, image.open(result))
+
+  bytes = seal.seal(sections_of(grammar, tables))
+  packed = image.open(bytes) catch _ { panic("a new image can be opened") }
+  if not agreement.check(tables, packed) { panic("a new image agrees with its tables") }
+  bytes
+}
+
+fn sections_of(grammar: Grammar, tables: FullTables) -> List<u8> {
   rows = tables.rows
   terminal_count = grammar.terminal_count()
   nonterminal_count = grammar.symbol_count() - terminal_count
@@ -33,7 +44,7 @@ pub fn pack(grammar: Grammar, tables: FullTables) -> List<u8> {
   put_numbers(edit out, shared.bases[rows.size..])
   put_bytes(edit out, shared.checks)
   put_numbers(edit out, shared.values)
-  seal.seal(out)
+  out
 }
 
 // Accepting doesn't count as a reduction here, or a job could end with anything.
@@ -57,7 +68,7 @@ fn action_entries(row: Row, default_rule: u32?, state_count: u32) -> List<Entry>
       :forbidden => 0
       :shift(state) => state
       :reduce(rule) => state_count + rule
-      :accept => state_count + start_rule
+      :accept => state_count
     }
 
     entries.push(Entry { column, value })
