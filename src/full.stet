@@ -24,6 +24,12 @@ pub FullTables is Tables {
   fn rule(self, rule: u32) -> RuleShape? { @rules.get(rule) }
 }
 
+// The size of a plain array of all the cells, each in as few whole bytes as any action fits in.
+pub fn FullTables.byte_size(self) -> Int {
+  cell_size = u64(@rows.size + @rules.size - 1).bit_width().ceil_div(8)
+  cell_size * @rows.sum(row => row.actions.size + row.gotos.size)
+}
+
 // All that a state could do on one terminal.
 pub data Choices { shift: u32?, rules: List<Int> }
 

@@ -8,9 +8,12 @@ import ./conflicts
 import ./controller
 import ./full { FullTables }
 import ./grammar { Grammar }
+import ./image
 import ./lexicon { Lexicon }
 import ./lexicon_writer
 import ./notation
+import ./packer
+import ./seal
 import ./sections
 import ./tables { Tables }
 
@@ -18,22 +21,28 @@ import ./tables { Tables }
 type Command =
   | rules(grammar: cli.File)  // list a grammar's rules by number
   | check(grammar: cli.File)  // explain a grammar's conflicts, if it has any
+  | pack(grammar: cli.File, Pack)  // pack a grammar's tables into an image
+  | run(image: cli.File, job: cli.FileOrDash, Run)  // parse a job on the controller, from an image
   | full(grammar: cli.File, job: cli.FileOrDash, Run)  // parse a job from a grammar's full tables
+
+data Pack {
+  out: cli.File,  // where to save the image
+}
 
 data Run {
   trace: Bool,  // print each shift and reduction
 }
 
 Command is cli.Cli
+Pack is cli.Cli { out as "-o --out IMAGE" }
 Run is cli.Cli
 
 table Problem | exit_code: u8 {
   bad_job     | 1
+  bad_command | 2  // This includes a file that can't be read or written.
   bad_grammar | 3
+  bad_image   | 4
 }
-
-// A file that can't be read or written has the same code as a wrong command line.
-const file_error_code = 2
 
 data Refusal { problem: Problem, message: Text }
 
@@ -67,19 +76,59 @@ fn flawed(file: cli.File, flaw: analysis.Flaw) -> Refusal {
 
 fn check(file: cli.File) {
   grammar = read_grammar(file)
-  state_count = build_tables(file, grammar).rows.size
+  Console.print("{file}: {summary(grammar, build_tables(file, grammar))}")
+}
+
+fn summary(grammar: Grammar, tables: FullTables) -> Text {
   rules = (grammar.rules.size - 1).with_noun("rule", "rules")
-  Console.print("{file}: {rules}, {state_count} states, no conflicts")
+  "{rules}, {tables.rows.size} states, no conflicts"
+}
+
+fn pack(grammar_file: cli.File, image_file: cli.File) {
+  if io.is_same_file(grammar_file.path(), image_file.path()) {
+    fail Refusal { problem: :bad_command, message: "{image_file}: this is the grammar itself" }
+  }
+
+  grammar = read_grammar(grammar_file)
+  tables = build_tables(grammar_file, grammar)
+  bytes = packer.pack(grammar, tables)
+  io.save(image_file.path(), bytes)
+
+  full_size = tables.byte_size()
+  percent = (100.0 * F64(bytes.size) / F64(full_size)).to_fixed(1)
+  Console.print("{grammar_file}: {summary(grammar, tables)}")
+  Console.print(
+    "{image_file}: {bytes.size.with_commas()} bytes, {percent}% of the full tables' "
+      + full_size.with_commas()
+  )
+}
+
+fn run_packed(image_file: cli.File, job: cli.FileOrDash, options: Run) {
+  bytes = io.read(image_file.path())
+  {
+    packed = image.open(bytes)
+    run_job(packed, packed.lexicon, job, options)
+  } catch e {
+    match e {
+      seal.Damage(damage) => fail bad_image(image_file, damage.message)
+      sections.Malformed(_) => fail bad_image(image_file, "the image's tables are malformed")
+      else => fail e
+    }
+  }
+}
+
+fn bad_image(file: cli.File, reason: Str) -> Refusal {
+  Refusal { problem: :bad_image, message: "{file}: {reason}" }
 }
 
 fn run_job<T: Tables>(tables: T, words: Lexicon, file: cli.FileOrDash, options: Run) {
   job = io.reader_or_stdin(file.path()).read_all()
   io.with_stdout(add => {
-    summary = controller.run(tables, words, job, options.trace, add) catch controller.Rejection(e) {
+    verdict = controller.run(tables, words, job, options.trace, add) catch controller.Rejection(e) {
       fail Refusal { problem: :bad_job, message: "{file}:{e.message}" }
     }
 
-    add("{file}: {summary}\n")
+    add("{file}: {verdict}\n")
   })
 }
 
@@ -97,6 +146,8 @@ fn perform(command: Command) {
   match command {
     :rules(file) => io.with_stdout(add => add(read_grammar(file).listing()))
     :check(file) => check(file)
+    :pack(grammar, options) => pack(grammar, options.out)
+    :run(packed, job, options) => run_packed(packed, job, options)
     :full(grammar, job, options) => run_full(grammar, job, options)
   }
 }
@@ -109,7 +160,7 @@ fn main() -> u8 {
         io.print_error(refusal.message)
         return refusal.problem.exit_code
       }
-      io.Error(error) => return io.report(file_error_code, "lathe: {error}")
+      io.Error(error) => return io.report(Problem.bad_command.exit_code, "lathe: {error}")
     }
   }
 

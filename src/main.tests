@@ -1,5 +1,7 @@
 // These tests run the real main on a simulated machine.
-import server/scenarios { CommandResult, run_command, write_file }
+import server/scenarios {
+  CommandResult, check_all_or_nothing, read_file, read_file_bytes, run_command, write_file,
+}
 
 const moves = """
   job : %empty | job move NEWLINE ;
@@ -62,7 +64,13 @@ test "check passes a good grammar, and explains a bad one" with scenarios {
 }
 
 // These are the commands that parse a job by `moves`.
-fn each_parser() -> Str { "full moves" }
+fn each_parser() -> Str { each("full moves", "run image") }
+
+// Packs `moves`, and returns its image.
+fn pack_moves() -> List<u8> {
+  expect run_command("pack moves -o image").exit_code == 0
+  read_file_bytes("image") else panic("pack writes -o its image")
+}
 
 test "an accepted job, and its trace" with scenarios {
   command = each_parser()
@@ -78,6 +86,7 @@ test "an accepted job, and its trace" with scenarios {
 
     """
   with_tool(() => {
+    _ = pack_moves()
     write_file("job", "rapid x 20  # clear of the bar\ncut z 3")
     expect run_command("{command} job")
       == CommandResult { stdout: "job: accepted, with 8 tokens and 5 reductions\n" }
@@ -98,9 +107,62 @@ test "a rejected job says where it stopped, and what could have been there" with
     ("cut z -1", "1:7: found the stray character -, but expected NUMBER"),
     ("cut z 1°", "1:8: found the stray byte 0xc2, but expected NEWLINE"),
   ]
-  with_tool(
-    () => for (job, message) in cases {
+  with_tool(() => {
+    _ = pack_moves()
+    for (job, message) in cases {
       expect run_command("{command} -", input: job) == refused(1, "-:{message}")
     }
-  )
+  })
+}
+
+test "pack says how large the image is" with scenarios {
+  report = """
+    moves: 4 rules, 10 states, no conflicts
+    image: 128 bytes, 98.5% of the full tables' 130
+
+    """
+  with_tool(() => {
+    expect run_command("pack moves -o image") == CommandResult { stdout: report }
+    expect (try read_file_bytes("image")).size == 128
+  })
+}
+
+test "pack writes -o nothing for a grammar with conflicts, and never over the grammar"
+    with scenarios {
+  with_tool(() => {
+    write_file("sums", `sum : NUMBER | sum "+" sum ;`)
+    expect run_command("pack sums -o image") == run_command("check sums")
+    expect read_file_bytes("image") is none
+    expect run_command("pack moves -o ./moves") == refused(2, "./moves: this is the grammar itself")
+    expect read_file("moves") == moves
+  })
+}
+
+test "whatever fails, the image is the old one or the new one" with scenarios {
+  with_tool(() => {
+    _ = pack_moves()
+    write_file("names", "job : NAME ;")
+    write_file("job", "bar")
+    check_all_or_nothing("pack names -o image", reads: ["run image job"])
+  })
+}
+
+test "a damaged image is refused before the job is looked for" with scenarios {
+  with_tool(() => {
+    good = pack_moves()
+    var flipped = copy good
+    flipped[good.size / 2] ^= 1
+    cases: List<(List<u8>, Text)> = [
+      ([], "the image is truncated"),
+      (good[..good.size - 1], "the image is truncated"),
+      (good + [0], "the image is longer than its header says"),
+      (flipped, "the image fails its checksum"),
+      (copy moves.bytes, "this isn't a table image"),
+      (seal.seal("no sections"), "the image's tables are malformed"),
+    ]
+    for (bytes, message) in cases {
+      write_file("image", bytes)
+      expect run_command("run image missing") == refused(4, "image: {message}")
+    }
+  })
 }
