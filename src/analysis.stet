@@ -32,6 +32,7 @@ pub fn find_useless(grammar: Grammar) -> Flaw? {
     return flaw_in(grammar, rule, "can never end, since each of its rules needs one that can't")
   }
 
+  // allow(slow-guard): the check is of a list of one symbol.
   is_used = leads_to(grammar, (_, _) => true).reached([grammar.rules[start_rule].left])
   unused = try grammar.rules.first_where(rule => not is_used[rule.left])
   flaw_in(grammar, unused, "can't be reached from the first rule")
@@ -68,6 +69,7 @@ pub fn find_loop(grammar: Grammar) -> Flaw? {
 
 // Says, for each symbol, whether it can derive a string that begins with the terminal.
 pub fn symbols_beginning_with(grammar: Grammar, nullable: [Bool], terminal: Int) -> List<Bool> {
+  // allow(slow-guard): the check is of a list of one symbol.
   begins_with(grammar, nullable).reversed().reached([terminal])
 }
 

@@ -4,20 +4,27 @@ import ./contexts { Finder }
 import ./full { Conflict }
 import ./grammar { Grammar, Symbol }
 
-// Two things that a state can't choose between, perhaps on several terminals.
+// Two things that the parser can't choose between.
 type Dilemma = shift_or_reduce(Int) | reduce_either(Int, Int)
 
-// Returns a paragraph for each dilemma. Each begins with the number of a line in the grammar.
+// The first state that has a dilemma, and every terminal that any state has it on.
+data Sighting { state: Int, terminals: Set<Symbol> = Set() }
+
+// Returns a paragraph for each dilemma, which begins with the number of a line in the grammar. One
+// mistake can give a conflict in thousands of cells, so only the first of them is the example.
 pub fn explain(grammar: Grammar, states: [State], conflicts: [Conflict]) -> List<Text> {
-  var terminals_of = Map<(Int, Dilemma), List<Symbol>>()
+  var sightings = Map<Dilemma, Sighting>()
   for conflict in conflicts {
     for dilemma in dilemmas(grammar, conflict) {
-      terminals_of.get_or_insert((conflict.state, dilemma), []).push(conflict.terminal)
+      edit sighting = sightings.get_or_insert_by(dilemma, () => Sighting { state: conflict.state })
+      sighting.terminals.add(conflict.terminal)
     }
   }
 
   finder = Finder(grammar, states)
-  terminals_of.map(((state, dilemma), terminals) => {
+  sightings.map((dilemma, sighting) => {
+    state = sighting.state
+    terminals = sighting.terminals.keys()
     names = terminals.map(terminal => grammar.names[terminal]).join(", ")
     match dilemma {
       :shift_or_reduce(rule) => {

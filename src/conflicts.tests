@@ -33,6 +33,15 @@ test "the advice names only what has no precedence" {
   expect paragraphs[1].starts_with(`2: shift/reduce conflict on "+", "*"`)
 }
 
+test "a rule that's in doubt in several states is explained once" {
+  paragraphs = explanations(notation.read("""
+    s : "p" e "x" | "p" NAME "x" | "q" e "y" | "q" NAME "y" ;
+    e : NAME ;
+    """))
+  expect paragraphs.size == 1
+  expect paragraphs[0].starts_with("2: shift/reduce conflict on \"x\", \"y\"\n  After \"p\" NAME,")
+}
+
 test "two reductions of the same symbols" {
   expected = """
     3: reduce/reduce conflict on NAME

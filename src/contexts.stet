@@ -12,6 +12,7 @@ pub type Finder {
   pub readonly grammar: read Grammar,
   pub readonly states: [State],
   predecessors: List<List<Int>>,
+  nullable: List<Bool>,
 }
 
 pub fn Finder.new(grammar: Grammar, states: [State]) -> Finder {
@@ -20,55 +21,62 @@ pub fn Finder.new(grammar: Grammar, states: [State]) -> Finder {
     for _, successor in state.successors { predecessors[successor].push(number) }
   }
 
-  Finder { grammar, states, predecessors }
+  Finder { grammar, states, predecessors, nullable: analysis.nullable_symbols(grammar) }
 }
 
-// A point in the search. The token still has to be shown to follow each of the items' rules.
-data Goal { state: Int, items: List<Item> }
+// A point in the search. It has a list of items for each reduction that's still in need of the
+// token. That need is met if the token can follow the rule of any item in the list.
+data Goal { state: Int, needs: List<List<Item>> }
 
 // Returns symbols that lead to the state, and after which it's right to reduce any of the rules
 // when the terminal is next. It returns none if no symbols suit all of the rules at once.
 pub fn Finder.context(self, state: Int, terminal: Symbol, rules: [Int]) -> List<Symbol>? {
-  nullable = analysis.nullable_symbols(@grammar)
-  can_begin = analysis.symbols_beginning_with(@grammar, nullable, terminal)
-  finished = rules.map(rule => Item { rule, dot: @grammar.rules[rule].right.size })
+  can_begin = analysis.symbols_beginning_with(@grammar, @nullable, terminal)
+  finished = rules.map(rule => [Item { rule, dot: @grammar.rules[rule].right.size }].list())
 
   // Each goal is queued with the symbols that lie between its state and the conflict.
   var queue = Deque<(Goal, List<Symbol>)>(), seen = Set<Goal>()
-  queue.push_back((Goal { state, items: finished }, []))
+  queue.push_back((Goal { state, needs: finished }, []))
   while queue.pop_front() is some((goal, symbols)) {
-    if goal.items.is_empty() { return @shortest_path(goal.state) + symbols }
-    if not seen.add(goal) { continue }
+    unmet = goal.needs.filter_map(items => @unmet_need(goal.state, items, can_begin))
+    if unmet.is_empty() { return @shortest_path(goal.state) + symbols }
+    if unmet.any(items => items.is_empty()) { continue }
 
-    at = goal.items.find_where(item => item.dot == 0) else {
-      items = goal.items.map(item => Item { ..item, dot: item.dot - 1 })
-      longer = [@symbol_into(goal.state)].list() + symbols
-      for earlier in @predecessors[goal.state] {
-        queue.push_back((Goal { state: earlier, items }, longer))
-      }
-
-      continue
-    }
-
-    var others = copy goal.items
-    rule = others.remove(at).rule
-    if rule == start_rule and terminal == Int(Builtin.end) {
-      queue.push_back((Goal { ..goal, items: others }, symbols))
-    }
-
-    for parent in @states[goal.state].items {
-      if parent.next_symbol(@grammar) != @grammar.rules[rule].left { continue }
-      rest = @grammar.rules[parent.rule].right[parent.dot + 1..]
-      needed = rest.find_where(symbol => not nullable[symbol]) else rest.size
-      if rest.first_items(needed + 1).any(symbol => can_begin[symbol]) {
-        queue.push_back((Goal { ..goal, items: others }, symbols))
-      } else if needed == rest.size {
-        queue.push_back((Goal { ..goal, items: others + [parent] }, symbols))
-      }
+    needs = unmet.map(items => items.map(item => Item { ..item, dot: item.dot - 1 }))
+    longer = [@symbol_into(goal.state)].list() + symbols
+    for predecessor in @predecessors[goal.state] {
+      earlier = Goal { state: predecessor, needs }
+      if seen.add(earlier) { queue.push_back((earlier, longer)) }
     }
   }
 
   none
+}
+
+// Replaces each item that begins in this state by the enclosing items that could end with it. That
+// leaves only items that began in earlier states. It returns none if it finds the token instead.
+fn Finder.unmet_need(self, state: Int, items: [Item], can_begin: [Bool]) -> List<Item>? {
+  var pending = items.list(), unmet = List<Item>(), replaced = Set<Symbol>()
+  while pending.pop() is some(item) {
+    left = @grammar.rules[item.rule].left
+    if item.dot > 0 {
+      unmet.push(item)
+    } else if item.rule == start_rule {
+      if can_begin[Int(Builtin.end)] { return none }
+    } else if replaced.add(left) {
+      for parent in @states[state].items {
+        if parent.next_symbol(@grammar) != left { continue }
+        rest = @grammar.rules[parent.rule].right[parent.dot + 1..]
+        first_needed = rest.find_where(symbol => not @nullable[symbol]) else rest.size
+        if rest.first_items(first_needed + 1).any(symbol => can_begin[symbol]) { return none }
+        if first_needed == rest.size { pending.push(parent) }
+      }
+    }
+  }
+
+  unmet.sort_by(item => (item.rule, item.dot))
+  unmet.dedup()
+  unmet
 }
 
 // The states are in breadth-first order, so a state's first predecessor is nearest to the start.
