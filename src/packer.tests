@@ -1,5 +1,6 @@
 import random
 import ./automaton
+import ./controller
 import ./image
 import ./lexicon { Lexicon }
 import ./lexicon_writer
@@ -81,4 +82,35 @@ test "a grammar can have more terminals and nonterminals than a check byte count
     + numbers.map(n => "n{n} : \"k{299 - n}\" | NUMBER n{n} ;").join("")
   jobs: List<Text> = ["k0 k299", "k0 k44", "k255 1 2 k44", "k255 1 k299", "k299 k255"]
   expect extra_reductions(grammar, jobs) == [0, 0, 0, 0, 0]
+}
+
+test "an image that was changed and sealed again can't crash or hang the controller" {
+  grammar = notation.read("""
+    %nonassoc "<="
+    job : %empty | job e NEWLINE ;
+    e : NAME | "cut" STRING | e "<=" e | "(" e ")" ;
+    """)
+  good = pack(grammar, full.build(grammar, automaton.build(grammar)))
+  good_sections = seal.unseal(good)[..good.size - 16]
+  var answers = Set<Text>()
+  for bit in 0..good_sections.size * 8 {
+    var forged = good_sections.list()
+    forged[bit / 8] ^= u8(1) << (bit % 8)
+    bytes = seal.seal(forged)
+    answers.add(
+      {
+        packed = image.open(bytes)
+        _ = controller.run(packed, packed.lexicon, "(a <= cut \"b\")\nc", true, _ => {})
+        "accepted"
+      } catch e {
+        match e {
+          controller.Rejection(_) => "rejected"
+          sections.Malformed(_) => "malformed"
+          seal.Damage(_) => "damaged"
+        }
+      }
+    )
+  }
+
+  expect answers.keys().sorted() == ["accepted", "malformed", "rejected"]
 }
