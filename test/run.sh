@@ -18,9 +18,28 @@ expect_text() {
   grep -qF -- "$2" "$1" || { echo "expected '$2' in $1, but got: $(cat "$1")"; exit 1; }
 }
 
-echo 'job : NUMBER ;' > grammar
-expect_exit 0 "$PROGRAM" rules grammar
-expect_text out '1 job : NUMBER'
+cp "$(dirname "$0")"/../examples/* .
 
-expect_exit 2 "$PROGRAM" rules missing
+expect_exit 0 "$PROGRAM" pack lathe.grammar -o lathe.image
+expect_text out '330 rules'
+
+expect_exit 0 "$PROGRAM" full lathe.grammar spindle.job --trace
+mv out full.trace
+expect_exit 0 "$PROGRAM" run lathe.image spindle.job --trace
+cmp full.trace out
+
+sed 's/coolant flood/coolant on/' spindle.job > wrong.job
+expect_exit 1 "$PROGRAM" run lathe.image - < wrong.job
+expect_text err '-:30:11: found "on", but expected "flood", "mist", "air", "through" or "off"'
+
+expect_exit 2 "$PROGRAM" run lathe.image missing
 expect_text err 'no such file or folder'
+
+grep -v '"\*" "/"' lathe.grammar > ambiguous.grammar
+expect_exit 3 "$PROGRAM" pack ambiguous.grammar -o ambiguous.image
+expect_text err 'shift/reduce conflict on'
+test ! -e ambiguous.image
+
+head -c 4000 lathe.image > short.image
+expect_exit 4 "$PROGRAM" run short.image spindle.job
+expect_text err 'the image is truncated'

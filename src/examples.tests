@@ -1,0 +1,41 @@
+// Tests of the lathe's own job language, in examples/.
+import random
+import ./automaton
+import ./controller
+import ./full { FullTables }
+import ./image
+import ./lexicon { Lexicon }
+import ./notation
+import ./packer
+import ./tables { Tables }
+
+const grammar_file: [u8] = embed "../examples/lathe.grammar"
+const job_file: [u8] = embed "../examples/spindle.job"
+
+fn verdict<T: Tables>(tables: T, words: Lexicon, job: [u8]) -> Text {
+  controller.run(tables, words, job, false, _ => {}) catch controller.Rejection(e) { e.message }
+}
+
+test "the lathe's grammar packs small, and its image judges edited jobs as its tables do" {
+  set_time_limit(120s)
+  grammar = notation.read(grammar_file.utf8_lossy())
+  tables = full.build(grammar, automaton.build(grammar))
+  bytes = packer.pack(grammar, tables)
+  expect grammar.rules.size > 300 and bytes.size * 40 < tables.byte_size()
+
+  packed = image.open(bytes)
+  expect verdict(packed, packed.lexicon, job_file) == "accepted, with 286 tokens and 359 reductions"
+
+  var rng = random.new(1), accepted = 0
+  words = job_file.split(' ').list()
+  for _ in 0..300 {
+    var edited = copy words
+    edited[rng.below(words.size)] = words[rng.below(words.size)]
+    job = edited.map(word => word.list()).join(" ")
+    answer = verdict(packed, packed.lexicon, job)
+    expect answer == verdict(tables, packed.lexicon, job)
+    accepted += Int(answer.starts_with("accepted"))
+  }
+
+  expect 10 < accepted < 290
+}
