@@ -1,0 +1,61 @@
+#!/bin/sh
+# Runs large inputs through the built program. Each takes about a second or less, so the time limits
+# only catch a change that makes something many times slower.
+set -eu
+
+examples=$(dirname "$0")/../examples
+lathe() { timeout 30 "$PROGRAM" "$@"; }
+
+# A job of 14 million tokens, which repeats the sample's statements.
+lathe pack "$examples/lathe.grammar" -o lathe.image
+awk '
+  /^end job/ { for (i = 0; i < 100000; i++) printf "%s", body; inside = 0 }
+  { if (inside) body = body $0 "\n"; else print }
+  /^begin/ { inside = 1 }
+' "$examples/spindle.job" > long.job
+timeout 7 "$PROGRAM" run lathe.image long.job > packed.out  # That's 2 million tokens a second.
+lathe full "$examples/lathe.grammar" long.job > full.out
+cmp packed.out full.out
+grep -q 'accepted, with 14,600,140 tokens' packed.out
+
+# A million open parentheses, and then the end of the job.
+awk 'BEGIN { printf "job \"deep\"\nbegin\nlet a = "; for (i = 0; i < 1000000; i++) printf "(" }' > deep.job
+code=0
+lathe run lathe.image deep.job 2> err || code=$?
+test "$code" = 1
+grep -q '^deep.job:3:1000009: found NEWLINE' err
+
+# 4,000 rules, whose image has more slots than 16 bits can count.
+awk 'BEGIN {
+  print "s : %empty ;"
+  for (i = 0; i < 1000; i++) {
+    printf "s : s \"k%d\" n%d ;\n", i, i
+    printf "n%d : NUMBER | \"k%d\" n%d | \"(\" s \")\" NAME ;\n", i, i * 7 % 1000, (i * 13 + 1) % 1000
+  }
+}' > wide.grammar
+echo 'k999 k993 1 k0 ( k500 2 k1 k7 3 ) done' > wide.job
+lathe pack wide.grammar -o wide.image
+lathe run wide.image wide.job --trace > packed.out
+lathe full wide.grammar wide.job --trace > full.out
+cmp packed.out full.out
+
+# 750 rules of noise, with conflicts in thousands of cells.
+awk '
+  function below(n) { seed = seed * 16807 % 2147483647; return seed % n }
+  BEGIN {
+    seed = 1
+    for (i = 0; i < 30; i++) {
+      printf "n%d : \"t%d\" | n%d \"t0\"", i, below(20), (i + 1) % 30
+      for (rule = 0; rule < 23; rule++) {
+        size = below(5)
+        printf "%s", size ? " |" : " | %empty"
+        while (size--) if (below(2)) printf " n%d", below(30); else printf " \"t%d\"", below(20)
+      }
+      print " ;"
+    }
+  }
+' > noise.grammar
+code=0
+lathe check noise.grammar 2> err || code=$?
+test "$code" = 3
+tail -n 1 err | grep -q '^noise.grammar: [0-9,]* conflicts$'
