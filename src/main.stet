@@ -85,6 +85,9 @@ fn summary(grammar: Grammar, tables: FullTables) -> Text {
 }
 
 fn pack(grammar_file: cli.File, image_file: cli.File) {
+  // No image is saved for a grammar whose tables were refused, as they are if it has conflicts.
+  claim before io.save(_, _, _) { full.build returned _ }
+
   if io.is_same_file(grammar_file.path(), image_file.path()) {
     fail Refusal { problem: :bad_command, message: "{image_file}: this is the grammar itself" }
   }
@@ -104,6 +107,9 @@ fn pack(grammar_file: cli.File, image_file: cli.File) {
 }
 
 fn run_packed(image_file: cli.File, job: cli.FileOrDash, options: Run) {
+  // The job isn't even opened until the image has passed its checks.
+  claim before io.reader_or_stdin(_) { image.open returned _ }
+
   bytes = io.read(image_file.path())
   {
     packed = image.open(bytes)
