@@ -15,3 +15,32 @@
    and no image is written.
 5. An image that's cut short, or that fails its checksum, is refused before any of a job is read.
 6. No image and no job can crash the controller, or make it run forever.
+
+## Other rules
+Grammars:
+- Two reductions on one token are always a conflict, whatever their precedences.
+- A rule, or a pair of rules, that's in conflict in many states is explained and counted once.
+- A grammar is refused if a nonterminal can't be reached or can never end. So is one in which a
+  nonterminal can consist of just itself, or begin with itself after an empty part, even if
+  precedence settles its conflicts, because default reductions could then loop.
+- Precedence can rule out jobs that the rules allow, and there's no warning of that.
+- A literal can't contain `#` or `"`. One that's only in a precedence line isn't a token.
+
+Jobs:
+- Keywords are reserved and case-sensitive. A word runs on through digits, so `x10` is one NAME.
+- Of the punctuation literals that match, the longest wins. A number has no sign or exponent, and a
+  string has no escapes.
+- If the grammar uses NEWLINE, every line ends with one, even a blank line, a comment or a last line
+  with no line break. Otherwise line breaks are blanks.
+- A character that begins no token stops the job there, like any other bad token.
+- Columns count bytes. A job is read into memory whole, and can nest as deeply as memory allows.
+- A rejected job's trace from the image may end with more reductions than the full tables make.
+
+Images:
+- An image with bytes after its end is refused too.
+- An image with a correct checksum and impossible tables is refused when that shows, which may be
+  partway through a job. The checksum guards against accidents, and not against forgery.
+- An image has no names for rules or nonterminals, so a trace gives rules by number.
+- The full tables' size counts each cell in the fewest whole bytes that hold any action. The image's
+  includes the keywords and the frame, so for a tiny grammar it can be the larger.
+- `pack` replaces an image whole or not at all, and refuses to save over its grammar.
