@@ -67,10 +67,5 @@ pub proof fn an_image_with_a_wrong_byte_is_refused(image: [u8], at: Size, byte: 
   claim not is_intact(image.with_item_at(at, byte))
 
   end = image.size - checksum_size
-  if at < end {
-    crc.crc64_shows_change(0, image[..end], at, byte)
-    prove image.with_item_at(at, byte)[..end] == image[..end].with_item_at(at, byte)
-  } else {
-    prove image.with_item_at(at, byte)[..end] == image[..end]
-  }
+  if at < end { crc.crc64_shows_change(0, image[..end], at, byte) }
 }
