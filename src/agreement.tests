@@ -6,8 +6,8 @@ type Change = rule_size | action | error | default_reduction | goto
 
 test "an image doesn't agree with tables that differ from its own in one way" {
   grammar = notation.read(`e : e "+" NAME | NAME ;`)
-  states = automaton.build(grammar)
-  var tables = full.build(grammar, states)
+  states = automaton.build(grammar).states(grammar)
+  var tables = full.build(grammar, automaton.build(grammar))
   bytes = packer.pack(grammar, tables)
   packed = image.open(bytes)
   expect check(tables, packed)

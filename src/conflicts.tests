@@ -4,8 +4,8 @@ import ./notation
 import ./random_grammars
 
 fn explanations(grammar: Grammar) -> List<Text> {
-  states = automaton.build(grammar)
-  _ = full.build(grammar, states) catch full.Conflicts(found) {
+  states = automaton.build(grammar).states(grammar)
+  _ = full.build(grammar, automaton.build(grammar)) catch full.Conflicts(found) {
     return explain(grammar, states, found.all)
   }
 
@@ -75,8 +75,8 @@ test "a conflict that comes from merging states shows both places" {
 test "every conflict gets an explanation" (seed: u64, has_precedence: Bool) {
   var rng = random.new(seed)
   grammar = random_grammars.any_grammar(edit rng, has_precedence)
-  states = automaton.build(grammar)
-  _ = full.build(grammar, states) catch e {
+  states = automaton.build(grammar).states(grammar)
+  _ = full.build(grammar, automaton.build(grammar)) catch e {
     full.Conflicts(found) = e else return
     for conflict in found.all { expect not explain(grammar, states, [conflict]).is_empty() }
   }

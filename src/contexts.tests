@@ -27,9 +27,9 @@ fn Finder.check(self, conflict: full.Conflict, rules: [Int]) {
 }
 
 fn check_conflicts(grammar: Grammar) {
-  states = automaton.build(grammar)
+  states = automaton.build(grammar).states(grammar)
   finder = Finder(grammar, states)
-  _ = full.build(grammar, states) catch full.Conflicts(conflicts) {
+  _ = full.build(grammar, automaton.build(grammar)) catch full.Conflicts(conflicts) {
     for conflict in conflicts.all {
       rules = conflict.choices.rules
       for rule in rules { finder.check(conflict, [rule]) }

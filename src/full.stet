@@ -1,6 +1,6 @@
 // The full LALR(1) tables, with a cell for every state and symbol.
 import ./analysis
-import ./automaton { State }
+import ./automaton { Automaton }
 import ./grammar { Grammar, Precedence, Symbol, start_rule }
 import ./lookaheads
 import ./tables { Action, RuleShape, Tables }
@@ -36,8 +36,9 @@ pub data Choices { shift: u32?, rules: List<Int> }
 pub data Conflict { state: Int, terminal: Symbol, choices: Choices }
 pub data Conflicts { all: List<Conflict> }
 
-// `states` has to be the grammar's automaton.
-pub fn build(grammar: Grammar, states: [State]) -> FullTables fails Conflicts | analysis.Flaw {
+// `machine` has to be the grammar's automaton.
+pub fn build(grammar: Grammar, machine: Automaton) -> FullTables fails Conflicts | analysis.Flaw {
+  states = machine.states(grammar)
   terminal_count = grammar.terminal_count()
   var rows = List<Row>(), conflicts = List<Conflict>()
   for state, reductions in lookaheads.find(grammar, states) {

@@ -6,7 +6,7 @@ fn tables_of(grammar: Grammar) -> FullTables { build(grammar, automaton.build(gr
 // Returns what the tables do on a token, after they've read the symbols from the start.
 fn action_after(text: Str, symbols: Str, token: Str) -> Action? {
   grammar = notation.read(text)
-  states = automaton.build(grammar)
+  states = automaton.build(grammar).states(grammar)
   var state = 0
   for name in symbols.words() {
     state = states[state].successors[try grammar.names.find(name)]

@@ -7,7 +7,7 @@ import ./random_grammars
 // Each reduction as (state, rule, terminal).
 fn real_reductions(grammar: Grammar) -> Set<(Int, Int, Int)> {
   var found = Set<(Int, Int, Int)>()
-  for state, reductions in find(grammar, automaton.build(grammar)) {
+  for state, reductions in find(grammar, automaton.build(grammar).states(grammar)) {
     for rule, lookaheads in reductions {
       for terminal in lookaheads.iter() { found.add((state, rule, terminal)) }
     }
@@ -19,7 +19,7 @@ fn real_reductions(grammar: Grammar) -> Set<(Int, Int, Int)> {
 // LALR(1) by its definition: the canonical LR(1) states, merged where they have the same rules and
 // dots. It also checks that each LR(0) state has those rules and dots.
 fn merged_reductions(grammar: Grammar) -> Set<(Int, Int, Int)> {
-  states = automaton.build(grammar)
+  states = automaton.build(grammar).states(grammar)
   cores = states.map(state => Set.of(state.items.map(item => (item.rule, item.dot))))
   var found = Set<(Int, Int, Int)>()
   for items in lr1_model.all_states(grammar) {
@@ -37,7 +37,7 @@ fn merged_reductions(grammar: Grammar) -> Set<(Int, Int, Int)> {
 
 test "a grammar that's LALR(1) but not SLR(1) doesn't reduce on = at the start of a job" {
   grammar = notation.read(`s : l "=" r | r ; l : "*" r | NAME ; r : l ;`)
-  states = automaton.build(grammar)
+  states = automaton.build(grammar).states(grammar)
   after_l = states[0].successors[try grammar.names.find("l")]
   expect find(grammar, states)[after_l][5].list() == [Int(Builtin.end)]
   expect real_reductions(grammar) == merged_reductions(grammar)

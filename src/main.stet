@@ -56,12 +56,12 @@ fn read_grammar(file: cli.File) -> Grammar {
 }
 
 fn build_tables(file: cli.File, grammar: Grammar) -> FullTables {
-  states = automaton.build(grammar)
-  full.build(grammar, states) catch e {
+  machine = automaton.build(grammar)
+  full.build(grammar, machine) catch e {
     match e {
       analysis.Flaw(flaw) => fail flawed(file, flaw)
       full.Conflicts(found) => {
-        paragraphs = conflicts.explain(grammar, states, found.all)
+        paragraphs = conflicts.explain(grammar, machine.states(grammar), found.all)
         message = paragraphs.map(paragraph => "{file}:{paragraph}\n\n").join("")
           + "{file}: {paragraphs.size.with_noun("conflict", "conflicts")}"
         fail Refusal { problem: :bad_grammar, message }

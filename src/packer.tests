@@ -69,8 +69,8 @@ test "a default doesn't replace the error that %nonassoc asks for" {
 
 test "a state's commonest reduction is its default" {
   grammar = notation.read(`s : a "x" | b "y" | b "z" ; a : NAME ; b : NAME ;`)
-  states = automaton.build(grammar)
-  bytes = pack(grammar, full.build(grammar, states))
+  states = automaton.build(grammar).states(grammar)
+  bytes = pack(grammar, full.build(grammar, automaton.build(grammar)))
   after_name = states[0].successors[try grammar.names.find("NAME")]
   expect image.open(bytes).default_action(u32(after_name)) == Action.reduce(5)
   expect image.open(bytes).default_action(0) == Action.error

@@ -1,0 +1,34 @@
+// Many short lists, kept end to end in one array. Items are added to the last one only.
+
+pub type Lists<T> { pub readonly items: List<T> = [], starts: List<u32> = [0] }
+
+pub fn Lists.new<T>() -> Lists<T> { Lists {} }
+
+// Counts the lists that have been ended.
+pub inline fn Lists.size<T>(self) -> Int { @starts.size - 1 }
+
+pub inline fn Lists.at<T>(self, list: Int) -> [T] { @items[@starts[list]..@starts[list + 1]] }
+
+// Returns where in `items` a list begins.
+pub inline fn Lists.start_of<T>(self, list: Int) -> Int { @starts[list] }
+
+pub inline fn Lists.push<T>(edit self, take item: T) { @items.push(item) }
+
+// Makes a list of the items that were pushed since the last one, and returns its number.
+pub inline fn Lists.end_list<T>(edit self) -> ignorable u32 {
+  @starts.push(u32(@items.size))
+  u32(@starts.size - 2)
+}
+
+pub inline fn Lists.add<T: Copy>(edit self, list: [T]) -> ignorable u32 {
+  from list
+
+  @items.extend(list)
+  @end_list()
+}
+
+test "lists come back as they were added" (added: List<List<u8>>) {
+  var lists = Lists<u8>()
+  for number, list in added { expect lists.add(list) == number }
+  expect List.filled_by(lists.size(), number => lists.at(number).list()) == added
+}
