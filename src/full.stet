@@ -3,6 +3,7 @@ import ./analysis
 import ./automaton { Automaton }
 import ./grammar { Grammar, Precedence, Symbol, start_rule }
 import ./lookaheads
+import ./sparse_sets
 import ./tables { Action, RuleShape, Tables }
 
 pub data Row {
@@ -41,15 +42,20 @@ pub fn build(grammar: Grammar, machine: Automaton) -> FullTables fails Conflicts
   states = machine.states(grammar)
   terminal_count = grammar.terminal_count()
   var rows = List<Row>(), conflicts = List<Conflict>()
-  for state, reductions in lookaheads.find(grammar, states) {
+  found = lookaheads.find(grammar, machine)
+  for state in 0..states.size {
     targets = List.filled_by(grammar.symbol_count(), symbol => {
       states[state].successors.get(symbol).map(target => u32(target))
     })
 
     var actions = List<Action>()
     for terminal in 0..terminal_count {
-      rules = reductions.filter_map((rule, set) => if set.has(terminal) { rule } else { none })
-      choices = Choices { shift: targets[terminal], rules: rules.sorted() }
+      var choices = Choices { shift: targets[terminal], rules: [] }
+      for at, rule in machine.finished.at(state) {
+        set = found.sets.at(found.numbers[machine.finished.start_of(state) + at])
+        if sparse_sets.has(set, u32(terminal)) { choices.rules.push(rule) }
+      }
+
       if choose(grammar, terminal, choices) is some(action) {
         actions.push(action)
       } else {

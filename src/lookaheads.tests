@@ -2,12 +2,28 @@ import random
 import ./automaton
 import ./lr1_model
 import ./notation
+import ./plain_automaton
+import ./plain_lookaheads
 import ./random_grammars
 
 // Each reduction as (state, rule, terminal).
 fn real_reductions(grammar: Grammar) -> Set<(Int, Int, Int)> {
+  machine = automaton.build(grammar)
+  lookaheads = find(grammar, machine)
   var found = Set<(Int, Int, Int)>()
-  for state, reductions in find(grammar, automaton.build(grammar).states(grammar)) {
+  for state in 0..machine.state_count() {
+    for rule in machine.finished.at(state) {
+      set = lookaheads.sets.at(lookaheads.numbers[finished_at(machine, u32(state), rule)])
+      sparse_sets.for_each(set, terminal => found.add((state, rule, terminal)))
+    }
+  }
+
+  found
+}
+
+fn plain_reductions(grammar: Grammar) -> Set<(Int, Int, Int)> {
+  var found = Set<(Int, Int, Int)>()
+  for state, reductions in plain_lookaheads.find(grammar, plain_automaton.build(grammar)) {
     for rule, lookaheads in reductions {
       for terminal in lookaheads.iter() { found.add((state, rule, terminal)) }
     }
@@ -39,7 +55,9 @@ test "a grammar that's LALR(1) but not SLR(1) doesn't reduce on = at the start o
   grammar = notation.read(`s : l "=" r | r ; l : "*" r | NAME ; r : l ;`)
   states = automaton.build(grammar).states(grammar)
   after_l = states[0].successors[try grammar.names.find("l")]
-  expect find(grammar, states)[after_l][5].list() == [Int(Builtin.end)]
+  found =
+    real_reductions(grammar).keys().filter(((state, rule, _)) => (state, rule) == (after_l, 5))
+  expect found == [(after_l, 5, Int(Builtin.end))]
   expect real_reductions(grammar) == merged_reductions(grammar)
 }
 
@@ -48,5 +66,6 @@ test "the lookaheads are those of the merged canonical LR(1) states" (seed: u64)
   for _ in 0..5 {
     grammar = random_grammars.any_grammar(edit rng)
     expect real_reductions(grammar) == merged_reductions(grammar)
+    expect real_reductions(grammar) == plain_reductions(grammar)
   }
 }
