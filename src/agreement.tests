@@ -1,8 +1,15 @@
 import ./automaton
+import ./lists { Lists }
 import ./notation
 import ./packer
 
-type Change = rule_size | action | error | default_reduction | goto
+type Change = rule_size | action | error | default_reduction | other_reduction | goto
+
+fn changed<T: Plain>(lists: Lists<T>, change: fn(T) -> T?) -> Lists<T> {
+  var result = Lists<T>()
+  for list in 0..lists.size() { result.add(lists.at(list).filter_map(change)) }
+  result
+}
 
 test "an image doesn't agree with tables that differ from its own in one way" {
   grammar = notation.read(`e : e "+" NAME | NAME ;`)
@@ -16,10 +23,13 @@ test "an image doesn't agree with tables that differ from its own in one way" {
   after_name = states[0].successors[name]
   match each(Change.all) {
     :rule_size => tables.rules[1].size = 2
-    :action => tables.rows[0].actions[name] = :shift(9)
-    :error => tables.rows[0].actions[name] = :error
-    :default_reduction => tables.rows[after_name].actions.fill(:error)
-    :goto => tables.rows[0].gotos[1] = 9
+    :action => tables.cells = changed(tables.cells, cell => Cell { ..cell, action: :shift(9) })
+    :error =>
+      tables.cells = changed(tables.cells, cell => if cell.terminal == name { none } else { cell })
+    :default_reduction => tables.sole_reductions[after_name] = none
+    :other_reduction => tables.sole_reductions[after_name] = full.SoleReduction { rule: 1, set: 1 }
+    :goto =>
+      tables.gotos = changed(tables.gotos, goto => automaton.Transition { ..goto, target: 9 })
   }
 
   expect not check(tables, packed)

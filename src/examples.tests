@@ -7,6 +7,8 @@ import ./image
 import ./lexicon { Lexicon }
 import ./notation
 import ./packer
+import ./plain_packer
+import ./plain_tables
 import ./tables { Tables }
 
 const grammar_file: [u8] = embed "../examples/lathe.grammar"
@@ -22,6 +24,7 @@ test "the lathe's grammar packs small, and its image judges edited jobs as its t
   tables = full.build(grammar, automaton.build(grammar))
   bytes = packer.pack(grammar, tables)
   expect grammar.rules.size > 300 and bytes.size * 40 < tables.byte_size()
+  expect bytes == plain_packer.pack(grammar, plain_tables.build(grammar))
 
   packed = image.open(bytes)
   expect verdict(packed, packed.lexicon, job_file) == "accepted, with 286 tokens and 359 reductions"

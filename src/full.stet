@@ -1,25 +1,46 @@
-// The full LALR(1) tables, with a cell for every state and symbol.
+// The full LALR(1) tables, which have no defaults. Nearly all of their cells are errors, and those
+// aren't stored.
 import ./analysis
-import ./automaton { Automaton }
+import ./automaton { Automaton, Transition }
 import ./grammar { Grammar, Precedence, Symbol, start_rule }
-import ./lookaheads
-import ./sparse_sets
+import ./lists { Lists }
+import ./lookaheads { Lookaheads }
+import ./sparse_sets { Word }
 import ./tables { Action, RuleShape, Tables }
 
-pub data Row {
-  actions: List<Action>,  // by terminal
-  gotos: List<u32?>,      // by nonterminal
+pub data Cell { terminal: u32, action: Action }
+
+// A state's only reduction, and the number of the set of terminals that it's made on. Most states
+// that reduce have one of these, which saves listing a cell for each terminal.
+pub data SoleReduction { rule: u32, set: u32 }
+
+pub data FullTables {
+  terminal_count: Size,
+  nonterminal_count: Size,
+  rules: List<RuleShape>,
+  cells: Lists<Cell>,                     // by state, in order
+  sole_reductions: List<SoleReduction?>,  // by state
+  sets: Lists<Word>,
+  gotos: Lists<Transition>,  // by state, in order
 }
 
-pub data FullTables { rows: List<Row>, rules: List<RuleShape> }
+pub fn FullTables.state_count(self) -> Size { @sole_reductions.size }
 
 pub FullTables is Tables {
   fn action(self, state: u32, terminal: u32) -> Action? {
-    (try @rows.get(state)).actions.get(terminal)
+    if state >= @state_count() or terminal >= @terminal_count { return none }
+    cells = @cells.at(state)
+    at = cells.partition_point(cell => cell.terminal < terminal)
+    if cells.get(at) is some(cell) and cell.terminal == terminal { return cell.action }
+    sole = @sole_reductions[state] else return Action.error
+    if sparse_sets.has(@sets.at(sole.set), terminal) { :reduce(sole.rule) } else { :error }
   }
 
   fn goto(self, state: u32, nonterminal: u32) -> u32? {
-    try (try @rows.get(state)).gotos.get(nonterminal)
+    if state >= @state_count() { return none }
+    (gotos, symbol) = (@gotos.at(state), @terminal_count + nonterminal)
+    goto = try gotos.get(gotos.partition_point(goto => goto.symbol < symbol))
+    if goto.symbol == symbol { goto.target } else { none }
   }
 
   fn rule(self, rule: u32) -> RuleShape? { @rules.get(rule) }
@@ -27,8 +48,8 @@ pub FullTables is Tables {
 
 // The size of a plain array of all the cells, each in as few whole bytes as any action fits in.
 pub fn FullTables.byte_size(self) -> Int {
-  cell_size = u64(@rows.size + @rules.size - 1).bit_width().ceil_div(8)
-  cell_size * @rows.sum(row => row.actions.size + row.gotos.size)
+  cell_size = u64(@state_count() + @rules.size - 1).bit_width().ceil_div(8)
+  cell_size * @state_count() * (@terminal_count + @nonterminal_count)
 }
 
 // All that a state could do on one terminal.
@@ -39,44 +60,87 @@ pub data Conflicts { all: List<Conflict> }
 
 // `machine` has to be the grammar's automaton.
 pub fn build(grammar: Grammar, machine: Automaton) -> FullTables fails Conflicts | analysis.Flaw {
-  states = machine.states(grammar)
-  terminal_count = grammar.terminal_count()
-  var rows = List<Row>(), conflicts = List<Conflict>()
   found = lookaheads.find(grammar, machine)
-  for state in 0..states.size {
-    targets = List.filled_by(grammar.symbol_count(), symbol => {
-      states[state].successors.get(symbol).map(target => u32(target))
-    })
-
-    var actions = List<Action>()
-    for terminal in 0..terminal_count {
-      var choices = Choices { shift: targets[terminal], rules: [] }
-      for at, rule in machine.finished.at(state) {
-        set = found.sets.at(found.numbers[machine.finished.start_of(state) + at])
-        if sparse_sets.has(set, u32(terminal)) { choices.rules.push(rule) }
+  var cells = Lists<Cell>(), conflicts = List<Conflict>()
+  var terminals = sparse_sets.Builder(grammar.terminal_count())
+  sole_reductions = List.filled_by(machine.state_count(), state => {
+    sole = sole_reduction(machine, found, state)
+    if sole is not none or machine.finished.at(state).is_empty() {
+      for shift in machine.shifts.at(state) {
+        cells.push(Cell { terminal: shift.symbol, action: :shift(shift.target) })
       }
-
-      if choose(grammar, terminal, choices) is some(action) {
-        actions.push(action)
-      } else {
-        conflicts.push(Conflict { state, terminal, choices })
-      }
+    } else {
+      for_each_choice(machine, found, state, edit terminals, (terminal, choices) => {
+        if choose(grammar, terminal, choices) is some(action) {
+          cells.push(Cell { terminal, action })
+        } else {
+          conflicts.push(Conflict { state, terminal, choices })
+        }
+      })
     }
 
-    rows.push(Row { actions, gotos: targets[terminal_count..] })
-  }
+    cells.end_list()
+    sole
+  })
 
   if not conflicts.is_empty() { fail Conflicts { all: conflicts } }
   if analysis.find_loop(grammar) is some(flaw) { fail flaw }
-  rules = grammar.rules.map(rule => {
-    RuleShape { nonterminal: u32(rule.left - terminal_count), size: u32(rule.right.size) }
-  })
+  terminal_count = grammar.terminal_count()
+  FullTables {
+    terminal_count,
+    nonterminal_count: grammar.symbol_count() - terminal_count,
+    rules: grammar.rules.map(rule => {
+      RuleShape { nonterminal: u32(rule.left - terminal_count), size: u32(rule.right.size) }
+    }),
+    cells,
+    sole_reductions,
+    sets: found.sets,
+    gotos: machine.gotos,
+  }
+}
 
-  FullTables { rows, rules }
+// Returns none unless the state has just one reduction, and can't shift any of its lookaheads.
+fn sole_reduction(machine: Automaton, found: Lookaheads, state: Int) -> SoleReduction? {
+  [rule] = machine.finished.at(state) else return none
+  set = found.numbers[machine.finished.start_of(state)]
+  words = found.sets.at(set)
+  if rule == start_rule or words.is_empty() { return none }
+  if machine.shifts.at(state).any(shift => sparse_sets.has(words, shift.symbol)) { return none }
+  SoleReduction { rule, set }
+}
+
+// Visits each terminal that the state has a use for, in order. `terminals` is scratch space.
+fn for_each_choice(
+  machine: Automaton,
+  found: Lookaheads,
+  state: Int,
+  edit terminals: sparse_sets.Builder,
+  visit: fn(u32, Choices),
+) {
+  (shifts, rules) = (machine.shifts.at(state), machine.finished.at(state))
+  sets = found.numbers[machine.finished.start_of(state)..][..rules.size]
+  for shift in shifts { terminals.add(shift.symbol) }
+  for set in sets { terminals.add_all(found.sets.at(set)) }
+
+  var choices = Choices { shift: none, rules: [] }, next_shift = 0
+  terminals.drain(word => sparse_sets.for_each([word], terminal => {
+    choices.shift = none
+    if shifts.get(next_shift) is some(shift) and shift.symbol == terminal {
+      choices.shift = shift.target
+      next_shift += 1
+    }
+
+    choices.rules.clear()
+    for at, rule in rules {
+      if sparse_sets.has(found.sets.at(sets[at]), terminal) { choices.rules.push(rule) }
+    }
+
+    visit(terminal, choices)
+  }))
 }
 
 // Returns none for a conflict.
-fn choose(grammar: Grammar, terminal: Symbol, choices: Choices) -> Action? {
+pub fn choose(grammar: Grammar, terminal: Symbol, choices: Choices) -> Action? {
   // It's a conflict exactly when there are two reductions, or there's a reduction and a shift that
   // don't both have a declared precedence.
   claim (result is none)

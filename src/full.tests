@@ -1,5 +1,8 @@
+import random
 import ./automaton
 import ./notation
+import ./plain_tables
+import ./random_grammars
 
 fn tables_of(grammar: Grammar) -> FullTables { build(grammar, automaton.build(grammar)) }
 
@@ -52,4 +55,35 @@ test conflict_count {
 test "a grammar that could loop is refused, even if precedence settles its conflicts" {
   grammar = notation.read("%left NAME\ns : e s NUMBER | NAME ; e : %empty %prec NAME ;")
   expect tables_of(grammar) fails analysis.Flaw { line: 2, .. }
+}
+
+fn refusal_of(build_tables: fn() fails Conflicts | analysis.Flaw) -> Text? {
+  build_tables() catch e {
+    return match e {
+      Conflicts(conflicts) => "{conflicts}"
+      analysis.Flaw(flaw) => "{flaw}"
+    }
+  }
+
+  none
+}
+
+test "every cell and every conflict is as in the plain tables" (seed: u64, has_precedence: Bool) {
+  var rng = random.new(seed)
+  for _ in 0..10 {
+    grammar = random_grammars.any_grammar(edit rng, has_precedence)
+    refusal = refusal_of(() => { _ = tables_of(grammar) })
+    expect refusal == refusal_of(() => { _ = plain_tables.build(grammar) })
+    if refusal is not none { continue }
+
+    plain = plain_tables.build(grammar)
+    tables = tables_of(grammar)
+    expect tables.rules == plain.rules and tables.state_count() == plain.rows.size
+    for state in 0..=u32(plain.rows.size) {
+      for column in 0..u32(grammar.symbol_count()) {
+        expect tables.action(state, column) == plain.action(state, column)
+        expect tables.goto(state, column) == plain.goto(state, column)
+      }
+    }
+  }
 }

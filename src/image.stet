@@ -84,6 +84,11 @@ pub inline fn Image.default_action(self, state: u32) -> Action? {
   if rule == 0 { :error } else { :reduce(rule) }
 }
 
+// Returns the check bytes from the base of a state's row of actions on.
+pub inline fn Image.action_checks(self, state: u32) -> [u8]? {
+  @checks[min(Int(try @action_bases.get(state)), @checks.size)..]
+}
+
 // Returns none if the slot is free, or belongs to a neighbouring row.
 inline fn Image.own_value(self, base: u32, column: u32) -> u32? {
   slot = Int(base) + column

@@ -81,7 +81,7 @@ fn check(file: cli.File) {
 
 fn summary(grammar: Grammar, tables: FullTables) -> Text {
   rules = (grammar.rules.size - 1).with_noun("rule", "rules")
-  "{rules}, {tables.rows.size} states, no conflicts"
+  "{rules}, {tables.state_count()} states, no conflicts"
 }
 
 fn pack(grammar_file: cli.File, image_file: cli.File) {

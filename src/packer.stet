@@ -1,16 +1,15 @@
 // Packs full tables into the image that image.stet describes.
 import ./agreement
 import ./displacement { Entry }
-import ./full { FullTables, Row }
+import ./full { Cell, FullTables }
 import ./grammar { Grammar }
 import ./image
 import ./lexicon_writer { put_lexicon }
 import ./seal
 import ./section_writer { put_bytes, put_numbers }
-import ./tables { Action }
 
 pub fn pack(grammar: Grammar, tables: FullTables) -> List<u8> {
-  claim agreement.agree(tables, image.open(result))
+  tested claim agreement.agree(tables, image.open(result))
 
   bytes = seal.seal(sections_of(grammar, tables))
   packed = image.open(bytes) catch _ { panic("a new image can be opened") }
@@ -19,50 +18,64 @@ pub fn pack(grammar: Grammar, tables: FullTables) -> List<u8> {
 }
 
 fn sections_of(grammar: Grammar, tables: FullTables) -> List<u8> {
-  rows = tables.rows
-  terminal_count = grammar.terminal_count()
-  nonterminal_count = grammar.symbol_count() - terminal_count
-  default_rules = rows.map(row => default_rule(row))
-  default_gotos = List.filled_by(nonterminal_count, nonterminal => {
-    commonest(rows.filter_map(row => row.gotos[nonterminal])) else 0
+  state_count = tables.state_count()
+  default_rules = List.filled_by(state_count, state => default_rule(tables, state))
+  default_gotos = commonest_gotos(tables)
+  action_rows = List.filled_by(state_count, state => {
+    action_entries(tables.cells.at(state), default_rules[state], u32(state_count))
   })
 
-  action_rows = List.filled_by(rows.size, state => {
-    action_entries(rows[state], default_rules[state], u32(rows.size))
-  })
-
-  goto_rows = rows.map(row => goto_entries(row, default_gotos))
-  shared = displacement.overlay(action_rows + goto_rows, max(terminal_count, nonterminal_count))
+  goto_rows = List.filled_by(state_count, state => goto_entries(tables, state, default_gotos))
+  width = max(tables.terminal_count, tables.nonterminal_count)
+  shared = displacement.overlay(action_rows + goto_rows, width)
 
   var out = List<u8>()
   put_lexicon(edit out, grammar)
   put_numbers(edit out, tables.rules.map(rule => rule.nonterminal))
   put_numbers(edit out, tables.rules.map(rule => rule.size))
   put_numbers(edit out, default_gotos)
-  put_numbers(edit out, default_rules.map(rule => rule else 0))
-  put_numbers(edit out, shared.bases[..rows.size])
-  put_numbers(edit out, shared.bases[rows.size..])
+  put_numbers(edit out, default_rules)
+  put_numbers(edit out, shared.bases[..state_count])
+  put_numbers(edit out, shared.bases[state_count..])
   put_bytes(edit out, shared.checks)
   put_numbers(edit out, shared.values)
   out
 }
 
-// Accepting doesn't count as a reduction here, or a job could end with anything.
-fn default_rule(row: Row) -> u32? {
-  commonest(row.actions.filter_map(action => if action is :reduce(rule) { rule } else { none }))
-}
+// Returns the state's commonest reduction, or 0 if it has none. A tie goes to the one that comes
+// first. Accepting doesn't count as a reduction here, or a job could end with anything.
+fn default_rule(tables: FullTables, state: Int) -> u32 {
+  if tables.sole_reductions[state] is some(sole) { return sole.rule }
+  cells = tables.cells.at(state)
+  if not cells.any(cell => cell.action is :reduce(_)) { return 0 }
 
-// A tie goes to the number that comes first.
-fn commonest(numbers: [u32]) -> u32? {
   var counts = Map<u32, Int>()
-  for number in numbers { counts.increment(number) }
-  (try counts.entry_list().max_by(entry => entry.value)).key
+  for cell in cells {
+    if cell.action is :reduce(rule) { counts.increment(rule) }
+  }
+
+  counts.entry_list().max_by(entry => entry.value)?.key else 0
 }
 
-fn action_entries(row: Row, default_rule: u32?, state_count: u32) -> List<Entry> {
+// Returns each nonterminal's commonest goto, or 0 if it has none. A tie goes to the first.
+fn commonest_gotos(tables: FullTables) -> List<u32> {
+  // All the gotos to one state are on the same nonterminal.
+  var counts = List.filled(tables.state_count(), u32(0))
+  for goto in tables.gotos.items { counts[goto.target] += 1 }
+
+  var commonest = List.filled(tables.nonterminal_count, u32(0))
+  for goto in tables.gotos.items {
+    edit best = commonest[goto.symbol - tables.terminal_count]
+    if counts[goto.target] > counts[best] { best = goto.target }
+  }
+
+  commonest
+}
+
+fn action_entries(cells: [Cell], default_rule: u32, state_count: u32) -> List<Entry> {
   var entries = List<Entry>()
-  for column, action in row.actions {
-    value: u32 = match action {
+  for cell in cells {
+    value: u32 = match cell.action {
       :error => continue
       :reduce(rule) if rule == default_rule => continue
       :forbidden => 0
@@ -71,17 +84,18 @@ fn action_entries(row: Row, default_rule: u32?, state_count: u32) -> List<Entry>
       :accept => state_count
     }
 
-    entries.push(Entry { column, value })
+    entries.push(Entry { column: cell.terminal, value })
   }
 
   entries
 }
 
 // A parser never asks for a goto that the full tables lack, so those can be the default too.
-fn goto_entries(row: Row, defaults: [u32]) -> List<Entry> {
+fn goto_entries(tables: FullTables, state: Int, defaults: [u32]) -> List<Entry> {
   var entries = List<Entry>()
-  for column, goto in row.gotos {
-    if goto is some(value) and value != defaults[column] { entries.push(Entry { column, value }) }
+  for goto in tables.gotos.at(state) {
+    column = goto.symbol - tables.terminal_count
+    if goto.target != defaults[column] { entries.push(Entry { column, value: goto.target }) }
   }
 
   entries

@@ -6,9 +6,11 @@ import ./lexicon { Lexicon }
 import ./lexicon_writer
 import ./notation
 import ./parser { Step }
+import ./plain_packer
+import ./plain_tables
 import ./random_grammars
 import ./sections
-import ./tables { Tables }
+import ./tables { Action, Tables }
 
 data Parse { steps: List<Step>, outcome: parser.Outcome, expected: List<u32> }
 
@@ -21,6 +23,7 @@ fn parse_with<T: Tables>(tables: T, words: Lexicon, job: Str) -> Parse {
 // Returns how many more reductions the image made than the full tables.
 fn expect_same(grammar: Grammar, tables: FullTables, jobs: [Text]) -> List<Int> {
   bytes = pack(grammar, tables)
+  expect bytes == plain_packer.pack(grammar, plain_tables.build(grammar))
   opened = image.open(bytes)
   lexicon_bytes = lexicon_writer.lexicon_alone(grammar)
   var reader = sections.Reader(lexicon_bytes)

@@ -1,15 +1,16 @@
 import random
 import ./automaton
 import ./earley_model
-import ./full { FullTables, Row }
+import ./full
 import ./grammar { Grammar }
 import ./lexicon_writer
 import ./notation
+import ./plain_tables { PlainTables, Row }
 import ./random_grammars
 import ./tables { Action, RuleShape }
 
 // Returns the rules that were reduced, or else where the job was stopped and what could be there.
-fn parse_with(tables: FullTables, grammar_text: Str, job: Str) -> Text {
+fn parse_with<T: Tables>(tables: T, grammar_text: Str, job: Str) -> Text {
   grammar = notation.read(grammar_text)
   bytes = lexicon_writer.lexicon_alone(grammar)
   var reader = sections.Reader(bytes), rules = List<u32>()
@@ -103,7 +104,7 @@ fn parse_forged(actions: [Action], gotos: [u32], rule_size: u32, job: Str) -> Te
     Row { actions: List.filled(terminals.first_literal, actions[state]), gotos: [gotos[state]] }
   })
 
-  tables = FullTables { rows, rules: [RuleShape { nonterminal: 0, size: rule_size }] }
+  tables = PlainTables { rows, rules: [RuleShape { nonterminal: 0, size: rule_size }] }
   parse_with(tables, "s : NAME ;", job)
 }
 
@@ -142,7 +143,7 @@ test "whatever the tables say, parsing ends" (cells: [(Cell, Few, Few); 4], size
   rules = List.filled_by(4, rule => RuleShape { nonterminal: u32(rule % 2), size: sizes[rule] })
 
   // Nothing in these tables accepts.
-  answer = parse_with(FullTables { rows, rules }, "s : NAME ;", "a a a") catch Malformed {} {
+  answer = parse_with(PlainTables { rows, rules }, "s : NAME ;", "a a a") catch Malformed {} {
     "malformed"
   }
 
