@@ -21,13 +21,18 @@ fn sections_of(grammar: Grammar, tables: FullTables) -> List<u8> {
   state_count = tables.state_count()
   default_rules = List.filled_by(state_count, state => default_rule(tables, state))
   default_gotos = commonest_gotos(tables)
-  action_rows = List.filled_by(state_count, state => {
-    action_entries(tables.cells.at(state), default_rules[state], u32(state_count))
-  })
+  var rows = displacement.Rows(), row = List<Entry>()
+  for state in 0..state_count {
+    fill_actions(edit row, tables.cells.at(state), default_rules[state], u32(state_count))
+    rows.add(row)
+  }
 
-  goto_rows = List.filled_by(state_count, state => goto_entries(tables, state, default_gotos))
-  width = max(tables.terminal_count, tables.nonterminal_count)
-  shared = displacement.overlay(action_rows + goto_rows, width)
+  for state in 0..state_count {
+    fill_gotos(edit row, tables, state, default_gotos)
+    rows.add(row)
+  }
+
+  shared = displacement.overlay(rows, max(tables.terminal_count, tables.nonterminal_count))
 
   var out = List<u8>()
   put_lexicon(edit out, grammar)
@@ -72,8 +77,8 @@ fn commonest_gotos(tables: FullTables) -> List<u32> {
   commonest
 }
 
-fn action_entries(cells: [Cell], default_rule: u32, state_count: u32) -> List<Entry> {
-  var entries = List<Entry>()
+fn fill_actions(edit row: List<Entry>, cells: [Cell], default_rule: u32, state_count: u32) {
+  row.clear()
   for cell in cells {
     value: u32 = match cell.action {
       :error => continue
@@ -84,19 +89,15 @@ fn action_entries(cells: [Cell], default_rule: u32, state_count: u32) -> List<En
       :accept => state_count
     }
 
-    entries.push(Entry { column: cell.terminal, value })
+    row.push(Entry { column: cell.terminal, value })
   }
-
-  entries
 }
 
 // A parser never asks for a goto that the full tables lack, so those can be the default too.
-fn goto_entries(tables: FullTables, state: Int, defaults: [u32]) -> List<Entry> {
-  var entries = List<Entry>()
+fn fill_gotos(edit row: List<Entry>, tables: FullTables, state: Int, defaults: [u32]) {
+  row.clear()
   for goto in tables.gotos.at(state) {
-    column = goto.symbol - tables.terminal_count
-    if goto.target != defaults[column] { entries.push(Entry { column, value: goto.target }) }
+    column = u32(goto.symbol - tables.terminal_count)
+    if goto.target != defaults[column] { row.push(Entry { column, value: goto.target }) }
   }
-
-  entries
 }

@@ -2,6 +2,7 @@
 import ./displacement { Entry }
 import ./grammar { Grammar }
 import ./lexicon_writer { put_lexicon }
+import ./plain_displacement
 import ./plain_tables { PlainTables, Row }
 import ./seal
 import ./section_writer { put_bytes, put_numbers }
@@ -20,7 +21,8 @@ pub fn pack(grammar: Grammar, tables: PlainTables) -> List<u8> {
   })
 
   goto_rows = rows.map(row => goto_entries(row, default_gotos))
-  shared = displacement.overlay(action_rows + goto_rows, max(terminal_count, nonterminal_count))
+  shared =
+    plain_displacement.overlay(action_rows + goto_rows, max(terminal_count, nonterminal_count))
 
   var out = List<u8>()
   put_lexicon(edit out, grammar)
@@ -59,7 +61,7 @@ fn action_entries(row: Row, default_rule: u32?, state_count: u32) -> List<Entry>
       :accept => state_count
     }
 
-    entries.push(Entry { column, value })
+    entries.push(Entry { column: u32(column), value })
   }
 
   entries
@@ -69,7 +71,9 @@ fn action_entries(row: Row, default_rule: u32?, state_count: u32) -> List<Entry>
 fn goto_entries(row: Row, defaults: [u32]) -> List<Entry> {
   var entries = List<Entry>()
   for column, goto in row.gotos {
-    if goto is some(value) and value != defaults[column] { entries.push(Entry { column, value }) }
+    if goto is some(value) and value != defaults[column] {
+      entries.push(Entry { column: u32(column), value })
+    }
   }
 
   entries
