@@ -4,47 +4,104 @@ must only panic explicitly
 import codec
 import printf
 import ./lexicon { Lexicon }
-import ./parser { Outcome, Step }
+import ./parser { Stack }
 import ./sections { Malformed }
 import ./tables { Tables }
 import ./terminals { Builtin }
-import ./tokeniser { Token }
+import ./tokeniser { Token, Tokeniser }
 
 // `message` begins with the token's line and column.
 pub data Rejection { message: Text }
 
-// Returns a summary of an accepted job. With `is_traced`, it passes `add` a line for each step.
-pub fn run<T: Tables, E>(
+// How much of a job has been parsed. `lines` counts those that have been handed over.
+pub data Progress { stack: Stack = Stack(), lines: Int = 0, tokens: Int = 0, reductions: Int = 0 }
+
+// Takes a job in pieces, as it's read. No token spans lines, so those are cut between lines.
+pub type Controller { is_traced: Bool, progress: Progress = Progress {} }
+
+pub fn Controller.new(is_traced: Bool) -> Controller { Controller { is_traced } }
+
+// Parses some whole lines. If it's traced, it passes `add` a line for each step.
+pub fn Controller.parse_lines<T: Tables, E>(
+  edit self,
   tables: T,
   lexicon: Lexicon,
-  job: [u8],
-  is_traced: Bool,
+  lines: [u8],
+  add: fn([u8]) fails E,
+) fails E | Malformed | Rejection {
+  @parse_tokens(tables, lexicon, lines, is_last: false, add)
+}
+
+// Parses the rest of the job, and returns a summary if it's accepted.
+pub fn Controller.finish<T: Tables, E>(
+  edit self,
+  tables: T,
+  lexicon: Lexicon,
+  rest: [u8],
   add: fn([u8]) fails E,
 ) -> Text fails E | Malformed | Rejection {
-  outcome = parser.parse(tables, lexicon, job, step => {
-    if is_traced { add(trace_line(lexicon, job, step)) }
-  })
-
-  if outcome.stop is some(token) {
-    possible = parser.expected(tables, lexicon, job, outcome.tokens)
-    wanted = one_of(possible.map(terminal => title(lexicon, terminal)))
-    (line, column) = position(job, token)
-    message = "{line}:{column}: found {describe(lexicon, job, token)}, but expected {wanted}"
-    fail Rejection { message }
-  }
-
-  tokens = outcome.tokens.with_noun("token", "tokens")
-  "accepted, with {tokens} and {outcome.reductions.with_noun("reduction", "reductions")}"
+  @parse_tokens(tables, lexicon, rest, is_last: true, add)
+  tokens = @progress.tokens.with_noun("token", "tokens")
+  "accepted, with {tokens} and {@progress.reductions.with_noun("reduction", "reductions")}"
 }
 
-fn trace_line(lexicon: Lexicon, job: [u8], step: Step) -> Text {
-  match step {
-    :shift(token) => "shift {describe(lexicon, job, token)}\n"
-    :reduce(rule) => "reduce {rule}\n"
+fn Controller.parse_tokens<T: Tables, E>(
+  edit self,
+  tables: T,
+  lexicon: Lexicon,
+  text: [u8],
+  is_last: Bool,
+  add: fn([u8]) fails E,
+) fails E | Malformed | Rejection {
+  edit progress = @progress
+  is_traced = @is_traced
+  var tokeniser = Tokeniser(lexicon, text), reductions = progress.reductions
+  loop {
+    token = tokeniser.next()
+    if token.terminal == Int(Builtin.end) and not is_last { break }
+    progress.stack.mark()
+    fate = progress.stack.feed(tables, token.terminal, rule => {
+      reductions += 1
+      if is_traced { add("reduce {rule}\n") }
+    })
+
+    match fate {
+      :shifted => if is_traced { add("shift {describe(lexicon, text, token)}\n") }
+      :accepted => break
+      :rejected => fail rejection(tables, lexicon, text, token, edit progress)
+    }
+
+    progress.tokens += 1
   }
+
+  progress.reductions = reductions
+  progress.lines = lines_after(progress.lines, text)
 }
 
-fn describe(lexicon: Lexicon, job: [u8], token: Token) -> Text {
+fn rejection<T: Tables>(
+  tables: T,
+  lexicon: Lexicon,
+  text: [u8],
+  token: Token,
+  edit progress: Progress,
+) -> Rejection {
+  possible = progress.stack.expected(tables, lexicon.terminal_count())
+  wanted = one_of(possible.map(terminal => title(lexicon, terminal)))
+
+  // The line and the column both count from 1. A column counts bytes.
+  before = text.slice(0, token.start) else panic("a token is inside its text")
+  var line = lines_after(progress.lines, before)
+  line += 1
+  column = before.size - (before.find_last('\n') else -1)
+  found = describe(lexicon, text, token)
+  Rejection { message: "{line}:{column}: found {found}, but expected {wanted}" }
+}
+
+fn lines_after(lines: Int, text: [u8]) -> Int {
+  lines.checked_add(text.count(byte => byte == '\n')) else panic("no job has 2^63 lines")
+}
+
+pub fn describe(lexicon: Lexicon, job: [u8], token: Token) -> Text {
   bytes = job.slice(token.start, token.end) else panic("a token is inside its job")
   match Builtin.all.get(token.terminal) {
     some(:name | :number | :string) => {
@@ -60,22 +117,16 @@ fn describe(lexicon: Lexicon, job: [u8], token: Token) -> Text {
 }
 
 // Returns a terminal as a grammar writes it.
-fn title(lexicon: Lexicon, terminal: u32) -> Text {
+pub fn title(lexicon: Lexicon, terminal: u32) -> Text {
   if Builtin.all.get(terminal) is some(builtin) { return builtin.title }
   spelling = lexicon.spelling(terminal) else panic("every terminal comes from the lexicon")
   "\"{spelling.utf8_lossy()}\""
 }
 
-fn one_of(choices: [Text]) -> Text {
+pub fn one_of(choices: [Text]) -> Text {
   match choices {
     [] => "nothing that the grammar's precedences allow"
     [only] => only
     [.., last] => "{choices[..choices.size - 1].join(", ")} or {last}"
   }
-}
-
-// Returns the line and the column, which both count from 1. A column counts bytes.
-fn position(job: [u8], token: Token) -> (Int, Int) {
-  before = job.slice(0, token.start) else panic("a token is inside its job")
-  (before.count(byte => byte == '\n') + 1, before.size - (before.find_last('\n') else -1))
 }

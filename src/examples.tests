@@ -1,22 +1,16 @@
 // Tests of the lathe's own job language, in examples/.
 import random
 import ./automaton
-import ./controller
+import ./controller { checked_verdict }
 import ./full { FullTables }
 import ./image
-import ./lexicon { Lexicon }
 import ./notation
 import ./packer
 import ./plain_packer
 import ./plain_tables
-import ./tables { Tables }
 
 const grammar_file: [u8] = embed "../examples/lathe.grammar"
 const job_file: [u8] = embed "../examples/spindle.job"
-
-fn verdict<T: Tables>(tables: T, words: Lexicon, job: [u8]) -> Text {
-  controller.run(tables, words, job, false, _ => {}) catch controller.Rejection(e) { e.message }
-}
 
 test "the lathe's grammar packs small, and its image judges edited jobs as its tables do" {
   set_time_limit(120s)
@@ -27,7 +21,8 @@ test "the lathe's grammar packs small, and its image judges edited jobs as its t
   expect bytes == plain_packer.pack(grammar, plain_tables.build(grammar))
 
   packed = image.open(bytes)
-  expect verdict(packed, packed.lexicon, job_file) == "accepted, with 286 tokens and 359 reductions"
+  expect checked_verdict(packed, packed.lexicon, job_file)
+    == "accepted, with 286 tokens and 359 reductions"
 
   var rng = random.new(1), accepted = 0
   words = job_file.split(' ').list()
@@ -35,8 +30,8 @@ test "the lathe's grammar packs small, and its image judges edited jobs as its t
     var edited = copy words
     edited[rng.below(words.size)] = words[rng.below(words.size)]
     job = edited.map(word => word.list()).join(" ")
-    answer = verdict(packed, packed.lexicon, job)
-    expect answer == verdict(tables, packed.lexicon, job)
+    answer = checked_verdict(packed, packed.lexicon, job)
+    expect answer == checked_verdict(tables, packed.lexicon, job)
     accepted += Int(answer.starts_with("accepted"))
   }
 

@@ -5,7 +5,7 @@ import scan
 import ./analysis
 import ./automaton
 import ./conflicts
-import ./controller
+import ./controller { Controller }
 import ./full { FullTables }
 import ./grammar { Grammar }
 import ./image
@@ -128,14 +128,46 @@ fn bad_image(file: cli.File, reason: Str) -> Refusal {
 }
 
 fn run_job<T: Tables>(tables: T, words: Lexicon, file: cli.FileOrDash, options: Run) {
-  job = io.reader_or_stdin(file.path()).read_all()
+  var job = io.reader_or_stdin(file.path())
   io.with_stdout(add => {
-    verdict = controller.run(tables, words, job, options.trace, add) catch controller.Rejection(e) {
+    verdict = parse_job(
+      tables,
+      words,
+      edit job,
+      Controller(options.trace),
+      add,
+    ) catch controller.Rejection(e) {
+      // Whatever is writing the job to a pipe still gets to finish.
+      if job.size() is none {
+        while job.next() is not none {}
+      }
+
       fail Refusal { problem: :bad_job, message: "{file}:{e.message}" }
     }
 
     add("{file}: {verdict}\n")
   })
+}
+
+// How much of a job is read at once, unless a line is longer.
+const piece_size = 64 << 10
+
+fn parse_job<T: Tables>(
+  tables: T,
+  words: Lexicon,
+  edit job: io.Reader,
+  take lathe: Controller,
+  add: fn([u8]) fails io.Error,
+) -> Text {
+  var wanted = piece_size
+  while job.fill(wanted) >= wanted {
+    size = (job.buffered().find_last('\n') else -1) + 1
+    lathe.parse_lines(tables, words, job.buffered()[..size], add)
+    job.skip(size)
+    wanted = max(piece_size, job.buffered().size * 2)
+  }
+
+  lathe.finish(tables, words, job.buffered(), add)
 }
 
 fn run_full(grammar_file: cli.File, job: cli.FileOrDash, options: Run) {

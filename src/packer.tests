@@ -5,19 +5,19 @@ import ./image
 import ./lexicon { Lexicon }
 import ./lexicon_writer
 import ./notation
-import ./parser { Step }
+import ./plain_parser { Step }
 import ./plain_packer
 import ./plain_tables
 import ./random_grammars
 import ./sections
 import ./tables { Action, Tables }
 
-data Parse { steps: List<Step>, outcome: parser.Outcome, expected: List<u32> }
+data Parse { steps: List<Step>, outcome: plain_parser.Outcome, expected: List<u32> }
 
 fn parse_with<T: Tables>(tables: T, words: Lexicon, job: Str) -> Parse {
   var steps = List<Step>()
-  outcome = parser.parse(tables, words, job, step => steps.push(step))
-  Parse { steps, outcome, expected: parser.expected(tables, words, job, outcome.tokens) }
+  outcome = plain_parser.parse(tables, words, job, step => steps.push(step))
+  Parse { steps, outcome, expected: plain_parser.expected(tables, words, job, outcome.tokens) }
 }
 
 // Returns how many more reductions the image made than the full tables.
@@ -103,7 +103,8 @@ test "an image that was changed and sealed again can't crash or hang the control
     answers.add(
       {
         packed = image.open(bytes)
-        _ = controller.run(packed, packed.lexicon, "(a <= cut \"b\")\nc", true, _ => {})
+        _ = controller.Controller(true)
+          .finish(packed, packed.lexicon, "(a <= cut \"b\")\nc", _ => {})
         "accepted"
       } catch e {
         match e {

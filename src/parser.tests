@@ -5,9 +5,11 @@ import ./full
 import ./grammar { Grammar }
 import ./lexicon_writer
 import ./notation
+import ./plain_parser { Step, expected, parse }
 import ./plain_tables { PlainTables, Row }
 import ./random_grammars
 import ./tables { Action, RuleShape }
+import ./lexicon
 
 // Returns the rules that were reduced, or else where the job was stopped and what could be there.
 fn parse_with<T: Tables>(tables: T, grammar_text: Str, job: Str) -> Text {
