@@ -4,7 +4,9 @@ must only panic explicitly
 import codec
 import printf
 import ./lexicon { Lexicon }
+import ./memo { Memo, Parsed }
 import ./parser { Stack }
+import ./phrases { Phrase, Splitter }
 import ./sections { Malformed }
 import ./tables { Tables }
 import ./terminals { Builtin }
@@ -13,13 +15,40 @@ import ./tokeniser { Token, Tokeniser }
 // `message` begins with the token's line and column.
 pub data Rejection { message: Text }
 
-// How much of a job has been parsed. `lines` counts those that have been handed over.
-pub data Progress { stack: Stack = Stack(), lines: Int = 0, tokens: Int = 0, reductions: Int = 0 }
+// How much of a job has been parsed. That's `lines` whole lines, and `ahead` tokens after them.
+pub data Progress {
+  stack: Stack = Stack(),
+  lines: Int = 0,
+  ahead: Int = 0,
+  tokens: Int = 0,
+  reductions: Int = 0,
+}
+
+// Counts what the memo parsed of some lines. Returns false if it stopped before their end.
+pub fn Progress.advance(edit self, parsed: Parsed, line_count: Int) -> Bool {
+  @tokens = total(@tokens, parsed.tokens)
+  @reductions = total(@reductions, parsed.reductions)
+  if parsed.is_whole { @lines = total(@lines, line_count) } else { @ahead = parsed.tokens }
+  parsed.is_whole
+}
+
+fn total(count: Int, more: Int) -> Int { count.checked_add(more) else panic("no job is that long") }
 
 // Takes a job in pieces, as it's read. No token spans lines, so those are cut between lines.
-pub type Controller { is_traced: Bool, progress: Progress = Progress {} }
+//
+// It parses by phrases where it can, and by tokens wherever that stops. So it's always the parser
+// itself that rejects a job, or accepts it.
+pub type Controller { is_traced: Bool, progress: Progress, shortcut: Shortcut? = none }
 
-pub fn Controller.new(is_traced: Bool) -> Controller { Controller { is_traced } }
+// A short job doesn't need these, so they're made for the first piece.
+data Shortcut { splitter: Splitter, memo: Memo = Memo(), phrases: List<Phrase> = [] }
+
+pub fn Controller.new(is_traced: Bool, take progress: Progress = Progress {}) -> Controller {
+  Controller { is_traced, progress }
+}
+
+// Only a huge line makes a piece this long. Its list of phrases could be far larger than it is.
+const max_size_by_phrases = 1 << 20
 
 // Parses some whole lines. If it's traced, it passes `add` a line for each step.
 pub fn Controller.parse_lines<T: Tables, E>(
@@ -29,7 +58,36 @@ pub fn Controller.parse_lines<T: Tables, E>(
   lines: [u8],
   add: fn([u8]) fails E,
 ) fails E | Malformed | Rejection {
+  suits_phrases = lines.size <= max_size_by_phrases
+    and lexicon.terminal_count() <= phrases.max_terminals
+    and @progress.ahead == 0
+    and not @is_traced
+  if suits_phrases and @parse_phrases(tables, lexicon, lines) { return }
   @parse_tokens(tables, lexicon, lines, is_last: false, add)
+}
+
+// Returns false if it stopped before the end of the lines.
+fn Controller.parse_phrases<T: Tables>(
+  edit self,
+  tables: T,
+  lexicon: Lexicon,
+  lines: [u8],
+) -> Bool {
+  require lexicon.terminal_count() <= phrases.max_terminals
+
+  if @shortcut is none { @shortcut = Shortcut { splitter: Splitter(lexicon) } }
+  edit shortcut = @shortcut else panic("it was just made")
+  edit found = shortcut.phrases
+  found.clear()
+  line_count = shortcut.splitter.split(lexicon, lines, (phrase, _) => found.push(phrase))
+  parsed = shortcut.memo.parse(
+    tables,
+    shortcut.splitter.book,
+    edit @progress.stack,
+    found,
+    phrase => phrase,
+  )
+  @progress.advance(parsed, line_count)
 }
 
 // Parses the rest of the job, and returns a summary if it's accepted.
@@ -59,6 +117,11 @@ fn Controller.parse_tokens<T: Tables, E>(
   loop {
     token = tokeniser.next()
     if token.terminal == Int(Builtin.end) and not is_last { break }
+    if progress.ahead > 0 {
+      progress.ahead -= 1
+      continue
+    }
+
     progress.stack.mark()
     fate = progress.stack.feed(tables, token.terminal, rule => {
       reductions += 1
@@ -97,9 +160,7 @@ fn rejection<T: Tables>(
   Rejection { message: "{line}:{column}: found {found}, but expected {wanted}" }
 }
 
-fn lines_after(lines: Int, text: [u8]) -> Int {
-  lines.checked_add(text.count(byte => byte == '\n')) else panic("no job has 2^63 lines")
-}
+fn lines_after(lines: Int, text: [u8]) -> Int { total(lines, text.count(byte => byte == '\n')) }
 
 pub fn describe(lexicon: Lexicon, job: [u8], token: Token) -> Text {
   bytes = job.slice(token.start, token.end) else panic("a token is inside its job")

@@ -1,5 +1,8 @@
 import random { Rng }
+import ./automaton
+import ./full
 import ./image
+import ./notation
 import ./packer
 import ./plain_parser
 import ./random_grammars
@@ -63,4 +66,55 @@ test "a job in pieces gets the plain parser's trace and verdict" (seed: u64, has
     verdict = checked_verdict(packed, packed.lexicon, job, rng.below(200))
     expect verdict == checked_verdict(tables, packed.lexicon, job, rng.below(200))
   }
+}
+
+fn verdicts(grammar_text: Str, jobs: [Text]) -> List<Text> {
+  grammar = notation.read(grammar_text)
+  bytes = packer.pack(grammar, full.build(grammar, automaton.build(grammar)))
+  packed = image.open(bytes)
+  jobs.map(job => checked_verdict(packed, packed.lexicon, job))
+}
+
+const brackets = `s : %empty | s NAME | s "(" s ")" | s "[" s "]" | s "<" r ; r : ">" | NUMBER r ;`
+
+// Returns lines of brackets that match, and that wander up and down to about this depth.
+fn nested(edit rng: Rng, line_count: Int, depth: Int) -> Text {
+  var job = "", open = List<Int>()
+  for _ in 0..line_count {
+    for _ in 0..rng.between(1, 3) {
+      if rng.below(2 * depth) >= open.size {
+        open.push(rng.below(2))
+        job.add(["(", "[a "][open[open.size - 1]])
+      } else if open.pop() is some(kind) {
+        job.add([")", "]"][kind])
+      }
+    }
+
+    job.add("\n")
+  }
+
+  job + open.reversed().map(kind => "{[")", "]"][kind]}\n").join("")
+}
+
+test "nesting is followed beyond the memo's window, to a wrong bracket" (seed: u64, depth: u8) {
+  var rng = random.new(seed)
+  job = nested(edit rng, 150, depth % 40 + 1)
+  at = rng.below(job.size)
+  answers = verdicts(brackets, [job, "{job.first_bytes(at)} ) {job.last_bytes(job.size - at)}"])
+  expect answers[0].starts_with("accepted") and not answers[1].starts_with("accepted")
+}
+
+test "a job with more windows than the memo has room for" {
+  set_time_limit(120s)
+  var rng = random.new(1)
+  expect verdicts(brackets, [nested(edit rng, 20_000, 30)])[0].starts_with("accepted")
+}
+
+test "a phrase with more reductions than a move can count" {
+  job = "< {"1 ".repeat(each(250, 300))}>\n".repeat(3)
+  expect verdicts(brackets, [job])[0].starts_with("accepted")
+
+  doubling = List.filled_by(8, n => "n{n} : n{n + 1} n{n + 1} ;").join("") + "n8 : %empty ;"
+  expect verdicts("s : %empty | s n0 NAME ;" + doubling, ["a\n".repeat(70)])
+    == ["accepted, with 70 tokens and 35,841 reductions"]
 }

@@ -88,6 +88,7 @@ test "a grammar can have more terminals and nonterminals than a check byte count
 }
 
 test "an image that was changed and sealed again can't crash or hang the controller" {
+  set_time_limit(120s)
   grammar = notation.read("""
     %nonassoc "<="
     job : %empty | job e NEWLINE ;
@@ -95,6 +96,7 @@ test "an image that was changed and sealed again can't crash or hang the control
     """)
   good = pack(grammar, full.build(grammar, automaton.build(grammar)))
   good_sections = seal.unseal(good)[..good.size - 16]
+  job = "(a <= cut \"b\")\nc{" ".repeat(130)}\nc"
   var answers = Set<Text>()
   for bit in 0..good_sections.size * 8 {
     var forged = good_sections.list()
@@ -103,12 +105,10 @@ test "an image that was changed and sealed again can't crash or hang the control
     answers.add(
       {
         packed = image.open(bytes)
-        _ = controller.Controller(true)
-          .finish(packed, packed.lexicon, "(a <= cut \"b\")\nc", _ => {})
-        "accepted"
+        verdict = controller.checked_verdict(packed, packed.lexicon, job)
+        if verdict.contains("expected") { "rejected" } else { "{verdict.cut(',').0}" }
       } catch e {
         match e {
-          controller.Rejection(_) => "rejected"
           sections.Malformed(_) => "malformed"
           seal.Damage(_) => "damaged"
         }

@@ -25,6 +25,17 @@ pub inline fn Stack.mark(edit self) {
   @popped.clear()
 }
 
+// Keeps the first `floor` states, puts others on them, and marks the result.
+pub inline fn Stack.replace_above(edit self, floor: Size, states: [u32]) {
+  require floor <= @states.size, states.size > 0
+
+  @intact = 1
+  @states.truncate(floor + states.size)
+  @states.grow_to(floor + states.size, 0)
+  @states[floor..].copy_from(states)
+  @mark()
+}
+
 pub fn Stack.undo(edit self) {
   @states.truncate(@intact)
   for state in reverse @popped { @states.push(state) }

@@ -81,6 +81,9 @@ fn has_digit(word: [u8]) -> Bool { word.any(byte => byte.is_digit()) }
 // Line breaks are found in this many bytes at a time, which then stay in the nearest cache.
 const stretch = 8 << 10
 
+// How many lines are looked up side by side.
+const batch = 64
+
 // Visits the phrases of some whole lines, and returns how many lines there were.
 pub simd fn Splitter.split(
   edit self,
@@ -91,21 +94,36 @@ pub simd fn Splitter.split(
   // A shape is loaded as a whole block, which the last few lines have no room for.
   roomy = max(lines.size - width, 0) / width * width
   var breaks = [u16(0); stretch + 4], start = 0, line_count = 0
+  var shapes = [[u8(0); width]; batch], homes = [u16(0); batch], sizes = [u8(0); batch]
   for offset in 0..roomy by stretch {
     count = find_breaks(lines[offset..min(offset + stretch, roomy)], edit breaks)
-    for line_break in breaks[..count] {
-      end = offset + line_break + 1
-      block = lines[start..][..width]
-      size = size_before_comment(block, end - start)
-      shape = shape_of(block, u8(min(size, width)))
-      slot = @slots[home_slot(shape)]
-      if size <= width and is_same(shape, @shapes[slot.shape]) {
-        visit(slot.phrase, Place { start, size, shape: slot.shape })
-      } else {
-        @split_line(lexicon, lines, start, end, visit)
+    for first in 0..count by batch {
+      ends = breaks[first..min(first + batch, count)]
+
+      // A lookup is a long chain of steps. Doing it in two passes lets more of them overlap.
+      var next = start
+      for k, line_break in ends {
+        end = offset + line_break + 1
+        block = lines[next..][..width]
+        size = size_before_comment(block, end - next)
+        shape = shape_of(block, u8(size))
+        shapes[k] = shape
+        homes[k] = home_slot(shape)
+        sizes[k] = u8(size)
+        next = end
       }
 
-      start = end
+      for k, line_break in ends {
+        end = offset + line_break + 1
+        slot = @slots[homes[k]]
+        if sizes[k] <= width and is_same(shapes[k], @shapes[slot.shape]) {
+          visit(slot.phrase, Place { start, size: sizes[k], shape: slot.shape })
+        } else {
+          @split_line(lexicon, lines, start, end, visit)
+        }
+
+        start = end
+      }
     }
 
     line_count += count
@@ -140,7 +158,7 @@ inline fn find_breaks(text: [u8], edit breaks: [u16; stretch + 4]) -> Int {
 }
 
 // Counts up to the end of the line or its first `#`. It's over `width` if the block has neither.
-inline fn size_before_comment(block: [u8], rest_of_line: Int) -> Int {
+inline fn size_before_comment(block: [u8], rest_of_line: Size) -> Size {
   min(masks.first_set_bit(masks.bitmask_x64(k => block[k] == '#')) + 1, rest_of_line)
 }
 

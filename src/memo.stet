@@ -1,0 +1,142 @@
+// Remembers what the parser did with each phrase, so that a repeat takes one lookup.
+//
+// What a phrase does depends only on the top few states of the stack, which are called the window.
+// A move leads from one window to the next. Each is worked out by the parser, from the tables, when
+// a job first needs it, and the stack itself is only brought up to date then.
+import hint
+import ./interner { Interner }
+import ./parser { Stack }
+import ./phrases { Phrase, Phrasebook }
+import ./sections { Malformed }
+import ./tables { Tables }
+
+// These bound the memory that's used. When either is reached, everything is forgotten.
+const max_moves = 1 << 14
+const max_windows = 1 << 13
+
+const max_window_size = 32
+
+// A window's number, scrambled so that it can be the start of a hash.
+type Window = u16
+
+const scramble: u16 = 0x9e37
+const unscramble: u16 = 0x7787
+
+// `key` is the window and the phrase. It's 0 in a free slot, as phrase 0 is the end of the job.
+data Move { key: u32 = 0, to: Window = 0, tokens: u8 = 0, reductions: u8 = 0 }
+
+// `moves` is a hash table. The window is all of the stack but its first `floor` states.
+pub type Memo {
+  moves: Box<[Move; 1 << 16]> = Box.of([Move {}; 1 << 16]),
+  move_count: Int = 0,
+  windows: Interner<u32> = Interner(),
+  floor: Size = 0,
+}
+
+pub fn Memo.new() -> Memo { Memo {} }
+
+pub data Parsed { tokens: Int, reductions: Int, is_whole: Bool }
+
+// Parses phrases, and returns what that took. It stops before one that the parser can't get past.
+// `in_book` gives each one's number in the book.
+pub inline fn Memo.parse<T: Tables>(
+  edit self,
+  tables: T,
+  book: Phrasebook,
+  edit stack: Stack,
+  found: [Phrase],
+  in_book: fn(Phrase) -> Phrase,
+) -> Parsed {
+  if @is_full() { self = Memo {} }
+  var window = @window_on(stack), tokens = 0, reductions = 0, is_whole = true
+  for number in found {
+    phrase = in_book(number)
+    move = @moves.value[@slot_of(window, phrase)]
+    if move.key != 0 {
+      window = move.to
+      tokens += move.tokens
+      reductions += move.reductions
+    } else {
+      (to, made) = @work_out(tables, book, edit stack, window, phrase) else {
+        is_whole = false
+        break
+      }
+
+      window = to
+      tokens += book.terminals(phrase).size
+      reductions += made
+    }
+  }
+
+  stack.replace_above(@floor, @states_in(window))
+  Parsed { tokens, reductions, is_whole }
+}
+
+fn Memo.is_full(self) -> Bool { @move_count >= max_moves or @windows.size() >= max_windows }
+
+inline fn key_of(window: Window, phrase: Phrase) -> u32 { (u32(window) << 16) | phrase }
+
+// Returns the slot that has the move, or else the free one where it would go.
+inline fn Memo.slot_of(self, window: Window, phrase: Phrase) -> u16 {
+  key = key_of(window, phrase)
+  var slot = window ^ phrase
+
+  // A window's moves are side by side, so the next slot would seldom be free.
+  while @moves.value[slot].key != key and @moves.value[slot].key != 0 { slot +%= scramble }
+  slot
+}
+
+inline fn Memo.states_in(self, window: Window) -> [u32] { @windows.at(window *% unscramble) }
+
+// The floor stays where it is if it can, so that the same windows keep coming back.
+fn Memo.window_on(edit self, stack: Stack) -> Window {
+  size = stack.states.size
+  if not 0 < size - @floor <= max_window_size { @floor = max(size - max_window_size / 2, 0) }
+  u16(@windows.number(stack.states[@floor..], state => state)) *% scramble
+}
+
+// Returns the next window, and how many reductions led to it.
+fn Memo.work_out<T: Tables>(
+  edit self,
+  tables: T,
+  book: Phrasebook,
+  edit stack: Stack,
+  window: Window,
+  phrase: Phrase,
+) -> (Window, Int)? {
+  hint.no_inline()
+  stack.replace_above(@floor, @states_in(window))
+  terminals = book.terminals(phrase)
+  var reductions = 0
+  for terminal in terminals {
+    fate = stack.feed(tables, terminal, _ => { reductions += 1 }) catch Malformed {} { :rejected }
+    if fate != :shifted {
+      stack.undo()
+      return none
+    }
+  }
+
+  if @is_full() {
+    self = Memo {}
+    return (@window_on(stack), reductions)
+  }
+
+  // The parser has looked at the last state that it left intact, and at none below that.
+  floor = @floor
+  is_inside_window = stack.intact > floor
+  if not is_inside_window { @floor = max(stack.intact - max_window_size / 2, 0) }
+  to = @window_on(stack)
+  if is_inside_window and @floor == floor and u8.of(reductions) is some(few) {
+    slot = @slot_of(window, phrase)
+    @moves.value[slot] = Move {
+      key: key_of(window, phrase),
+      to,
+      tokens: u8(terminals.size),
+      reductions: few,
+    }
+
+    @move_count += 1
+  }
+
+  (to, reductions)
+}
