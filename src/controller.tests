@@ -8,7 +8,7 @@ import ./plain_parser
 import ./random_grammars
 
 // All that a run prints: its trace, and then its verdict.
-fn printed(run: fn(fn([u8])) -> Text fails Malformed | Rejection) -> Text {
+pub fn printed(run: fn(fn([u8])) -> Text fails Malformed | Rejection) -> Text {
   var trace = List<u8>()
   verdict = run(bytes => trace.extend(bytes)) catch e {
     match e {

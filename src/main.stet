@@ -5,7 +5,7 @@ import scan
 import ./analysis
 import ./automaton
 import ./conflicts
-import ./controller { Controller }
+import ./controller { Controller, Progress }
 import ./full { FullTables }
 import ./grammar { Grammar }
 import ./image
@@ -15,6 +15,7 @@ import ./notation
 import ./packer
 import ./seal
 import ./sections
+import ./skim
 import ./tables { Tables }
 
 // Packs a grammar into a small image of LALR(1) tables, and parses lathe jobs from that image.
@@ -108,7 +109,9 @@ fn pack(grammar_file: cli.File, image_file: cli.File) {
 
 fn run_packed(image_file: cli.File, job: cli.FileOrDash, options: Run) {
   // The job isn't even opened until the image has passed its checks.
-  claim before io.reader_or_stdin(_) { image.open returned _ }
+  claim before io.open(_) { image.open returned _ }
+  claim before io.open_stdin() { image.open returned _ }
+  claim before io.stdin() { image.open returned _ }
 
   bytes = io.read(image_file.path())
   {
@@ -128,13 +131,13 @@ fn bad_image(file: cli.File, reason: Str) -> Refusal {
 }
 
 fn run_job<T: Tables>(tables: T, words: Lexicon, file: cli.FileOrDash, options: Run) {
-  var job = io.reader_or_stdin(file.path())
+  var (job, progress) = open_job(tables, words, file, options)
   io.with_stdout(add => {
     verdict = parse_job(
       tables,
       words,
       edit job,
-      Controller(options.trace),
+      Controller(options.trace, progress),
       add,
     ) catch controller.Rejection(e) {
       // Whatever is writing the job to a pipe still gets to finish.
@@ -147,6 +150,27 @@ fn run_job<T: Tables>(tables: T, words: Lexicon, file: cli.FileOrDash, options: 
 
     add("{file}: {verdict}\n")
   })
+}
+
+// Below this size, starting the other cores costs more than it saves.
+const min_size_to_skim = 2 << 20
+
+// Returns a reader for the rest of the job, after any part that could be parsed on several cores.
+fn open_job<T: Tables>(
+  tables: T,
+  words: Lexicon,
+  name: cli.FileOrDash,
+  options: Run,
+) -> (io.Reader, Progress) {
+  opened = if name.path() is some(path) { io.open(path) } else { io.open_stdin() }
+  some(file) = take opened else return (io.stdin(), Progress {})
+  stat = file.stat()
+  if options.trace or stat.kind != :file or stat.size < min_size_to_skim {
+    return (file.into_reader(), Progress {})
+  }
+
+  reached = skim.skim(tables, words, file, stat.size)
+  (file.into_reader(at: reached.offset), reached.progress)
 }
 
 // How much of a job is read at once, unless a line is longer.

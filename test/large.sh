@@ -18,6 +18,15 @@ lathe full "$examples/lathe.grammar" long.job > full.out
 cmp packed.out full.out
 grep -q 'accepted, with 14,600,140 tokens' packed.out
 
+# A file is shared out among the cores, and a pipe isn't. They have to find the same mistake.
+awk '/coolant flood/ && ++seen == 99000 { $0 = "  coolant on" } { print }' long.job > wrong.job
+code=0
+lathe run lathe.image - < wrong.job 2> file.err || code=$?
+test "$code" = 1
+cat wrong.job | lathe run lathe.image - 2> pipe.err || true
+cmp file.err pipe.err
+grep -q '^-:1980010:11: found "on", but expected "flood"' file.err
+
 # A million open parentheses, and then the end of the job.
 awk 'BEGIN { printf "job \"deep\"\nbegin\nlet a = "; for (i = 0; i < 1000000; i++) printf "(" }' > deep.job
 code=0
