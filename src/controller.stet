@@ -1,16 +1,16 @@
 // The simulated controller, which parses a job and says how that went.
 must only panic explicitly
 
-import codec
-import printf
 import ./lexicon { Lexicon }
 import ./memo { Memo, Parsed }
 import ./parser { Stack }
-import ./phrases { Phrase, Splitter }
+import ./phrases { Phrase, Place, Splitter }
 import ./sections { Malformed }
 import ./tables { Tables }
 import ./terminals { Builtin }
 import ./tokeniser { Token, Tokeniser }
+import ./trace { Tracer }
+import ./wording { describe, one_of, reduction_line, shift_line, title }
 
 // `message` begins with the token's line and column.
 pub data Rejection { message: Text }
@@ -41,7 +41,13 @@ fn total(count: Int, more: Int) -> Int { count.checked_add(more) else panic("no 
 pub type Controller { is_traced: Bool, progress: Progress, shortcut: Shortcut? = none }
 
 // A short job doesn't need these, so they're made for the first piece.
-data Shortcut { splitter: Splitter, memo: Memo = Memo(), phrases: List<Phrase> = [] }
+data Shortcut {
+  splitter: Splitter,
+  tracer: Tracer?,
+  memo: Memo = Memo(),
+  phrases: List<Phrase> = [],
+  places: List<Place> = [],
+}
 
 pub fn Controller.new(is_traced: Bool, take progress: Progress = Progress {}) -> Controller {
   Controller { is_traced, progress }
@@ -61,32 +67,46 @@ pub fn Controller.parse_lines<T: Tables, E>(
   suits_phrases = lines.size <= max_size_by_phrases
     and lexicon.terminal_count() <= phrases.max_terminals
     and @progress.ahead == 0
-    and not @is_traced
-  if suits_phrases and @parse_phrases(tables, lexicon, lines) { return }
+  if suits_phrases and @parse_phrases(tables, lexicon, lines, add) { return }
   @parse_tokens(tables, lexicon, lines, is_last: false, add)
 }
 
 // Returns false if it stopped before the end of the lines.
-fn Controller.parse_phrases<T: Tables>(
+fn Controller.parse_phrases<T: Tables, E>(
   edit self,
   tables: T,
   lexicon: Lexicon,
   lines: [u8],
-) -> Bool {
+  add: fn([u8]) fails E,
+) -> Bool fails E | Malformed {
   require lexicon.terminal_count() <= phrases.max_terminals
 
-  if @shortcut is none { @shortcut = Shortcut { splitter: Splitter(lexicon) } }
+  if @shortcut is none {
+    @shortcut = Shortcut {
+      splitter: Splitter(lexicon),
+      tracer: if @is_traced { Tracer() } else { none },
+    }
+  }
+
   edit shortcut = @shortcut else panic("it was just made")
+  edit splitter = shortcut.splitter
   edit found = shortcut.phrases
   found.clear()
-  line_count = shortcut.splitter.split(lexicon, lines, (phrase, _) => found.push(phrase))
-  parsed = shortcut.memo.parse(
-    tables,
-    shortcut.splitter.book,
-    edit @progress.stack,
-    found,
-    phrase => phrase,
-  )
+  if edit shortcut.tracer is some(tracer) {
+    edit places = shortcut.places
+    places.clear()
+    line_count = splitter.split(lexicon, lines, (phrase, place) => {
+      found.push(phrase)
+      places.push(place)
+    })
+
+    piece = trace.Piece { text: lines, phrases: found, places, splitter }
+    parsed = tracer.parse(tables, lexicon, edit shortcut.memo, edit @progress.stack, piece, add)
+    return @progress.advance(parsed, line_count)
+  }
+
+  line_count = splitter.split(lexicon, lines, (phrase, _) => found.push(phrase))
+  parsed = shortcut.memo.parse(tables, splitter.book, edit @progress.stack, found, phrase => phrase)
   @progress.advance(parsed, line_count)
 }
 
@@ -125,11 +145,13 @@ fn Controller.parse_tokens<T: Tables, E>(
     progress.stack.mark()
     fate = progress.stack.feed(tables, token.terminal, rule => {
       reductions += 1
-      if is_traced { add("reduce {rule}\n") }
+      if is_traced { add(reduction_line(rule)) }
     })
 
     match fate {
-      :shifted => if is_traced { add("shift {describe(lexicon, text, token)}\n") }
+      :shifted => if is_traced {
+        add(shift_line(lexicon, token.terminal, spelling(text, token)))
+      }
       :accepted => break
       :rejected => fail rejection(tables, lexicon, text, token, edit progress)
     }
@@ -156,38 +178,12 @@ fn rejection<T: Tables>(
   var line = lines_after(progress.lines, before)
   line += 1
   column = before.size - (before.find_last('\n') else -1)
-  found = describe(lexicon, text, token)
+  found = describe(lexicon, token.terminal, spelling(text, token))
   Rejection { message: "{line}:{column}: found {found}, but expected {wanted}" }
 }
 
 fn lines_after(lines: Int, text: [u8]) -> Int { total(lines, text.count(byte => byte == '\n')) }
 
-pub fn describe(lexicon: Lexicon, job: [u8], token: Token) -> Text {
-  bytes = job.slice(token.start, token.end) else panic("a token is inside its job")
-  match Builtin.all.get(token.terminal) {
-    some(:name | :number | :string) => {
-      "{title(lexicon, token.terminal)} {printf.replace_control_chars(bytes.utf8_lossy())}"
-    }
-    some(:invalid) => match bytes {
-      ['"'] => "a string with no closing quote"
-      ['!'..='~'] => "the stray character {bytes.utf8_lossy()}"
-      else => "the stray byte 0x{codec.hex(bytes)}"
-    }
-    some(:end | :newline) | none => title(lexicon, token.terminal)
-  }
-}
-
-// Returns a terminal as a grammar writes it.
-pub fn title(lexicon: Lexicon, terminal: u32) -> Text {
-  if Builtin.all.get(terminal) is some(builtin) { return builtin.title }
-  spelling = lexicon.spelling(terminal) else panic("every terminal comes from the lexicon")
-  "\"{spelling.utf8_lossy()}\""
-}
-
-pub fn one_of(choices: [Text]) -> Text {
-  match choices {
-    [] => "nothing that the grammar's precedences allow"
-    [only] => only
-    [.., last] => "{choices[..choices.size - 1].join(", ")} or {last}"
-  }
+fn spelling(text: [u8], token: Token) -> [u8] {
+  text.slice(token.start, token.end) else panic("a token is inside its text")
 }

@@ -110,6 +110,13 @@ test "a job with more windows than the memo has room for" {
   expect verdicts(brackets, [nested(edit rng, 20_000, 30)])[0].starts_with("accepted")
 }
 
+test "a trace spells out tokens of any length, and makes strings safe to show" {
+  long = "{"w".repeat(each(15, 16, 17, 61, 64, 65, 20_000))}"
+  line = "a1 {long} 2.50 {long.replace("w", "7")} \"b#\" \"é\t\u{202e}\" \"{long}\" k{long}\n"
+  grammar = `s : %empty | s NAME | s NUMBER | s STRING | s NEWLINE | s ` + "\"k{long}\" ;"
+  expect verdicts(grammar, [line.repeat(3) + line.replace(" ", "\n")])[0].starts_with("accepted")
+}
+
 test "a phrase with more reductions than a move can count" {
   job = "< {"1 ".repeat(each(250, 300))}>\n".repeat(3)
   expect verdicts(brackets, [job])[0].starts_with("accepted")

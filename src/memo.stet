@@ -15,6 +15,7 @@ const max_moves = 1 << 14
 const max_windows = 1 << 13
 
 const max_window_size = 32
+pub const slot_count = 1 << 16
 
 // A window's number, scrambled so that it can be the start of a hash.
 type Window = u16
@@ -27,7 +28,7 @@ data Move { key: u32 = 0, to: Window = 0, tokens: u8 = 0, reductions: u8 = 0 }
 
 // `moves` is a hash table. The window is all of the stack but its first `floor` states.
 pub type Memo {
-  moves: Box<[Move; 1 << 16]> = Box.of([Move {}; 1 << 16]),
+  moves: List<Move> = List.filled(slot_count, Move {}),
   move_count: Int = 0,
   windows: Interner<u32> = Interner(),
   floor: Size = 0,
@@ -47,43 +48,67 @@ pub inline fn Memo.parse<T: Tables>(
   found: [Phrase],
   in_book: fn(Phrase) -> Phrase,
 ) -> Parsed {
+  @parse_watched(tables, book, edit stack, found, in_book, (_, _, edit _stack) => {})
+}
+
+// How a phrase was parsed. A move has its slot until another is learned that `is_first`.
+pub type Event = recalled(slot: u16) | learned(slot: u16, is_first: Bool) | forgotten
+
+// Like `parse`, and calls `watch` with the position of each phrase that it gets past. Unless the
+// move was recalled, it has just been made on the stack, and `watch` may undo it and make it again.
+pub inline fn Memo.parse_watched<T: Tables, E>(
+  edit self,
+  tables: T,
+  book: Phrasebook,
+  edit stack: Stack,
+  found: [Phrase],
+  in_book: fn(Phrase) -> Phrase,
+  watch: fn(Int, Event, edit Stack) fails E,
+) -> Parsed fails E {
   if @is_full() { self = Memo {} }
-  var window = @window_on(stack), tokens = 0, reductions = 0, is_whole = true
-  for number in found {
-    phrase = in_book(number)
-    move = @moves.value[@slot_of(window, phrase)]
-    if move.key != 0 {
+  var window = @window_on(stack), tokens = 0, reductions = 0, at = 0
+  loop {
+    moves = @moves[..slot_count]
+    while at < found.size {
+      (slot, move) = look_up(moves, window, in_book(found[at])) else break
+      watch(at, :recalled(slot), edit stack)
       window = move.to
       tokens += move.tokens
       reductions += move.reductions
-    } else {
-      (to, made) = @work_out(tables, book, edit stack, window, phrase) else {
-        is_whole = false
-        break
-      }
-
-      window = to
-      tokens += book.terminals(phrase).size
-      reductions += made
+      at += 1
     }
+
+    phrase = in_book(found.get(at) else break)
+    worked = @work_out(tables, book, edit stack, window, phrase) else break
+    watch(at, worked.event, edit stack)
+    window = worked.to
+    tokens += book.terminals(phrase).size
+    reductions += worked.reductions
+    at += 1
   }
 
   stack.replace_above(@floor, @states_in(window))
-  Parsed { tokens, reductions, is_whole }
+  Parsed { tokens, reductions, is_whole: at == found.size }
 }
 
 fn Memo.is_full(self) -> Bool { @move_count >= max_moves or @windows.size() >= max_windows }
 
 inline fn key_of(window: Window, phrase: Phrase) -> u32 { (u32(window) << 16) | phrase }
 
-// Returns the slot that has the move, or else the free one where it would go.
-inline fn Memo.slot_of(self, window: Window, phrase: Phrase) -> u16 {
-  key = key_of(window, phrase)
-  var slot = window ^ phrase
+// A window's moves are side by side, so the very next slot would seldom be free.
+const probe_step = scramble
 
-  // A window's moves are side by side, so the next slot would seldom be free.
-  while @moves.value[slot].key != key and @moves.value[slot].key != 0 { slot +%= scramble }
-  slot
+inline fn look_up(moves: [Move], window: Window, phrase: Phrase) -> (u16, Move)? {
+  require moves.size == slot_count
+
+  var slot = window ^ phrase
+  while moves[slot].key != key_of(window, phrase) {
+    hint.cold_path()
+    if moves[slot].key == 0 { return none }
+    slot +%= probe_step
+  }
+
+  (slot, moves[slot])
 }
 
 inline fn Memo.states_in(self, window: Window) -> [u32] { @windows.at(window *% unscramble) }
@@ -95,7 +120,8 @@ fn Memo.window_on(edit self, stack: Stack) -> Window {
   u16(@windows.number(stack.states[@floor..], state => state)) *% scramble
 }
 
-// Returns the next window, and how many reductions led to it.
+data Worked { to: Window, reductions: Int, event: Event = :forgotten }
+
 fn Memo.work_out<T: Tables>(
   edit self,
   tables: T,
@@ -103,7 +129,7 @@ fn Memo.work_out<T: Tables>(
   edit stack: Stack,
   window: Window,
   phrase: Phrase,
-) -> (Window, Int)? {
+) -> Worked? {
   hint.no_inline()
   stack.replace_above(@floor, @states_in(window))
   terminals = book.terminals(phrase)
@@ -118,7 +144,7 @@ fn Memo.work_out<T: Tables>(
 
   if @is_full() {
     self = Memo {}
-    return (@window_on(stack), reductions)
+    return Worked { to: @window_on(stack), reductions }
   }
 
   // The parser has looked at the last state that it left intact, and at none below that.
@@ -126,17 +152,14 @@ fn Memo.work_out<T: Tables>(
   is_inside_window = stack.intact > floor
   if not is_inside_window { @floor = max(stack.intact - max_window_size / 2, 0) }
   to = @window_on(stack)
-  if is_inside_window and @floor == floor and u8.of(reductions) is some(few) {
-    slot = @slot_of(window, phrase)
-    @moves.value[slot] = Move {
-      key: key_of(window, phrase),
-      to,
-      tokens: u8(terminals.size),
-      reductions: few,
-    }
-
-    @move_count += 1
+  if not is_inside_window or @floor != floor or reductions > u8.max_value() {
+    return Worked { to, reductions }
   }
 
-  (to, reductions)
+  var slot = window ^ phrase
+  while @moves[slot].key != 0 { slot +%= probe_step }
+  key = key_of(window, phrase)
+  @moves[slot] = Move { key, to, tokens: u8(terminals.size), reductions: u8(reductions) }
+  @move_count += 1
+  Worked { to, reductions, event: :learned(slot, is_first: @move_count == 1) }
 }

@@ -37,7 +37,7 @@ pub fn Phrasebook.number(edit self, terminals: [u32]) -> Phrase {
   u16(@phrases.number(terminals, terminal => terminal))
 }
 
-const width = 64
+pub const width = 64
 
 // Up to `width` bytes of a line, with every digit made the same, and then zeros. It ends with the
 // line break, the first `#` or a blank, so no shape is another with zeros added.
@@ -50,6 +50,17 @@ pub const lone_token = 0
 
 // A bit for the first byte, and one for the last, of each NAME, NUMBER and STRING in a shape.
 pub data Spellings { firsts: u64 = 0, lasts: u64 = 0 }
+
+// Removes the first, and returns where in the shape it starts and ends.
+pub inline fn Spellings.pop(edit self) -> (Size, Size) {
+  span = (masks.first_set_bit(@firsts), masks.first_set_bit(@lasts) + 1)
+  self = Spellings {
+    firsts: masks.clear_first_set_bit(@firsts),
+    lasts: masks.clear_first_set_bit(@lasts),
+  }
+
+  span
+}
 
 data Slot { shape: u16 = lone_token, phrase: Phrase = 0 }
 

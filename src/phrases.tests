@@ -29,16 +29,10 @@ fn Splitter.check(edit self, words: Lexicon, lines: [u8]) -> Int {
       continue
     }
 
-    var left = @spellings[place.shape]
+    var left = copy @spellings[place.shape]
     for terminal in @book.terminals(phrase) {
-      (first, last) = (left.firsts.trailing_zeros(), left.lasts.trailing_zeros())
-      all.push(seen(terminal, place.start + first, place.start + last + 1))
-      if is_spelled_out(terminal) {
-        left = Spellings {
-          firsts: left.firsts & (left.firsts - 1),
-          lasts: left.lasts & (left.lasts - 1),
-        }
-      }
+      (start, end) = if is_spelled_out(terminal) { left.pop() } else { (0, 0) }
+      all.push(seen(terminal, place.start + start, place.start + end))
     }
   }
 

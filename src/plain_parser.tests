@@ -1,12 +1,13 @@
 // Parses a whole job a token at a time, and parses it again to explain a mistake. It's what
 // controller.stet has to agree with.
-import ./controller { Rejection, describe, one_of, title }
+import ./controller { Rejection }
 import ./lexicon { Lexicon }
 import ./parser { Fate, LoopWatch }
 import ./sections { Malformed }
 import ./tables { Tables }
 import ./terminals { Builtin }
 import ./tokeniser { Token, Tokeniser }
+import ./wording { one_of, title }
 
 // Returns a summary of an accepted job. With `is_traced`, it passes `add` a line for each step.
 pub fn run<T: Tables, E>(
@@ -37,6 +38,10 @@ fn trace_line(lexicon: Lexicon, job: [u8], step: Step) -> Text {
     :shift(token) => "shift {describe(lexicon, job, token)}\n"
     :reduce(rule) => "reduce {rule}\n"
   }
+}
+
+fn describe(lexicon: Lexicon, job: [u8], token: Token) -> Text {
+  wording.describe(lexicon, token.terminal, job[token.start..token.end])
 }
 
 // Returns the line and the column, which both count from 1. A column counts bytes.

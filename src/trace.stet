@@ -1,0 +1,178 @@
+// Writes the trace of a job that's parsed by phrases.
+//
+// A remembered move prints the same lines every time, apart from how the job spells its names,
+// numbers and strings. So each gets a template, which is the text between those spellings.
+import hint
+import ./lexicon { Lexicon }
+import ./memo { Memo, Parsed }
+import ./parser { Stack }
+import ./phrases { Phrase, Place, Spellings, Splitter, is_spelled_out, lone_token }
+import ./section_writer { put_bytes }
+import ./sections { Malformed }
+import ./tables { Tables }
+import ./wording { reduction_line, shift_line }
+
+// Some lines, as the splitter found them.
+pub data Piece { text: [u8], phrases: [Phrase], places: [Place], splitter: read Splitter }
+
+// Text is copied in whole blocks of this size, so each buffer has one to spare.
+const block = 128
+
+// Output is passed on once there's this much, while it's still in the nearest cache.
+const flush_size = 16 << 10
+
+// A template is a run of `parts`, each of which is a 32-bit size and then that much text. The first
+// `size` bytes of `out` are yet to be passed on, and it has room for any one move after a flush.
+pub type Tracer {
+  templates: List<Size> = List.filled(memo.slot_count, 0),  // where each starts, by its move's slot
+  parts: List<u8> = [],
+  out: List<u8> = [],
+  size: Size = 0,
+}
+
+pub fn Tracer.new() -> Tracer { Tracer {} }
+
+// Parses a piece as `Memo.parse` does, and passes `add` its trace.
+pub simd fn Tracer.parse<T: Tables, E>(
+  edit self,
+  tables: T,
+  lexicon: Lexicon,
+  edit moves: Memo,
+  edit stack: Stack,
+  piece: Piece,
+  add: fn([u8]) fails E,
+) -> Parsed fails E | Malformed {
+  parsed = moves.parse_watched(
+    tables,
+    piece.splitter.book,
+    edit stack,
+    piece.phrases,
+    phrase => phrase,
+    (at, event, edit moved) => {
+      if event is :learned(slot, is_first) {
+        @parts.truncate(if is_first { 0 } else { @parts.size - block })
+        @add_template(
+          tables,
+          lexicon,
+          edit moved,
+          piece.splitter.book.terminals(piece.phrases[at]),
+          slot,
+        )
+      }
+
+      match event {
+        :recalled(slot) | :learned(slot, _) => @write_move(piece, at, slot, add)
+        :forgotten => {
+          @flush(add)
+          write_steps(tables, lexicon, edit moved, piece, at, add)
+        }
+      }
+    },
+  )
+
+  @flush(add)
+  parsed
+}
+
+// Makes the last move again, to see its steps.
+fn Tracer.add_template<T: Tables>(
+  edit self,
+  tables: T,
+  lexicon: Lexicon,
+  edit stack: Stack,
+  terminals: [u32],
+  slot: u16,
+) {
+  hint.no_inline()
+  stack.undo()
+  @templates[slot] = @parts.size
+  var part = ""
+  for terminal in terminals {
+    _ = stack.feed(tables, terminal, rule => part.add(reduction_line(rule)))
+    part.add(shift_line(lexicon, terminal, ""))
+    if is_spelled_out(terminal) {
+      _ = part.pop()  // The spelling goes before the line break.
+      put_bytes(edit @parts, replace(edit part, "\n"))
+    }
+  }
+
+  put_bytes(edit @parts, part)
+  @parts.grow_by(block, 0)
+  @out.grow_to(flush_size + @parts.size - @templates[slot] + phrases.width, 0)
+}
+
+inline fn Tracer.write_move<E>(edit self, piece: Piece, at: Int, slot: u16, add: fn([u8]) fails E)
+    fails E {
+  place = piece.places[at]
+  var left = copy piece.splitter.spellings[place.shape], from = @templates[slot], to = @size
+  if place.shape == lone_token and is_spelled_out(piece.phrases[at]) {
+    (from, to) = copy_part(@parts, from, edit @out, to)
+    to = @write_lone_spelling(piece.text[place.start..][..place.size], to, add)
+  }
+
+  edit out = @out[..]
+  while left.firsts != 0 {
+    (from, to) = copy_part(@parts, from, edit out, to)
+    (start, end) = left.pop()
+    spelling = piece.text[place.start + start..]
+    if end - start <= 16 <= spelling.size {
+      out[to..][..16].copy_from(spelling[..16])
+    } else {
+      out[to..][..end - start].copy_from(spelling[..end - start])
+    }
+
+    to += end - start
+  }
+
+  @size = copy_part(@parts, from, edit out, to).1
+  if @size >= flush_size { @flush(add) }
+}
+
+// Returns where the next part is, and where the copy ends.
+inline fn copy_part(parts: [u8], at: Size, edit out: [u8], to: Size) -> (Size, Size) {
+  size = Int(parts.load_le32(at))
+  var done = 0
+  loop {
+    out[to + done..][..block].copy_from(parts[at + 4 + done..][..block])
+    done += block
+    if done >= size { return (at + 4 + size, to + size) }
+  }
+}
+
+// This can be of any size, and may not be safe to show. Returns where `out` then ends.
+fn Tracer.write_lone_spelling<E>(edit self, spelling: [u8], to: Size, add: fn([u8]) fails E) -> Size
+    fails E {
+  if spelling.size <= phrases.width and not spelling.starts_with("\"") {
+    @out[to..][..spelling.size].copy_from(spelling)
+    return to + spelling.size
+  }
+
+  add(@out[..to])
+  add(wording.safe_to_show(spelling))
+  0
+}
+
+fn Tracer.flush<E>(edit self, add: fn([u8]) fails E) fails E {
+  if @size > 0 { add(@out[..replace(edit @size, 0)]) }
+}
+
+// Makes the last move again. It has no template, and may have any number of reductions.
+fn write_steps<T: Tables, E>(
+  tables: T,
+  lexicon: Lexicon,
+  edit stack: Stack,
+  piece: Piece,
+  at: Int,
+  add: fn([u8]) fails E,
+) fails E | Malformed {
+  hint.no_inline()
+  stack.undo()
+  place = piece.places[at]
+  var left = copy piece.splitter.spellings[place.shape]
+  for terminal in piece.splitter.book.terminals(piece.phrases[at]) {
+    _ = stack.feed(tables, terminal, rule => add(reduction_line(rule)))
+    is_in_shape = place.shape != lone_token and is_spelled_out(terminal)
+    (start, end) = if is_in_shape { left.pop() } else { (0, place.size) }
+    add(shift_line(lexicon, terminal, piece.text[place.start + start..place.start + end]))
+  }
+}
