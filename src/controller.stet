@@ -2,14 +2,13 @@
 must only panic explicitly
 
 import ./lexicon { Lexicon }
-import ./memo { Memo, Parsed }
+import ./memo { Parsed }
 import ./parser { Stack }
-import ./phrases { Phrase, Place, Splitter }
 import ./sections { Malformed }
+import ./shortcut { Shortcut }
 import ./tables { Tables }
 import ./terminals { Builtin }
 import ./tokeniser { Token, Tokeniser }
-import ./trace { Tracer }
 import ./wording { describe, one_of, reduction_line, shift_line, title }
 
 // `message` begins with the token's line and column.
@@ -38,15 +37,10 @@ fn total(count: Int, more: Int) -> Int { count.checked_add(more) else panic("no 
 //
 // It parses by phrases where it can, and by tokens wherever that stops. So it's always the parser
 // itself that rejects a job, or accepts it.
-pub type Controller { is_traced: Bool, progress: Progress, shortcut: Shortcut? = none }
-
-// A short job doesn't need these, so they're made for the first piece.
-data Shortcut {
-  splitter: Splitter,
-  tracer: Tracer?,
-  memo: Memo = Memo(),
-  phrases: List<Phrase> = [],
-  places: List<Place> = [],
+pub type Controller {
+  is_traced: Bool,
+  progress: Progress,
+  by_phrases: Shortcut? = none,  // A short job never needs one.
 }
 
 pub fn Controller.new(is_traced: Bool, take progress: Progress = Progress {}) -> Controller {
@@ -64,50 +58,20 @@ pub fn Controller.parse_lines<T: Tables, E>(
   lines: [u8],
   add: fn([u8]) fails E,
 ) fails E | Malformed | Rejection {
-  suits_phrases = lines.size <= max_size_by_phrases
-    and lexicon.terminal_count() <= phrases.max_terminals
-    and @progress.ahead == 0
-  if suits_phrases and @parse_phrases(tables, lexicon, lines, add) { return }
-  @parse_tokens(tables, lexicon, lines, is_last: false, add)
-}
-
-// Returns false if it stopped before the end of the lines.
-fn Controller.parse_phrases<T: Tables, E>(
-  edit self,
-  tables: T,
-  lexicon: Lexicon,
-  lines: [u8],
-  add: fn([u8]) fails E,
-) -> Bool fails E | Malformed {
-  require lexicon.terminal_count() <= phrases.max_terminals
-
-  if @shortcut is none {
-    @shortcut = Shortcut {
-      splitter: Splitter(lexicon),
-      tracer: if @is_traced { Tracer() } else { none },
+  if shortcut.suits(lexicon) and lines.size <= max_size_by_phrases and @progress.ahead == 0 {
+    if @by_phrases is none { @by_phrases = Shortcut(lexicon, @is_traced) }
+    edit by_phrases = @by_phrases else panic("it was just made")
+    by_phrases.split(lexicon, lines)
+    parsed = if @is_traced {
+      by_phrases.trace(tables, lexicon, lines, edit @progress.stack, add)
+    } else {
+      by_phrases.parse(tables, edit @progress.stack)
     }
+
+    if @progress.advance(parsed, by_phrases.line_count) { return }
   }
 
-  edit shortcut = @shortcut else panic("it was just made")
-  edit splitter = shortcut.splitter
-  edit found = shortcut.phrases
-  found.clear()
-  if edit shortcut.tracer is some(tracer) {
-    edit places = shortcut.places
-    places.clear()
-    line_count = splitter.split(lexicon, lines, (phrase, place) => {
-      found.push(phrase)
-      places.push(place)
-    })
-
-    piece = trace.Piece { text: lines, phrases: found, places, splitter }
-    parsed = tracer.parse(tables, lexicon, edit shortcut.memo, edit @progress.stack, piece, add)
-    return @progress.advance(parsed, line_count)
-  }
-
-  line_count = splitter.split(lexicon, lines, (phrase, _) => found.push(phrase))
-  parsed = shortcut.memo.parse(tables, splitter.book, edit @progress.stack, found, phrase => phrase)
-  @progress.advance(parsed, line_count)
+  @parse_tokens(tables, lexicon, lines, is_last: false, add)
 }
 
 // Parses the rest of the job, and returns a summary if it's accepted.

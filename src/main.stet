@@ -13,6 +13,7 @@ import ./lexicon { Lexicon }
 import ./lexicon_writer
 import ./notation
 import ./packer
+import ./relay
 import ./seal
 import ./sections
 import ./skim
@@ -109,6 +110,7 @@ fn pack(grammar_file: cli.File, image_file: cli.File) {
 
 fn run_packed(image_file: cli.File, job: cli.FileOrDash, options: Run) {
   // The job isn't even opened until the image has passed its checks.
+  claim before io.reader_or_stdin(_) { image.open returned _ }
   claim before io.open(_) { image.open returned _ }
   claim before io.open_stdin() { image.open returned _ }
   claim before io.stdin() { image.open returned _ }
@@ -162,12 +164,14 @@ fn open_job<T: Tables>(
   name: cli.FileOrDash,
   options: Run,
 ) -> (io.Reader, Progress) {
+  if options.trace {
+    return relay.print_trace(tables, words, io.reader_or_stdin(name.path()))
+  }
+
   opened = if name.path() is some(path) { io.open(path) } else { io.open_stdin() }
   some(file) = take opened else return (io.stdin(), Progress {})
   stat = file.stat()
-  if options.trace or stat.kind != :file or stat.size < min_size_to_skim {
-    return (file.into_reader(), Progress {})
-  }
+  if stat.kind != :file or stat.size < min_size_to_skim { return (file.into_reader(), Progress {}) }
 
   reached = skim.skim(tables, words, file, stat.size)
   (file.into_reader(at: reached.offset), reached.progress)

@@ -39,16 +39,14 @@ pub fn Memo.new() -> Memo { Memo {} }
 pub data Parsed { tokens: Int, reductions: Int, is_whole: Bool }
 
 // Parses phrases, and returns what that took. It stops before one that the parser can't get past.
-// `in_book` gives each one's number in the book.
 pub inline fn Memo.parse<T: Tables>(
   edit self,
   tables: T,
   book: Phrasebook,
   edit stack: Stack,
   found: [Phrase],
-  in_book: fn(Phrase) -> Phrase,
 ) -> Parsed {
-  @parse_watched(tables, book, edit stack, found, in_book, (_, _, edit _stack) => {})
+  @parse_watched(tables, book, edit stack, found, (_, _, edit _stack) => {})
 }
 
 // How a phrase was parsed. A move has its slot until another is learned that `is_first`.
@@ -62,7 +60,6 @@ pub inline fn Memo.parse_watched<T: Tables, E>(
   book: Phrasebook,
   edit stack: Stack,
   found: [Phrase],
-  in_book: fn(Phrase) -> Phrase,
   watch: fn(Int, Event, edit Stack) fails E,
 ) -> Parsed fails E {
   if @is_full() { self = Memo {} }
@@ -70,7 +67,7 @@ pub inline fn Memo.parse_watched<T: Tables, E>(
   loop {
     moves = @moves[..slot_count]
     while at < found.size {
-      (slot, move) = look_up(moves, window, in_book(found[at])) else break
+      (slot, move) = look_up(moves, window, found[at]) else break
       watch(at, :recalled(slot), edit stack)
       window = move.to
       tokens += move.tokens
@@ -78,7 +75,7 @@ pub inline fn Memo.parse_watched<T: Tables, E>(
       at += 1
     }
 
-    phrase = in_book(found.get(at) else break)
+    phrase = found.get(at) else break
     worked = @work_out(tables, book, edit stack, window, phrase) else break
     watch(at, worked.event, edit stack)
     window = worked.to

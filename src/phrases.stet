@@ -15,7 +15,7 @@ pub type Phrase = u16
 
 // These bound the memory that's used. Past them, text is split a token at a time.
 const max_shapes = 1 << 14
-pub const max_new_phrases = 1 << 13
+const max_new_phrases = 1 << 13
 
 // A lexicon with more terminals than this leaves too few numbers for its phrases.
 pub const max_terminals = 1 << 15

@@ -125,8 +125,8 @@ data Parsing {
 }
 
 // Fails with how far it got, if that isn't the piece's end.
-fn Parsing.add<T: Tables>(edit self, tables: T, next: Piece?) fails Reached {
-  piece = next else fail @reached
+fn Parsing.add<T: Tables>(edit self, tables: T, take next: Piece?) fails Reached {
+  var piece = take next else fail @reached
 
   // Its start is wrong if the file has changed, and its phrases if a core took two pieces at once.
   if piece.start != @reached.offset or piece.first_new != @in_book[piece.worker].size {
@@ -136,8 +136,9 @@ fn Parsing.add<T: Tables>(edit self, tables: T, next: Piece?) fails Reached {
   for terminals in piece.new_phrases { @in_book[piece.worker].push(@book.number(terminals)) }
 
   in_book = @in_book[piece.worker][..]
+  for edit phrase in piece.phrases { phrase = in_book[phrase] }
   edit progress = @reached.progress
-  parsed = @memo.parse(tables, @book, edit progress.stack, piece.phrases, phrase => in_book[phrase])
+  parsed = @memo.parse(tables, @book, edit progress.stack, piece.phrases)
   if not progress.advance(parsed, piece.line_count) { fail @reached }
   @reached.offset = piece.end
 }

@@ -10,7 +10,7 @@ import ./plain_parser
 
 with Fs, Disk, FileInfo, FileControl = FakeDisk.new()
 
-const blocks = """
+pub const blocks = """
   job : %empty | job NEWLINE | job statement NEWLINE ;
   statement : "cut" numbers | NAME STRING | "if" NAME NEWLINE job "end" ;
   numbers : NUMBER | numbers NUMBER ;
@@ -33,7 +33,7 @@ fn skimmed(job: Str) -> Int {
   reached.offset
 }
 
-fn any_job(edit rng: Rng, line_count: Int) -> Text {
+pub fn any_job(edit rng: Rng, line_count: Int) -> Text {
   var job = "", depth = 0
   for _ in 0..line_count {
     match rng.below(6) {

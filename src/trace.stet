@@ -23,12 +23,15 @@ const flush_size = 16 << 10
 
 // A template is a run of `parts`, each of which is a 32-bit size and then that much text. The first
 // `size` bytes of `out` are yet to be passed on, and it has room for any one move after a flush.
-pub type Tracer {
+type Writer {
   templates: List<Size> = List.filled(memo.slot_count, 0),  // where each starts, by its move's slot
   parts: List<u8> = [],
   out: List<u8> = [],
   size: Size = 0,
 }
+
+// The memo is its own, since it has to see every move that one learns.
+pub type Tracer { moves: Memo = Memo(), writer: Writer = Writer {} }
 
 pub fn Tracer.new() -> Tracer { Tracer {} }
 
@@ -37,21 +40,20 @@ pub simd fn Tracer.parse<T: Tables, E>(
   edit self,
   tables: T,
   lexicon: Lexicon,
-  edit moves: Memo,
   edit stack: Stack,
   piece: Piece,
   add: fn([u8]) fails E,
 ) -> Parsed fails E | Malformed {
-  parsed = moves.parse_watched(
+  edit writer = @writer
+  parsed = @moves.parse_watched(
     tables,
     piece.splitter.book,
     edit stack,
     piece.phrases,
-    phrase => phrase,
     (at, event, edit moved) => {
       if event is :learned(slot, is_first) {
-        @parts.truncate(if is_first { 0 } else { @parts.size - block })
-        @add_template(
+        writer.parts.truncate(if is_first { 0 } else { writer.parts.size - block })
+        writer.add_template(
           tables,
           lexicon,
           edit moved,
@@ -61,21 +63,21 @@ pub simd fn Tracer.parse<T: Tables, E>(
       }
 
       match event {
-        :recalled(slot) | :learned(slot, _) => @write_move(piece, at, slot, add)
+        :recalled(slot) | :learned(slot, _) => writer.write_move(piece, at, slot, add)
         :forgotten => {
-          @flush(add)
+          writer.flush(add)
           write_steps(tables, lexicon, edit moved, piece, at, add)
         }
       }
     },
   )
 
-  @flush(add)
+  writer.flush(add)
   parsed
 }
 
 // Makes the last move again, to see its steps.
-fn Tracer.add_template<T: Tables>(
+fn Writer.add_template<T: Tables>(
   edit self,
   tables: T,
   lexicon: Lexicon,
@@ -101,7 +103,7 @@ fn Tracer.add_template<T: Tables>(
   @out.grow_to(flush_size + @parts.size - @templates[slot] + phrases.width, 0)
 }
 
-inline fn Tracer.write_move<E>(edit self, piece: Piece, at: Int, slot: u16, add: fn([u8]) fails E)
+inline fn Writer.write_move<E>(edit self, piece: Piece, at: Int, slot: u16, add: fn([u8]) fails E)
     fails E {
   place = piece.places[at]
   var left = copy piece.splitter.spellings[place.shape], from = @templates[slot], to = @size
@@ -140,7 +142,7 @@ inline fn copy_part(parts: [u8], at: Size, edit out: [u8], to: Size) -> (Size, S
 }
 
 // This can be of any size, and may not be safe to show. Returns where `out` then ends.
-fn Tracer.write_lone_spelling<E>(edit self, spelling: [u8], to: Size, add: fn([u8]) fails E) -> Size
+fn Writer.write_lone_spelling<E>(edit self, spelling: [u8], to: Size, add: fn([u8]) fails E) -> Size
     fails E {
   if spelling.size <= phrases.width and not spelling.starts_with("\"") {
     @out[to..][..spelling.size].copy_from(spelling)
@@ -152,7 +154,7 @@ fn Tracer.write_lone_spelling<E>(edit self, spelling: [u8], to: Size, add: fn([u
   0
 }
 
-fn Tracer.flush<E>(edit self, add: fn([u8]) fails E) fails E {
+fn Writer.flush<E>(edit self, add: fn([u8]) fails E) fails E {
   if @size > 0 { add(@out[..replace(edit @size, 0)]) }
 }
 

@@ -27,6 +27,12 @@ cat wrong.job | lathe run lathe.image - 2> pipe.err || true
 cmp file.err pipe.err
 grep -q '^-:1980010:11: found "on", but expected "flood"' file.err
 
+# So is a trace, which is too long to keep.
+lathe run lathe.image long.job --trace | cksum > packed.out
+lathe full "$examples/lathe.grammar" long.job --trace | cksum > full.out
+cmp packed.out full.out
+test "$(lathe run lathe.image wrong.job --trace 2> err | grep -c '^shift')" = 14453992
+
 # A million open parentheses, and then the end of the job.
 awk 'BEGIN { printf "job \"deep\"\nbegin\nlet a = "; for (i = 0; i < 1000000; i++) printf "(" }' > deep.job
 code=0

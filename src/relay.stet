@@ -1,0 +1,117 @@
+// Prints as much of a long job's trace as it can on several cores, so that the writing never waits.
+//
+// The cores take turns to read a piece and parse it with no trace, which is quick. Each then goes
+// over its own piece again from a copy of the stack. It all stops at anything that needs more care,
+// such as a mistake or the end of the job, and the controller carries on from there.
+import cores
+import io
+import ./controller { Progress }
+import ./lexicon { Lexicon }
+import ./parser { Stack }
+import ./shortcut { Shortcut }
+import ./tables { Tables }
+
+// One core writes, and the others can keep it busy.
+const max_cores = 4
+
+// A trace is printed in whole blocks, since a file is written fastest that way.
+pub data Sizes { piece: Size = 32 << 10, block: Size = 32 << 10 }
+
+// Each piece has its own copy of the stack, and its whole trace is kept until it's printed.
+const max_depth = 4096
+const max_reductions_per_byte = 8
+
+// Returns the rest of the job, and the progress up to there.
+pub fn print_trace<T: Tables>(
+  tables: T,
+  lexicon: Lexicon,
+  take job: io.Reader,
+  sizes: Sizes = Sizes {},
+) -> (io.Reader, Progress) {
+  if not shortcut.suits(lexicon) or job.fill(sizes.piece) < sizes.piece {
+    return (job, Progress {})
+  }
+
+  cores.at_most(max_cores)
+  with Idle = Spares {} {
+    (unprinted, source) = cores.fold_stream(
+      Source { job },
+      (edit source) => source.next(tables, lexicon, sizes.piece),
+      :in_order,
+      List<u8>(),
+      (take piece) => trace_of(tables, lexicon, piece),
+      (edit unprinted, take trace) => {
+        print_blocks(edit unprinted, trace, sizes.block)
+        Idle.give_back_buffer(trace)
+      },
+    )
+
+    io.with_stdout(add => add(unprinted))
+    Source { job: rest, progress } = take source
+    (rest, progress)
+  }
+}
+
+type Source { job: io.Reader, progress: Progress = Progress {} }
+
+// `worker` has split the lines, and `stack` is as it was before them.
+data Piece { lines: List<u8>, worker: Shortcut, stack: Stack }
+
+fn Source.next<T: Tables>(edit self, tables: T, lexicon: Lexicon, size: Size) -> Piece? {
+  if @progress.stack.states.size > max_depth or @job.fill(size) < size { return none }
+  lines = @job.buffered()[..try @job.buffered()[..size].find_last('\n') + 1].list()
+  var worker = Idle.borrow_worker(ThisCore.me()) else Shortcut(lexicon, is_traced: true)
+  worker.split(lexicon, lines)
+
+  var stack = copy @progress.stack
+  parsed = worker.parse(tables, edit stack)
+  if not parsed.is_whole or parsed.reductions > max_reductions_per_byte * size { return none }
+  _ = @progress.advance(parsed, worker.line_count)
+  @job.skip(lines.size)
+  Piece { lines, worker, stack: replace(edit @progress.stack, stack) }
+}
+
+fn trace_of<T: Tables>(tables: T, lexicon: Lexicon, take piece: Piece) -> List<u8> {
+  var trace = Idle.borrow_buffer()
+  _ = piece.worker.trace(
+    tables,
+    lexicon,
+    piece.lines,
+    edit piece.stack,
+    bytes => trace.extend(bytes),
+  )
+  Idle.give_back_worker(ThisCore.me(), piece.worker)
+  trace
+}
+
+// Prints as many whole blocks as the two texts make, and leaves the rest in the first.
+fn print_blocks(edit unprinted: List<u8>, trace: [u8], block: Size) {
+  head = trace.first_items(block - unprinted.size)
+  unprinted.extend(head)
+  if unprinted.size < block { return }
+
+  end = trace.size - (trace.size - head.size) % block
+  io.with_stdout(add => {
+    add(unprinted)
+    add(trace[head.size..end])
+  })
+
+  unprinted.clear()
+  unprinted.extend(trace[end..])
+}
+
+locked port Idle = Spares { borrow_worker, give_back_worker, borrow_buffer, give_back_buffer }
+
+// Each core keeps to its own worker, which is then in its caches.
+type Spares { workers: [Shortcut?; max_cores] = [none; max_cores], buffers: List<List<u8>> = [] }
+
+fn Spares.borrow_worker(edit self, core: Int) -> Shortcut? { @workers[core].take() }
+
+fn Spares.give_back_worker(edit self, core: Int, take worker: Shortcut) { @workers[core] = worker }
+
+fn Spares.borrow_buffer(edit self) -> List<u8> { @buffers.pop() else [] }
+
+fn Spares.give_back_buffer(edit self, take buffer: List<u8>) {
+  buffer.clear()
+  @buffers.push(buffer)
+}
