@@ -9,7 +9,7 @@ import ./shortcut { Shortcut }
 import ./tables { Tables }
 import ./terminals { Builtin }
 import ./tokeniser { Token, Tokeniser }
-import ./wording { describe, one_of, reduction_line, shift_line, title }
+import ./wording { Lines, describe, one_of, title }
 
 // `message` begins with the token's line and column.
 pub data Rejection { message: Text }
@@ -97,7 +97,7 @@ fn Controller.parse_tokens<T: Tables, E>(
 ) fails E | Malformed | Rejection {
   edit progress = @progress
   is_traced = @is_traced
-  var tokeniser = Tokeniser(lexicon, text), reductions = progress.reductions
+  var tokeniser = Tokeniser(lexicon, text), reductions = progress.reductions, trace = Lines {}
   loop {
     token = tokeniser.next()
     if token.terminal == Int(Builtin.end) and not is_last { break }
@@ -109,20 +109,30 @@ fn Controller.parse_tokens<T: Tables, E>(
     progress.stack.mark()
     fate = progress.stack.feed(tables, token.terminal, rule => {
       reductions += 1
-      if is_traced { add(reduction_line(rule)) }
-    })
-
-    match fate {
-      :shifted => if is_traced {
-        add(shift_line(lexicon, token.terminal, spelling(text, token)))
+      if is_traced {
+        trace.reduce(rule)
+        trace.flush_if_long(add)
       }
-      :accepted => break
-      :rejected => fail rejection(tables, lexicon, text, token, edit progress)
+    }) catch e {
+      trace.flush(add)
+      fail e
+    }
+
+    if fate != :shifted {
+      trace.flush(add)
+      if fate == :accepted { break }
+      fail rejection(tables, lexicon, text, token, edit progress)
+    }
+
+    if is_traced {
+      trace.shift(lexicon, token.terminal, spelling(text, token))
+      trace.flush_if_long(add)
     }
 
     progress.tokens += 1
   }
 
+  trace.flush(add)
   progress.reductions = reductions
   progress.lines = lines_after(progress.lines, text)
 }

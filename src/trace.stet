@@ -10,16 +10,13 @@ import ./phrases { Phrase, Place, Spellings, Splitter, is_spelled_out, lone_toke
 import ./section_writer { put_bytes }
 import ./sections { Malformed }
 import ./tables { Tables }
-import ./wording { reduction_line, shift_line }
+import ./wording { Lines, flush_size }
 
 // Some lines, as the splitter found them.
 pub data Piece { text: [u8], phrases: [Phrase], places: [Place], splitter: read Splitter }
 
 // Text is copied in whole blocks of this size, so each buffer has one to spare.
 const block = 128
-
-// Output is passed on once there's this much, while it's still in the nearest cache.
-const flush_size = 16 << 10
 
 // A template is a run of `parts`, each of which is a 32-bit size and then that much text. The first
 // `size` bytes of `out` are yet to be passed on, and it has room for any one move after a flush.
@@ -28,6 +25,7 @@ type Writer {
   parts: List<u8> = [],
   out: List<u8> = [],
   size: Size = 0,
+  scratch: Lines = Lines {},
 }
 
 // The memo is its own, since it has to see every move that one learns.
@@ -66,7 +64,7 @@ pub simd fn Tracer.parse<T: Tables, E>(
         :recalled(slot) | :learned(slot, _) => writer.write_move(piece, at, slot, add)
         :forgotten => {
           writer.flush(add)
-          write_steps(tables, lexicon, edit moved, piece, at, add)
+          writer.write_steps(tables, lexicon, edit moved, piece, at, add)
         }
       }
     },
@@ -88,17 +86,19 @@ fn Writer.add_template<T: Tables>(
   hint.no_inline()
   stack.undo()
   @templates[slot] = @parts.size
-  var part = ""
+  edit part = @scratch
   for terminal in terminals {
-    _ = stack.feed(tables, terminal, rule => part.add(reduction_line(rule)))
-    part.add(shift_line(lexicon, terminal, ""))
+    _ = stack.feed(tables, terminal, rule => part.reduce(rule))
+    part.shift(lexicon, terminal, "")
     if is_spelled_out(terminal) {
-      _ = part.pop()  // The spelling goes before the line break.
-      put_bytes(edit @parts, replace(edit part, "\n"))
+      // The spelling goes before the line break.
+      put_bytes(edit @parts, part.bytes[..part.bytes.size - 1])
+      part.bytes.remove_range(0, part.bytes.size - 1)
     }
   }
 
-  put_bytes(edit @parts, part)
+  put_bytes(edit @parts, part.bytes)
+  part.bytes.clear()
   @parts.grow_by(block, 0)
   @out.grow_to(flush_size + @parts.size - @templates[slot] + phrases.width, 0)
 }
@@ -159,7 +159,8 @@ fn Writer.flush<E>(edit self, add: fn([u8]) fails E) fails E {
 }
 
 // Makes the last move again. It has no template, and may have any number of reductions.
-fn write_steps<T: Tables, E>(
+fn Writer.write_steps<T: Tables, E>(
+  edit self,
   tables: T,
   lexicon: Lexicon,
   edit stack: Stack,
@@ -172,9 +173,15 @@ fn write_steps<T: Tables, E>(
   place = piece.places[at]
   var left = copy piece.splitter.spellings[place.shape]
   for terminal in piece.splitter.book.terminals(piece.phrases[at]) {
-    _ = stack.feed(tables, terminal, rule => add(reduction_line(rule)))
+    _ = stack.feed(tables, terminal, rule => {
+      @scratch.reduce(rule)
+      @scratch.flush_if_long(add)
+    })
+
     is_in_shape = place.shape != lone_token and is_spelled_out(terminal)
     (start, end) = if is_in_shape { left.pop() } else { (0, place.size) }
-    add(shift_line(lexicon, terminal, piece.text[place.start + start..place.start + end]))
+    @scratch.shift(lexicon, terminal, piece.text[place.start + start..place.start + end])
   }
+
+  @scratch.flush(add)
 }

@@ -6,10 +6,46 @@ import printf
 import ./lexicon { Lexicon }
 import ./terminals { Builtin }
 
-pub fn reduction_line(rule: u32) -> Text { "reduce {rule}\n" }
+// A trace is passed on once there's this much of it, while it's still in the nearest cache.
+pub const flush_size = 16 << 10
 
-pub fn shift_line(lexicon: Lexicon, terminal: u32, spelling: [u8]) -> Text {
-  "shift {describe(lexicon, terminal, spelling)}\n"
+// Lines of a trace that haven't been passed on yet.
+pub data Lines { bytes: List<u8> = [] }
+
+pub fn Lines.reduce(edit self, rule: u32) {
+  @bytes.extend("reduce ")
+  @bytes.extend_number(rule, 10)
+  @bytes.push('\n')
+}
+
+// Shows the token as `describe` does.
+pub fn Lines.shift(edit self, lexicon: Lexicon, terminal: u32, spelling: [u8]) {
+  @bytes.extend("shift ")
+  match Builtin.all.get(terminal) {
+    none => {
+      @bytes.push('"')
+      @bytes.extend(literal(lexicon, terminal))
+      @bytes.push('"')
+    }
+    some(:newline) => @bytes.extend(Builtin.newline.title)
+    some(builtin) if builtin is :name | :number => {
+      @bytes.extend(builtin.title)
+      @bytes.push(' ')
+      @bytes.extend(spelling)
+    }
+    some(_) => @bytes.extend(describe(lexicon, terminal, spelling))
+  }
+
+  @bytes.push('\n')
+}
+
+pub inline fn Lines.flush_if_long<E>(edit self, add: fn([u8]) fails E) fails E {
+  if @bytes.size >= flush_size { @flush(add) }
+}
+
+pub fn Lines.flush<E>(edit self, add: fn([u8]) fails E) fails E {
+  if not @bytes.is_empty() { add(@bytes) }
+  @bytes.clear()
 }
 
 pub fn describe(lexicon: Lexicon, terminal: u32, bytes: [u8]) -> Text {
@@ -29,8 +65,11 @@ pub fn safe_to_show(spelling: [u8]) -> Text { printf.replace_control_chars(spell
 // Returns a terminal as a grammar writes it.
 pub fn title(lexicon: Lexicon, terminal: u32) -> Text {
   if Builtin.all.get(terminal) is some(builtin) { return builtin.title }
-  spelling = lexicon.spelling(terminal) else panic("every terminal comes from the lexicon")
-  "\"{spelling.utf8_lossy()}\""
+  "\"{literal(lexicon, terminal).utf8_lossy()}\""
+}
+
+fn literal(lexicon: Lexicon, terminal: u32) -> [u8] {
+  lexicon.spelling(terminal) else panic("every terminal comes from the lexicon")
 }
 
 pub fn one_of(choices: [Text]) -> Text {
