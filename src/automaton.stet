@@ -1,5 +1,6 @@
 // A grammar's LR(0) automaton, whose states become the rows of its tables.
 import ./grammar { Grammar, Symbol, start_rule }
+import ./interner { Interner }
 import ./lists { Lists }
 import ./sparse_sets
 
@@ -36,6 +37,14 @@ pub fn build(grammar: Grammar) -> Automaton {
 
   // By symbol, the items that have just moved over it, and then the state that they make.
   var moved = List.filled(symbol_count, List<u32>()), targets = List.filled(symbol_count, u32(0))
+
+  // Most grammars have fewer states than items, and a few transitions for each item.
+  item_count = items.rules.size
+  automaton.shifts.reserve(item_count, 4 * item_count)
+  automaton.gotos.reserve(item_count, item_count)
+  automaton.finished.reserve(item_count, item_count)
+  automaton.kernels.reserve(item_count, 4 * item_count)
+
   _ = numbering.state_of([items.first_of[start_rule]], edit automaton.kernels)
   var state = 0
   while state < automaton.state_count() {
@@ -100,6 +109,9 @@ data Items {
 
 fn Items.new(grammar: Grammar) -> Items {
   var items = Items {}
+  count = grammar.rules.sum(rule => rule.right.size + 1)
+  items.next_symbols.reserve(count)
+  items.rules.reserve(count)
   for number, rule in grammar.rules {
     items.first_of.push(u32(items.rules.size))
     for symbol in rule.right { items.next_symbols.push(u32(symbol)) }
@@ -141,7 +153,11 @@ inline fn Closure.fill(edit self, all: Items, kernel: [u32]) {
 }
 
 // Finds states by their kernels. Most have one item, and so need no hashing.
-type Numbering { by_item: List<u32?>, by_kernel: Map<List<u32>, u32> = Map() }
+type Numbering {
+  by_item: List<u32?>,
+  longer: Interner<u32> = Interner(),
+  by_longer: List<u32> = [],
+}
 
 fn Numbering.new(items: Items) -> Numbering {
   Numbering { by_item: List.filled(items.rules.size, none) }
@@ -149,7 +165,12 @@ fn Numbering.new(items: Items) -> Numbering {
 
 // Adds the kernel to `kernels` if it's new.
 inline fn Numbering.state_of(edit self, kernel: [u32], edit kernels: Lists<u32>) -> u32 {
-  [item] = kernel else return @by_kernel.get_or_insert_by(kernel, () => kernels.add(kernel))
+  [item] = kernel else {
+    number = @longer.number(kernel, item => item)
+    if number == @by_longer.size { @by_longer.push(kernels.add(kernel)) }
+    return @by_longer[number]
+  }
+
   if @by_item[item] is some(state) { return state }
   kernels.push(item)
   state = kernels.end_list()

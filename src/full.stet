@@ -63,6 +63,7 @@ pub fn build(grammar: Grammar, machine: Automaton) -> FullTables fails Conflicts
   found = lookaheads.find(grammar, machine)
   var cells = Lists<Cell>(), conflicts = List<Conflict>()
   var terminals = sparse_sets.Builder(grammar.terminal_count())
+  cells.reserve(machine.state_count(), machine.shifts.items.size * 5 / 4)
   sole_reductions = List.filled_by(machine.state_count(), state => {
     sole = sole_reduction(machine, found, state)
     if sole is not none or machine.finished.at(state).is_empty() {

@@ -7,6 +7,7 @@ pub type Interner<T> { pub readonly lists: Lists<T> = Lists(), slots: List<Slot>
 data Slot { hash: u32, number: u32 }
 
 const no_number = u32.max_value()
+const multiplier: u64 = 0x9e37_79b9_7f4a_7c15
 
 fn free_slots(count: Size) -> List<Slot> { List.filled(count, Slot { hash: 0, number: no_number }) }
 
@@ -23,7 +24,7 @@ pub inline fn Interner.number<T: Plain + Equal>(edit self, list: [T], bits: fn(T
     mixed = (mixed.rotate_left(23) ^ bits(item)) *% 0x9e37_79b9_7f4a_7c15
   }
 
-  hash = u32(mixed >> 32)
+  hash = u32((mixed *% multiplier) >> 32)
 
   var at = hash & (@slots.size - 1)
   while @slots[at].number != no_number {

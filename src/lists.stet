@@ -4,6 +4,12 @@ pub type Lists<T> { pub readonly items: List<T> = [], starts: List<u32> = [0] }
 
 pub fn Lists.new<T>() -> Lists<T> { Lists {} }
 
+// Room that's never used costs nothing, whereas growing copies what's there into new pages.
+pub fn Lists.reserve<T>(edit self, lists: Int, items: Int) {
+  @starts.reserve(lists)
+  @items.reserve(items)
+}
+
 // Counts the lists that have been ended.
 pub inline fn Lists.size<T>(self) -> Int { @starts.size - 1 }
 

@@ -20,19 +20,48 @@ const just_end: u32 = 1
 
 pub fn find(grammar: Grammar, machine: Automaton) -> Lookaheads {
   var sets = Lists<Word>(), union = Builder(grammar.terminal_count())
+  sets.reserve(machine.state_count(), 2 * machine.state_count())
   sets.end_list()
   sets.add([Word { index: 0, bits: u64(1) << Int(Builtin.end) }])
 
   nullable = analysis.nullable_symbols(grammar)
   readable = read_sets(grammar, machine, nullable, edit sets, edit union)
-  goto_count = machine.gotos.items.size
-  var own = machine.gotos.items.map(goto => readable[goto.target])
-  own.grow_by(machine.finished.items.size, empty_set)
-  own[goto_count + finished_at(machine, final_state(grammar, machine), start_rule)] = just_end
+  (includes, lookbacks) = follow_rules(grammar, machine, nullable)
+  own = machine.gotos.items.map(goto => readable[goto.target])
+  follows = gather(includes.reversed(), own, edit sets, edit union)
 
-  var numbers = gather(flows(grammar, machine, nullable).reversed(), own, edit sets, edit union)
-  Lookaheads { sets, numbers: numbers.split_off(goto_count) }
+  // Sort the gotos' sets by the finished rules that they're for.
+  var ends = List.filled(machine.finished.items.size, u32(0)), total = u32(0)
+  for finished in lookbacks.items { ends[finished] += 1 }
+  for edit end in ends { total += replace(edit end, total) }
+  var sorted = List.filled(total, empty_set)
+  for goto, set in follows {
+    for finished in lookbacks.at(goto) {
+      sorted[ends[finished]] = set
+      ends[finished] += 1
+    }
+  }
+
+  // The rules of one nonterminal mostly have the same sets, which are then only joined once.
+  var joined = List.filled(grammar.symbol_count(), Joined {})
+  var numbers = List.filled_by(ends.size, finished => {
+    (start, end) = (ends.get(finished - 1) else 0, ends[finished])
+    edit last = joined[grammar.rules[machine.finished.items[finished]].left]
+    if sorted[start..end] != sorted[last.start..last.end] {
+      var join = Join {}
+      for set in sorted[start..end] { join.add(set, sets, edit union) }
+      last = Joined { start, end, set: join.finish(edit sets, edit union) }
+    }
+
+    last.set
+  })
+
+  numbers[finished_at(machine, final_state(grammar, machine), start_rule)] = just_end
+  Lookaheads { sets, numbers }
 }
+
+// A run of set numbers, and the number of their union.
+data Joined { start: u32 = 0, end: u32 = 0, set: u32 = empty_set }
 
 // The state that has read a whole job.
 fn final_state(grammar: Grammar, machine: Automaton) -> u32 {
@@ -75,64 +104,91 @@ fn read_sets(
   gather(reads, shifted, edit sets, edit union)
 }
 
-// Returns a graph of the gotos and then the finished rules. An edge leads from a goto to each one
-// that whatever follows it can also follow. They're found by following each of its nonterminal's
-// rules to the state that reduces it.
-fn flows(grammar: Grammar, machine: Automaton, nullable: [Bool]) -> Graph {
-  (shifts, gotos) = (machine.shifts.items[..], machine.gotos.items[..])
-  last_needed = grammar.rules.map(rule => {
-    rule.right.find_last_where(symbol => not nullable[symbol]) else 0
-  })
+// Follows each rule from each goto on its left side, to the state that reduces it. Returns a graph
+// from each goto to those that can end its rules, and for each goto the finished rules it reaches.
+fn follow_rules(grammar: Grammar, machine: Automaton, nullable: [Bool]) -> (Graph, Lists<u32>) {
+  var edges = Graph.new(), lookbacks = Lists<u32>(), paths = last_paths(grammar, nullable)
+  all_gotos = machine.gotos.items
+  lookbacks.reserve(all_gotos.size, all_gotos.sum(goto => grammar.rules_of[goto.symbol].size))
 
-  // By symbol, where the origin's transition is in `shifts` or `gotos`.
-  var edges = Graph.new(), first_steps = List.filled(grammar.symbol_count(), u32(0))
+  // By symbol, the origin's transition on it.
+  var first_steps = List.filled(grammar.symbol_count(), Step {})
   for origin in 0..machine.state_count() {
-    if machine.gotos.at(origin).is_empty() { continue }
-    for at, shift in machine.shifts.at(origin) {
-      first_steps[shift.symbol] = u32(machine.shifts.start_of(origin) + at)
+    gotos = machine.gotos.at(origin)
+    if gotos.is_empty() { continue }
+    for shift in machine.shifts.at(origin) { first_steps[shift.symbol].target = shift.target }
+    for at, goto in gotos {
+      first_steps[goto.symbol] = Step {
+        target: goto.target,
+        goto: u32(machine.gotos.start_of(origin) + at),
+      }
     }
 
-    for at, goto in machine.gotos.at(origin) {
-      first_steps[goto.symbol] = u32(machine.gotos.start_of(origin) + at)
-    }
-
-    for goto in machine.gotos.at(origin) {
+    for goto in gotos {
       for rule in grammar.rules_of[goto.symbol] {
-        var state = u32(origin)
-        for at, symbol in grammar.rules[rule].right {
-          if grammar.is_terminal(symbol) {
+        edit path = paths.steps[paths.starts[rule]..paths.starts[rule + 1]]
+        var state = u32(origin), is_known = false
+        for at, edit known in path {
+          if not is_known {
             step = if at == 0 {
-              Int(first_steps[symbol])
+              first_steps[known.symbol]
             } else {
-              step_on(machine.shifts, state, symbol)
+              step_on(grammar, machine, state, known.symbol)
             }
 
-            state = shifts[step].target
-          } else {
-            step = if at == 0 {
-              Int(first_steps[symbol])
-            } else {
-              step_on(machine.gotos, state, symbol)
-            }
-
-            if at >= last_needed[rule] { edges.add(step) }
-            state = gotos[step].target
+            is_known = step.target == known.step.target
+            known.step = step
+            state = step.target
           }
+
+          if known.can_end_rule { edges.add(known.step.goto) }
         }
 
-        edges.add(gotos.size + finished_at(machine, state, rule))
+        if not is_known {
+          paths.finished[rule] = u32(finished_at(machine, state, rule))
+        }
+
+        lookbacks.push(paths.finished[rule])
       }
 
       edges.end_node()
+      lookbacks.end_list()
     }
   }
 
-  for _ in machine.finished.items { edges.end_node() }
-  edges
+  (edges, lookbacks)
 }
 
-inline fn step_on(transitions: Lists<automaton.Transition>, state: u32, symbol: Int) -> Int {
-  transitions.start_of(state) + position(transitions.at(state), symbol)
+// A transition. `goto` is its position among all the gotos, if it's one of those.
+data Step { target: u32 = 0, goto: u32 = 0 }
+
+inline fn step_on(grammar: Grammar, machine: Automaton, state: u32, symbol: u32) -> Step {
+  transitions = if grammar.is_terminal(symbol) { machine.shifts } else { machine.gotos }
+  at = transitions.start_of(state) + position(transitions.at(state), symbol)
+  Step { target: transitions.items[at].target, goto: u32(at) }
+}
+
+// `can_end_rule` is true of a nonterminal if the rest of its rule can be empty.
+data PathStep { symbol: u32, can_end_rule: Bool, step: Step = Step {} }
+
+// The path that each rule took when it was last followed, and where it was finished. Paths
+// from different states soon meet, and from there on they're the same. No step leads to state 0.
+data Paths { steps: List<PathStep> = [], starts: List<u32> = [0], finished: List<u32> }
+
+fn last_paths(grammar: Grammar, nullable: [Bool]) -> Paths {
+  var paths = Paths { finished: List.filled(grammar.rules.size, 0) }
+  paths.steps.reserve(grammar.rules.sum(rule => rule.right.size))
+  for rule in grammar.rules {
+    last_needed = rule.right.find_last_where(symbol => not nullable[symbol]) else 0
+    for at, symbol in rule.right {
+      can_end_rule = at >= last_needed and not grammar.is_terminal(symbol)
+      paths.steps.push(PathStep { symbol: u32(symbol), can_end_rule })
+    }
+
+    paths.starts.push(u32(paths.steps.size))
+  }
+
+  paths
 }
 
 // Takes the number of each node's set, and adds to that set those of all the nodes that it reaches.
@@ -145,38 +201,34 @@ fn gather(
   // A component comes after all those that it can reach, so their sets are complete by then.
   components = edges.strongly_connected_components()
   for component in 0..components.count {
-    // A set is shared for as long as there's no other to add to it.
-    var first = empty_set, is_shared = true
+    var join = Join {}
     for node in components.members(component) {
-      include(numbers[node], sets, edit first, edit is_shared, edit union)
-      for successor in edges.successors(node) {
-        include(numbers[successor], sets, edit first, edit is_shared, edit union)
-      }
+      join.add(numbers[node], sets, edit union)
+      for successor in edges.successors(node) { join.add(numbers[successor], sets, edit union) }
     }
 
-    if not is_shared {
-      union.add_all(sets.at(first))
-      union.drain(word => sets.push(word))
-      first = sets.end_list()
-    }
-
-    for node in components.members(component) { numbers[node] = first }
+    set = join.finish(edit sets, edit union)
+    for node in components.members(component) { numbers[node] = set }
   }
 
   numbers
 }
 
-inline fn include(
-  set: u32,
-  sets: Lists<Word>,
-  edit first: u32,
-  edit is_shared: Bool,
-  edit union: Builder,
-) {
-  if first == empty_set {
-    first = set
-  } else if set != first and set != empty_set {
-    union.add_all(sets.at(set))
-    is_shared = false
+// A union of sets. It's just the first of them, until there's another to add to that.
+type Join { first: u32 = empty_set, has_others: Bool = false }
+
+inline fn Join.add(edit self, set: u32, sets: Lists<Word>, edit others: Builder) {
+  if @first == empty_set {
+    @first = set
+  } else if set != @first and set != empty_set {
+    others.add_all(sets.at(set))
+    @has_others = true
   }
+}
+
+inline fn Join.finish(self, edit sets: Lists<Word>, edit others: Builder) -> u32 {
+  if not @has_others { return @first }
+  others.add_all(sets.at(@first))
+  others.drain(word => sets.push(word))
+  sets.end_list()
 }

@@ -46,7 +46,7 @@ pub inline fn Builder.add_all(edit self, set: [Word]) {
 }
 
 inline fn Builder.add_word(edit self, word: Word) {
-  if @words[word.index] == 0 { @used[word.index / 64] |= u64(1) << (word.index % 64) }
+  @used[word.index / 64] |= u64(1) << (word.index % 64)
   @words[word.index] |= word.bits
 }
 
