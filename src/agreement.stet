@@ -13,12 +13,7 @@ pub spec fn agree(full: FullTables, packed: Image) -> Bool {
 
 spec fn row_agrees(full: FullTables, packed: Image, state: u32) -> Bool {
   (every terminal in 0..full.terminal_count {
-    wanted = full.action(state, u32.wrap(terminal))
-    found = packed.action(state, u32.wrap(terminal))
-    found == wanted
-      or wanted == Action.error
-        and found is some(:reduce(_))
-        and any other in 0..full.terminal_count { full.action(state, u32.wrap(other)) == found }
+    cell_agrees(full, packed, state, u32.wrap(terminal))
   })
     and every nonterminal in 0..full.nonterminal_count {
       if full.goto(state, u32.wrap(nonterminal)) is some(target) {
@@ -27,16 +22,30 @@ spec fn row_agrees(full: FullTables, packed: Image, state: u32) -> Bool {
     }
 }
 
+spec fn cell_agrees(full: FullTables, packed: Image, state: u32, terminal: u32) -> Bool {
+  wanted = full.action(state, terminal)
+  found = packed.action(state, terminal)
+  found == wanted
+    or wanted == Action.error and found is some(:reduce(rule)) and reduces(full, state, rule)
+}
+
+spec fn reduces(full: FullTables, state: u32, rule: u32) -> Bool {
+  any terminal: u32 { full.action(state, terminal) == Action.reduce(rule) }
+}
+
 pub fn check(full: FullTables, packed: Image) -> Bool {
-  tested claim if result { agree(full, packed) }
+  claim if result { agree(full, packed) }
 
   for rule, shape in full.rules {
     if packed.rule(u32(rule)) != shape { return false }
   }
 
-  var columns = Columns(full.terminal_count)
+  var slots = Slots(packed.checks, full.terminal_count)
   for state in 0..full.state_count() {
-    if not check_row(full, packed, u32(state), edit columns) { return false }
+    invariant slots.checks == packed.checks and slots.wanted.size == full.terminal_count
+    invariant every earlier in 0..state { row_agrees(full, packed, u32.wrap(earlier)) }
+
+    if not check_row(full, packed, u32(state), edit slots) { return false }
   }
 
   true
@@ -44,48 +53,190 @@ pub fn check(full: FullTables, packed: Image) -> Bool {
 
 // The cells that the full tables list are looked up as the parser would. All the others have to be
 // left to the default, so none of their slots may have its column's check byte.
-inline fn check_row(full: FullTables, packed: Image, state: u32, edit columns: Columns) -> Bool {
-  cells = full.cells.at(state)
+fn check_row(full: FullTables, packed: Image, state: u32, edit slots: Slots) -> Bool {
+  proved require state < full.state_count()
+  proved require slots.checks == packed.checks and slots.wanted.size == full.terminal_count
+  claim slots.checks == packed.checks and slots.wanted.size == full.terminal_count
+  claim if result { row_agrees(full, packed, state) }
+
+  cells = full.cells.get(state) else return false
   default = packed.default_action(state) else return false
-  is_right_default = match full.sole_reductions[state] {
-    some(sole) => default == :reduce(sole.rule) and not full.sets.at(sole.set).is_empty()
-    none => default == :error or cells.any(cell => cell.action == default)
+  base = packed.action_base(state) else return false
+  is_right = is_own_default(full, state, default)
+    and has_cells(full, packed, state, cells)
+    and not slots.has_stray(base, cells)
+    and has_gotos(full, packed, state)
+
+  prove if is_right {
+    every terminal in 0..full.terminal_count {
+      cell_agrees(full, packed, state, u32.wrap(terminal))
+    }
+  } by {
+    cells_agree(full, packed, state, default, base, cells)
   }
 
-  is_right_default
-    and cells.all(cell => packed.action(state, cell.terminal) == cell.action)
-    and not columns.has_stray(packed.action_checks(state) else return false, cells)
-    and full.gotos.at(state).all(goto => {
-      packed.goto(state, u32(goto.symbol - full.terminal_count)) == goto.target
-    })
+  is_right
 }
 
-// By terminal, its check byte, and a 1 unless the row that's being checked lists it.
-// Half of all rows list nothing and share a place, so `empty_row` remembers one that passed.
-type Columns { checks: List<u8>, is_unlisted: List<u8>, empty_row: Size? = none }
-
-fn Columns.new(count: Size) -> Columns {
-  checks = List.filled_by(count, terminal => check_byte(u32(terminal)))
-  Columns { checks, is_unlisted: List.filled(count, 1) }
+spec fn suits_as_default(full: FullTables, state: u32, default: Action) -> Bool {
+  (default == :error or default is :reduce(rule) and reduces(full, state, rule))
+    and if full.sole_reductions[state] is some(sole) {
+      default == :reduce(sole.rule) and full.sets.get(sole.set) is not none
+    }
 }
 
-// `slots` has the image's check bytes from the row's base to their end, so its size tells the base.
-inline fn Columns.has_stray(edit self, slots: [u8], cells: [Cell]) -> Bool {
-  if cells.is_empty() and @empty_row == slots.size { return false }
-  for cell in cells { @is_unlisted[cell.terminal] = 0 }
-  size = min(slots.size, @checks.size)
-  has_stray = matches_any(slots[..size], @checks[..size], @is_unlisted[..size])
-  for cell in cells { @is_unlisted[cell.terminal] = 1 }
-  if cells.is_empty() and not has_stray { @empty_row = slots.size }
+spec fn is_listed(cells: [Cell], terminal: Int) -> Bool {
+  any cell in cells { cell.terminal == terminal }
+}
+
+spec fn lists_alike(full: FullTables, packed: Image, state: u32, cells: [Cell]) -> Bool {
+  every cell in cells {
+    packed.action(state, cell.terminal) == full.action(state, cell.terminal)
+  }
+}
+
+proof fn cells_agree(
+  full: FullTables,
+  packed: Image,
+  state: u32,
+  default: Action,
+  base: u32,
+  cells: [Cell],
+) {
+  require state < full.state_count(), full.cells.get(state) == cells
+  require packed.default_action(state) == default and packed.action_base(state) == base
+  require suits_as_default(full, state, default), lists_alike(full, packed, state, cells)
+  require has_no_stray(packed.checks, base, full.terminal_count, cells)
+  claim every terminal in 0..full.terminal_count {
+    cell_agrees(full, packed, state, u32.wrap(terminal))
+  }
+}
+
+inline fn is_own_default(full: FullTables, state: u32, default: Action) -> Bool {
+  claim if result { suits_as_default(full, state, default) }
+
+  if full.sole_reductions[state] is some(sole) {
+    word = full.sets.get(sole.set)?.first() else return false
+    first = word.index * 64 + u32(word.bits.trailing_zeros())
+    return default == :reduce(sole.rule) and full.action(state, first) == default
+  }
+
+  if default is not :reduce(_) { return default == :error }
+  cell = full.cells.at(state).first_where(cell => cell.action == default) else return false
+  full.action(state, cell.terminal) == default
+}
+
+// The cells have to be in order, or the full tables' own search could miss one.
+inline fn has_cells(full: FullTables, packed: Image, state: u32, cells: [Cell]) -> Bool {
+  proved require state < full.state_count(), full.cells.get(state) == cells
+  claim if result { lists_alike(full, packed, state, cells) }
+
+  var last = -1
+  for at, cell in cells {
+    invariant every i in 0..at {
+      cells[i].terminal <= last < full.terminal_count
+        and packed.action(state, cells[i].terminal) == cells[i].action
+    }
+
+    invariant every i in 0..at {
+      every j in 0..i { cells[j].terminal < cells[i].terminal }
+    }
+
+    if not last < cell.terminal < full.terminal_count { return false }
+    if packed.action(state, cell.terminal) != cell.action { return false }
+    last = cell.terminal
+  }
+
+  prove every i in 0..cells.size { full.action(state, cells[i].terminal) == cells[i].action } by {
+    is_found(full, state, cells, i)
+  }
+
+  true
+}
+
+proof fn is_found(full: FullTables, state: u32, cells: [Cell], at: Size) {
+  require state < full.state_count(), full.cells.get(state) == cells
+  require at < cells.size, cells[at].terminal < full.terminal_count
+  require every i in 0..cells.size {
+    every j in 0..i { cells[j].terminal < cells[i].terminal }
+  }
+
+  claim full.action(state, cells[at].terminal) == cells[at].action
+}
+
+inline fn has_gotos(full: FullTables, packed: Image, state: u32) -> Bool {
+  claim if result {
+    every nonterminal: u32 {
+      if full.goto(state, nonterminal) is some(target) { packed.goto(state, nonterminal) == target }
+    }
+  }
+
+  full.gotos.at(state).all(goto => {
+    packed.goto(state, u32(goto.symbol - full.terminal_count)) == goto.target
+  })
+}
+
+// Of a row's first `width` slots, only those of its listed cells have their columns' check bytes.
+spec fn has_no_stray(checks: [u8], base: Int, width: Int, cells: [Cell]) -> Bool {
+  every terminal in 0..width {
+    checks.get(base + terminal) != check_byte(u32.wrap(terminal)) or is_listed(cells, terminal)
+  }
+}
+
+// `wanted` has each terminal's check byte. `is_unlisted` is all ones, except while a row is being
+// checked. Half of all rows list nothing and share a base, so `empty_base` remembers one that
+// passed.
+type Slots { checks: [u8], wanted: List<u8>, is_unlisted: List<u8>, empty_base: u32? = none }
+  claim @is_unlisted.size == @wanted.size
+  claim every terminal in 0..@wanted.size {
+    @wanted[terminal] == check_byte(u32.wrap(terminal)) and @is_unlisted[terminal] == 1
+  }
+  claim if @empty_base is some(base) { has_no_stray(@checks, base, @wanted.size, []) }
+
+fn Slots.new(checks: [u8], width: Size) -> Slots {
+  claim result.checks == checks and result.wanted.size == width
+
+  wanted = List.filled_by(width, terminal => check_byte(u32(terminal)))
+  Slots { checks, wanted, is_unlisted: List.filled(width, 1) }
+}
+
+inline fn Slots.has_stray(edit self, base: u32, cells: [Cell]) -> Bool {
+  claim @checks == old @checks and @wanted == old @wanted
+  claim if not result { has_no_stray(@checks, base, @wanted.size, cells) }
+
+  if cells.is_empty() and @empty_base == base { return false }
+  row = @checks[min(Int(base), @checks.size)..].first_items(@wanted.size)
+  mark(edit @is_unlisted, cells, 0)
+  has_stray = matches_any(row, @wanted[..row.size], @is_unlisted[..row.size])
+  mark(edit @is_unlisted, cells, 1)
+  if cells.is_empty() and not has_stray { @empty_base = base }
   has_stray
 }
 
-simd fn matches_any(slots: [u8], checks: [u8], counts: [u8]) -> Bool {
-  require checks.size == slots.size, counts.size == slots.size
+inline fn mark(edit marks: [u8], cells: [Cell], value: u8) {
+  claim every terminal in 0..marks.size {
+    marks[terminal] == if is_listed(cells, terminal) { value } else { (old marks)[terminal] }
+  }
+
+  for at, cell in cells {
+    invariant every terminal in 0..marks.size {
+      marks[terminal]
+        == if is_listed(cells[..at], terminal) { value } else { (old marks)[terminal] }
+    }
+
+    marks[cell.terminal] = value
+  }
+}
+
+simd fn matches_any(row: [u8], wanted: [u8], counts: [u8]) -> Bool {
+  require wanted.size == row.size, counts.size == row.size
+  claim result or every at in 0..row.size { row[at] != wanted[at] or counts[at] == 0 }
 
   var found = u8(0)
-  for at in 0..slots.size {
-    found |= if slots[at] == checks[at] { counts[at] } else { 0 }
+  for at in 0..row.size {
+    invariant found != 0 or every k in 0..at { row[k] != wanted[k] or counts[k] == 0 }
+
+    found = max(found, if row[at] == wanted[at] { counts[at] } else { 0 })
   }
 
   found != 0

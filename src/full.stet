@@ -29,16 +29,15 @@ pub fn FullTables.state_count(self) -> Size { @sole_reductions.size }
 pub FullTables is Tables {
   fn action(self, state: u32, terminal: u32) -> Action? {
     if state >= @state_count() or terminal >= @terminal_count { return none }
-    cells = @cells.at(state)
+    cells = try @cells.get(state)
     at = cells.partition_point(cell => cell.terminal < terminal)
     if cells.get(at) is some(cell) and cell.terminal == terminal { return cell.action }
     sole = @sole_reductions[state] else return Action.error
-    if sparse_sets.has(@sets.at(sole.set), terminal) { :reduce(sole.rule) } else { :error }
+    if sparse_sets.has(try @sets.get(sole.set), terminal) { :reduce(sole.rule) } else { :error }
   }
 
   fn goto(self, state: u32, nonterminal: u32) -> u32? {
-    if state >= @state_count() { return none }
-    (gotos, symbol) = (@gotos.at(state), @terminal_count + nonterminal)
+    (gotos, symbol) = (try @gotos.get(state), @terminal_count + nonterminal)
     goto = try gotos.get(gotos.partition_point(goto => goto.symbol < symbol))
     if goto.symbol == symbol { goto.target } else { none }
   }

@@ -84,9 +84,17 @@ pub inline fn Image.default_action(self, state: u32) -> Action? {
   if rule == 0 { :error } else { :reduce(rule) }
 }
 
-// Returns the check bytes from the base of a state's row of actions on.
-pub inline fn Image.action_checks(self, state: u32) -> [u8]? {
-  @checks[min(Int(try @action_bases.get(state)), @checks.size)..]
+pub inline fn Image.action_base(self, state: u32) -> u32? {
+  // A terminal whose slot has another check byte is left to the default.
+  claim if result is some(base) {
+    every terminal: u32 {
+      if @checks.get(Int(base) + terminal) != check_byte(terminal) {
+        @action(state, terminal) == @default_action(state)
+      }
+    }
+  }
+
+  @action_bases.get(state)
 }
 
 // Returns none if the slot is free, or belongs to a neighbouring row.

@@ -15,6 +15,12 @@ pub inline fn Lists.size<T>(self) -> Int { @starts.size - 1 }
 
 pub inline fn Lists.at<T>(self, list: Int) -> [T] { @items[@starts[list]..@starts[list + 1]] }
 
+pub inline fn Lists.get<T>(self, list: u32) -> [T]? {
+  from self
+
+  @items.slice(try @starts.get(list), try @starts.get(Int(list) + 1))
+}
+
 // Returns where in `items` a list begins.
 pub inline fn Lists.start_of<T>(self, list: Int) -> Int { @starts[list] }
 

@@ -9,7 +9,7 @@ import ./seal
 import ./section_writer { put_bytes, put_numbers }
 
 pub fn pack(grammar: Grammar, tables: FullTables) -> List<u8> {
-  tested claim agreement.agree(tables, image.open(result))
+  claim agreement.agree(tables, image.open(result))
 
   bytes = seal.seal(sections_of(grammar, tables))
   packed = image.open(bytes) catch _ { panic("a new image can be opened") }
