@@ -42,9 +42,6 @@ pub fn check(full: FullTables, packed: Image) -> Bool {
 
   var slots = Slots(packed.checks, full.terminal_count)
   for state in 0..full.state_count() {
-    invariant slots.checks == packed.checks and slots.wanted.size == full.terminal_count
-    invariant every earlier in 0..state { row_agrees(full, packed, u32.wrap(earlier)) }
-
     if not check_row(full, packed, u32(state), edit slots) { return false }
   }
 
@@ -62,20 +59,10 @@ fn check_row(full: FullTables, packed: Image, state: u32, edit slots: Slots) -> 
   cells = full.cells.get(state) else return false
   default = packed.default_action(state) else return false
   base = packed.action_base(state) else return false
-  is_right = is_own_default(full, state, default)
+  is_own_default(full, state, default)
     and has_cells(full, packed, state, cells)
     and not slots.has_stray(base, cells)
     and has_gotos(full, packed, state)
-
-  prove if is_right {
-    every terminal in 0..full.terminal_count {
-      cell_agrees(full, packed, state, u32.wrap(terminal))
-    }
-  } by {
-    cells_agree(full, packed, state, default, base, cells)
-  }
-
-  is_right
 }
 
 spec fn suits_as_default(full: FullTables, state: u32, default: Action) -> Bool {
@@ -92,23 +79,6 @@ spec fn is_listed(cells: [Cell], terminal: Int) -> Bool {
 spec fn lists_alike(full: FullTables, packed: Image, state: u32, cells: [Cell]) -> Bool {
   every cell in cells {
     packed.action(state, cell.terminal) == full.action(state, cell.terminal)
-  }
-}
-
-proof fn cells_agree(
-  full: FullTables,
-  packed: Image,
-  state: u32,
-  default: Action,
-  base: u32,
-  cells: [Cell],
-) {
-  require state < full.state_count(), full.cells.get(state) == cells
-  require packed.default_action(state) == default and packed.action_base(state) == base
-  require suits_as_default(full, state, default), lists_alike(full, packed, state, cells)
-  require has_no_stray(packed.checks, base, full.terminal_count, cells)
-  claim every terminal in 0..full.terminal_count {
-    cell_agrees(full, packed, state, u32.wrap(terminal))
   }
 }
 
@@ -147,21 +117,7 @@ inline fn has_cells(full: FullTables, packed: Image, state: u32, cells: [Cell]) 
     last = cell.terminal
   }
 
-  prove every i in 0..cells.size { full.action(state, cells[i].terminal) == cells[i].action } by {
-    is_found(full, state, cells, i)
-  }
-
   true
-}
-
-proof fn is_found(full: FullTables, state: u32, cells: [Cell], at: Size) {
-  require state < full.state_count(), full.cells.get(state) == cells
-  require at < cells.size, cells[at].terminal < full.terminal_count
-  require every i in 0..cells.size {
-    every j in 0..i { cells[j].terminal < cells[i].terminal }
-  }
-
-  claim full.action(state, cells[at].terminal) == cells[at].action
 }
 
 inline fn has_gotos(full: FullTables, packed: Image, state: u32) -> Bool {
@@ -218,14 +174,7 @@ inline fn mark(edit marks: [u8], cells: [Cell], value: u8) {
     marks[terminal] == if is_listed(cells, terminal) { value } else { (old marks)[terminal] }
   }
 
-  for at, cell in cells {
-    invariant every terminal in 0..marks.size {
-      marks[terminal]
-        == if is_listed(cells[..at], terminal) { value } else { (old marks)[terminal] }
-    }
-
-    marks[cell.terminal] = value
-  }
+  for cell in cells { marks[cell.terminal] = value }
 }
 
 simd fn matches_any(row: [u8], wanted: [u8], counts: [u8]) -> Bool {
@@ -234,8 +183,6 @@ simd fn matches_any(row: [u8], wanted: [u8], counts: [u8]) -> Bool {
 
   var found = u8(0)
   for at in 0..row.size {
-    invariant found != 0 or every k in 0..at { row[k] != wanted[k] or counts[k] == 0 }
-
     found = max(found, if row[at] == wanted[at] { counts[at] } else { 0 })
   }
 

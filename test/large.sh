@@ -50,6 +50,7 @@ awk 'BEGIN {
 }' > wide.grammar
 echo 'k999 k993 1 k0 ( k500 2 k1 k7 3 ) done' > wide.job
 lathe pack wide.grammar -o wide.image
+test "$(cksum < wide.image)" = '2694635689 2867754'  # That's what the plain packer makes of it.
 lathe run wide.image wide.job --trace > packed.out
 lathe full wide.grammar wide.job --trace > full.out
 cmp packed.out full.out
