@@ -3,7 +3,6 @@
 // What a phrase does depends only on the top few states of the stack, which are called the window.
 // A move leads from one window to the next. Each is worked out by the parser, from the tables, when
 // a job first needs it, and the stack itself is only brought up to date then.
-import hint
 import ./interner { Interner }
 import ./parser { Stack }
 import ./phrases { Phrase, Phrasebook }
@@ -100,7 +99,6 @@ inline fn look_up(moves: [Move], window: Window, phrase: Phrase) -> (u16, Move)?
 
   var slot = window ^ phrase
   while moves[slot].key != key_of(window, phrase) {
-    hint.cold_path()
     if moves[slot].key == 0 { return none }
     slot +%= probe_step
   }
@@ -127,7 +125,6 @@ fn Memo.work_out<T: Tables>(
   window: Window,
   phrase: Phrase,
 ) -> Worked? {
-  hint.no_inline()
   stack.replace_above(@floor, @states_in(window))
   terminals = book.terminals(phrase)
   var reductions = 0

@@ -3,8 +3,6 @@
 // A job's lines mostly differ only in their digits and comments. What's left without those is a
 // line's shape, and lines with the same shape have the same terminals. So each shape is tokenised
 // once, and after that it's only looked up. A long line is cut at blanks into several shapes.
-import arrays
-import hint
 import masks
 import ./interner { Interner }
 import ./lexicon { Lexicon }
@@ -173,14 +171,12 @@ inline fn size_before_comment(block: [u8], rest_of_line: Size) -> Size {
   min(masks.first_set_bit(masks.bitmask_x64(k => block[k] == '#')) + 1, rest_of_line)
 }
 
-const lanes: [u8; width] = arrays.filled_by(k => u8(k))
-
 // The digit is 3 because its low bits differ from those of a blank, a point and a minus sign.
 inline fn shape_of(block: [u8], size: u8) -> Shape {
   var shape = [u8(0); width]
   for k in 0..width {
     byte: u8 = if block[k] -% '0' < 10 { '3' } else { block[k] }
-    shape[k] = if lanes[k] < size { byte } else { 0 }
+    shape[k] = if u8(k) < size { byte } else { 0 }
   }
 
   shape
@@ -241,7 +237,6 @@ inline fn Splitter.slot_for(edit self, lexicon: Lexicon, text: [u8], shape: Shap
 }
 
 fn Splitter.learn(edit self, lexicon: Lexicon, text: [u8], shape: Shape, at: u16) -> Slot? {
-  hint.no_inline()
   if @shapes.size == max_shapes or @book.size() == lexicon.terminal_count() + max_new_phrases {
     return none
   }
@@ -294,7 +289,6 @@ fn split_into_tokens(
   end: Size,
   visit: fn(Phrase, Place),
 ) {
-  hint.no_inline()
   var tokeniser = Tokeniser(lexicon, lines[start..end])
   loop {
     token = tokeniser.next()

@@ -15,7 +15,7 @@ import ./tables { Tables }
 const max_cores = 4
 
 // A trace is printed in whole blocks, since a file is written fastest that way.
-pub data Sizes { piece: Size = 32 << 10, block: Size = 32 << 10 }
+pub data Sizes { piece: Size = 128 << 10, block: Size = 64 << 10 }
 
 // Each piece has its own copy of the stack, and its whole trace is kept until it's printed.
 const max_depth = 4096

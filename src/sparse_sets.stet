@@ -19,8 +19,6 @@ pub fn has(set: [Word], symbol: u32) -> Bool {
   word.index == symbol / 64 and (word.bits >> (symbol % 64)) & 1 == 1
 }
 
-pub fn count(set: [Word]) -> Int { set.sum(word => word.bits.count_ones()) }
-
 // A set that's being put together. `used` has a bit for each of `words` that may not be zero.
 pub type Builder { words: List<u64>, used: List<u64> }
 
@@ -68,6 +66,6 @@ test "a set has what was added and not removed, in order" (added: List<u16>, rem
   builder.drain(_ => panic("a drained set is empty"))
   for_each(set, symbol => found.push(u16(symbol)))
   expect found == Set.of(added.filter(symbol => symbol != removed)).keys().sorted()
-  expect count(set) == found.size and found.all(symbol => has(set, symbol))
+  expect found.all(symbol => has(set, symbol))
   expect not has(set, removed)
 }

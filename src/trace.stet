@@ -2,7 +2,6 @@
 //
 // A remembered move prints the same lines every time, apart from how the job spells its names,
 // numbers and strings. So each gets a template, which is the text between those spellings.
-import hint
 import ./lexicon { Lexicon }
 import ./memo { Memo, Parsed }
 import ./parser { Stack }
@@ -83,7 +82,6 @@ fn Writer.add_template<T: Tables>(
   terminals: [u32],
   slot: u16,
 ) {
-  hint.no_inline()
   stack.undo()
   @templates[slot] = @parts.size
   edit part = @scratch
@@ -168,7 +166,6 @@ fn Writer.write_steps<T: Tables, E>(
   at: Int,
   add: fn([u8]) fails E,
 ) fails E | Malformed {
-  hint.no_inline()
   stack.undo()
   place = piece.places[at]
   var left = copy piece.splitter.spellings[place.shape]
