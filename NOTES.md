@@ -4,6 +4,10 @@
 - SPEC.md says that conflicts are explained, but not whether a grammar that has them is still
   packed. Here it isn't, since a lathe shouldn't guess what a job means. Precedence declarations
   are the way to settle a conflict on purpose.
+- SPEC.md says that jobs are parsed from the image "without unpacking it", and doesn't say how much
+  other memory the controller has. The image is only ever read in place, and no table is rebuilt
+  from it. But for speed the simulator remembers what it did with lines that it has seen, in a few
+  megabytes for each core, which a real controller might not have. That never changes an answer.
 
 ## Rules that always hold
 1. The controller accepts a job from the image exactly when the full tables accept it, and with the
@@ -33,7 +37,10 @@ Jobs:
 - If the grammar uses NEWLINE, every line ends with one, even a blank line, a comment or a last line
   with no line break. Otherwise line breaks are blanks.
 - A character that begins no token stops the job there, like any other bad token.
-- Columns count bytes. A job is read into memory whole, and can nest as deeply as memory allows.
+- Columns count bytes. A job is parsed as it's read, so only a line has to fit in memory, and it can
+  nest as deeply as memory allows.
+- A file isn't read far past its first mistake, but a pipe is read to its end. If a read fails
+  partway through a job, part of the trace may already have been printed.
 - A rejected job's trace from the image may end with more reductions than the full tables make.
 
 Images:

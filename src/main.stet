@@ -1,4 +1,4 @@
-// The command line. Only this module reads files or prints.
+// The command line. Only this module opens files. It hands a large job to skim.stet or relay.stet.
 import cli
 import io
 import scan
