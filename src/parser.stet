@@ -18,9 +18,14 @@ pub type Stack {
   popped: List<u32> = [],
 } where 1 <= intact <= states.size
 
+// The states as they were at the last `mark`.
+pub spec fn Stack.marked(self) -> [u32] { @states[..@intact] + @popped.reversed() }
+
 pub fn Stack.new() -> Stack { Stack {} }
 
 pub inline fn Stack.mark(edit self) {
+  claim @states == old @states and @marked() == @states and @intact == @states.size
+
   @intact = @states.size
   @popped.clear()
 }
@@ -28,6 +33,8 @@ pub inline fn Stack.mark(edit self) {
 // Keeps the first `floor` states, puts others on them, and marks the result.
 pub inline fn Stack.replace_above(edit self, floor: Size, states: [u32]) {
   require floor <= @states.size, states.size > 0
+  claim @states == (old @states)[..floor] + states
+  claim @marked() == @states and @intact == @states.size
 
   @intact = 1
   @states.truncate(floor + states.size)
@@ -37,6 +44,8 @@ pub inline fn Stack.replace_above(edit self, floor: Size, states: [u32]) {
 }
 
 pub fn Stack.undo(edit self) {
+  claim @states == old @marked() and @marked() == @states and @intact == @states.size
+
   @states.truncate(@intact)
   for state in reverse @popped { @states.push(state) }
   @mark()
@@ -49,9 +58,14 @@ pub inline fn Stack.feed<T: Tables, E>(
   terminal: u32,
   on_reduce: fn(u32) fails E,
 ) -> Fate fails E | Malformed {
+  // However it ends, it can be undone.
+  claim @marked() == old @marked()
+
   is_end = terminal == Int(Builtin.end)
   var watch = LoopWatch(), top = @states[@states.size - 1]
   loop {
+    invariant @marked() == old @marked()
+
     match tables.action(top, terminal) else fail Malformed {} {
       :shift(state) => {
         if is_end { fail Malformed {} }
@@ -78,7 +92,8 @@ pub inline fn Stack.feed<T: Tables, E>(
 
 inline fn Stack.pop_to(edit self, depth: Size) {
   require 1 <= depth <= @states.size
-  claim @states.size == depth
+  claim @states == (old @states)[..depth] and @intact == min(old @intact, depth)
+  claim @marked() == old @marked()
 
   if depth < @intact {
     for at in reverse depth..@intact { @popped.push(@states[at]) }
