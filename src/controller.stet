@@ -107,8 +107,7 @@ fn Controller.parse_tokens<T: Tables, E>(
     }
 
     progress.stack.mark()
-    fate = progress.stack.feed(tables, token.terminal, rule => {
-      reductions += 1
+    fed = progress.stack.feed(tables, token.terminal, rule => {
       if is_traced {
         trace.reduce(rule)
         trace.flush_if_long(add)
@@ -118,9 +117,10 @@ fn Controller.parse_tokens<T: Tables, E>(
       fail e
     }
 
-    if fate != :shifted {
+    reductions = total(reductions, fed.reductions)
+    if fed.fate != :shifted {
       trace.flush(add)
-      if fate == :accepted { break }
+      if fed.fate == :accepted { break }
       fail rejection(tables, lexicon, text, token, edit progress)
     }
 

@@ -4,7 +4,7 @@
 // A move leads from one window to the next. Each is worked out by the parser, from the tables, when
 // a job first needs it, and the stack itself is only brought up to date then.
 import ./interner { Interner }
-import ./parser { Stack }
+import ./parser { Fed, Stack }
 import ./phrases { Phrase, Phrasebook }
 import ./sections { Malformed }
 import ./tables { Tables }
@@ -129,11 +129,16 @@ fn Memo.work_out<T: Tables>(
   terminals = book.terminals(phrase)
   var reductions = 0
   for terminal in terminals {
-    fate = stack.feed(tables, terminal, _ => { reductions += 1 }) catch Malformed {} { :rejected }
-    if fate != :shifted {
+    fed = stack.feed(tables, terminal, _ => {}) catch Malformed {} {
+      Fed { fate: :rejected, reductions: 0 }
+    }
+
+    if fed.fate != :shifted {
       stack.undo()
       return none
     }
+
+    reductions += fed.reductions
   }
 
   if @is_full() {

@@ -4,11 +4,15 @@
 // nothing that the tables say, and fails with Malformed if they lead it somewhere impossible.
 must only panic explicitly
 
+import ./model { Position, leads, next_action, reduces }
 import ./sections { Malformed }
-import ./tables { Tables }
+import ./tables { Action, Tables }
 import ./terminals { Builtin }
 
 pub type Fate = shifted | accepted | rejected
+
+// What became of a terminal, and how many reductions came before that.
+pub data Fed { fate: Fate, reductions: Int } where reductions >= 0
 
 // A stack of states, whose changes since the last `mark` can be undone. The first `intact` states
 // haven't changed, and `popped` has those that were above them, from the top down.
@@ -51,26 +55,58 @@ pub fn Stack.undo(edit self) {
   @mark()
 }
 
+// Whether the model takes a terminal from one stack to the other, in the way that `fed` says.
+pub spec fn goes<T: Tables>(tables: T, from: [u32], terminal: u32, fed: Fed, to: [u32]) -> Bool {
+  action = next_action(tables, Position { stack: to, rest: [terminal] })
+  has_stopped = reduces(tables, from, terminal, fed.reductions, to)
+  match fed.fate {
+    :shifted => leads(tables, from, [terminal], fed.reductions, to)
+    :accepted => has_stopped and action == Action.accept and terminal == Int(Builtin.end)
+    :rejected => has_stopped and action is some(:error | :forbidden)
+  }
+}
+
 // Makes all the reductions that a terminal calls for, and then shifts it if it can.
 pub inline fn Stack.feed<T: Tables, E>(
   edit self,
   tables: T,
   terminal: u32,
   on_reduce: fn(u32) fails E,
-) -> Fate fails E | Malformed {
+) -> Fed fails E | Malformed {
   // However it ends, it can be undone.
   claim @marked() == old @marked()
+  claim @intact <= old @intact and @states[..@intact] == (old @states)[..@intact]
+
+  // It does what the model does, and doesn't look below the last state that it leaves intact.
+  claim if succeeds {
+    every floor in 0..@intact {
+      goes(tables, (old @states)[floor..], terminal, result, @states[floor..])
+    }
+  }
 
   is_end = terminal == Int(Builtin.end)
   var watch = LoopWatch(), top = @states[@states.size - 1]
   loop {
     invariant @marked() == old @marked()
+    invariant 1 <= @intact <= @states.size and top == @states[@states.size - 1]
+    invariant @intact <= old @intact and @states[..@intact] == (old @states)[..@intact]
+    invariant every floor in 0..@intact {
+      reduces(tables, (old @states)[floor..], terminal, watch.reductions, @states[floor..])
+    }
 
+    spec before = @states
     match tables.action(top, terminal) else fail Malformed {} {
       :shift(state) => {
         if is_end { fail Malformed {} }
         @states.push(state)
-        return :shifted
+        prove every floor in 0..@intact {
+          leads(tables, (old @states)[floor..], [terminal], watch.reductions, @states[floor..])
+        } by {
+          prove model.step(tables, Position { stack: before[floor..], rest: [terminal] })
+            == Position { stack: @states[floor..], rest: [] }
+        }
+
+        return Fed { fate: :shifted, reductions: watch.reductions }
       }
       :reduce(rule) => {
         shape = tables.rule(rule) else fail Malformed {}
@@ -81,11 +117,21 @@ pub inline fn Stack.feed<T: Tables, E>(
         exposed = @states[depth - 1]
         top = tables.goto(exposed, shape.nonterminal) else fail Malformed {}
         @states.push(top)
+        prove every floor in 0..@intact {
+          reduces(tables, (old @states)[floor..], terminal, watch.reductions + 1, @states[floor..])
+        } by {
+          prove model.step(tables, Position { stack: before[floor..], rest: [terminal] })
+            == Position { stack: @states[floor..], rest: [terminal] }
+        }
+
         if watch.sees_loop(depth, exposed, top) { fail Malformed {} }
         on_reduce(rule)
       }
-      :accept => return if is_end { :accepted } else { fail Malformed {} }
-      :error | :forbidden => return :rejected
+      :accept => {
+        if not is_end { fail Malformed {} }
+        return Fed { fate: :accepted, reductions: watch.reductions }
+      }
+      :error | :forbidden => return Fed { fate: :rejected, reductions: watch.reductions }
     }
   }
 }
@@ -110,7 +156,7 @@ pub fn Stack.expected<T: Tables>(edit self, tables: T, terminal_count: Size) -> 
   for number in 0..terminal_count {
     terminal = u32.of(number) else fail Malformed {}
     @undo()
-    if @feed(tables, terminal, _ => {}) != :rejected { possible.push(terminal) }
+    if @feed(tables, terminal, _ => {}).fate != :rejected { possible.push(terminal) }
   }
 
   possible
@@ -120,6 +166,7 @@ pub fn Stack.expected<T: Tables>(edit self, tables: T, terminal_count: Size) -> 
 // the stack now and then. Until the lower one is popped, what happens depends only on that pair, so
 // if the pair is on top again by then, it will keep coming back.
 pub type LoopWatch { reductions: Int = 0, marked_depth: Size = 0, marked: (u32, u32) = (0, 0) }
+  where reductions >= 0
 
 pub fn LoopWatch.new() -> LoopWatch { LoopWatch {} }
 
