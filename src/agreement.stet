@@ -33,6 +33,32 @@ spec fn reduces(full: FullTables, state: u32, rule: u32) -> Bool {
   any terminal: u32 { full.action(state, terminal) == Action.reduce(rule) }
 }
 
+pub proof fn actions_agree(full: FullTables, packed: Image, state: u32, terminal: u32) {
+  require agree(full, packed)
+  claim if full.action(state, terminal) is some(action) and action != :error {
+    packed.action(state, terminal) == action
+  }
+
+  if state < full.state_count() and terminal < full.terminal_count {
+    prove row_agrees(full, packed, u32.wrap(Int(state)))
+    prove cell_agrees(full, packed, state, u32.wrap(Int(terminal)))
+  }
+}
+
+pub proof fn gotos_agree(full: FullTables, packed: Image, state: u32, nonterminal: u32) {
+  require agree(full, packed)
+  claim if full.goto(state, nonterminal) is some(target) {
+    packed.goto(state, nonterminal) == target
+  }
+
+  if state < full.state_count() { prove row_agrees(full, packed, u32.wrap(Int(state))) }
+}
+
+pub proof fn rules_agree(full: FullTables, packed: Image, rule: u32) {
+  require agree(full, packed)
+  claim if full.rule(rule) is some(shape) { packed.rule(rule) == shape }
+}
+
 pub fn check(full: FullTables, packed: Image) -> Bool {
   claim if result { agree(full, packed) }
 

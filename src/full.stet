@@ -37,6 +37,7 @@ pub FullTables is Tables {
   }
 
   fn goto(self, state: u32, nonterminal: u32) -> u32? {
+    if state >= @state_count() or nonterminal >= @nonterminal_count { return none }
     (gotos, symbol) = (try @gotos.get(state), @terminal_count + nonterminal)
     goto = try gotos.get(gotos.partition_point(goto => goto.symbol < symbol))
     if goto.symbol == symbol { goto.target } else { none }

@@ -61,6 +61,20 @@ pub spec fn reduces<T: Tables>(
       == Position { stack: to, rest: [terminal] }
 }
 
+// The parser has shifted every terminal, or its tables tell it to accept or to reject.
+pub spec fn is_settled<T: Tables>(tables: T, at: Position) -> Bool {
+  at.rest.size == 0
+    or next_action(tables, at) is some(:error | :forbidden)
+    or next_action(tables, at) == Action.accept and at.rest[0] == Int(Builtin.end)
+}
+
+// The tables lead somewhere impossible, or round and round.
+pub spec fn never_settles<T: Tables>(tables: T, start: Position) -> Bool {
+  every steps: Int {
+    not (after(tables, start, steps) is some(at) and is_settled(tables, at))
+  }
+}
+
 pub proof fn steps_add_up<T: Tables>(tables: T, start: Position, first: Int, then: Int) {
   require first >= 0, then >= 0
   claim after(tables, start, first + then)
@@ -128,4 +142,99 @@ pub proof fn leads_further<T: Tables>(
   surroundings_are_ignored(tables, [], Position { stack: from, rest: first }, then, steps)
   start = Position { stack: from, rest: first + then }
   steps_add_up(tables, start, steps, then.size + then_reductions)
+}
+
+pub proof fn a_dead_end_never_settles<T: Tables>(
+  tables: T,
+  from: [u32],
+  terminal: u32,
+  reductions: Int,
+  to: [u32],
+) {
+  spec start = Position { stack: from, rest: [terminal] }
+  spec end = Position { stack: to, rest: [terminal] }
+
+  require reduces(tables, from, terminal, reductions, to)
+
+  claim if step(tables, end) is none and not is_settled(tables, end) {
+    never_settles(tables, start)
+  }
+
+  if step(tables, end) is none and not is_settled(tables, end) {
+    prove every steps: Int {
+      not (after(tables, start, steps) is some(at) and is_settled(tables, at))
+    } by {
+      if steps < reductions {
+        earlier_steps_were_made(tables, start, max(steps, 0) + 1, reductions)
+      }
+
+      if steps > reductions {
+        earlier_steps_were_made(tables, start, reductions + 1, steps)
+      }
+    }
+  }
+}
+
+pub proof fn earlier_steps_were_made<T: Tables>(
+  tables: T,
+  start: Position,
+  earlier: Int,
+  later: Int,
+) {
+  claim if earlier <= later and after(tables, start, later) is not none {
+    after(tables, start, earlier) is not none
+  }
+}
+
+// Some reductions take the states `top` to a stack that has them on top again.
+pub proof fn a_loop_never_settles<T: Tables>(
+  tables: T,
+  start: Position,
+  before: Int,
+  below: [u32],
+  top: [u32],
+  lap: Int,
+  between: [u32],
+) {
+  require before >= 0,
+    after(tables, start, before) == Position { stack: below + top, rest: start.rest }
+  require lap > 0
+  require after(tables, Position { stack: top, rest: start.rest }, lap)
+    == Position { stack: between + top, rest: start.rest }
+  claim never_settles(tables, start)
+
+  prove every steps: Int {
+    not (after(tables, start, steps) is some(at) and is_settled(tables, at))
+  } by {
+    next = max(steps, 0) + 1
+    a_loop_goes_on(tables, start.rest, below, top, lap, between, next)
+    steps_add_up(tables, start, before, next)
+    earlier_steps_were_made(tables, start, next, before + next)
+  }
+}
+
+proof fn a_loop_goes_on<T: Tables>(
+  tables: T,
+  rest: [u32],
+  below: [u32],
+  top: [u32],
+  lap: Int,
+  between: [u32],
+  steps: Int,
+) {
+  require lap > 0, steps >= 0
+  require after(tables, Position { stack: top, rest }, lap)
+    == Position { stack: between + top, rest }
+  decreases steps
+  claim after(tables, Position { stack: below + top, rest }, steps) is not none
+
+  start = Position { stack: below + top, rest }
+  surroundings_are_ignored(tables, below, Position { stack: top, rest }, [], lap)
+  prove after(tables, start, lap) == Position { stack: (below + between) + top, rest }
+  if steps <= lap {
+    earlier_steps_were_made(tables, start, steps, lap)
+  } else {
+    a_loop_goes_on(tables, rest, below + between, top, lap, between, steps - lap)
+    steps_add_up(tables, start, lap, steps - lap)
+  }
 }

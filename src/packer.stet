@@ -1,6 +1,7 @@
 // Packs full tables into the image that image.stet describes.
 import ./agreement
 import ./displacement { Entry }
+import ./equivalence
 import ./full { Cell, FullTables }
 import ./grammar { Grammar }
 import ./image
@@ -10,6 +11,11 @@ import ./section_writer { put_bytes, put_numbers }
 
 pub fn pack(grammar: Grammar, tables: FullTables) -> List<u8> {
   claim agreement.agree(tables, image.open(result))
+  claim every job: List<u32>, steps: Int {
+    equivalence.keeps_up(tables, image.open(result), job, steps)
+  } by {
+    equivalence.an_image_keeps_up(tables, image.open(result), job, steps)
+  }
 
   bytes = seal.seal(sections_of(grammar, tables))
   packed = image.open(bytes) catch _ { panic("a new image can be opened") }

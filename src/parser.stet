@@ -4,6 +4,8 @@
 // nothing that the tables say, and fails with Malformed if they lead it somewhere impossible.
 must only panic explicitly
 
+part parser_proofs
+
 import ./model { Position, leads, next_action, reduces }
 import ./sections { Malformed }
 import ./tables { Action, Tables }
@@ -84,28 +86,28 @@ pub inline fn Stack.feed<T: Tables, E>(
     }
   }
 
+  // It refuses the tables only if the model would get stuck, or would never finish.
+  claim if fails Malformed {} {
+    model.never_settles(tables, Position { stack: old @states, rest: [terminal] })
+  }
+
   is_end = terminal == Int(Builtin.end)
   var watch = LoopWatch(), top = @states[@states.size - 1]
   loop {
     invariant @marked() == old @marked()
     invariant 1 <= @intact <= @states.size and top == @states[@states.size - 1]
     invariant @intact <= old @intact and @states[..@intact] == (old @states)[..@intact]
-    invariant every floor in 0..@intact {
-      reduces(tables, (old @states)[floor..], terminal, watch.reductions, @states[floor..])
-    }
+    invariant reduces_above(tables, @intact, old @states, terminal, watch.reductions, @states)
+    invariant watch.follows(tables, terminal, @states)
 
     spec before = @states
+    spec was_intact = @intact
+    proof stopping_here(tables, @intact, old @states, terminal, watch.reductions, @states)
     match tables.action(top, terminal) else fail Malformed {} {
       :shift(state) => {
         if is_end { fail Malformed {} }
         @states.push(state)
-        prove every floor in 0..@intact {
-          leads(tables, (old @states)[floor..], [terminal], watch.reductions, @states[floor..])
-        } by {
-          prove model.step(tables, Position { stack: before[floor..], rest: [terminal] })
-            == Position { stack: @states[floor..], rest: [] }
-        }
-
+        proof shifting(tables, @intact, old @states, terminal, watch.reductions, before, state)
         return Fed { fate: :shifted, reductions: watch.reductions }
       }
       :reduce(rule) => {
@@ -117,14 +119,11 @@ pub inline fn Stack.feed<T: Tables, E>(
         exposed = @states[depth - 1]
         top = tables.goto(exposed, shape.nonterminal) else fail Malformed {}
         @states.push(top)
-        prove every floor in 0..@intact {
-          reduces(tables, (old @states)[floor..], terminal, watch.reductions + 1, @states[floor..])
-        } by {
-          prove model.step(tables, Position { stack: before[floor..], rest: [terminal] })
-            == Position { stack: @states[floor..], rest: [terminal] }
-        }
-
-        if watch.sees_loop(depth, exposed, top) { fail Malformed {} }
+        proof reducing(tables, was_intact, old @states, terminal, watch.reductions, before, @states)
+        spec watched = watch
+        is_loop = watch.sees_loop(depth, exposed, top)
+        proof watching(tables, old @states, terminal, watched, before, watch, @states, is_loop)
+        if is_loop { fail Malformed {} }
         on_reduce(rule)
       }
       :accept => {
@@ -165,8 +164,12 @@ pub fn Stack.expected<T: Tables>(edit self, tables: T, terminal_count: Size) -> 
 // Finds a run of reductions that would never end, by Brent's method. It marks the top two states of
 // the stack now and then. Until the lower one is popped, what happens depends only on that pair, so
 // if the pair is on top again by then, it will keep coming back.
-pub type LoopWatch { reductions: Int = 0, marked_depth: Size = 0, marked: (u32, u32) = (0, 0) }
-  where reductions >= 0
+pub type LoopWatch {
+  reductions: Int = 0,
+  marked_at: ProofOnly<Int> = proof_only(0),  // how many reductions came before the mark
+  marked_depth: Size = 0,
+  marked: (u32, u32) = (0, 0),
+} where reductions >= 0
 
 pub fn LoopWatch.new() -> LoopWatch { LoopWatch {} }
 
@@ -174,12 +177,15 @@ pub fn LoopWatch.new() -> LoopWatch { LoopWatch {} }
 const unwatched_reductions = 32
 
 pub inline fn LoopWatch.sees_loop(edit self, depth: Size, exposed: u32, top: u32) -> Bool {
+  claim (old self).moves_to(self, depth, (exposed, top), result)
+
   @reductions += 1
   if @reductions < unwatched_reductions { return false }
   if depth >= @marked_depth and not @reductions.is_power_of_two() {
     return (exposed, top) == @marked
   }
 
+  @marked_at = proof_only(@reductions)
   @marked_depth = depth
   @marked = (exposed, top)
   false
