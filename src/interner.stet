@@ -1,24 +1,49 @@
 // Numbers lists in the order that they're first seen, and keeps one copy of each.
+must not panic
+
 import ./lists { Lists }
 
 // `slots` is a hash table with linear probing, which is at most half full.
 pub type Interner<T> { pub readonly lists: Lists<T> = Lists(), slots: List<Slot> = free_slots(64) }
+  where slots.size >= 1
+  claim @lists.is_ended()
+  claim every slot in @slots { slot.is_below(@lists.size()) }
 
 data Slot { hash: u32, number: u32 }
+
+spec fn Slot.is_below(self, count: Int) -> Bool { @number == no_number or @number < count }
 
 const no_number = u32.max_value()
 const multiplier: u64 = 0x9e37_79b9_7f4a_7c15
 
-fn free_slots(count: Size) -> List<Slot> { List.filled(count, Slot { hash: 0, number: no_number }) }
+fn free_slots(count: Size) -> List<Slot> {
+  claim result.size == count and every slot in result { slot.number == no_number }
 
-pub fn Interner.new<T>() -> Interner<T> { Interner {} }
+  List.filled(count, Slot { hash: 0, number: no_number })
+}
+
+pub fn Interner.new<T>() -> Interner<T> {
+  claim result.size() == 0 and result.lists.items.is_empty()
+
+  Interner {}
+}
 
 pub inline fn Interner.size<T>(self) -> Int { @lists.size() }
 
-pub inline fn Interner.at<T>(self, number: Int) -> [T] { @lists.at(number) }
+pub inline fn Interner.at<T>(self, number: Int) -> [T] {
+  require 0 <= number < @size()
+
+  @lists.at(number)
+}
 
 // Returns the list's number, and adds it if it's new. `bits` is what to hash an item by.
 pub inline fn Interner.number<T: Plain + Equal>(edit self, list: [T], bits: fn(T) -> u64) -> u32 {
+  require @lists.items.size + list.size <= u32.max_value(), @size() < no_number
+  claim result < @size() and @at(result) == list and @lists.extends(old @lists)
+  claim @size() == max(old @size(), result + 1) and result <= old @size()
+  claim @lists.items.size
+    == old @lists.items.size + if result < old @size() { 0 } else { list.size }
+
   var mixed = u64(list.size)
   for item in list {
     mixed = (mixed.rotate_left(23) ^ bits(item)) *% 0x9e37_79b9_7f4a_7c15
@@ -28,19 +53,27 @@ pub inline fn Interner.number<T: Plain + Equal>(edit self, list: [T], bits: fn(T
 
   var at = hash & (@slots.size - 1)
   while @slots[at].number != no_number {
+    invariant 0 <= at < @slots.size
+
     if @slots[at].hash == hash and @at(@slots[at].number) == list { return @slots[at].number }
     at = (at + 1) & (@slots.size - 1)
   }
 
   number = @lists.add(list)
   @slots[at] = Slot { hash, number }
-  if @size() * 2 > @slots.size { @slots = doubled(@slots) }
+  if @lists.size() * 2 > @slots.size { @slots = doubled(@slots, proof_only(@lists.size())) }
   number
 }
 
-fn doubled(slots: [Slot]) -> List<Slot> {
+fn doubled(slots: [Slot], count: ProofOnly<Int>) -> List<Slot> {
+  require 1 <= slots.size <= 1 << 34
+  proved require every slot in slots { slot.is_below(count) }
+  claim result.size == slots.size * 2 and every slot in result { slot.is_below(count) }
+
   var larger = free_slots(slots.size * 2)
   for slot in slots {
+    invariant larger.size == slots.size * 2 and every other in larger { other.is_below(count) }
+
     if slot.number == no_number { continue }
     var at = slot.hash & (larger.size - 1)
     while larger[at].number != no_number { at = (at + 1) & (larger.size - 1) }
