@@ -16,6 +16,14 @@ pub type Lexicon {
   spellings: [u8],
   ends: Numbers,
   slots: Numbers,
+} where ends.size >= 1
+  claim every literal in 0..@ends.size - 1 {
+    is_sound(@spellings, @ends, literal, @longest_punctuation)
+  }
+
+spec fn is_sound(spellings: [u8], ends: Numbers, literal: Size, longest_punctuation: Int) -> Bool {
+  spelling_of(spellings, ends, literal) is some(spelling)
+    and (spelling.size <= longest_punctuation or spelling.find_in(punctuation) is none)
 }
 
 pub fn read(edit reader: Reader) -> Lexicon fails Malformed {
@@ -25,24 +33,39 @@ pub fn read(edit reader: Reader) -> Lexicon fails Malformed {
   slots = reader.numbers()
   if ends.size == 0 { fail Malformed {} }
 
-  var lexicon = Lexicon { has_newline, longest_punctuation: 0, spellings, ends, slots }
-  for terminal in first_literal..lexicon.terminal_count() {
-    spelling = lexicon.spelling(terminal) else fail Malformed {}
+  var longest_punctuation: Size = 0
+  for literal in 0..Int(ends.size) - 1 {
+    invariant every earlier in 0..literal {
+      is_sound(spellings, ends, earlier, longest_punctuation)
+    }
+
+    spelling = spelling_of(spellings, ends, literal) else fail Malformed {}
     if not terminals.is_literal(spelling) { fail Malformed {} }
-    if spelling.find_in(punctuation) is not none and spelling.size > lexicon.longest_punctuation {
-      lexicon.longest_punctuation = spelling.size
+    if spelling.find_in(punctuation) is not none and spelling.size > longest_punctuation {
+      longest_punctuation = spelling.size
     }
   }
 
-  lexicon
+  Lexicon { has_newline, longest_punctuation, spellings, ends, slots }
 }
 
 pub fn Lexicon.terminal_count(self) -> Size { first_literal + Int(@ends.size) - 1 }
 
 // Returns none unless the terminal is a literal.
 pub inline fn Lexicon.spelling(self, terminal: Size) -> [u8]? {
-  literal = terminal - first_literal
-  @spellings.slice(try @ends.get(literal), try @ends.get(literal + 1))
+  claim (result is not none) == (first_literal <= terminal < @terminal_count())
+
+  if terminal < first_literal {
+    none
+  } else {
+    spelling_of(@spellings, @ends, terminal - first_literal)
+  }
+}
+
+inline fn spelling_of(spellings: [u8], ends: Numbers, literal: Size) -> [u8]? {
+  from spellings
+
+  spellings.slice(try ends.get(literal), try ends.get(literal + 1))
 }
 
 // Where the search for a spelling starts.
@@ -54,6 +77,12 @@ pub inline fn home_slot(spelling: [u8], slot_count: u32) -> Size {
 
 // Returns the terminal of the literal that's spelled this way.
 pub inline fn Lexicon.find(self, spelling: [u8]) -> u32? {
+  claim if result is some(terminal) {
+    first_literal <= terminal < @terminal_count() and @spelling(terminal) == spelling
+  }
+
+  claim if spelling.size > @longest_punctuation and punctuation.has(spelling[0]) { result is none }
+
   var slot = home_slot(spelling, @slots.size)
   for _ in 0..@slots.size {
     entry = try @slots.get(slot)
