@@ -1,8 +1,11 @@
 // Compares an image with the full tables, so that no cell of either goes unchecked. The packer can
 // then be as clever as it likes, since nothing that it gets wrong is written out.
 import ./full { Cell, FullTables }
+import ./grammar { Grammar }
 import ./image { Image, check_byte }
+import ./lexicon { Lexicon }
 import ./tables { Action }
+import ./terminals { first_literal }
 
 // The image has every rule, action and goto of the full tables. Where they have a plain error, it
 // has the state's default, which is an error too, or one of that state's own reductions.
@@ -213,4 +216,26 @@ simd fn matches_any(row: [u8], wanted: [u8], counts: [u8]) -> Bool {
   }
 
   found != 0
+}
+
+// The lexicon finds each of the grammar's literals as its own terminal, and finds nothing else.
+pub spec fn knows_literals(grammar: Grammar, lexicon: Lexicon) -> Bool {
+  (every at, literal in grammar.literals { lexicon.find(literal) == first_literal + at })
+    and every word: List<u8> {
+      if lexicon.find(word) is some(terminal) {
+        first_literal <= terminal < first_literal + grammar.literals.size
+          and word == grammar.literals[terminal - first_literal].bytes
+      }
+    }
+}
+
+pub fn check_literals(grammar: Grammar, lexicon: Lexicon) -> Bool {
+  claim if result { knows_literals(grammar, lexicon) }
+
+  for at, literal in grammar.literals {
+    terminal = lexicon.find(literal) else return false
+    if terminal != first_literal + at { return false }
+  }
+
+  lexicon.terminal_count() == first_literal + grammar.literals.size
 }

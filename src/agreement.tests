@@ -34,3 +34,13 @@ test "an image doesn't agree with tables that differ from its own in one way" {
 
   expect not check(tables, packed)
 }
+
+test "an image doesn't know the literals of another grammar" {
+  grammar = notation.read(`e : "cut" "<=" ;`)
+  bytes = packer.pack(grammar, full.build(grammar, automaton.build(grammar)))
+  words = image.open(bytes).lexicon
+  expect check_literals(grammar, words)
+
+  other = each(`e : "cut" ;`, `e : "<=" "cut" ;`, `e : "cut" "<" ;`, `e : "cut" "<=" "x" ;`)
+  expect not check_literals(notation.read(other), words)
+}

@@ -11,6 +11,7 @@ import ./section_writer { put_bytes, put_numbers }
 
 pub fn pack(grammar: Grammar, tables: FullTables) -> List<u8> {
   claim agreement.agree(tables, image.open(result))
+  claim agreement.knows_literals(grammar, image.open(result).lexicon)
   claim every job: List<u32>, steps: Int {
     equivalence.keeps_up(tables, image.open(result), job, steps)
   } by {
@@ -20,6 +21,7 @@ pub fn pack(grammar: Grammar, tables: FullTables) -> List<u8> {
   bytes = seal.seal(sections_of(grammar, tables))
   packed = image.open(bytes) catch _ { panic("a new image can be opened") }
   if not agreement.check(tables, packed) { panic("a new image agrees with its tables") }
+  if not agreement.check_literals(grammar, packed.lexicon) { panic("a new image has its literals") }
   bytes
 }
 
