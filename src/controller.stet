@@ -59,7 +59,7 @@ pub fn Controller.parse_lines<T: Tables, E>(
   add: fn([u8]) fails E,
 ) fails E | Malformed | Rejection {
   if shortcut.suits(lexicon) and lines.size <= max_size_by_phrases and @progress.ahead == 0 {
-    if @by_phrases is none { @by_phrases = Shortcut(lexicon, @is_traced) }
+    if @by_phrases?.is_for(lexicon) != true { @by_phrases = Shortcut(lexicon, @is_traced) }
     edit by_phrases = @by_phrases else panic("it was just made")
     by_phrases.split(lexicon, lines)
     parsed = if @is_traced {

@@ -5,7 +5,7 @@
 // a job first needs it, and the stack itself is only brought up to date then.
 import ./interner { Interner }
 import ./parser { Fed, Stack }
-import ./phrases { Phrase, Phrasebook }
+import ./phrasebook { Phrase, Phrasebook }
 import ./sections { Malformed }
 import ./tables { Tables }
 

@@ -3,37 +3,17 @@
 // A job's lines mostly differ only in their digits and comments. What's left without those is a
 // line's shape, and lines with the same shape have the same terminals. So each shape is tokenised
 // once, and after that it's only looked up. A long line is cut at blanks into several shapes.
+must not panic
+
 import masks
-import ./interner { Interner }
 import ./lexicon { Lexicon }
+import ./phrasebook { Phrase, Phrasebook, max_terminals }
 import ./terminals { Builtin, first_literal }
 import ./tokeniser { Token, Tokeniser }
-
-pub type Phrase = u16
 
 // These bound the memory that's used. Past them, text is split a token at a time.
 const max_shapes = 1 << 14
 const max_new_phrases = 1 << 13
-
-// A lexicon with more terminals than this leaves too few numbers for its phrases.
-pub const max_terminals = 1 << 15
-
-// The first phrases are the terminals by themselves.
-pub type Phrasebook { phrases: Interner<u32> = Interner() }
-
-pub fn Phrasebook.new(lexicon: Lexicon) -> Phrasebook {
-  var book = Phrasebook {}
-  for terminal in 0..lexicon.terminal_count() { _ = book.number([u32(terminal)]) }
-  book
-}
-
-pub fn Phrasebook.size(self) -> Int { @phrases.size() }
-
-pub inline fn Phrasebook.terminals(self, phrase: Int) -> [u32] { @phrases.at(phrase) }
-
-pub fn Phrasebook.number(edit self, terminals: [u32]) -> Phrase {
-  u16(@phrases.number(terminals, terminal => terminal))
-}
 
 pub const width = 64
 
@@ -46,34 +26,63 @@ pub data Place { start: Size, size: Size, shape: u16 }
 
 pub const lone_token = 0
 
-// A bit for the first byte, and one for the last, of each NAME, NUMBER and STRING in a shape.
-pub data Spellings { firsts: u64 = 0, lasts: u64 = 0 }
+// The phrases of some lines, and their places too if it `has_places`.
+pub data Found { has_places: Bool = false, phrases: List<Phrase> = [], places: List<Place> = [] }
 
-// Removes the first, and returns where in the shape it starts and ends.
+// Everything that was found is known to the splitter, and is inside the text.
+pub spec fn Found.fits(self, splitter: Splitter, text_size: Int) -> Bool {
+  @is_within(splitter.book.size(), splitter.spellings.size, text_size)
+}
+
+spec fn Found.is_within(self, phrase_count: Int, shape_count: Int, text_size: Int) -> Bool {
+  (every phrase in @phrases { phrase < phrase_count })
+    and (every place in @places { place.is_within(shape_count, text_size) })
+    and @places.size == if @has_places { @phrases.size } else { 0 }
+}
+
+pub spec fn Place.is_within(self, shape_count: Int, text_size: Int) -> Bool {
+  @shape < shape_count
+    and @start + @size <= text_size
+    and (@shape == lone_token or @start + width <= text_size)
+}
+
+inline fn Found.add(edit self, phrase: Phrase, place: Place) {
+  @phrases.push(phrase)
+  if @has_places { @places.push(place) }
+}
+
+// A bit for where each NAME, NUMBER and STRING in a shape starts, and one for where it ends.
+pub data Spellings { starts: u64 = 0, ends: u64 = 0 }
+
+// Removes the first, and returns where in the shape it starts and ends. It's empty if there's none.
 pub inline fn Spellings.pop(edit self) -> (Size, Size) {
-  span = (masks.first_set_bit(@firsts), masks.first_set_bit(@lasts) + 1)
-  self = Spellings {
-    firsts: masks.clear_first_set_bit(@firsts),
-    lasts: masks.clear_first_set_bit(@lasts),
-  }
+  claim result.0 <= result.1 <= width
 
+  after_start = ~(@starts ^ (@starts -% 1))
+  span = (masks.first_set_bit(@starts), masks.first_set_bit(@ends & after_start))
+  @starts &= after_start
   span
 }
 
 data Slot { shape: u16 = lone_token, phrase: Phrase = 0 }
+
+const slot_count = 1 << 16
 
 // `slots` is a hash table of `shapes`, with linear probing.
 pub type Splitter {
   pub readonly book: Phrasebook,
   pub readonly spellings: List<Spellings> = [Spellings {}],  // by shape
   shapes: List<Shape> = [[0; width]],
-  slots: List<Slot> = List.filled(1 << 16, Slot {}),
+  slots: List<Slot> = List.filled(slot_count, Slot {}),
   has_digits_in_keywords: Bool,
   terminals: List<u32> = [],  // scratch space
-}
+} where slots.size == slot_count
+  claim 1 <= @shapes.size <= max_shapes and @spellings.size == @shapes.size
+  claim every slot in @slots { slot.shape < @shapes.size and slot.phrase < @book.size() }
 
 pub fn Splitter.new(lexicon: Lexicon) -> Splitter {
   require lexicon.terminal_count() <= max_terminals
+  claim result.is_for(lexicon)
 
   var has_digits_in_keywords = false
   for terminal in first_literal..lexicon.terminal_count() {
@@ -82,7 +91,17 @@ pub fn Splitter.new(lexicon: Lexicon) -> Splitter {
     }
   }
 
-  Splitter { book: Phrasebook(lexicon), has_digits_in_keywords }
+  Splitter { book: Phrasebook(lexicon.terminal_count()), has_digits_in_keywords }
+}
+
+// Whether its book has the lexicon's terminals.
+pub fn Splitter.is_for(self, lexicon: Lexicon) -> Bool {
+  @book.terminal_count == lexicon.terminal_count()
+}
+
+// It still knows all that the other did, by the same numbers.
+pub spec fn Splitter.extends(self, other: Splitter) -> Bool {
+  @book.extends(other.book) and @spellings.size >= other.spellings.size
 }
 
 fn has_digit(word: [u8]) -> Bool { word.any(byte => byte.is_digit()) }
@@ -91,79 +110,163 @@ fn has_digit(word: [u8]) -> Bool { word.any(byte => byte.is_digit()) }
 const stretch = 8 << 10
 
 // How many lines are looked up side by side.
-const batch = 64
+const batch_size = 64
 
-// Visits the phrases of some whole lines, and returns how many lines there were.
-pub simd fn Splitter.split(
-  edit self,
-  lexicon: Lexicon,
-  lines: [u8],
-  visit: fn(Phrase, Place),
-) -> Int {
+// Scratch space, for each of those lines.
+data Batch {
+  shapes: [Shape; batch_size] = [[0; width]; batch_size],
+  homes: [u16; batch_size] = [0; batch_size],
+  sizes: [u8; batch_size] = [0; batch_size],
+}
+
+// Puts the phrases of some whole lines in `found`, and returns how many lines there were.
+pub simd fn Splitter.split(edit self, lexicon: Lexicon, lines: [u8], edit found: Found) -> Int {
+  proved require @is_for(lexicon)
+  claim @extends(old self)
+    and found.fits(self, lines.size)
+    and found.has_places == old found.has_places
+
+  found.phrases.clear()
+  found.places.clear()
+
   // A shape is loaded as a whole block, which the last few lines have no room for.
   roomy = max(lines.size - width, 0) / width * width
-  var breaks = [u16(0); stretch + 4], start = 0, line_count = 0
-  var shapes = [[u8(0); width]; batch], homes = [u16(0); batch], sizes = [u8(0); batch]
+  var breaks = [u16(0); stretch + 4], batch = Batch {}, start: Size = 0, line_count = 0
   for offset in 0..roomy by stretch {
-    count = find_breaks(lines[offset..min(offset + stretch, roomy)], edit breaks)
-    for first in 0..count by batch {
-      ends = breaks[first..min(first + batch, count)]
+    invariant start <= min(offset, roomy) and 0 <= line_count <= min(offset, roomy)
+    invariant @extends(old self)
+      and found.fits(self, lines.size)
+      and found.has_places == old found.has_places
 
-      // A lookup is a long chain of steps. Doing it in two passes lets more of them overlap.
-      var next = start
-      for k, line_break in ends {
-        end = offset + line_break + 1
-        block = lines[next..][..width]
-        size = size_before_comment(block, end - next)
-        shape = shape_of(block, u8(size))
-        shapes[k] = shape
-        homes[k] = home_slot(shape)
-        sizes[k] = u8(size)
-        next = end
-      }
+    text = lines[offset..min(offset + stretch, roomy)]
+    count = find_breaks(text, edit breaks)
+    for first in 0..count by batch_size {
+      invariant start <= offset + text.size and (first >= count or start <= offset + breaks[first])
+      invariant @extends(old self)
+        and found.fits(self, lines.size)
+        and found.has_places == old found.has_places
 
-      for k, line_break in ends {
-        end = offset + line_break + 1
-        slot = @slots[homes[k]]
-        if sizes[k] <= width and is_same(shapes[k], @shapes[slot.shape]) {
-          visit(slot.phrase, Place { start, size: sizes[k], shape: slot.shape })
-        } else {
-          @split_line(lexicon, lines, start, end, visit)
-        }
-
-        start = end
-      }
+      ends = breaks[first..min(first + batch_size, count)]
+      @split_batch(lexicon, lines, start, offset, ends, edit batch, edit found)
+      start = offset + ends[ends.size - 1] + 1
     }
 
     line_count += count
   }
 
-  split_into_tokens(lexicon, lines, start, lines.size, visit)
+  @split_into_tokens(lexicon, lines, start, lines.size, edit found)
   line_count + lines[start..].count(byte => byte == '\n')
+}
+
+// The first `count` numbers are in order, and are all below the limit.
+spec fn are_rising(numbers: [u16], count: Int, limit: Int) -> Bool {
+  0 <= count <= numbers.size
+    and (every at in 0..count { numbers[at] < limit })
+    and every at in 1..count { numbers[at - 1] < numbers[at] }
+}
+
+// Splits the lines that begin at `from`, and whose breaks are at `ends`, counting from `offset`.
+inline fn Splitter.split_batch(
+  edit self,
+  lexicon: Lexicon,
+  lines: [u8],
+  from: Size,
+  offset: Size,
+  ends: [u16],
+  edit batch: Batch,
+  edit found: Found,
+) {
+  require 1 <= ends.size <= batch_size
+  proved require from <= offset + ends[0]
+    and are_rising(ends, ends.size, lines.size - width - offset)
+  proved require @is_for(lexicon) and found.fits(self, lines.size)
+  claim @extends(old self)
+    and found.fits(self, lines.size)
+    and found.has_places == old found.has_places
+
+  // A lookup is a long chain of steps. Doing it in two passes lets more of them overlap.
+  var start = from
+  for k, line_break in ends {
+    invariant k == ends.size or start <= offset + ends[k]
+
+    end = offset + line_break + 1
+    block = lines[start..][..width]
+    size = size_before_comment(block, end - start)
+    shape = shape_of(block, u8(size))
+    batch.shapes[k] = shape
+    batch.homes[k] = home_slot(shape)
+    batch.sizes[k] = u8(size)
+    start = end
+  }
+
+  start = from
+  for k, line_break in ends {
+    invariant k == ends.size or start <= offset + ends[k]
+    invariant @extends(old self)
+      and found.fits(self, lines.size)
+      and found.has_places == old found.has_places
+
+    end = offset + line_break + 1
+    slot = @slots[batch.homes[k]]
+    if batch.sizes[k] <= width and is_same(batch.shapes[k], @shapes[slot.shape]) {
+      found.add(slot.phrase, Place { start, size: batch.sizes[k], shape: slot.shape })
+    } else {
+      @split_line(lexicon, lines, start, end, edit found)
+    }
+
+    start = end
+  }
 }
 
 // Lists where the line breaks are in some whole blocks, and returns how many there are.
 inline fn find_breaks(text: [u8], edit breaks: [u16; stretch + 4]) -> Int {
+  proved require text.size <= stretch and text.size % width == 0
+  claim result <= text.size and are_rising(breaks, result, text.size)
+
   var count = 0
   for at in 0..text.size by width {
+    invariant count <= at and are_rising(breaks, count, at)
+
     block = text[at..][..width]
-    var found = masks.bitmask_x64(k => block[k] == '\n'), next = count
-    count += found.count_ones()
-
-    // Writing four at a time, even if some are spare, saves a branch that's hard to predict.
-    loop {
-      edit four = breaks[next..][..4]
-      for k in 0..4 {
-        four[k] = u16(at + masks.first_set_bit(found))
-        found = masks.clear_first_set_bit(found)
-      }
-
-      if found == 0 { break }
-      next += 4
-    }
+    count = list_bits(masks.bitmask_x64(k => block[k] == '\n'), at, edit breaks, count)
   }
 
   count
+}
+
+// Adds `at` plus each bit's position to the first `count` breaks, and returns how many that makes.
+inline fn list_bits(mask: u64, at: Size, edit breaks: [u16; stretch + 4], count: Size) -> Size {
+  proved require count <= at <= stretch - width and are_rising(breaks, count, at)
+  claim result <= at + width and are_rising(breaks, result, at + width)
+
+  total = count + mask.count_ones()
+  var left = mask, next = count
+
+  // Writing four at a time, even if some are spare, saves a branch that's hard to predict.
+  loop {
+    invariant count <= next <= total and left.count_ones() == total - next
+    invariant are_rising(breaks, next, at + masks.first_set_bit(left))
+
+    for k in 0..4 {
+      invariant left.count_ones() == max(total - next - k, 0)
+      invariant are_rising(breaks, min(next + k, total), at + masks.first_set_bit(left))
+
+      proof clearing_a_bit(left)
+      breaks[next + k] = u16(at + masks.first_set_bit(left))
+      left = masks.clear_first_set_bit(left)
+    }
+
+    proof clearing_a_bit(left)
+    if left == 0 { return total }
+    next += 4
+  }
+}
+
+proof fn clearing_a_bit(mask: u64) {
+  spec rest = masks.clear_first_set_bit(mask)
+  claim (mask == 0) == (mask.count_ones() == 0)
+  claim rest.count_ones() == max(mask.count_ones() - 1, 0)
+  claim mask == 0 or masks.first_set_bit(rest) > masks.first_set_bit(mask)
 }
 
 // Counts up to the end of the line or its first `#`. It's over `width` if the block has neither.
@@ -199,10 +302,21 @@ inline fn Splitter.split_line(
   lines: [u8],
   from: Size,
   end: Size,
-  visit: fn(Phrase, Place),
+  edit found: Found,
 ) {
+  proved require from <= end <= lines.size - width
+  proved require @is_for(lexicon) and found.fits(self, lines.size)
+  claim @extends(old self)
+    and found.fits(self, lines.size)
+    and found.has_places == old found.has_places
+
   var start = from
   loop {
+    invariant start <= end
+    invariant @extends(old self)
+      and found.fits(self, lines.size)
+      and found.has_places == old found.has_places
+
     block = lines[start..][..width]
     whole = size_before_comment(block, end - start)
     size = if whole <= width { whole } else { masks.bitmask_x64(k => block[k] == ' ').bit_width() }
@@ -213,8 +327,8 @@ inline fn Splitter.split_line(
     }
 
     some(Slot { shape, phrase }) =
-      slot else return split_into_tokens(lexicon, lines, start, end, visit)
-    visit(phrase, Place { start, size, shape })
+      slot else return @split_into_tokens(lexicon, lines, start, end, edit found)
+    found.add(phrase, Place { start, size, shape })
     if whole <= width { return }
     start += size
   }
@@ -225,6 +339,10 @@ const max_probes = 8
 
 // Finds the text's shape, or else learns it. Returns none if it can't be learned.
 inline fn Splitter.slot_for(edit self, lexicon: Lexicon, text: [u8], shape: Shape) -> Slot? {
+  require text.size <= width
+  claim @extends(old self)
+  claim if result is some(slot) { slot.shape < @spellings.size and slot.phrase < @book.size() }
+
   var at = home_slot(shape)
   for _ in 0..max_probes {
     slot = @slots[at]
@@ -237,6 +355,10 @@ inline fn Splitter.slot_for(edit self, lexicon: Lexicon, text: [u8], shape: Shap
 }
 
 fn Splitter.learn(edit self, lexicon: Lexicon, text: [u8], shape: Shape, at: u16) -> Slot? {
+  require text.size <= width
+  claim @extends(old self)
+  claim if result is some(slot) { slot.shape < @spellings.size and slot.phrase < @book.size() }
+
   if @shapes.size == max_shapes or @book.size() == lexicon.terminal_count() + max_new_phrases {
     return none
   }
@@ -245,6 +367,8 @@ fn Splitter.learn(edit self, lexicon: Lexicon, text: [u8], shape: Shape, at: u16
   var tokeniser = Tokeniser(lexicon, text), spellings = Spellings {}
   @terminals.clear()
   loop {
+    invariant tokeniser.job == text
+
     token = tokeniser.next()
     if token.terminal == Int(Builtin.end) or token.start == text.size and text.ends_with(" ") {
       break
@@ -253,12 +377,12 @@ fn Splitter.learn(edit self, lexicon: Lexicon, text: [u8], shape: Shape, at: u16
     if not @is_settled_by_shape(token, text[token.start..token.end]) { return none }
     @terminals.push(token.terminal)
     if is_spelled_out(token.terminal) {
-      spellings.firsts |= u64(1) << token.start
-      spellings.lasts |= u64(1) << (token.end - 1)
+      spellings.starts |= u64(1) << token.start
+      spellings.ends |= u64(2) <<% (token.end - 1)
     }
   }
 
-  slot = Slot { shape: u16(@shapes.size), phrase: @book.number(@terminals) }
+  slot = Slot { shape: u16(@shapes.size), phrase: try @book.number(@terminals) }
   @slots[at] = slot
   @shapes.push(shape)
   @spellings.push(spellings)
@@ -281,19 +405,27 @@ fn Splitter.is_settled_by_shape(self, token: Token, spelling: [u8]) -> Bool {
   }
 }
 
-// Visits each token from `start` to the end of a line, as a phrase of its own.
-fn split_into_tokens(
+// Adds each token from `start` to the end of a line, as a phrase of its own.
+fn Splitter.split_into_tokens(
+  self,
   lexicon: Lexicon,
   lines: [u8],
   start: Size,
   end: Size,
-  visit: fn(Phrase, Place),
+  edit found: Found,
 ) {
+  require start <= end <= lines.size
+  proved require @is_for(lexicon) and found.fits(self, lines.size)
+  claim found.fits(self, lines.size) and found.has_places == old found.has_places
+
   var tokeniser = Tokeniser(lexicon, lines[start..end])
   loop {
+    invariant tokeniser.job.size == end - start and identical(tokeniser.lexicon, lexicon)
+    invariant found.fits(self, lines.size) and found.has_places == old found.has_places
+
     token = tokeniser.next()
     if token.terminal == Int(Builtin.end) { return }
     place = Place { start: start + token.start, size: token.end - token.start, shape: lone_token }
-    visit(u16(token.terminal), place)
+    found.add(u16(token.terminal), place)
   }
 }

@@ -21,9 +21,10 @@ fn by_tokeniser(words: Lexicon, lines: [u8]) -> List<Seen> {
 
 // Compares the phrases with the tokeniser's tokens, and returns how many phrases there were.
 fn Splitter.check(edit self, words: Lexicon, lines: [u8]) -> Int {
-  var found = List<(Phrase, Place)>(), all = List<Seen>()
-  line_count = @split(words, lines, (phrase, place) => found.push((phrase, place)))
-  for (phrase, place) in found {
+  var found = Found { has_places: true }, all = List<Seen>()
+  line_count = @split(words, lines, edit found)
+  for at, phrase in found.phrases {
+    place = found.places[at]
     if place.shape == lone_token {
       all.push(seen(phrase, place.start, place.start + place.size))
       continue
@@ -37,7 +38,7 @@ fn Splitter.check(edit self, words: Lexicon, lines: [u8]) -> Int {
   }
 
   expect line_count == lines.count(byte => byte == '\n') and all == by_tokeniser(words, lines)
-  found.size
+  found.phrases.size
 }
 
 fn with_lexicon(grammar_text: Str, use: fn(Lexicon)) {

@@ -60,7 +60,11 @@ data Piece { lines: List<u8>, worker: Shortcut, stack: Stack }
 fn Source.next<T: Tables>(edit self, tables: T, lexicon: Lexicon, size: Size) -> Piece? {
   if @progress.stack.states.size > max_depth or @job.fill(size) < size { return none }
   lines = @job.buffered()[..try @job.buffered()[..size].find_last('\n') + 1].list()
-  var worker = Idle.borrow_worker(ThisCore.me()) else Shortcut(lexicon, is_traced: true)
+  var worker = match take Idle.borrow_worker(ThisCore.me()) {
+    some(idle) if idle.is_for(lexicon) => idle
+    else => Shortcut(lexicon, is_traced: true)
+  }
+
   worker.split(lexicon, lines)
 
   var stack = copy @progress.stack

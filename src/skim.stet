@@ -8,7 +8,8 @@ import io
 import ./controller { Progress }
 import ./lexicon { Lexicon }
 import ./memo { Memo }
-import ./phrases { Phrase, Phrasebook, Splitter }
+import ./phrasebook { Phrase, Phrasebook }
+import ./phrases { Found, Splitter }
 import ./tables { Tables }
 
 // `offset` is the start of the line that `progress` has reached.
@@ -27,14 +28,14 @@ pub fn skim<T: Tables>(
   file_size: Size,
   sizes: Sizes = Sizes {},
 ) -> Reached {
-  if lexicon.terminal_count() > phrases.max_terminals { return Reached {} }
+  if lexicon.terminal_count() > phrasebook.max_terminals { return Reached {} }
   cores.at_most(max_cores)
   with Idle = IdleWorkers {} {
     (parsing, _) = cores.fold_stream(
       Dealer { piece_count: max(file_size - sizes.overhang, 0) / sizes.piece },
       Dealer.next,
       :in_order,
-      Parsing { book: Phrasebook(lexicon) },
+      Parsing { book: Phrasebook(lexicon.terminal_count()) },
       (take number) => split_piece(lexicon, file, sizes, number),
       (edit parsing, take piece) => parsing.add(tables, piece),
     ) catch Reached(reached) {
@@ -81,10 +82,13 @@ data Piece {
 // Returns none if the piece's first or last line break is too far off.
 fn split_piece(lexicon: Lexicon, file: io.File, sizes: Sizes, number: Int) -> Piece? {
   core = ThisCore.me()
-  var worker = Idle.borrow(core) else Worker {
-    number: core,
-    splitter: Splitter(lexicon),
-    buffer: List.filled(sizes.piece + sizes.overhang, 0),
+  var worker = match take Idle.borrow(core) {
+    some(idle) if idle.splitter.is_for(lexicon) => idle
+    else => Worker {
+      number: core,
+      splitter: Splitter(lexicon),
+      buffer: List.filled(sizes.piece + sizes.overhang, 0),
+    }
   }
 
   piece = worker.split(lexicon, file, sizes, number)
@@ -93,15 +97,17 @@ fn split_piece(lexicon: Lexicon, file: io.File, sizes: Sizes, number: Int) -> Pi
 }
 
 fn Worker.split(edit self, lexicon: Lexicon, file: io.File, sizes: Sizes, number: Int) -> Piece? {
+  proved require @splitter.is_for(lexicon)
+
   offset = number * sizes.piece
   text = @buffer[..file.read_at(offset, edit @buffer)]
   if text.size < sizes.piece { return none }
   start = if number == 0 { 0 } else { try text.find('\n') + 1 }
   end = sizes.piece + try text[sizes.piece..].find('\n') + 1
 
-  var found = List<Phrase>()
-  found.reserve(sizes.piece / 16)
-  line_count = @splitter.split(lexicon, text[start..end], (phrase, _) => found.push(phrase))
+  var found = Found {}
+  found.phrases.reserve(sizes.piece / 16)
+  line_count = @splitter.split(lexicon, text[start..end], edit found)
   book = @splitter.book
   first_new = replace(edit @told, book.size())
   new_phrases = List.filled_by(book.size() - first_new, n => book.terminals(first_new + n).list())
@@ -110,7 +116,7 @@ fn Worker.split(edit self, lexicon: Lexicon, file: io.File, sizes: Sizes, number
     end: offset + end,
     line_count,
     worker: @number,
-    phrases: found,
+    phrases: found.phrases,
     first_new,
     new_phrases,
   }
@@ -133,7 +139,9 @@ fn Parsing.add<T: Tables>(edit self, tables: T, take next: Piece?) fails Reached
     fail @reached
   }
 
-  for terminals in piece.new_phrases { @in_book[piece.worker].push(@book.number(terminals)) }
+  for terminals in piece.new_phrases {
+    @in_book[piece.worker].push(@book.number(terminals) else fail @reached)
+  }
 
   in_book = @in_book[piece.worker][..]
   for edit phrase in piece.phrases { phrase = in_book[phrase] }

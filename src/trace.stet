@@ -5,7 +5,8 @@
 import ./lexicon { Lexicon }
 import ./memo { Memo, Parsed }
 import ./parser { Stack }
-import ./phrases { Phrase, Place, Spellings, Splitter, is_spelled_out, lone_token }
+import ./phrasebook { Phrase }
+import ./phrases { Place, Spellings, Splitter, is_spelled_out, lone_token }
 import ./section_writer { put_bytes }
 import ./sections { Malformed }
 import ./tables { Tables }
@@ -111,7 +112,7 @@ inline fn Writer.write_move<E>(edit self, piece: Piece, at: Int, slot: u16, add:
   }
 
   edit out = @out[..]
-  while left.firsts != 0 {
+  while left.starts != 0 {
     (from, to) = copy_part(@parts, from, edit out, to)
     (start, end) = left.pop()
     spelling = piece.text[place.start + start..]
