@@ -1,6 +1,7 @@
 // The simulated controller, which parses a job and says how that went.
 must only panic explicitly
 
+import ./counts { total }
 import ./lexicon { Lexicon }
 import ./memo { Parsed }
 import ./parser { Stack }
@@ -30,8 +31,6 @@ pub fn Progress.advance(edit self, parsed: Parsed, line_count: Int) -> Bool {
   if parsed.is_whole { @lines = total(@lines, line_count) } else { @ahead = parsed.tokens }
   parsed.is_whole
 }
-
-fn total(count: Int, more: Int) -> Int { count.checked_add(more) else panic("no job is that long") }
 
 // Takes a job in pieces, as it's read. No token spans lines, so those are cut between lines.
 //

@@ -6,6 +6,7 @@ must only panic explicitly
 
 part parser_proofs
 
+import ./counts { total }
 import ./model { Position, leads, next_action, reduces }
 import ./sections { Malformed }
 import ./tables { Action, Tables }
@@ -55,6 +56,15 @@ pub fn Stack.undo(edit self) {
   @states.truncate(@intact)
   for state in reverse @popped { @states.push(state) }
   @mark()
+}
+
+// Becomes the other stack as it was at its mark, but only from the last state that's intact. That's
+// all that it takes to do again what has been done since.
+pub fn Stack.rewind_from(edit self, other: Stack) {
+  claim @states == other.marked()[other.intact - 1..]
+
+  @replace_above(0, other.states[other.intact - 1..other.intact])
+  for state in reverse other.popped { @states.push(state) }
 }
 
 // Whether the model takes a terminal from one stack to the other, in the way that `fed` says.
@@ -133,6 +143,67 @@ pub inline fn Stack.feed<T: Tables, E>(
       :error | :forbidden => return Fed { fate: :rejected, reductions: watch.reductions }
     }
   }
+}
+
+// Marks the stack and shifts every terminal, and returns how many reductions that took. If one
+// can't be shifted, it returns none, and leaves the stack as it was.
+pub inline fn Stack.feed_all<T: Tables>(edit self, tables: T, terminals: [u32]) -> Int? {
+  claim @marked() == old @states and @intact <= (old @states).size
+  claim @states[..@intact] == (old @states)[..@intact]
+  claim if result is some(reductions) {
+    every floor in 0..@intact {
+      leads(tables, (old @states)[floor..], terminals, reductions, @states[floor..])
+    }
+  } else {
+    @states == old @states
+  }
+
+  @mark()
+  var reductions = 0
+  for at, terminal in terminals {
+    invariant @marked() == old @states and 1 <= @intact <= min((old @states).size, @states.size)
+    invariant @states[..@intact] == (old @states)[..@intact]
+    invariant every floor in 0..@intact {
+      leads(tables, (old @states)[floor..], terminals[..at], reductions, @states[floor..])
+    }
+
+    spec before = @states
+    fed = @feed(tables, terminal, _ => {}) catch Malformed {} {
+      Fed { fate: :rejected, reductions: 0 }
+    }
+
+    if fed.fate != :shifted {
+      @undo()
+      return none
+    }
+
+    prove every floor in 0..@intact {
+      leads(
+        tables,
+        (old @states)[floor..],
+        terminals[..at + 1],
+        reductions + fed.reductions,
+        @states[floor..],
+      )
+    } by {
+      prove goes(tables, before[floor..], terminal, fed, @states[floor..])
+      prove terminals[..at + 1] == terminals[..at] + [terminal]
+      model.leads_further(
+        tables,
+        (old @states)[floor..],
+        terminals[..at],
+        reductions,
+        before[floor..],
+        [terminal],
+        fed.reductions,
+        @states[floor..],
+      )
+    }
+
+    reductions = total(reductions, fed.reductions)
+  }
+
+  reductions
 }
 
 inline fn Stack.pop_to(edit self, depth: Size) {

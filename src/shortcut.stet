@@ -8,14 +8,16 @@ import ./sections { Malformed }
 import ./tables { Tables }
 import ./trace { Tracer }
 
-// `line_count` and `found` are about the piece that was split last.
+// `line_count`, `found` and `text_size` are about the piece that was split last.
 pub type Shortcut {
   splitter: Splitter,
   memo: Memo = Memo(),
   tracer: Tracer?,
   pub readonly line_count: Int = 0,
   found: Found,
+  text_size: Size = 0,
 }
+  claim @found.fits(@splitter, @text_size)
 
 pub fn suits(lexicon: Lexicon) -> Bool { lexicon.terminal_count() <= phrasebook.max_terminals }
 
@@ -38,6 +40,7 @@ pub fn Shortcut.split(edit self, lexicon: Lexicon, lines: [u8]) {
   claim @is_for(lexicon)
 
   @line_count = @splitter.split(lexicon, lines, edit @found)
+  @text_size = lines.size
 }
 
 // Parses the piece, up to any phrase that the parser can't get past.

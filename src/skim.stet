@@ -123,12 +123,13 @@ fn Worker.split(edit self, lexicon: Lexicon, file: io.File, sizes: Sizes, number
 }
 
 // `in_book` has each worker's phrases, by their numbers in `book`.
-data Parsing {
+type Parsing {
   book: Phrasebook,
   in_book: List<List<Phrase>> = List.filled(max_cores, []),
   memo: Memo = Memo(),
   reached: Reached = Reached {},
 }
+  claim every numbers in @in_book { numbers.all(phrase => phrase < @book.size()) }
 
 // Fails with how far it got, if that isn't the piece's end.
 fn Parsing.add<T: Tables>(edit self, tables: T, take next: Piece?) fails Reached {
@@ -143,10 +144,16 @@ fn Parsing.add<T: Tables>(edit self, tables: T, take next: Piece?) fails Reached
     @in_book[piece.worker].push(@book.number(terminals) else fail @reached)
   }
 
-  in_book = @in_book[piece.worker][..]
-  for edit phrase in piece.phrases { phrase = in_book[phrase] }
+  renumber(edit piece.phrases, @in_book[piece.worker], proof_only(@book.size()))
   edit progress = @reached.progress
   parsed = @memo.parse(tables, @book, edit progress.stack, piece.phrases)
   if not progress.advance(parsed, piece.line_count) { fail @reached }
   @reached.offset = piece.end
+}
+
+inline fn renumber(edit phrases: [Phrase], numbers: [Phrase], limit: ProofOnly<Int>) {
+  proved require numbers.all(number => number < limit)
+  claim every phrase in phrases { phrase < limit }
+
+  for edit phrase in phrases { phrase = numbers[phrase] }
 }

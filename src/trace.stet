@@ -26,6 +26,7 @@ type Writer {
   out: List<u8> = [],
   size: Size = 0,
   scratch: Lines = Lines {},
+  stack: Stack = Stack(),  // for making a move again
 }
 
 // The memo is its own, since it has to see every move that one learns.
@@ -42,19 +43,21 @@ pub simd fn Tracer.parse<T: Tables, E>(
   piece: Piece,
   add: fn([u8]) fails E,
 ) -> Parsed fails E | Malformed {
+  proved require every phrase in piece.phrases { phrase < piece.splitter.book.size() }
+
   edit writer = @writer
   parsed = @moves.parse_watched(
     tables,
     piece.splitter.book,
     edit stack,
     piece.phrases,
-    (at, event, edit moved) => {
+    (at, event, moved) => {
       if event is :learned(slot, is_first) {
         writer.parts.truncate(if is_first { 0 } else { writer.parts.size - block })
         writer.add_template(
           tables,
           lexicon,
-          edit moved,
+          moved,
           piece.splitter.book.terminals(piece.phrases[at]),
           slot,
         )
@@ -64,7 +67,7 @@ pub simd fn Tracer.parse<T: Tables, E>(
         :recalled(slot) | :learned(slot, _) => writer.write_move(piece, at, slot, add)
         :forgotten => {
           writer.flush(add)
-          writer.write_steps(tables, lexicon, edit moved, piece, at, add)
+          writer.write_steps(tables, lexicon, moved, piece, at, add)
         }
       }
     },
@@ -79,15 +82,15 @@ fn Writer.add_template<T: Tables>(
   edit self,
   tables: T,
   lexicon: Lexicon,
-  edit stack: Stack,
+  moved: Stack,
   terminals: [u32],
   slot: u16,
 ) {
-  stack.undo()
+  @stack.rewind_from(moved)
   @templates[slot] = @parts.size
   edit part = @scratch
   for terminal in terminals {
-    _ = stack.feed(tables, terminal, rule => part.reduce(rule))
+    _ = @stack.feed(tables, terminal, rule => part.reduce(rule))
     part.shift(lexicon, terminal, "")
     if is_spelled_out(terminal) {
       // The spelling goes before the line break.
@@ -162,16 +165,16 @@ fn Writer.write_steps<T: Tables, E>(
   edit self,
   tables: T,
   lexicon: Lexicon,
-  edit stack: Stack,
+  moved: Stack,
   piece: Piece,
   at: Int,
   add: fn([u8]) fails E,
 ) fails E | Malformed {
-  stack.undo()
+  @stack.rewind_from(moved)
   place = piece.places[at]
   var left = copy piece.splitter.spellings[place.shape]
   for terminal in piece.splitter.book.terminals(piece.phrases[at]) {
-    _ = stack.feed(tables, terminal, rule => {
+    _ = @stack.feed(tables, terminal, rule => {
       @scratch.reduce(rule)
       @scratch.flush_if_long(add)
     })
