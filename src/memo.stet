@@ -5,8 +5,11 @@
 // a job first needs it, and the stack itself is only brought up to date then.
 must only panic explicitly
 
+part memo_proofs
+
 import ./counts { total }
 import ./interner { Interner }
+import ./model { leads }
 import ./parser { Stack }
 import ./phrasebook { Phrase, Phrasebook }
 import ./tables { Tables }
@@ -54,9 +57,71 @@ spec fn Memo.has(self, window: Window) -> Bool {
   window != 0 and 0 <= number_of(window) < @windows.size()
 }
 
-pub fn Memo.new() -> Memo { Memo {} }
+// Every move is what the parser does with its phrase, when its window is the whole stack. It then
+// does the same on any stack that has that window on top, as `model.leads_on_any_stack` shows.
+pub spec fn Memo.is_right<T: Tables>(self, tables: T, book: Phrasebook) -> Bool {
+  opaque
+  every move in @moves { move.key == 0 or move.is_right(tables, book, @windows) }
+}
 
-pub data Parsed { tokens: Int, reductions: Int, is_whole: Bool }
+spec fn Move.is_right<T: Tables>(
+  self,
+  tables: T,
+  book: Phrasebook,
+  windows: Interner<u32>,
+) -> Bool {
+  opaque
+  from = number_of(u16(@key >> 16))
+  to = number_of(@to)
+  phrase = u16.wrap(@key)
+  0 <= from < windows.size()
+    and 0 <= to < windows.size()
+    and phrase < book.size()
+    and @tokens == book.terminals(phrase).size
+    and leads(tables, windows.at(from), book.terminals(phrase), @reductions, windows.at(to))
+}
+
+pub fn Memo.new() -> Memo {
+  claim result.is_empty() and result.windows.size() == 0
+
+  Memo {}
+}
+
+pub spec fn Memo.is_empty(self) -> Bool {
+  every move in @moves { move.key == 0 }
+}
+
+// How many phrases were parsed, and how many tokens and reductions those had.
+pub data Parsed { phrases: Size, tokens: Int, reductions: Int, is_whole: Bool }
+
+// The parser takes the first phrases from one stack to the other, with just those counts.
+pub spec fn Parsed.is_right<T: Tables>(
+  self,
+  tables: T,
+  book: Phrasebook,
+  found: [Phrase],
+  from: [u32],
+  to: [u32],
+) -> Bool {
+  @is_whole == (@phrases == found.size)
+    and has_parsed(tables, book, found, @phrases, from, @tokens, @reductions, to)
+}
+
+spec fn has_parsed<T: Tables>(
+  tables: T,
+  book: Phrasebook,
+  found: [Phrase],
+  count: Int,
+  from: [u32],
+  tokens: Int,
+  reductions: Int,
+  to: [u32],
+) -> Bool {
+  opaque
+  0 <= count <= found.size
+    and tokens == book.spell_out(found[..count]).size
+    and leads(tables, from, book.spell_out(found[..count]), reductions, to)
+}
 
 // Parses phrases, and returns what that took. It stops before one that the parser can't get past.
 pub inline fn Memo.parse<T: Tables>(
@@ -67,6 +132,9 @@ pub inline fn Memo.parse<T: Tables>(
   found: [Phrase],
 ) -> Parsed {
   proved require every phrase in found { phrase < book.size() }
+  claim if (old self).is_right(tables, book) {
+    @is_right(tables, book) and result.is_right(tables, book, found, old stack.states, stack.states)
+  }
 
   @parse_watched(tables, book, edit stack, found, (_, _, _) => {})
 }
@@ -85,19 +153,72 @@ pub inline fn Memo.parse_watched<T: Tables, E>(
   watch: fn(Int, Event, Stack) fails E,
 ) -> Parsed fails E {
   proved require every phrase in found { phrase < book.size() }
+  claim if succeeds and (old self).is_right(tables, book) {
+    @is_right(tables, book) and result.is_right(tables, book, found, old stack.states, stack.states)
+  }
 
+  spec was_right = @is_right(tables, book)
+  spec start = stack.states
   if @is_full() { self = Memo() }
+  proof an_empty_memo_is_right(self, tables, book)
+  spec ready = self
   var window = @window_on(stack), tokens = 0, recalled = 0, worked_out = 0, at = 0
+  proof staying_right(tables, ready, book, self, book)
+  proof parsing_nothing(tables, book, found, start)
+  prove @whole_stack(stack, window) == start
   loop {
     invariant @has(window) and @floor <= stack.states.size
+    invariant if was_right {
+      @is_right(tables, book)
+        and has_parsed(
+          tables,
+          book,
+          found,
+          at,
+          start,
+          tokens,
+          recalled + worked_out,
+          @whole_stack(stack, window),
+        )
+    }
+
     invariant 0 <= at <= found.size and 0 <= tokens <= 255 * at and 0 <= recalled <= 255 * at
 
     moves = @moves[..slot_count]
     while at < found.size {
       invariant @has(window)
+      invariant if was_right {
+        has_parsed(
+          tables,
+          book,
+          found,
+          at,
+          start,
+          tokens,
+          recalled + worked_out,
+          @whole_stack(stack, window),
+        )
+      }
+
       invariant 0 <= at <= found.size and 0 <= tokens <= 255 * at and 0 <= recalled <= 255 * at
 
       (slot, move) = look_up(moves, window, found[at]) else break
+      proof if was_right {
+        recalling(tables, self, book, stack, slot, window, found[at])
+        parsing_one_more(
+          tables,
+          book,
+          found,
+          at,
+          start,
+          tokens,
+          recalled + worked_out,
+          @whole_stack(stack, window),
+          move.reductions,
+          @whole_stack(stack, move.to),
+        )
+      }
+
       watch(at, :recalled(slot), stack)
       window = move.to
       tokens += move.tokens
@@ -106,7 +227,23 @@ pub inline fn Memo.parse_watched<T: Tables, E>(
     }
 
     phrase = found.get(at) else break
+    spec before = @whole_stack(stack, window)
     worked = @work_out(tables, book, edit stack, window, phrase) else break
+    proof if was_right {
+      parsing_one_more(
+        tables,
+        book,
+        found,
+        at,
+        start,
+        tokens,
+        recalled + worked_out,
+        before,
+        worked.reductions,
+        @whole_stack(stack, worked.to),
+      )
+    }
+
     watch(at, worked.event, stack)
     window = worked.to
     tokens += book.terminals(phrase).size
@@ -115,7 +252,12 @@ pub inline fn Memo.parse_watched<T: Tables, E>(
   }
 
   stack.replace_above(@floor, @states_in(window))
-  Parsed { tokens, reductions: total(recalled, worked_out), is_whole: at == found.size }
+  Parsed {
+    phrases: at,
+    tokens,
+    reductions: total(recalled, worked_out),
+    is_whole: at == found.size,
+  }
 }
 
 fn Memo.is_full(self) -> Bool { @move_count >= max_moves or @windows.size() >= max_windows }
@@ -146,6 +288,13 @@ inline fn Memo.states_in(self, window: Window) -> [u32] {
   @windows.at(number_of(window))
 }
 
+// While moves are recalled, the stack's states above the floor are out of date.
+spec fn Memo.whole_stack(self, stack: Stack, window: Window) -> [u32] {
+  require @has(window) and @floor <= stack.states.size
+
+  stack.states[..@floor] + @windows.at(number_of(window))
+}
+
 // The floor stays where it is if it can, so that the same windows keep coming back.
 fn Memo.window_on(edit self, stack: Stack) -> Window {
   require @windows.size() < max_windows
@@ -172,13 +321,32 @@ fn Memo.work_out<T: Tables>(
   proved require @has(window) and @floor <= stack.states.size and phrase < book.size()
   claim @floor <= stack.states.size
   claim if result is some(worked) { @has(worked.to) } else { @has(window) }
+  claim if (old self).is_right(tables, book) { @is_right(tables, book) }
+  claim if result is some(worked) {
+    leads(
+      tables,
+      old @whole_stack(stack, window),
+      book.terminals(phrase),
+      worked.reductions,
+      @whole_stack(stack, worked.to),
+    )
+  } else {
+    @whole_stack(stack, window) == old @whole_stack(stack, window)
+  }
 
   stack.replace_above(@floor, @states_in(window))
   terminals = book.terminals(phrase)
+  spec before = stack.states
+  prove before[..@floor] == (old stack.states)[..@floor] and before[@floor..] == @states_in(window)
   reductions = try stack.feed_all(tables, terminals)
+  prove leads(tables, before[0..], terminals, reductions, stack.states[0..])
+  prove leads(tables, before, terminals, reductions, stack.states)
   if @is_full() {
     self = Memo()
-    return Worked { to: @window_on(stack), reductions }
+    first = @window_on(stack)
+    proof an_empty_memo_is_right(self, tables, book)
+    prove @whole_stack(stack, first) == stack.states
+    return Worked { to: first, reductions }
   }
 
   // The parser has looked at the last state that it left intact, and at none below that.
@@ -186,14 +354,38 @@ fn Memo.work_out<T: Tables>(
   is_inside_window = stack.intact > floor
   if not is_inside_window { @floor = max(stack.intact - max_window_size / 2, 0) }
   to = @window_on(stack)
+  proof staying_right(tables, old self, book, self, book)
+  prove @whole_stack(stack, to) == stack.states
   if not is_inside_window or @floor != floor or reductions > u8.max_value() {
     return Worked { to, reductions }
   }
 
-  var slot = window ^ phrase
-  while @moves[slot].key != 0 { slot +%= probe_step }
-  key = key_of(window, phrase)
-  @moves[slot] = Move { key, to, tokens: u8(terminals.size), reductions: u8(reductions) }
-  @move_count += 1
+  move = Move {
+    key: key_of(window, phrase),
+    to,
+    tokens: u8(terminals.size),
+    reductions: u8(reductions),
+  }
+
+  prove leads(tables, before[floor..], terminals, reductions, stack.states[floor..])
+  prove @states_in(window) == before[floor..]
+  proof a_key_has_both(window, phrase)
+  prove move.is_right(tables, book, @windows) by { unfold move.is_right(tables, book, @windows) }
+  spec unlearned = self
+  slot = @learn(move, window ^ phrase)
+  proof learning(tables, book, unlearned, slot, move, self)
   Worked { to, reductions, event: :learned(slot, is_first: @move_count == 1) }
+}
+
+// Puts a move in the first free slot from its home, and returns that slot.
+inline fn Memo.learn(edit self, move: Move, home: u16) -> u16 {
+  proved require @has(move.to) and @move_count < max_moves
+  claim @moves == (old @moves).with_item_at(result, move)
+  claim identical(@windows, old @windows) and @floor == old @floor
+
+  var slot = home
+  while @moves[slot].key != 0 { slot +%= probe_step }
+  @moves[slot] = move
+  @move_count += 1
+  slot
 }

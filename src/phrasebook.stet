@@ -53,6 +53,12 @@ pub inline fn Phrasebook.terminals(self, phrase: Int) -> [u32] {
   @phrases.at(phrase)
 }
 
+// The terminals of some phrases, one after another.
+pub spec fn Phrasebook.spell_out(self, phrases: [Phrase]) -> [u32] {
+  last = phrases.last() else return []
+  @spell_out(phrases[..phrases.size - 1]) + if last < @size() { @terminals(last) } else { [] }
+}
+
 // This has all of the other's phrases, by the same numbers.
 pub spec fn Phrasebook.extends(self, other: Phrasebook) -> Bool {
   @terminal_count == other.terminal_count

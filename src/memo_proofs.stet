@@ -1,0 +1,158 @@
+// Why a memo that's right stays right, and parses as the model does.
+part of memo
+
+pub proof fn an_empty_memo_is_right<T: Tables>(memo: Memo, tables: T, book: Phrasebook) {
+  claim if memo.is_empty() { memo.is_right(tables, book) }
+
+  unfold memo.is_right(tables, book)
+}
+
+// The splitter adds to the book between one piece and the next.
+pub proof fn more_phrases_do_no_harm<T: Tables>(
+  memo: Memo,
+  tables: T,
+  book: Phrasebook,
+  next_book: Phrasebook,
+) {
+  require next_book.extends(book)
+  claim if memo.is_right(tables, book) { memo.is_right(tables, next_book) }
+
+  staying_right(tables, memo, book, memo, next_book)
+}
+
+proof fn staying_right<T: Tables>(
+  tables: T,
+  memo: Memo,
+  book: Phrasebook,
+  next: Memo,
+  next_book: Phrasebook,
+) {
+  require next.moves == memo.moves,
+    next.windows.lists.extends(memo.windows.lists),
+    next_book.extends(book)
+  claim if memo.is_right(tables, book) { next.is_right(tables, next_book) }
+
+  unfold memo.is_right(tables, book)
+  unfold next.is_right(tables, next_book)
+  prove every move in memo.moves {
+    if move.is_right(tables, book, memo.windows) { move.is_right(tables, next_book, next.windows) }
+  } by {
+    unfold move.is_right(tables, book, memo.windows)
+    unfold move.is_right(tables, next_book, next.windows)
+  }
+}
+
+proof fn learning<T: Tables>(
+  tables: T,
+  book: Phrasebook,
+  memo: Memo,
+  slot: u16,
+  move: Move,
+  next: Memo,
+) {
+  require next.moves == memo.moves.with_item_at(slot, move), identical(next.windows, memo.windows)
+  require move.is_right(tables, book, memo.windows)
+  claim if memo.is_right(tables, book) { next.is_right(tables, book) }
+
+  unfold memo.is_right(tables, book)
+  unfold next.is_right(tables, book)
+}
+
+proof fn a_key_has_both(window: Window, phrase: Phrase) {
+  claim key_of(window, phrase) >> 16 == window and u16.wrap(key_of(window, phrase)) == phrase
+}
+
+proof fn recalling<T: Tables>(
+  tables: T,
+  memo: Memo,
+  book: Phrasebook,
+  stack: Stack,
+  slot: u16,
+  window: Window,
+  phrase: Phrase,
+) {
+  spec move = memo.moves[slot]
+
+  require memo.is_right(tables, book), memo.has(window), memo.floor <= stack.states.size
+  require move.key == key_of(window, phrase), phrase < book.size()
+
+  claim memo.has(move.to) and move.tokens == book.terminals(phrase).size
+  claim leads(
+    tables,
+    memo.whole_stack(stack, window),
+    book.terminals(phrase),
+    move.reductions,
+    memo.whole_stack(stack, move.to),
+  )
+
+  a_key_has_both(window, phrase)
+  unfold memo.is_right(tables, book)
+  unfold move.is_right(tables, book, memo.windows)
+  model.leads_on_any_stack(
+    tables,
+    stack.states[..memo.floor],
+    memo.windows.at(number_of(window)),
+    book.terminals(phrase),
+    move.reductions,
+    memo.windows.at(number_of(move.to)),
+  )
+}
+
+proof fn parsing_nothing<T: Tables>(tables: T, book: Phrasebook, found: [Phrase], from: [u32]) {
+  claim has_parsed(tables, book, found, 0, from, 0, 0, from)
+
+  unfold has_parsed(tables, book, found, 0, from, 0, 0, from)
+}
+
+proof fn parsing_one_more<T: Tables>(
+  tables: T,
+  book: Phrasebook,
+  found: [Phrase],
+  at: Int,
+  from: [u32],
+  tokens: Int,
+  reductions: Int,
+  middle: [u32],
+  more: Int,
+  to: [u32],
+) {
+  spec terminals = book.terminals(found[at])
+
+  require 0 <= at < found.size, found[at] < book.size()
+  require has_parsed(tables, book, found, at, from, tokens, reductions, middle)
+  require leads(tables, middle, terminals, more, to)
+
+  claim has_parsed(
+    tables,
+    book,
+    found,
+    at + 1,
+    from,
+    tokens + terminals.size,
+    reductions + more,
+    to,
+  )
+
+  unfold has_parsed(tables, book, found, at, from, tokens, reductions, middle)
+  unfold has_parsed(
+    tables,
+    book,
+    found,
+    at + 1,
+    from,
+    tokens + terminals.size,
+    reductions + more,
+    to,
+  )
+  prove found[..at + 1][..at] == found[..at]
+  model.leads_further(
+    tables,
+    from,
+    book.spell_out(found[..at]),
+    reductions,
+    middle,
+    terminals,
+    more,
+    to,
+  )
+}
