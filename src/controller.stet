@@ -61,7 +61,7 @@ pub fn Controller.parse_lines<T: Tables, E>(
     if @by_phrases?.is_for(lexicon) != true { @by_phrases = Shortcut(lexicon, @is_traced) }
     edit by_phrases = @by_phrases else panic("it was just made")
     by_phrases.split(lexicon, lines)
-    parsed = if @is_traced {
+    parsed = if by_phrases.is_traced() {
       by_phrases.trace(tables, lexicon, lines, edit @progress.stack, add)
     } else {
       by_phrases.parse(tables, edit @progress.stack)

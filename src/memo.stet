@@ -11,7 +11,7 @@ import ./counts { total }
 import ./interner { Interner }
 import ./model { leads }
 import ./parser { Stack }
-import ./phrasebook { Phrase, Phrasebook }
+import ./phrasebook { Phrase, Phrasebook, max_phrase_size }
 import ./tables { Tables }
 
 // These bound the memory that's used. When either is reached, everything is forgotten.
@@ -136,127 +136,182 @@ pub inline fn Memo.parse<T: Tables>(
     @is_right(tables, book) and result.is_right(tables, book, found, old stack.states, stack.states)
   }
 
-  @parse_watched(tables, book, edit stack, found, (_, _, _) => {})
+  var run = @start(tables, book, stack, found)
+  loop {
+    invariant @is_running(run, stack, found) and run.from == old stack.states
+    invariant if (old self).is_right(tables, book) {
+      @is_on_course(tables, book, run, found, stack)
+    }
+
+    // Nearly every move is recalled, so that has a loop of its own, in which the memo can't change.
+    while @recall(tables, book, stack, found, edit run) is not none {}
+    if @advance(tables, book, edit stack, found, edit run) is none { break }
+  }
+
+  @finish(edit stack, found, run)
+}
+
+// A parse that has got past `at` phrases. Its stack is only up to date below the window.
+pub type Run {
+  pub readonly from: ProofOnly<List<u32>>,  // the states that it began with
+  window: Window,
+  pub readonly at: Size = 0,
+  tokens: Int = 0,
+  recalled: Int = 0,    // reductions
+  worked_out: Int = 0,  // reductions
+}
+
+pub spec fn Memo.is_running(self, run: Run, stack: Stack, found: [Phrase]) -> Bool {
+  @has(run.window)
+    and @floor <= stack.states.size
+    and run.at <= found.size
+    and 0 <= run.tokens <= max_phrase_size * run.at
+    and 0 <= run.recalled <= u8.max_value() * run.at
+}
+
+// So far, the run has done as the model does.
+pub spec fn Memo.is_on_course<T: Tables>(
+  self,
+  tables: T,
+  book: Phrasebook,
+  run: Run,
+  found: [Phrase],
+  stack: Stack,
+) -> Bool {
+  @is_running(run, stack, found)
+    and @is_right(tables, book)
+    and has_parsed(
+      tables,
+      book,
+      found,
+      run.at,
+      run.from,
+      run.tokens,
+      run.recalled + run.worked_out,
+      @whole_stack(stack, run.window),
+    )
+}
+
+pub inline fn Memo.start<T: Tables>(
+  edit self,
+  _tables: T,
+  _book: Phrasebook,
+  stack: Stack,
+  _found: [Phrase],
+) -> Run {
+  claim @is_running(result, stack, _found) and result.from == stack.states
+  claim if (old self).is_right(_tables, _book) {
+    @is_on_course(_tables, _book, result, _found, stack)
+  }
+
+  if @is_full() { self = Memo() }
+  proof an_empty_memo_is_right(self, _tables, _book)
+  spec ready = self
+  window = @window_on(stack)
+  proof staying_right(_tables, ready, _book, self, _book)
+  proof parsing_nothing(_tables, _book, _found, stack.states)
+  prove @whole_stack(stack, window) == stack.states
+  Run { from: proof_only(stack.states), window }
 }
 
 // How a phrase was parsed. A move has its slot until another is learned that `is_first`.
 pub type Event = recalled(slot: u16) | learned(slot: u16, is_first: Bool) | forgotten
 
-// Like `parse`, and calls `watch` with the position of each phrase that it gets past. Unless the
-// move was recalled, it's what has been done to the stack since its mark.
-pub inline fn Memo.parse_watched<T: Tables, E>(
+// Parses the next phrase, unless there's none or the parser can't get past it. If the move wasn't
+// recalled, it's what has been done to the stack since its mark.
+pub inline fn Memo.advance<T: Tables>(
   edit self,
   tables: T,
   book: Phrasebook,
   edit stack: Stack,
   found: [Phrase],
-  watch: fn(Int, Event, Stack) fails E,
-) -> Parsed fails E {
-  proved require every phrase in found { phrase < book.size() }
-  claim if succeeds and (old self).is_right(tables, book) {
-    @is_right(tables, book) and result.is_right(tables, book, found, old stack.states, stack.states)
+  edit run: Run,
+) -> Event? {
+  proved require @is_running(run, stack, found) and every phrase in found { phrase < book.size() }
+  claim @is_running(run, stack, found) and run.at == old run.at + Int(result is not none)
+  claim run.from == old run.from
+  claim if old @is_on_course(tables, book, run, found, stack) {
+    @is_on_course(tables, book, run, found, stack)
   }
 
-  spec was_right = @is_right(tables, book)
-  spec start = stack.states
-  if @is_full() { self = Memo() }
-  proof an_empty_memo_is_right(self, tables, book)
-  spec ready = self
-  var window = @window_on(stack), tokens = 0, recalled = 0, worked_out = 0, at = 0
-  proof staying_right(tables, ready, book, self, book)
-  proof parsing_nothing(tables, book, found, start)
-  prove @whole_stack(stack, window) == start
-  loop {
-    invariant @has(window) and @floor <= stack.states.size
-    invariant if was_right {
-      @is_right(tables, book)
-        and has_parsed(
-          tables,
-          book,
-          found,
-          at,
-          start,
-          tokens,
-          recalled + worked_out,
-          @whole_stack(stack, window),
-        )
-    }
+  if @recall(tables, book, stack, found, edit run) is some(slot) { return Event.recalled(slot) }
 
-    invariant 0 <= at <= found.size and 0 <= tokens <= 255 * at and 0 <= recalled <= 255 * at
-
-    moves = @moves[..slot_count]
-    while at < found.size {
-      invariant @has(window)
-      invariant if was_right {
-        has_parsed(
-          tables,
-          book,
-          found,
-          at,
-          start,
-          tokens,
-          recalled + worked_out,
-          @whole_stack(stack, window),
-        )
-      }
-
-      invariant 0 <= at <= found.size and 0 <= tokens <= 255 * at and 0 <= recalled <= 255 * at
-
-      (slot, move) = look_up(moves, window, found[at]) else break
-      proof if was_right {
-        recalling(tables, self, book, stack, slot, window, found[at])
-        parsing_one_more(
-          tables,
-          book,
-          found,
-          at,
-          start,
-          tokens,
-          recalled + worked_out,
-          @whole_stack(stack, window),
-          move.reductions,
-          @whole_stack(stack, move.to),
-        )
-      }
-
-      watch(at, :recalled(slot), stack)
-      window = move.to
-      tokens += move.tokens
-      recalled += move.reductions
-      at += 1
-    }
-
-    phrase = found.get(at) else break
-    spec before = @whole_stack(stack, window)
-    worked = @work_out(tables, book, edit stack, window, phrase) else break
-    proof if was_right {
-      parsing_one_more(
-        tables,
-        book,
-        found,
-        at,
-        start,
-        tokens,
-        recalled + worked_out,
-        before,
-        worked.reductions,
-        @whole_stack(stack, worked.to),
-      )
-    }
-
-    watch(at, worked.event, stack)
-    window = worked.to
-    tokens += book.terminals(phrase).size
-    worked_out = total(worked_out, worked.reductions)
-    at += 1
+  spec was_on_course = @is_on_course(tables, book, run, found, stack)
+  spec before = @whole_stack(stack, run.window)
+  phrase = try found.get(run.at)
+  worked = try @work_out(tables, book, edit stack, run.window, phrase)
+  proof if was_on_course {
+    parsing_one_more(
+      tables,
+      book,
+      found,
+      run,
+      before,
+      worked.reductions,
+      @whole_stack(stack, worked.to),
+    )
   }
 
-  stack.replace_above(@floor, @states_in(window))
+  run.window = worked.to
+  run.at += 1
+  run.tokens += book.terminals(phrase).size
+  run.worked_out = total(run.worked_out, worked.reductions)
+  worked.event
+}
+
+// Makes the next phrase's move if it's remembered, and returns its slot.
+inline fn Memo.recall<T: Tables>(
+  self,
+  _tables: T,
+  _book: Phrasebook,
+  _stack: Stack,
+  found: [Phrase],
+  edit run: Run,
+) -> u16? {
+  proved require @is_running(run, _stack, found) and every phrase in found { phrase < _book.size() }
+  claim @is_running(run, _stack, found) and run.at == old run.at + Int(result is not none)
+  claim run.from == old run.from
+  claim if @is_on_course(_tables, _book, old run, found, _stack) {
+    @is_on_course(_tables, _book, run, found, _stack)
+  }
+
+  phrase = try found.get(run.at)
+  (slot, move) = try look_up(@moves, run.window, phrase)
+  proof if @is_on_course(_tables, _book, run, found, _stack) {
+    recalling(_tables, self, _book, _stack, slot, run.window, phrase)
+    parsing_one_more(
+      _tables,
+      _book,
+      found,
+      run,
+      @whole_stack(_stack, run.window),
+      move.reductions,
+      @whole_stack(_stack, move.to),
+    )
+  }
+
+  run.window = move.to
+  run.at += 1
+  run.tokens += move.tokens
+  run.recalled += move.reductions
+  slot
+}
+
+// Brings the stack up to date.
+pub inline fn Memo.finish(self, edit stack: Stack, found: [Phrase], run: Run) -> Parsed {
+  proved require @is_running(run, stack, found)
+  claim stack.states == @whole_stack(old stack, run.window)
+  claim result.phrases == run.at
+    and result.tokens == run.tokens
+    and result.reductions == run.recalled + run.worked_out
+    and result.is_whole == (run.at == found.size)
+
+  stack.replace_above(@floor, @states_in(run.window))
   Parsed {
-    phrases: at,
-    tokens,
-    reductions: total(recalled, worked_out),
-    is_whole: at == found.size,
+    phrases: run.at,
+    tokens: run.tokens,
+    reductions: total(run.recalled, run.worked_out),
+    is_whole: run.at == found.size,
   }
 }
 

@@ -108,46 +108,35 @@ proof fn parsing_one_more<T: Tables>(
   tables: T,
   book: Phrasebook,
   found: [Phrase],
-  at: Int,
-  from: [u32],
-  tokens: Int,
-  reductions: Int,
+  run: Run,
   middle: [u32],
   more: Int,
   to: [u32],
 ) {
+  spec at = run.at
   spec terminals = book.terminals(found[at])
+  spec reductions = run.recalled + run.worked_out
+  spec was_right = has_parsed(tables, book, found, at, run.from, run.tokens, reductions, middle)
 
-  require 0 <= at < found.size, found[at] < book.size()
-  require has_parsed(tables, book, found, at, from, tokens, reductions, middle)
-  require leads(tables, middle, terminals, more, to)
+  require at < found.size, found[at] < book.size()
+  require was_right, leads(tables, middle, terminals, more, to)
 
   claim has_parsed(
     tables,
     book,
     found,
     at + 1,
-    from,
-    tokens + terminals.size,
+    run.from,
+    run.tokens + terminals.size,
     reductions + more,
     to,
   )
 
-  unfold has_parsed(tables, book, found, at, from, tokens, reductions, middle)
-  unfold has_parsed(
-    tables,
-    book,
-    found,
-    at + 1,
-    from,
-    tokens + terminals.size,
-    reductions + more,
-    to,
-  )
   prove found[..at + 1][..at] == found[..at]
+  unfold has_parsed(tables, book, found, at, run.from, run.tokens, reductions, middle)
   model.leads_further(
     tables,
-    from,
+    run.from,
     book.spell_out(found[..at]),
     reductions,
     middle,

@@ -55,13 +55,14 @@ pub fn print_trace<T: Tables>(
 type Source { job: io.Reader, progress: Progress = Progress {} }
 
 // `worker` has split the lines, and `stack` is as it was before them.
-data Piece { lines: List<u8>, worker: Shortcut, stack: Stack }
+type Piece { lines: List<u8>, worker: Shortcut, stack: Stack }
+  claim @worker.can_trace(@lines)
 
 fn Source.next<T: Tables>(edit self, tables: T, lexicon: Lexicon, size: Size) -> Piece? {
   if @progress.stack.states.size > max_depth or @job.fill(size) < size { return none }
   lines = @job.buffered()[..try @job.buffered()[..size].find_last('\n') + 1].list()
   var worker = match take Idle.borrow_worker(ThisCore.me()) {
-    some(idle) if idle.is_for(lexicon) => idle
+    some(idle) if idle.is_for(lexicon) and idle.is_traced() => idle
     else => Shortcut(lexicon, is_traced: true)
   }
 
@@ -76,6 +77,7 @@ fn Source.next<T: Tables>(edit self, tables: T, lexicon: Lexicon, size: Size) ->
 }
 
 fn trace_of<T: Tables>(tables: T, lexicon: Lexicon, take piece: Piece) -> List<u8> {
+  if not piece.worker.is_for(lexicon) { panic("a job has one lexicon") }
   var trace = Idle.borrow_buffer()
   _ = piece.worker.trace(
     tables,

@@ -1,4 +1,6 @@
 // Parses a job by phrases, a piece at a time. It keeps what it has learned from piece to piece.
+must only panic explicitly
+
 import ./lexicon { Lexicon }
 import ./memo { Memo, Parsed }
 import ./parser { Stack }
@@ -18,12 +20,13 @@ pub type Shortcut {
   text_size: Size = 0,
 }
   claim @found.fits(@splitter, @text_size)
+  claim @found.has_places == (@tracer is not none)
 
 pub fn suits(lexicon: Lexicon) -> Bool { lexicon.terminal_count() <= phrasebook.max_terminals }
 
 pub fn Shortcut.new(lexicon: Lexicon, is_traced: Bool) -> Shortcut {
   require suits(lexicon)
-  claim result.is_for(lexicon)
+  claim result.is_for(lexicon) and result.is_traced() == is_traced
 
   Shortcut {
     splitter: Splitter(lexicon),
@@ -34,10 +37,12 @@ pub fn Shortcut.new(lexicon: Lexicon, is_traced: Bool) -> Shortcut {
 
 pub fn Shortcut.is_for(self, lexicon: Lexicon) -> Bool { @splitter.is_for(lexicon) }
 
+pub fn Shortcut.is_traced(self) -> Bool { @tracer is not none }
+
 // Takes the next piece, which is some whole lines.
 pub fn Shortcut.split(edit self, lexicon: Lexicon, lines: [u8]) {
   proved require @is_for(lexicon)
-  claim @is_for(lexicon)
+  claim @is_for(lexicon) and @is_traced() == old @is_traced() and @text_size == lines.size
 
   @line_count = @splitter.split(lexicon, lines, edit @found)
   @text_size = lines.size
@@ -46,6 +51,11 @@ pub fn Shortcut.split(edit self, lexicon: Lexicon, lines: [u8]) {
 // Parses the piece, up to any phrase that the parser can't get past.
 pub fn Shortcut.parse<T: Tables>(edit self, tables: T, edit stack: Stack) -> Parsed {
   @memo.parse(tables, @splitter.book, edit stack, @found.phrases)
+}
+
+// It was made for a trace, and these are as long as the lines that it split last.
+pub spec fn Shortcut.can_trace(self, lines: [u8]) -> Bool {
+  @is_traced() and lines.size == @text_size
 }
 
 // Like `parse`, and passes `add` the trace. `lines` is the piece again.
@@ -57,13 +67,11 @@ pub fn Shortcut.trace<T: Tables, E>(
   edit stack: Stack,
   add: fn([u8]) fails E,
 ) -> Parsed fails E | Malformed {
-  edit tracer = @tracer else panic("only a traced job has a trace")
-  piece = trace.Piece {
-    text: lines,
-    phrases: @found.phrases,
-    places: @found.places,
-    splitter: @splitter,
-  }
+  proved require @is_for(lexicon) and @can_trace(lines)
+  claim @can_trace(lines)
+
+  edit tracer = @tracer else never
+  piece = trace.Piece { text: lines, found: @found, splitter: @splitter }
 
   tracer.parse(tables, lexicon, edit stack, piece, add)
 }

@@ -2,37 +2,63 @@
 //
 // A remembered move prints the same lines every time, apart from how the job spells its names,
 // numbers and strings. So each gets a template, which is the text between those spellings.
+must only panic explicitly
+
 import ./lexicon { Lexicon }
-import ./memo { Memo, Parsed }
+import ./memo { Event, Memo, Parsed }
 import ./parser { Stack }
-import ./phrasebook { Phrase }
-import ./phrases { Place, Spellings, Splitter, is_spelled_out, lone_token }
-import ./section_writer { put_bytes }
+import ./phrasebook { Phrasebook, is_phrase }
+import ./phrases { Found, Place, Spellings, Splitter, is_spelled_out, lone_token, width }
 import ./sections { Malformed }
 import ./tables { Tables }
 import ./wording { Lines, flush_size }
 
 // Some lines, as the splitter found them.
-pub data Piece { text: [u8], phrases: [Phrase], places: [Place], splitter: read Splitter }
+pub data Piece { text: [u8], found: read Found, splitter: read Splitter }
+
+pub spec fn Piece.is_sound(self, lexicon: Lexicon) -> Bool {
+  @found.has_places and @found.fits(@splitter, @text.size) and @splitter.is_for(lexicon)
+}
 
 // Text is copied in whole blocks of this size, so each buffer has one to spare.
 const block = 128
 
-// A template is a run of `parts`, each of which is a 32-bit size and then that much text. The first
-// `size` bytes of `out` are yet to be passed on, and it has room for any one move after a flush.
+// Its parts are the text between one cut and the next, from its first cut to its last.
+data Template { first: Size = 0, last: Size = 0 }
+
+type Templates {
+  by_slot: List<Template> = List.filled(memo.slot_count, Template {}),
+  cuts: List<Size> = [0],
+  text: List<u8> = List.filled(block, 0),
+} where by_slot.size == memo.slot_count, cuts.size >= 1, text.size >= block
+  claim every template in @by_slot { template.first <= template.last < @cuts.size }
+  claim are_cuts(@cuts, @text.size)
+
+spec fn are_cuts(cuts: [Size], text_size: Int) -> Bool {
+  every later in 0..cuts.size {
+    cuts[later] + block <= text_size and every earlier in 0..later { cuts[earlier] <= cuts[later] }
+  }
+}
+
+// The first `size` bytes are yet to be passed on.
+type Output { bytes: List<u8> = [], size: Size = 0 } where size <= bytes.size
+
+// `stack` and `lines` are for making a move again, to see its steps.
 type Writer {
-  templates: List<Size> = List.filled(memo.slot_count, 0),  // where each starts, by its move's slot
-  parts: List<u8> = [],
-  out: List<u8> = [],
-  size: Size = 0,
-  scratch: Lines = Lines {},
-  stack: Stack = Stack(),  // for making a move again
+  templates: Templates = Templates {},
+  out: Output = Output {},
+  stack: Stack = Stack(),
+  lines: Lines = Lines {},
 }
 
 // The memo is its own, since it has to see every move that one learns.
 pub type Tracer { moves: Memo = Memo(), writer: Writer = Writer {} }
 
 pub fn Tracer.new() -> Tracer { Tracer {} }
+
+pub spec fn Tracer.is_right<T: Tables>(self, tables: T, book: Phrasebook) -> Bool {
+  @moves.is_right(tables, book)
+}
 
 // Parses a piece as `Memo.parse` does, and passes `add` its trace.
 pub simd fn Tracer.parse<T: Tables, E>(
@@ -43,41 +69,72 @@ pub simd fn Tracer.parse<T: Tables, E>(
   piece: Piece,
   add: fn([u8]) fails E,
 ) -> Parsed fails E | Malformed {
-  proved require every phrase in piece.phrases { phrase < piece.splitter.book.size() }
+  spec book = piece.splitter.book
+  proved require piece.is_sound(lexicon)
+  claim if succeeds and (old self).is_right(tables, book) {
+    @is_right(tables, book)
+      and result.is_right(tables, book, piece.found.phrases, old stack.states, stack.states)
+  }
 
-  edit writer = @writer
-  parsed = @moves.parse_watched(
-    tables,
-    piece.splitter.book,
-    edit stack,
-    piece.phrases,
-    (at, event, moved) => {
-      if event is :learned(slot, is_first) {
-        writer.parts.truncate(if is_first { 0 } else { writer.parts.size - block })
-        writer.add_template(
-          tables,
-          lexicon,
-          moved,
-          piece.splitter.book.terminals(piece.phrases[at]),
-          slot,
-        )
-      }
+  found = piece.found.phrases[..]
+  var run = @moves.start(tables, piece.splitter.book, stack, found)
+  loop {
+    invariant @moves.is_running(run, stack, found) and run.from == old stack.states
+    invariant if (old self).is_right(tables, book) {
+      @moves.is_on_course(tables, book, run, found, stack)
+    }
 
-      match event {
-        :recalled(slot) | :learned(slot, _) => writer.write_move(piece, at, slot, add)
-        :forgotten => {
-          writer.flush(add)
-          writer.write_steps(tables, lexicon, moved, piece, at, add)
-        }
-      }
-    },
-  )
+    at = run.at
+    event = @moves.advance(tables, piece.splitter.book, edit stack, found, edit run) else break
+    @writer.write(tables, lexicon, stack, piece, at, event, add)
+  }
 
-  writer.flush(add)
-  parsed
+  @writer.out.flush(add)
+  @moves.finish(edit stack, found, run)
 }
 
-// Makes the last move again, to see its steps.
+inline fn Writer.write<T: Tables, E>(
+  edit self,
+  tables: T,
+  lexicon: Lexicon,
+  moved: Stack,
+  piece: Piece,
+  at: Size,
+  event: Event,
+  add: fn([u8]) fails E,
+) fails E | Malformed {
+  proved require piece.is_sound(lexicon) and at < piece.found.phrases.size
+
+  place = piece.found.places[at]
+  if event is :learned(slot, is_first) {
+    if is_first { @templates.clear() }
+    @add_template(tables, lexicon, moved, piece.terminals(at), slot)
+  }
+
+  match event {
+    :recalled(slot) | :learned(slot, _) => @write_move(piece, place, slot, add)
+    :forgotten => {
+      @out.flush(add)
+      @write_steps(tables, lexicon, moved, piece, piece.terminals(at), place, add)
+    }
+  }
+}
+
+inline fn Piece.terminals(self, at: Size) -> [u32] { @splitter.book.terminals(@found.phrases[at]) }
+
+fn Templates.clear(edit self) {
+  if @cuts.size > 1 { self = Templates {} }
+}
+
+fn Templates.add_part(edit self, part: [u8]) {
+  claim @cuts.size == old @cuts.size + 1
+
+  @text.truncate(@text.size - block)
+  @text.extend(part)
+  @cuts.push(@text.size)
+  @text.grow_by(block, 0)
+}
+
 fn Writer.add_template<T: Tables>(
   edit self,
   tables: T,
@@ -86,103 +143,144 @@ fn Writer.add_template<T: Tables>(
   terminals: [u32],
   slot: u16,
 ) {
+  proved require is_phrase(terminals, lexicon.terminal_count())
+
   @stack.rewind_from(moved)
-  @templates[slot] = @parts.size
-  edit part = @scratch
+  first = @templates.cuts.size - 1
+  edit part = @lines
   for terminal in terminals {
+    invariant first < @templates.cuts.size
+
     _ = @stack.feed(tables, terminal, rule => part.reduce(rule))
     part.shift(lexicon, terminal, "")
     if is_spelled_out(terminal) {
       // The spelling goes before the line break.
-      put_bytes(edit @parts, part.bytes[..part.bytes.size - 1])
+      @templates.add_part(part.bytes[..part.bytes.size - 1])
       part.bytes.remove_range(0, part.bytes.size - 1)
     }
   }
 
-  put_bytes(edit @parts, part.bytes)
+  @templates.add_part(part.bytes)
   part.bytes.clear()
-  @parts.grow_by(block, 0)
-  @out.grow_to(flush_size + @parts.size - @templates[slot] + phrases.width, 0)
+  @templates.by_slot[slot] = Template { first, last: @templates.cuts.size - 1 }
 }
 
-inline fn Writer.write_move<E>(edit self, piece: Piece, at: Int, slot: u16, add: fn([u8]) fails E)
-    fails E {
-  place = piece.places[at]
-  var left = copy piece.splitter.spellings[place.shape], from = @templates[slot], to = @size
-  if place.shape == lone_token and is_spelled_out(piece.phrases[at]) {
-    (from, to) = copy_part(@parts, from, edit @out, to)
-    to = @write_lone_spelling(piece.text[place.start..][..place.size], to, add)
+inline fn Writer.write_move<E>(
+  edit self,
+  piece: Piece,
+  place: Place,
+  slot: u16,
+  add: fn([u8]) fails E,
+) fails E {
+  proved require place.is_within(piece.splitter.spellings.size, piece.text.size)
+
+  template = @templates.by_slot[slot]
+  cuts = @templates.cuts[template.first..template.last + 1]
+  text = piece.text[place.start..]
+  if place.shape == lone_token {
+    for at in 1..cuts.size {
+      if at > 1 { @out.add_lone_spelling(text[..place.size], add) }
+      @out.add_parts(@templates.text, cuts[at - 1..at + 1], [], Spellings {})
+    }
+  } else {
+    @out.add_parts(@templates.text, cuts, text, piece.splitter.spellings[place.shape])
   }
 
-  edit out = @out[..]
-  while left.starts != 0 {
-    (from, to) = copy_part(@parts, from, edit out, to)
-    (start, end) = left.pop()
-    spelling = piece.text[place.start + start..]
-    if end - start <= 16 <= spelling.size {
-      out[to..][..16].copy_from(spelling[..16])
-    } else {
-      out[to..][..end - start].copy_from(spelling[..end - start])
+  if @out.size >= flush_size { @out.flush(add) }
+}
+
+// Adds the parts of some text, with the shape's spellings between them.
+inline fn Output.add_parts(edit self, text: [u8], cuts: [Size], shape: [u8], spellings: Spellings) {
+  require cuts.size >= 1, cuts.size <= 2 or shape.size >= width
+  proved require are_cuts(cuts, text.size)
+
+  room = @size + (cuts[cuts.size - 1] - cuts[0]) + cuts.size * width + block
+  if room > @bytes.size { @bytes.grow_to(room, 0) }
+  edit bytes = @bytes[..]
+  var left = copy spellings, from = cuts[0], to = Int(@size)
+  for at, cut in cuts[1..] {
+    invariant from == cuts[at] and 0 <= to <= @size + (from - cuts[0]) + at * width
+
+    if at > 0 {
+      (start, end) = left.pop()
+      copy_spelling(shape[start..], end - start, edit bytes[to..][..width])
+      to += end - start
     }
 
-    to += end - start
+    copy_blocks(text, from, cut, edit bytes, to)
+    to += cut - from
+    from = cut
   }
 
-  @size = copy_part(@parts, from, edit out, to).1
-  if @size >= flush_size { @flush(add) }
+  @size = to
 }
 
-// Returns where the next part is, and where the copy ends.
-inline fn copy_part(parts: [u8], at: Size, edit out: [u8], to: Size) -> (Size, Size) {
-  size = Int(parts.load_le32(at))
+// This and the next may copy more than they have to.
+inline fn copy_blocks(text: [u8], from: Size, end: Size, edit out: [u8], to: Int) {
+  proved require from <= end <= text.size - block and 0 <= to <= out.size - block - (end - from)
+
   var done = 0
   loop {
-    out[to + done..][..block].copy_from(parts[at + 4 + done..][..block])
+    invariant 0 <= done <= end - from
+
+    out[to + done..][..block].copy_from(text[from + done..][..block])
     done += block
-    if done >= size { return (at + 4 + size, to + size) }
+    if done >= end - from { return }
   }
 }
 
-// This can be of any size, and may not be safe to show. Returns where `out` then ends.
-fn Writer.write_lone_spelling<E>(edit self, spelling: [u8], to: Size, add: fn([u8]) fails E) -> Size
-    fails E {
-  if spelling.size <= phrases.width and not spelling.starts_with("\"") {
-    @out[to..][..spelling.size].copy_from(spelling)
-    return to + spelling.size
+inline fn copy_spelling(text: [u8], size: Size, edit out: [u8]) {
+  proved require size <= min(text.size, width) and width <= out.size
+
+  if size <= 16 <= text.size {
+    out[..16].copy_from(text[..16])
+  } else {
+    out[..size].copy_from(text[..size])
+  }
+}
+
+// This can be of any size, and may not be safe to show.
+fn Output.add_lone_spelling<E>(edit self, spelling: [u8], add: fn([u8]) fails E) fails E {
+  if spelling.size <= @bytes.size - @size and not spelling.starts_with("\"") {
+    @bytes[@size..][..spelling.size].copy_from(spelling)
+    @size += spelling.size
+    return
   }
 
-  add(@out[..to])
+  @flush(add)
   add(wording.safe_to_show(spelling))
-  0
 }
 
-fn Writer.flush<E>(edit self, add: fn([u8]) fails E) fails E {
-  if @size > 0 { add(@out[..replace(edit @size, 0)]) }
+fn Output.flush<E>(edit self, add: fn([u8]) fails E) fails E {
+  if @size > 0 { add(@bytes[..replace(edit @size, 0)]) }
 }
 
-// Makes the last move again. It has no template, and may have any number of reductions.
+// Writes a move that has no template, and may have any number of reductions.
 fn Writer.write_steps<T: Tables, E>(
   edit self,
   tables: T,
   lexicon: Lexicon,
   moved: Stack,
   piece: Piece,
-  at: Int,
+  terminals: [u32],
+  place: Place,
   add: fn([u8]) fails E,
 ) fails E | Malformed {
+  proved require is_phrase(terminals, lexicon.terminal_count())
+  proved require place.is_within(piece.splitter.spellings.size, piece.text.size)
+
   @stack.rewind_from(moved)
-  place = piece.places[at]
   var left = copy piece.splitter.spellings[place.shape]
-  for terminal in piece.splitter.book.terminals(piece.phrases[at]) {
+  for terminal in terminals {
     _ = @stack.feed(tables, terminal, rule => {
-      @scratch.reduce(rule)
-      @scratch.flush_if_long(add)
+      @lines.reduce(rule)
+      @lines.flush_if_long(add)
     })
 
     is_in_shape = place.shape != lone_token and is_spelled_out(terminal)
     (start, end) = if is_in_shape { left.pop() } else { (0, place.size) }
-    @scratch.shift(lexicon, terminal, piece.text[place.start + start..place.start + end])
+    @lines.shift(lexicon, terminal, piece.text[place.start + start..place.start + end])
   }
 
-  @scratch.flush(add)
+  @lines.flush(add)
 }

@@ -20,6 +20,8 @@ pub fn Lines.reduce(edit self, rule: u32) {
 
 // Shows the token as `describe` does.
 pub fn Lines.shift(edit self, lexicon: Lexicon, terminal: u32, spelling: [u8]) {
+  claim @bytes.size > 0
+
   @bytes.extend("shift ")
   match Builtin.all.get(terminal) {
     none => {
