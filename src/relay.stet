@@ -3,6 +3,8 @@
 // The cores take turns to read a piece and parse it with no trace, which is quick. Each then goes
 // over its own piece again from a copy of the stack. It all stops at anything that needs more care,
 // such as a mistake or the end of the job, and the controller carries on from there.
+must only panic explicitly
+
 import cores
 import io
 import ./controller { Progress }
@@ -14,8 +16,12 @@ import ./tables { Tables }
 // One core writes, and the others can keep it busy.
 const max_cores = 4
 
+type Core = Int where 0 <= it < max_cores
+
 // A trace is printed in whole blocks, since a file is written fastest that way.
-pub data Sizes { piece: Size = 128 << 10, block: Size = 64 << 10 }
+pub data Sizes { piece: Size = 128 << 10, block: Block = 64 << 10 }
+
+pub type Block = Size where it > 0
 
 // Each piece has its own copy of the stack, and its whole trace is kept until it's printed.
 const max_depth = 4096
@@ -38,15 +44,15 @@ pub fn print_trace<T: Tables>(
       Source { job },
       (edit source) => source.next(tables, lexicon, sizes.piece),
       :in_order,
-      List<u8>(),
+      Unprinted { block: sizes.block },
       (take piece) => trace_of(tables, lexicon, piece),
       (edit unprinted, take trace) => {
-        print_blocks(edit unprinted, trace, sizes.block)
+        unprinted.add(trace)
         Idle.give_back_buffer(trace)
       },
     )
 
-    io.with_stdout(add => add(unprinted))
+    io.with_stdout(add => add(unprinted.bytes))
     Source { job: rest, progress } = take source
     (rest, progress)
   }
@@ -55,13 +61,16 @@ pub fn print_trace<T: Tables>(
 type Source { job: io.Reader, progress: Progress = Progress {} }
 
 // `worker` has split the lines, and `stack` is as it was before them.
-type Piece { lines: List<u8>, worker: Shortcut, stack: Stack }
+type Piece { lines: List<u8>, core: Core, worker: Shortcut, stack: Stack }
   claim @worker.can_trace(@lines)
 
 fn Source.next<T: Tables>(edit self, tables: T, lexicon: Lexicon, size: Size) -> Piece? {
+  require shortcut.suits(lexicon)
+
+  core = try Core.of(ThisCore.me())
   if @progress.stack.states.size > max_depth or @job.fill(size) < size { return none }
   lines = @job.buffered()[..try @job.buffered()[..size].find_last('\n') + 1].list()
-  var worker = match take Idle.borrow_worker(ThisCore.me()) {
+  var worker = match take Idle.borrow_worker(core) {
     some(idle) if idle.is_for(lexicon) and idle.is_traced() => idle
     else => Shortcut(lexicon, is_traced: true)
   }
@@ -73,7 +82,7 @@ fn Source.next<T: Tables>(edit self, tables: T, lexicon: Lexicon, size: Size) ->
   if not parsed.is_whole or parsed.reductions > max_reductions_per_byte * size { return none }
   _ = @progress.advance(parsed, worker.line_count)
   @job.skip(lines.size)
-  Piece { lines, worker, stack: replace(edit @progress.stack, stack) }
+  Piece { lines, core, worker, stack: replace(edit @progress.stack, stack) }
 }
 
 fn trace_of<T: Tables>(tables: T, lexicon: Lexicon, take piece: Piece) -> List<u8> {
@@ -86,24 +95,28 @@ fn trace_of<T: Tables>(tables: T, lexicon: Lexicon, take piece: Piece) -> List<u
     edit piece.stack,
     bytes => trace.extend(bytes),
   )
-  Idle.give_back_worker(ThisCore.me(), piece.worker)
+  Idle.give_back_worker(piece.core, piece.worker)
   trace
 }
 
-// Prints as many whole blocks as the two texts make, and leaves the rest in the first.
-fn print_blocks(edit unprinted: List<u8>, trace: [u8], block: Size) {
-  head = trace.first_items(block - unprinted.size)
-  unprinted.extend(head)
-  if unprinted.size < block { return }
+type Unprinted { block: Block, bytes: List<u8> = [] } where bytes.size < block
 
-  end = trace.size - (trace.size - head.size) % block
+// Prints as many whole blocks as it can, and keeps the rest.
+fn Unprinted.add(edit self, trace: [u8]) {
+  missing = @block - @bytes.size
+  if trace.size < missing { return @bytes.extend(trace) }
+
+  end = trace.size - (trace.size - missing) % @block
+  var buffer = replace(edit @bytes, [])
+  buffer.extend(trace[..missing])
   io.with_stdout(add => {
-    add(unprinted)
-    add(trace[head.size..end])
+    add(buffer)
+    add(trace[missing..end])
   })
 
-  unprinted.clear()
-  unprinted.extend(trace[end..])
+  buffer.clear()
+  buffer.extend(trace[end..])
+  @bytes = buffer
 }
 
 locked port Idle = Spares { borrow_worker, give_back_worker, borrow_buffer, give_back_buffer }
@@ -111,9 +124,9 @@ locked port Idle = Spares { borrow_worker, give_back_worker, borrow_buffer, give
 // Each core keeps to its own worker, which is then in its caches.
 type Spares { workers: [Shortcut?; max_cores] = [none; max_cores], buffers: List<List<u8>> = [] }
 
-fn Spares.borrow_worker(edit self, core: Int) -> Shortcut? { @workers[core].take() }
+fn Spares.borrow_worker(edit self, core: Core) -> Shortcut? { @workers[core].take() }
 
-fn Spares.give_back_worker(edit self, core: Int, take worker: Shortcut) { @workers[core] = worker }
+fn Spares.give_back_worker(edit self, core: Core, take worker: Shortcut) { @workers[core] = worker }
 
 fn Spares.borrow_buffer(edit self) -> List<u8> { @buffers.pop() else [] }
 

@@ -3,6 +3,8 @@
 // Each core reads pieces of the file and splits them into phrases, and the pieces then take turns
 // to go through one memo. It stops at anything that needs more care, such as a mistake, a very long
 // line or the end of the file, and the controller carries on from there.
+must only panic explicitly
+
 import cores
 import io
 import ./controller { Progress }
@@ -13,13 +15,15 @@ import ./phrases { Found, Splitter }
 import ./tables { Tables }
 
 // `offset` is the start of the line that `progress` has reached.
-pub data Reached { offset: Size = 0, progress: Progress = Progress {} }
+pub data Reached { offset: Int = 0, progress: Progress = Progress {} }
 
 // The memo's turns keep about this many cores busy. Their phrases all have to fit in one book.
 const max_cores = 4
 
+type Core = Int where 0 <= it < max_cores
+
 // A piece has the lines that begin in one stretch of the file. Its last may run on by `overhang`.
-pub data Sizes { piece: Size = 124 << 10, overhang: Size = 4 << 10 }
+pub data Sizes { piece: u32 = 124 << 10, overhang: u32 = 4 << 10 }
 
 pub fn skim<T: Tables>(
   tables: T,
@@ -32,11 +36,11 @@ pub fn skim<T: Tables>(
   cores.at_most(max_cores)
   with Idle = IdleWorkers {} {
     (parsing, _) = cores.fold_stream(
-      Dealer { piece_count: max(file_size - sizes.overhang, 0) / sizes.piece },
+      Dealer { file_size, sizes },
       Dealer.next,
       :in_order,
       Parsing { book: Phrasebook(lexicon.terminal_count()) },
-      (take number) => split_piece(lexicon, file, sizes, number),
+      (take offset) => split_piece(lexicon, file, sizes, offset),
       (edit parsing, take piece) => parsing.add(tables, piece),
     ) catch Reached(reached) {
       return reached
@@ -46,63 +50,66 @@ pub fn skim<T: Tables>(
   }
 }
 
-data Dealer { piece_count: Int, dealt: Int = 0 }
+// Deals out the offsets of the pieces that the file has all of.
+data Dealer { file_size: Size, sizes: Sizes, offset: Size = 0 }
 
-fn Dealer.next(edit self) -> Int? {
-  if @dealt == @piece_count { return none }
-  @dealt += 1
-  @dealt - 1
+fn Dealer.next(edit self) -> Size? {
+  if @file_size - @offset < Int(@sizes.piece) + @sizes.overhang { return none }
+  replace(edit @offset, @offset + @sizes.piece)
 }
 
 // What a core keeps from one piece to the next. `told` counts the phrases that it has passed on.
-data Worker { number: Int, splitter: Splitter, buffer: List<u8>, told: Int = 0 }
+type Worker { core: Core, splitter: Splitter, buffer: List<u8>, told: Size = 0 }
+  claim @told <= @splitter.book.size()
 
 locked port Idle = IdleWorkers { borrow, give_back }
 
 type IdleWorkers { by_core: [Worker?; max_cores] = [none; max_cores] }
 
-fn IdleWorkers.borrow(edit self, core: Int) -> Worker? { @by_core[core].take() }
+fn IdleWorkers.borrow(edit self, core: Core) -> Worker? { @by_core[core].take() }
 
 fn IdleWorkers.give_back(edit self, take worker: Worker) {
-  core = worker.number
+  core = worker.core
   @by_core[core] = worker
 }
 
 // `phrases` are by the worker's own numbers, and `new_phrases` have those from `first_new` on.
-data Piece {
-  start: Size,
-  end: Size,
+type Piece {
+  start: Int,
+  end: Int,
   line_count: Int,
-  worker: Int,
+  core: Core,
   phrases: List<Phrase>,
-  first_new: Int,
+  first_new: Size,
   new_phrases: List<List<u32>>,
 }
+  claim every phrase in @phrases { phrase < @first_new + @new_phrases.size }
 
 // Returns none if the piece's first or last line break is too far off.
-fn split_piece(lexicon: Lexicon, file: io.File, sizes: Sizes, number: Int) -> Piece? {
-  core = ThisCore.me()
+fn split_piece(lexicon: Lexicon, file: io.File, sizes: Sizes, offset: Size) -> Piece? {
+  require lexicon.terminal_count() <= phrasebook.max_terminals
+
+  core = try Core.of(ThisCore.me())
   var worker = match take Idle.borrow(core) {
     some(idle) if idle.splitter.is_for(lexicon) => idle
     else => Worker {
-      number: core,
+      core,
       splitter: Splitter(lexicon),
-      buffer: List.filled(sizes.piece + sizes.overhang, 0),
+      buffer: List.filled(Int(sizes.piece) + sizes.overhang, 0),
     }
   }
 
-  piece = worker.split(lexicon, file, sizes, number)
+  piece = worker.split(lexicon, file, sizes, offset)
   Idle.give_back(worker)
   piece
 }
 
-fn Worker.split(edit self, lexicon: Lexicon, file: io.File, sizes: Sizes, number: Int) -> Piece? {
+fn Worker.split(edit self, lexicon: Lexicon, file: io.File, sizes: Sizes, offset: Size) -> Piece? {
   proved require @splitter.is_for(lexicon)
 
-  offset = number * sizes.piece
   text = @buffer[..file.read_at(offset, edit @buffer)]
   if text.size < sizes.piece { return none }
-  start = if number == 0 { 0 } else { try text.find('\n') + 1 }
+  start = if offset == 0 { 0 } else { try text.find('\n') + 1 }
   end = sizes.piece + try text[sizes.piece..].find('\n') + 1
 
   var found = Found {}
@@ -115,7 +122,7 @@ fn Worker.split(edit self, lexicon: Lexicon, file: io.File, sizes: Sizes, number
     start: offset + start,
     end: offset + end,
     line_count,
-    worker: @number,
+    core: @core,
     phrases: found.phrases,
     first_new,
     new_phrases,
@@ -125,7 +132,7 @@ fn Worker.split(edit self, lexicon: Lexicon, file: io.File, sizes: Sizes, number
 // `in_book` has each worker's phrases, by their numbers in `book`.
 type Parsing {
   book: Phrasebook,
-  in_book: List<List<Phrase>> = List.filled(max_cores, []),
+  in_book: [List<Phrase>; max_cores] = [[]; max_cores],
   memo: Memo = Memo(),
   reached: Reached = Reached {},
 }
@@ -133,27 +140,33 @@ type Parsing {
 
 // Fails with how far it got, if that isn't the piece's end.
 fn Parsing.add<T: Tables>(edit self, tables: T, take next: Piece?) fails Reached {
-  var piece = take next else fail @reached
+  Piece { start, end, line_count, core, phrases, first_new, new_phrases } =
+    take next else fail @reached
 
   // Its start is wrong if the file has changed, and its phrases if a core took two pieces at once.
-  if piece.start != @reached.offset or piece.first_new != @in_book[piece.worker].size {
-    fail @reached
+  if start != @reached.offset or first_new != @in_book[core].size { fail @reached }
+  for at, terminals in new_phrases {
+    invariant @in_book[core].size == first_new + at
+
+    @in_book[core].push(@book.number(terminals) else fail @reached)
   }
 
-  for terminals in piece.new_phrases {
-    @in_book[piece.worker].push(@book.number(terminals) else fail @reached)
-  }
-
-  renumber(edit piece.phrases, @in_book[piece.worker], proof_only(@book.size()))
+  renumbered = renumber(phrases, @in_book[core], proof_only(@book.size()))
   edit progress = @reached.progress
-  parsed = @memo.parse(tables, @book, edit progress.stack, piece.phrases)
-  if not progress.advance(parsed, piece.line_count) { fail @reached }
-  @reached.offset = piece.end
+  parsed = @memo.parse(tables, @book, edit progress.stack, renumbered)
+  if not progress.advance(parsed, line_count) { fail @reached }
+  @reached.offset = end
 }
 
-inline fn renumber(edit phrases: [Phrase], numbers: [Phrase], limit: ProofOnly<Int>) {
+inline fn renumber(
+  take phrases: List<Phrase>,
+  numbers: [Phrase],
+  limit: ProofOnly<Int>,
+) -> List<Phrase> {
+  proved require every phrase in phrases { phrase < numbers.size }
   proved require numbers.all(number => number < limit)
-  claim every phrase in phrases { phrase < limit }
+  claim every phrase in result { phrase < limit }
 
   for edit phrase in phrases { phrase = numbers[phrase] }
+  phrases
 }
