@@ -57,9 +57,11 @@ pub fn Controller.parse_lines<T: Tables, E>(
   lines: [u8],
   add: fn([u8]) fails E,
 ) fails E | Malformed | Rejection {
+  claim never panics except [total]
+
   if shortcut.suits(lexicon) and lines.size <= max_size_by_phrases and @progress.ahead == 0 {
     if @by_phrases?.is_for(lexicon) != true { @by_phrases = Shortcut(lexicon, @is_traced) }
-    edit by_phrases = @by_phrases else panic("it was just made")
+    edit by_phrases = @by_phrases else never
     by_phrases.split(lexicon, lines)
     parsed = if by_phrases.is_traced() {
       by_phrases.trace(tables, lexicon, lines, edit @progress.stack, add)
@@ -81,6 +83,8 @@ pub fn Controller.finish<T: Tables, E>(
   rest: [u8],
   add: fn([u8]) fails E,
 ) -> Text fails E | Malformed | Rejection {
+  claim never panics except [total]
+
   @parse_tokens(tables, lexicon, rest, is_last: true, add)
   tokens = @progress.tokens.with_noun("token", "tokens")
   "accepted, with {tokens} and {@progress.reductions.with_noun("reduction", "reductions")}"
@@ -98,6 +102,8 @@ fn Controller.parse_tokens<T: Tables, E>(
   is_traced = @is_traced
   var tokeniser = Tokeniser(lexicon, text), reductions = progress.reductions, trace = Lines {}
   loop {
+    invariant tokeniser.job == text and identical(tokeniser.lexicon, lexicon)
+
     token = tokeniser.next()
     if token.terminal == Int(Builtin.end) and not is_last { break }
     if progress.ahead > 0 {
@@ -124,11 +130,11 @@ fn Controller.parse_tokens<T: Tables, E>(
     }
 
     if is_traced {
-      trace.shift(lexicon, token.terminal, spelling(text, token))
+      trace.shift(lexicon, token.terminal, text[token.start..token.end])
       trace.flush_if_long(add)
     }
 
-    progress.tokens += 1
+    progress.tokens = total(progress.tokens, 1)
   }
 
   trace.flush(add)
@@ -143,20 +149,17 @@ fn rejection<T: Tables>(
   token: Token,
   edit progress: Progress,
 ) -> Rejection {
+  proved require token.start <= token.end <= text.size and token.terminal < lexicon.terminal_count()
+
   possible = progress.stack.expected(tables, lexicon.terminal_count())
   wanted = one_of(possible.map(terminal => title(lexicon, terminal)))
 
   // The line and the column both count from 1. A column counts bytes.
-  before = text.slice(0, token.start) else panic("a token is inside its text")
-  var line = lines_after(progress.lines, before)
-  line += 1
+  before = text[..token.start]
+  line = total(lines_after(progress.lines, before), 1)
   column = before.size - (before.find_last('\n') else -1)
-  found = describe(lexicon, token.terminal, spelling(text, token))
+  found = describe(lexicon, token.terminal, text[token.start..token.end])
   Rejection { message: "{line}:{column}: found {found}, but expected {wanted}" }
 }
 
 fn lines_after(lines: Int, text: [u8]) -> Int { total(lines, text.count(byte => byte == '\n')) }
-
-fn spelling(text: [u8], token: Token) -> [u8] {
-  text.slice(token.start, token.end) else panic("a token is inside its text")
-}

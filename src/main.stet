@@ -6,6 +6,7 @@ import ./analysis
 import ./automaton
 import ./conflicts
 import ./controller { Controller, Progress }
+import ./counts
 import ./full { FullTables }
 import ./grammar { Grammar }
 import ./image
@@ -164,6 +165,8 @@ fn open_job<T: Tables>(
   name: cli.FileOrDash,
   options: Run,
 ) -> (io.Reader, Progress) {
+  claim never panics except [counts.total, relay.trace_of]
+
   if options.trace {
     return relay.print_trace(tables, words, io.reader_or_stdin(name.path()))
   }
@@ -171,9 +174,10 @@ fn open_job<T: Tables>(
   opened = if name.path() is some(path) { io.open(path) } else { io.open_stdin() }
   some(file) = take opened else return (io.stdin(), Progress {})
   stat = file.stat()
-  if stat.kind != :file or stat.size < min_size_to_skim { return (file.into_reader(), Progress {}) }
+  size = Size.of(stat.size) else return (file.into_reader(), Progress {})  // It may be sparse.
+  if stat.kind != :file or size < min_size_to_skim { return (file.into_reader(), Progress {}) }
 
-  reached = skim.skim(tables, words, file, stat.size)
+  reached = skim.skim(tables, words, file, size)
   (file.into_reader(at: reached.offset), reached.progress)
 }
 
@@ -187,6 +191,8 @@ fn parse_job<T: Tables>(
   take lathe: Controller,
   add: fn([u8]) fails io.Error,
 ) -> Text {
+  claim never panics except [counts.total]
+
   var wanted = piece_size
   while job.fill(wanted) >= wanted {
     size = (job.buffered().find_last('\n') else -1) + 1

@@ -222,6 +222,10 @@ inline fn Stack.pop_to(edit self, depth: Size) {
 // Returns the terminals that could have come at the mark. The state in which the parser stopped
 // can't tell, as the reductions that it made on the bad token may have ruled some out.
 pub fn Stack.expected<T: Tables>(edit self, tables: T, terminal_count: Size) -> List<u32> {
+  claim if succeeds {
+    every terminal in result { terminal < terminal_count }
+  }
+
   var possible = List<u32>()
   for number in 0..terminal_count {
     terminal = u32.of(number) else fail Malformed {}
@@ -250,7 +254,7 @@ const unwatched_reductions = 32
 pub inline fn LoopWatch.sees_loop(edit self, depth: Size, exposed: u32, top: u32) -> Bool {
   claim (old self).moves_to(self, depth, (exposed, top), result)
 
-  @reductions += 1
+  @reductions = total(@reductions, 1)
   if @reductions < unwatched_reductions { return false }
   if depth >= @marked_depth and not @reductions.is_power_of_two() {
     return (exposed, top) == @marked

@@ -8,6 +8,7 @@ must only panic explicitly
 import cores
 import io
 import ./controller { Progress }
+import ./counts
 import ./lexicon { Lexicon }
 import ./parser { Stack }
 import ./shortcut { Shortcut }
@@ -34,6 +35,8 @@ pub fn print_trace<T: Tables>(
   take job: io.Reader,
   sizes: Sizes = Sizes {},
 ) -> (io.Reader, Progress) {
+  claim never panics except [counts.total, trace_of]
+
   if not shortcut.suits(lexicon) or job.fill(sizes.piece) < sizes.piece {
     return (job, Progress {})
   }

@@ -8,6 +8,7 @@ must only panic explicitly
 import cores
 import io
 import ./controller { Progress }
+import ./counts
 import ./lexicon { Lexicon }
 import ./memo { Memo }
 import ./phrasebook { Phrase, Phrasebook }
@@ -15,7 +16,7 @@ import ./phrases { Found, Splitter }
 import ./tables { Tables }
 
 // `offset` is the start of the line that `progress` has reached.
-pub data Reached { offset: Int = 0, progress: Progress = Progress {} }
+pub data Reached { offset: Size = 0, progress: Progress = Progress {} }
 
 // The memo's turns keep about this many cores busy. Their phrases all have to fit in one book.
 const max_cores = 4
@@ -32,6 +33,8 @@ pub fn skim<T: Tables>(
   file_size: Size,
   sizes: Sizes = Sizes {},
 ) -> Reached {
+  claim never panics except [counts.total]
+
   if lexicon.terminal_count() > phrasebook.max_terminals { return Reached {} }
   cores.at_most(max_cores)
   with Idle = IdleWorkers {} {
@@ -76,7 +79,7 @@ fn IdleWorkers.give_back(edit self, take worker: Worker) {
 // `phrases` are by the worker's own numbers, and `new_phrases` have those from `first_new` on.
 type Piece {
   start: Int,
-  end: Int,
+  end: Size,
   line_count: Int,
   core: Core,
   phrases: List<Phrase>,
@@ -120,7 +123,7 @@ fn Worker.split(edit self, lexicon: Lexicon, file: io.File, sizes: Sizes, offset
   new_phrases = List.filled_by(book.size() - first_new, n => book.terminals(first_new + n).list())
   Piece {
     start: offset + start,
-    end: offset + end,
+    end: try Size.of(offset + end),
     line_count,
     core: @core,
     phrases: found.phrases,

@@ -1,10 +1,10 @@
 // How traces and messages show tokens.
-must only panic explicitly
+must not panic
 
 import codec
 import printf
 import ./lexicon { Lexicon }
-import ./terminals { Builtin }
+import ./terminals { Builtin, first_literal }
 
 // A trace is passed on once there's this much of it, while it's still in the nearest cache.
 pub const flush_size = 16 << 10
@@ -20,6 +20,7 @@ pub fn Lines.reduce(edit self, rule: u32) {
 
 // Shows the token as `describe` does.
 pub fn Lines.shift(edit self, lexicon: Lexicon, terminal: u32, spelling: [u8]) {
+  proved require terminal < lexicon.terminal_count()
   claim @bytes.size > 0
 
   @bytes.extend("shift ")
@@ -51,6 +52,8 @@ pub fn Lines.flush<E>(edit self, add: fn([u8]) fails E) fails E {
 }
 
 pub fn describe(lexicon: Lexicon, terminal: u32, bytes: [u8]) -> Text {
+  proved require terminal < lexicon.terminal_count()
+
   match Builtin.all.get(terminal) {
     some(:name | :number | :string) => { "{title(lexicon, terminal)} {safe_to_show(bytes)}" }
     some(:invalid) => match bytes {
@@ -66,12 +69,16 @@ pub fn safe_to_show(spelling: [u8]) -> Text { printf.replace_control_chars(spell
 
 // Returns a terminal as a grammar writes it.
 pub fn title(lexicon: Lexicon, terminal: u32) -> Text {
+  proved require terminal < lexicon.terminal_count()
+
   if Builtin.all.get(terminal) is some(builtin) { return builtin.title }
   "\"{literal(lexicon, terminal).utf8_lossy()}\""
 }
 
 fn literal(lexicon: Lexicon, terminal: u32) -> [u8] {
-  lexicon.spelling(terminal) else panic("every terminal comes from the lexicon")
+  proved require first_literal <= terminal < lexicon.terminal_count()
+
+  lexicon.spelling(terminal) else never
 }
 
 pub fn one_of(choices: [Text]) -> Text {
