@@ -39,6 +39,7 @@ Jobs:
 - A character that begins no token stops the job there, like any other bad token.
 - Columns count bytes. A job is parsed as it's read, so only a line has to fit in memory, and it can
   nest as deeply as memory allows.
+- A job file of more than 2^56 bytes, which only a sparse one can be, is refused as too large.
 - A file isn't read far past its first mistake, but a pipe is read to its end. If a read fails
   partway through a job, part of the trace may already have been printed.
 - A rejected job's trace from the image may end with more reductions than the full tables make.

@@ -111,10 +111,10 @@ fn pack(grammar_file: cli.File, image_file: cli.File) {
 
 fn run_packed(image_file: cli.File, job: cli.FileOrDash, options: Run) {
   // The job isn't even opened until the image has passed its checks.
-  claim before io.reader_or_stdin(_) { image.open returned _ }
   claim before io.open(_) { image.open returned _ }
   claim before io.open_stdin() { image.open returned _ }
   claim before io.stdin() { image.open returned _ }
+  claim never uses io.reader_or_stdin
 
   bytes = io.read(image_file.path())
   {
@@ -167,18 +167,28 @@ fn open_job<T: Tables>(
 ) -> (io.Reader, Progress) {
   claim never panics except [counts.total, relay.trace_of]
 
-  if options.trace {
-    return relay.print_trace(tables, words, io.reader_or_stdin(name.path()))
-  }
-
   opened = if name.path() is some(path) { io.open(path) } else { io.open_stdin() }
-  some(file) = take opened else return (io.stdin(), Progress {})
+  some(file) = take opened else return open_stream(tables, words, io.stdin(), options)
   stat = file.stat()
-  size = Size.of(stat.size) else return (file.into_reader(), Progress {})  // It may be sparse.
-  if stat.kind != :file or size < min_size_to_skim { return (file.into_reader(), Progress {}) }
+
+  // Only a sparse file can be this large. A reader would take it for a pipe, and read it to its
+  // end.
+  size = Size.of(stat.size) else fail file.error(:too_large)
+  if options.trace or stat.kind != :file or size < min_size_to_skim {
+    return open_stream(tables, words, file.into_reader(), options)
+  }
 
   reached = skim.skim(tables, words, file, size)
   (file.into_reader(at: reached.offset), reached.progress)
+}
+
+fn open_stream<T: Tables>(
+  tables: T,
+  words: Lexicon,
+  take job: io.Reader,
+  options: Run,
+) -> (io.Reader, Progress) {
+  if options.trace { relay.print_trace(tables, words, job) } else { (job, Progress {}) }
 }
 
 // How much of a job is read at once, unless a line is longer.

@@ -40,15 +40,18 @@ lathe run lathe.image deep.job 2> err || code=$?
 test "$code" = 1
 grep -q '^deep.job:3:1000009: found NEWLINE' err
 
-# A sparse file of an exabyte, with a mistake at its start. Few file systems can hold one.
+# A sparse file of an exabyte is refused, where it once crashed or was read for ever.
+# Few file systems can hold one.
 if huge=$(mktemp -p /dev/shm 2> /dev/null); then
   trap 'rm -f "$huge"' EXIT
   echo '?' > "$huge"
   if truncate -s 1E "$huge" 2> /dev/null; then
-    code=0
-    lathe run lathe.image - < "$huge" 2> err || code=$?
-    test "$code" = 1
-    grep -q '^-:1:1: found the stray character ?' err
+    for options in '' --trace; do
+      code=0
+      lathe run lathe.image "$huge" $options 2> err || code=$?
+      test "$code" = 2
+      grep -q 'too large' err
+    done
   fi
 fi
 
