@@ -58,31 +58,81 @@ pub data Choices { shift: u32?, rules: List<Int> }
 pub data Conflict { state: Int, terminal: Symbol, choices: Choices }
 pub data Conflicts { all: List<Conflict> }
 
+// The terminal is a lookahead of one of the rules that the state has finished, by its position.
+spec fn is_lookahead(
+  machine: Automaton,
+  found: Lookaheads,
+  state: Int,
+  at: Int,
+  terminal: u32,
+) -> Bool {
+  require 0 <= state < machine.finished.size()
+
+  found.numbers.get(machine.finished.start_of(state) + at) is some(set)
+    and set < found.sets.size()
+    and sparse_sets.has(found.sets.at(set), terminal)
+}
+
+// The state could reduce by two rules, or it could both shift and reduce, and precedence is silent.
+spec fn has_conflict(
+  grammar: Grammar,
+  machine: Automaton,
+  found: Lookaheads,
+  state: Int,
+  terminal: u32,
+) -> Bool {
+  if not 0 <= state < min(machine.finished.size(), machine.shifts.size()) { return false }
+  can_shift = any shift in machine.shifts.at(state) { shift.symbol == terminal }
+  any at, rule in machine.finished.at(state) {
+    is_lookahead(machine, found, state, at, terminal)
+      and ((any other in 0..at { is_lookahead(machine, found, state, other, terminal) })
+        or can_shift and not have_precedences(grammar, rule, terminal))
+  }
+}
+
+spec fn have_precedences(grammar: Grammar, rule: Int, terminal: Int) -> Bool {
+  0 <= rule < grammar.rules.size
+    and grammar.rules[rule].precedence is not none
+    and 0 <= terminal < grammar.precedences.size
+    and grammar.precedences[terminal] is not none
+}
+
+spec fn is_settled(grammar: Grammar, machine: Automaton, found: Lookaheads, state: Int) -> Bool {
+  every terminal: u32 { not has_conflict(grammar, machine, found, state, terminal) }
+}
+
 // `machine` has to be the grammar's automaton.
 pub fn build(grammar: Grammar, machine: Automaton) -> FullTables fails Conflicts | analysis.Flaw {
+  // No conflict is settled silently, whichever way a state's row is made.
+  claim if succeeds {
+    every state in 0..machine.state_count() {
+      is_settled(grammar, machine, lookaheads.find(grammar, machine), state)
+    }
+  }
+
   found = lookaheads.find(grammar, machine)
-  var cells = Lists<Cell>(), conflicts = List<Conflict>()
-  var terminals = sparse_sets.Builder(grammar.terminal_count())
+  var cells = Lists<Cell>(), conflicts = List<Conflict>(), sole_reductions = List<SoleReduction?>()
+  var chooser = Chooser(grammar.terminal_count())
   cells.reserve(machine.state_count(), machine.shifts.items.size * 5 / 4)
-  sole_reductions = List.filled_by(machine.state_count(), state => {
+  sole_reductions.reserve(machine.state_count())
+  for state in 0..machine.state_count() {
+    invariant if conflicts.is_empty() {
+      every done in 0..state { is_settled(grammar, machine, found, done) }
+    }
+
     sole = sole_reduction(machine, found, state)
     if sole is not none or machine.finished.at(state).is_empty() {
+      prove is_settled(grammar, machine, found, state)
       for shift in machine.shifts.at(state) {
         cells.push(Cell { terminal: shift.symbol, action: :shift(shift.target) })
       }
     } else {
-      for_each_choice(machine, found, state, edit terminals, (terminal, choices) => {
-        if choose(grammar, terminal, choices) is some(action) {
-          cells.push(Cell { terminal, action })
-        } else {
-          conflicts.push(Conflict { state, terminal, choices })
-        }
-      })
+      chooser.add_row(grammar, machine, found, state, edit cells, edit conflicts)
     }
 
     cells.end_list()
-    sole
-  })
+    sole_reductions.push(sole)
+  }
 
   if not conflicts.is_empty() { fail Conflicts { all: conflicts } }
   if analysis.find_loop(grammar) is some(flaw) { fail flaw }
@@ -102,6 +152,13 @@ pub fn build(grammar: Grammar, machine: Automaton) -> FullTables fails Conflicts
 
 // Returns none unless the state has just one reduction, and can't shift any of its lookaheads.
 fn sole_reduction(machine: Automaton, found: Lookaheads, state: Int) -> SoleReduction? {
+  require 0 <= state < min(machine.finished.size(), machine.shifts.size())
+  claim if result is some(sole) {
+    machine.finished.at(state) == [sole.rule] and every shift in machine.shifts.at(state) {
+      not is_lookahead(machine, found, state, 0, shift.symbol)
+    }
+  }
+
   [rule] = machine.finished.at(state) else return none
   set = found.numbers[machine.finished.start_of(state)]
   words = found.sets.at(set)
@@ -110,34 +167,127 @@ fn sole_reduction(machine: Automaton, found: Lookaheads, state: Int) -> SoleRedu
   SoleReduction { rule, set }
 }
 
-// Visits each terminal that the state has a use for, in order. `terminals` is scratch space.
-fn for_each_choice(
+// Scratch space. `targets` is by terminal, and is all none between one row and the next.
+type Chooser {
+  wanted: sparse_sets.Builder,
+  terminals: List<u32> = [],
+  targets: List<u32?>,
+  choices: Choices = Choices { shift: none, rules: [] },
+}
+
+fn Chooser.new(terminal_count: Size) -> Chooser {
+  Chooser {
+    wanted: sparse_sets.Builder(terminal_count),
+    targets: List.filled(terminal_count, none),
+  }
+}
+
+// Adds a cell or a conflict for each terminal that the state has a use for, in order.
+fn Chooser.add_row(
+  edit self,
+  grammar: Grammar,
   machine: Automaton,
   found: Lookaheads,
   state: Int,
-  edit terminals: sparse_sets.Builder,
-  visit: fn(u32, Choices),
+  edit cells: Lists<Cell>,
+  edit conflicts: List<Conflict>,
 ) {
-  (shifts, rules) = (machine.shifts.at(state), machine.finished.at(state))
-  sets = found.numbers[machine.finished.start_of(state)..][..rules.size]
-  for shift in shifts { terminals.add(shift.symbol) }
-  for set in sets { terminals.add_all(found.sets.at(set)) }
+  require 0 <= state < min(machine.finished.size(), machine.shifts.size())
+  claim if conflicts.is_empty() {
+    (old conflicts).is_empty() and is_settled(grammar, machine, found, state)
+  }
 
-  var choices = Choices { shift: none, rules: [] }, next_shift = 0
-  terminals.drain(word => sparse_sets.for_each([word], terminal => {
-    choices.shift = none
-    if shifts.get(next_shift) is some(shift) and shift.symbol == terminal {
-      choices.shift = shift.target
-      next_shift += 1
+  shifts = machine.shifts.at(state)
+  for at, shift in shifts {
+    invariant every earlier in 0..at { @targets.get(shifts[earlier].symbol) is some(some(_)) }
+
+    @wanted.add(shift.symbol)
+    @targets[shift.symbol] = shift.target
+  }
+
+  add_lookaheads(machine, found, state, edit @wanted)
+  @wanted.drain_symbols(edit @terminals)
+  for at, terminal in @terminals {
+    invariant if conflicts.is_empty() {
+      (old conflicts).is_empty() and every earlier in 0..at {
+        not has_conflict(grammar, machine, found, state, @terminals[earlier])
+      }
     }
 
-    choices.rules.clear()
-    for at, rule in rules {
-      if sparse_sets.has(found.sets.at(sets[at]), terminal) { choices.rules.push(rule) }
+    @choices.shift = @targets[terminal]
+    list_reductions(machine, found, state, terminal, edit @choices.rules)
+    if choose(grammar, terminal, @choices) is some(action) {
+      prove not has_conflict(grammar, machine, found, state, terminal)
+      cells.push(Cell { terminal, action })
+    } else {
+      conflicts.push(Conflict { state, terminal, choices: @choices })
+    }
+  }
+
+  for shift in shifts { @targets[shift.symbol] = none }
+}
+
+inline fn add_lookaheads(
+  machine: Automaton,
+  found: Lookaheads,
+  state: Int,
+  edit wanted: sparse_sets.Builder,
+) {
+  require 0 <= state < machine.finished.size()
+  claim every at in 0..machine.finished.at(state).size {
+    every terminal: u32 {
+      if is_lookahead(machine, found, state, at, terminal) { wanted.holds(terminal) }
+    }
+  }
+
+  for at in 0..machine.finished.at(state).size {
+    invariant every earlier in 0..at {
+      every terminal: u32 {
+        if is_lookahead(machine, found, state, earlier, terminal) { wanted.holds(terminal) }
+      }
     }
 
-    visit(terminal, choices)
-  }))
+    wanted.add_all(found.sets.at(found.numbers[machine.finished.start_of(state) + at]))
+  }
+}
+
+// Of the first `count` finished rules, these are all that have the terminal as a lookahead.
+spec fn are_reductions(
+  machine: Automaton,
+  found: Lookaheads,
+  state: Int,
+  terminal: u32,
+  count: Int,
+  rules: [Int],
+) -> Bool {
+  require 0 <= state < machine.finished.size(), count <= machine.finished.at(state).size
+
+  every at in 0..count {
+    if is_lookahead(machine, found, state, at, terminal) {
+      rules.has(machine.finished.at(state)[at]) and every other in 0..at {
+        if is_lookahead(machine, found, state, other, terminal) { rules.size > 1 }
+      }
+    }
+  }
+}
+
+inline fn list_reductions(
+  machine: Automaton,
+  found: Lookaheads,
+  state: Int,
+  terminal: u32,
+  edit rules: List<Int>,
+) {
+  require 0 <= state < machine.finished.size()
+  claim are_reductions(machine, found, state, terminal, machine.finished.at(state).size, rules)
+
+  rules.clear()
+  for at, rule in machine.finished.at(state) {
+    invariant are_reductions(machine, found, state, terminal, at, rules)
+
+    set = found.numbers[machine.finished.start_of(state) + at]
+    if sparse_sets.has(found.sets.at(set), terminal) { rules.push(rule) }
+  }
 }
 
 // Returns none for a conflict.
@@ -153,6 +303,17 @@ pub fn choose(grammar: Grammar, terminal: Symbol, choices: Choices) -> Action? {
 
   // A token that the state has some use for never gets a plain error, which packing would replace.
   claim (result == Action.error) == (choices.shift is none and choices.rules.is_empty())
+
+  // Between a shift and a reduction, the higher precedence wins, and a tie goes by associativity.
+  claim if choices.shift is some(target)
+      and choices.rules.size == 1
+      and grammar.rules[choices.rules[0]].precedence is some(rule)
+      and grammar.precedences[terminal] is some(token) {
+    (result == Action.shift(target))
+        == (token.level > rule.level or token.level == rule.level and token.associativity == :right)
+      and (result == Action.forbidden)
+        == (token.level == rule.level and token.associativity == :nonassoc)
+  }
 
   match (choices.shift, choices.rules[..]) {
     (none, []) => :error
