@@ -5,10 +5,14 @@
 // once, and after that it's only looked up. A long line is cut at blanks into several shapes.
 must not panic
 
+part phrases_proofs
+
 import masks
 import ./lexicon { Lexicon }
 import ./phrasebook { Phrase, Phrasebook, max_terminals }
+import ./shapes
 import ./terminals { Builtin, first_literal }
+import ./token_rules
 import ./tokeniser { Token, Tokeniser }
 
 // These bound the memory that's used. Past them, text is split a token at a time.
@@ -82,10 +86,16 @@ pub type Splitter {
 
 pub fn Splitter.new(lexicon: Lexicon) -> Splitter {
   require lexicon.terminal_count() <= max_terminals
-  claim result.is_for(lexicon)
+  claim result.is_for(lexicon) and result.is_right(lexicon)
 
   var has_digits_in_keywords = false
   for terminal in first_literal..lexicon.terminal_count() {
+    invariant has_digits_in_keywords or every earlier in 0..terminal {
+      if lexicon.spelling(earlier) is some(spelling) {
+        every byte in spelling { not byte.is_digit() }
+      }
+    }
+
     if lexicon.spelling(terminal) is some(spelling) and has_digit(spelling) {
       has_digits_in_keywords = true
     }
@@ -99,9 +109,35 @@ pub fn Splitter.is_for(self, lexicon: Lexicon) -> Bool {
   @book.terminal_count == lexicon.terminal_count()
 }
 
-// It still knows all that the other did, by the same numbers.
-pub spec fn Splitter.extends(self, other: Splitter) -> Bool {
-  @book.extends(other.book) and @spellings.size >= other.spellings.size
+// Each shape that it knows has a phrase that's right for any job which begins with that shape.
+pub spec fn Splitter.is_right(self, lexicon: Lexicon) -> Bool {
+  opaque
+  (@has_digits_in_keywords or shapes.has_no_digits_in_literals(lexicon)) and every slot in @slots {
+    slot.shape == lone_token
+      or stands_for(lexicon, @shapes[slot.shape], @book.terminals(slot.phrase))
+  }
+}
+
+spec fn stands_for(lexicon: Lexicon, shape: Shape, phrase: [u32]) -> Bool {
+  opaque
+  every job: List<u8>, size: Size {
+    if size <= job.size and shapes.is_cut_cleanly(job[..size]) and is_shape_of(shape, job[..size]) {
+      shapes.reads_as(lexicon, job, size, phrase)
+    }
+  }
+}
+
+spec fn is_shape_of(shape: Shape, text: [u8]) -> Bool {
+  text.size <= width and every k in 0..width {
+    shape[k] == if k >= text.size { 0 } else if text[k].is_digit() { '3' } else { text[k] }
+  }
+}
+
+// It knows all that it did before, by the same numbers, and has learned nothing that's wrong.
+pub spec fn Splitter.grew_from(self, before: Splitter, lexicon: Lexicon) -> Bool {
+  @book.extends(before.book)
+    and @spellings.size >= before.spellings.size
+    and if before.is_right(lexicon) { @is_right(lexicon) }
 }
 
 fn has_digit(word: [u8]) -> Bool { word.any(byte => byte.is_digit()) }
@@ -122,7 +158,7 @@ data Batch {
 // Puts the phrases of some whole lines in `found`, and returns how many lines there were.
 pub simd fn Splitter.split(edit self, lexicon: Lexicon, lines: [u8], edit found: Found) -> Int {
   proved require @is_for(lexicon)
-  claim @extends(old self)
+  claim @grew_from(old self, lexicon)
     and found.fits(self, lines.size)
     and found.has_places == old found.has_places
 
@@ -134,7 +170,7 @@ pub simd fn Splitter.split(edit self, lexicon: Lexicon, lines: [u8], edit found:
   var breaks = [u16(0); stretch + 4], batch = Batch {}, start: Size = 0, line_count = 0
   for offset in 0..roomy by stretch {
     invariant start <= min(offset, roomy) and 0 <= line_count <= min(offset, roomy)
-    invariant @extends(old self)
+    invariant @grew_from(old self, lexicon)
       and found.fits(self, lines.size)
       and found.has_places == old found.has_places
 
@@ -142,7 +178,7 @@ pub simd fn Splitter.split(edit self, lexicon: Lexicon, lines: [u8], edit found:
     count = find_breaks(text, edit breaks)
     for first in 0..count by batch_size {
       invariant start <= offset + text.size and (first >= count or start <= offset + breaks[first])
-      invariant @extends(old self)
+      invariant @grew_from(old self, lexicon)
         and found.fits(self, lines.size)
         and found.has_places == old found.has_places
 
@@ -180,7 +216,7 @@ inline fn Splitter.split_batch(
   proved require from <= offset + ends[0]
     and are_rising(ends, ends.size, lines.size - width - offset)
   proved require @is_for(lexicon) and found.fits(self, lines.size)
-  claim @extends(old self)
+  claim @grew_from(old self, lexicon)
     and found.fits(self, lines.size)
     and found.has_places == old found.has_places
 
@@ -202,7 +238,7 @@ inline fn Splitter.split_batch(
   start = from
   for k, line_break in ends {
     invariant k == ends.size or start <= offset + ends[k]
-    invariant @extends(old self)
+    invariant @grew_from(old self, lexicon)
       and found.fits(self, lines.size)
       and found.has_places == old found.has_places
 
@@ -262,13 +298,6 @@ inline fn list_bits(mask: u64, at: Size, edit breaks: [u16; stretch + 4], count:
   }
 }
 
-proof fn clearing_a_bit(mask: u64) {
-  spec rest = masks.clear_first_set_bit(mask)
-  claim (mask == 0) == (mask.count_ones() == 0)
-  claim rest.count_ones() == max(mask.count_ones() - 1, 0)
-  claim mask == 0 or masks.first_set_bit(rest) > masks.first_set_bit(mask)
-}
-
 // Counts up to the end of the line or its first `#`. It's over `width` if the block has neither.
 inline fn size_before_comment(block: [u8], rest_of_line: Size) -> Size {
   min(masks.first_set_bit(masks.bitmask_x64(k => block[k] == '#')) + 1, rest_of_line)
@@ -276,6 +305,9 @@ inline fn size_before_comment(block: [u8], rest_of_line: Size) -> Size {
 
 // The digit is 3 because its low bits differ from those of a blank, a point and a minus sign.
 inline fn shape_of(block: [u8], size: u8) -> Shape {
+  require block.size == width
+  claim if size <= width { is_shape_of(result, block[..size]) }
+
   var shape = [u8(0); width]
   for k in 0..width {
     byte: u8 = if block[k] -% '0' < 10 { '3' } else { block[k] }
@@ -306,14 +338,14 @@ inline fn Splitter.split_line(
 ) {
   proved require from <= end <= lines.size - width
   proved require @is_for(lexicon) and found.fits(self, lines.size)
-  claim @extends(old self)
+  claim @grew_from(old self, lexicon)
     and found.fits(self, lines.size)
     and found.has_places == old found.has_places
 
   var start = from
   loop {
     invariant start <= end
-    invariant @extends(old self)
+    invariant @grew_from(old self, lexicon)
       and found.fits(self, lines.size)
       and found.has_places == old found.has_places
 
@@ -340,7 +372,8 @@ const max_probes = 8
 // Finds the text's shape, or else learns it. Returns none if it can't be learned.
 inline fn Splitter.slot_for(edit self, lexicon: Lexicon, text: [u8], shape: Shape) -> Slot? {
   require text.size <= width
-  claim @extends(old self)
+  proved require is_shape_of(shape, text)
+  claim @grew_from(old self, lexicon)
   claim if result is some(slot) { slot.shape < @spellings.size and slot.phrase < @book.size() }
 
   var at = home_slot(shape)
@@ -356,37 +389,88 @@ inline fn Splitter.slot_for(edit self, lexicon: Lexicon, text: [u8], shape: Shap
 
 fn Splitter.learn(edit self, lexicon: Lexicon, text: [u8], shape: Shape, at: u16) -> Slot? {
   require text.size <= width
-  claim @extends(old self)
+  proved require is_shape_of(shape, text)
+  claim @grew_from(old self, lexicon)
   claim if result is some(slot) { slot.shape < @spellings.size and slot.phrase < @book.size() }
 
   if @shapes.size == max_shapes or @book.size() == lexicon.terminal_count() + max_new_phrases {
     return none
   }
 
-  // After a `#`, the tokeniser supplies the NEWLINE that's further on. After a blank, it mustn't.
-  var tokeniser = Tokeniser(lexicon, text), spellings = Spellings {}
-  @terminals.clear()
-  loop {
-    invariant tokeniser.job == text
+  proof unfold @is_right(lexicon)
+  some(spellings) = read_phrase(
+    lexicon,
+    @has_digits_in_keywords,
+    text,
+    proof_only(shape),
+    edit @terminals,
+  ) else {
+    proof staying_right(old self, self, lexicon)
+    return none
+  }
 
-    token = tokeniser.next()
-    if token.terminal == Int(Builtin.end) or token.start == text.size and text.ends_with(" ") {
-      break
+  some(phrase) = @book.number(@terminals) else {
+    proof staying_right(old self, self, lexicon)
+    return none
+  }
+
+  slot = Slot { shape: u16(@shapes.size), phrase }
+  @slots[at] = slot
+  @shapes.push(shape)
+  @spellings.push(spellings)
+  proof staying_right(old self, self, lexicon)
+  slot
+}
+
+// Lists the text's terminals. Returns none if other text with its shape might have other ones.
+fn read_phrase(
+  lexicon: Lexicon,
+  has_digits_in_keywords: Bool,
+  text: [u8],
+  _shape: ProofOnly<Shape>,
+  edit terminals: List<u32>,
+) -> Spellings? {
+  spec knows_keywords = has_digits_in_keywords or shapes.has_no_digits_in_literals(lexicon)
+  require text.size <= width
+  proved require is_shape_of(_shape, text)
+  claim if result is not none and knows_keywords { stands_for(lexicon, _shape, terminals) }
+
+  last = try text.last()
+  if last is not '\n' | ' ' | '#' or text[..text.size - 1].has('#') { return none }
+
+  var tokeniser = Tokeniser(lexicon, text), spellings = Spellings {}
+  terminals.clear()
+  proof shapes.no_tokens_yet(lexicon, text)
+  loop {
+    invariant tokeniser.job == text and identical(tokeniser.lexicon, lexicon)
+    invariant if knows_keywords {
+      shapes.all_begin_with(lexicon, text, tokeniser.offset, terminals)
     }
 
-    if not @is_settled_by_shape(token, text[token.start..token.end]) { return none }
-    @terminals.push(token.terminal)
+    spec offset = tokeniser.offset
+    token = tokeniser.next()
+    if token.start == text.size {
+      proof if knows_keywords {
+        shapes.no_more_tokens(lexicon, text, offset, terminals)
+        a_shape_has_its_phrase(lexicon, text, _shape, terminals)
+      }
+
+      // The line break is further on, after the comment.
+      if last == '#' and lexicon.has_newline { terminals.push(u32(Int(Builtin.newline))) }
+      return spellings
+    }
+
+    if not is_settled_by_shape(token, text[token.start..token.end], has_digits_in_keywords) {
+      return none
+    }
+
+    proof if knows_keywords { shapes.one_more_token(lexicon, text, offset, terminals) }
+    terminals.push(token.terminal)
     if is_spelled_out(token.terminal) {
       spellings.starts |= u64(1) << token.start
       spellings.ends |= u64(2) <<% (token.end - 1)
     }
   }
-
-  slot = Slot { shape: u16(@shapes.size), phrase: try @book.number(@terminals) }
-  @slots[at] = slot
-  @shapes.push(shape)
-  @spellings.push(spellings)
-  slot
 }
 
 // Whether a trace shows how the job spells this terminal.
@@ -396,11 +480,11 @@ pub fn is_spelled_out(terminal: u32) -> Bool {
 
 // Whether every text with this token's shape has the same token there, and can be shown as it is.
 // An invalid token may be the start of a string that has the shape's last blank or `#` inside it.
-fn Splitter.is_settled_by_shape(self, token: Token, spelling: [u8]) -> Bool {
+fn is_settled_by_shape(token: Token, spelling: [u8], has_digits_in_keywords: Bool) -> Bool {
   match Builtin.all.get(token.terminal) {
     some(:invalid) => false
     some(:string) => spelling.all(byte => byte is ' '..='~')
-    some(:name) | none => not (@has_digits_in_keywords and has_digit(spelling))
+    some(:name) | none => not (has_digits_in_keywords and has_digit(spelling))
     some(:end | :newline | :number) => true
   }
 }

@@ -3,7 +3,9 @@
 import ./lexicon { Lexicon }
 import ./terminals { Builtin }
 
-pub spec data Match { terminal: Int, end: Int }
+pub spec data Match { terminal: u32, end: Int }
+
+pub spec fn terminal_of(builtin: Builtin) -> u32 { u32(Int(builtin)) }
 
 pub spec type Run = word | digits | punctuation | string_body | comment
 
@@ -50,23 +52,23 @@ pub spec fn match_at(lexicon: Lexicon, job: [u8], start: Int) -> Match {
   claim start < result.end <= job.size
 
   match job[start] {
-    '0'..='9' => Match { terminal: Int(Builtin.number), end: number_end(job, start) }
+    '0'..='9' => Match { terminal: terminal_of(:number), end: number_end(job, start) }
     'a'..='z' | 'A'..='Z' | '_' => {
       end = Run.word.end(job, start + 1)
       Match {
         terminal: if lexicon.find(job[start..end]) is some(keyword) {
-          Int(keyword)
+          keyword
         } else {
-          Int(Builtin.name)
+          terminal_of(:name)
         },
         end,
       }
     }
-    '\n' => Match { terminal: Int(Builtin.newline), end: start + 1 }
+    '\n' => Match { terminal: terminal_of(:newline), end: start + 1 }
     '"' => {
       close = Run.string_body.end(job, start + 1)
       if close == job.size or job[close] != '"' { return invalid_at(start) }
-      Match { terminal: Int(Builtin.string), end: close + 1 }
+      Match { terminal: terminal_of(:string), end: close + 1 }
     }
     else => longest_literal(lexicon, job, start, Run.punctuation.end(job, start))
   }
@@ -92,4 +94,17 @@ pub spec fn longest_literal(lexicon: Lexicon, job: [u8], start: Int, end: Int) -
   Match { terminal, end }
 }
 
-spec fn invalid_at(start: Int) -> Match { Match { terminal: Int(Builtin.invalid), end: start + 1 } }
+spec fn invalid_at(start: Int) -> Match {
+  Match { terminal: terminal_of(:invalid), end: start + 1 }
+}
+
+// The terminals from some point on, without a NEWLINE that's supplied for an unfinished last line.
+pub spec fn terminals_from(lexicon: Lexicon, job: [u8], from: Int) -> [u32] {
+  require 0 <= from <= job.size <= 1 << 48
+  decreases job.size - from
+
+  start = next_start(job, from, lexicon.has_newline)
+  if start == job.size { return [] }
+  found = match_at(lexicon, job, start)
+  [found.terminal] + terminals_from(lexicon, job, found.end)
+}
