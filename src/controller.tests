@@ -5,7 +5,9 @@ import ./image
 import ./notation
 import ./packer
 import ./plain_parser
+import ./plain_tables { PlainTables, Row }
 import ./random_grammars
+import ./tables { Action, RuleShape }
 
 // All that a run prints: its trace, and then its verdict.
 pub fn printed(run: fn(fn([u8])) -> Text fails Malformed | Rejection) -> Text {
@@ -124,4 +126,40 @@ test "a phrase with more reductions than a move can count" {
   doubling = List.filled_by(8, n => "n{n} : n{n + 1} n{n + 1} ;").join("") + "n8 : %empty ;"
   expect verdicts("s : %empty | s n0 NAME ;" + doubling, ["a\n".repeat(70)])
     == ["accepted, with 70 tokens and 35,841 reductions"]
+}
+
+// Returns tables that no grammar gives, for this many terminals. Most of their cells shift.
+pub fn forged_tables(edit rng: Rng, terminal_count: Size) -> PlainTables {
+  state_count = rng.between(1, 6)
+  rules =
+    List.filled_by(4, _ => RuleShape { nonterminal: u32(rng.below(2)), size: u32(rng.below(3)) })
+  rows = List.filled_by(state_count, _ => {
+    actions = List.filled_by(terminal_count, terminal => {
+      if rng.chance(if terminal == Int(Builtin.invalid) { 0.8 } else { 0.02 }) {
+        return Action.error
+      }
+
+      if rng.chance(0.2) { return Action.reduce(u32(rng.below(rules.size))) }
+      if terminal == Int(Builtin.end) { :accept } else { :shift(u32(rng.below(state_count))) }
+    })
+
+    Row { actions, gotos: List.filled_by(2, _ => u32(rng.below(state_count))) }
+  })
+
+  PlainTables { rows, rules }
+}
+
+// Returns lines that often repeat, and that now and then have an invalid token.
+pub fn lines_for_forged_tables(edit rng: Rng) -> Text {
+  lines = ["cut 1.5\n", "a \"b\" # c\n", "\n", "cut cut\n"]
+  List.filled_by(200, _ => if rng.chance(0.005) { "x ? 2\n" } else { lines[rng.below(4)] }).join("")
+}
+
+test "forged tables get the plain parser's trace and verdict too" (seed: u64) {
+  var rng = random.new(seed)
+  grammar = notation.read(`s : "cut" NEWLINE ;`)
+  bytes = packer.pack(grammar, full.build(grammar, automaton.build(grammar)))
+  words = image.open(bytes).lexicon
+  job = lines_for_forged_tables(edit rng)
+  _ = checked_verdict(forged_tables(edit rng, words.terminal_count()), words, job, rng.below(400))
 }

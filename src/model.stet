@@ -1,7 +1,7 @@
 // The textbook LR parser, a step at a time. It's never run: the real parser and the shortcuts
 // around it are proved to do what this does.
 import ./tables { Action, Tables }
-import ./terminals { Builtin }
+import ./terminals { Builtin, can_be_shifted }
 
 // A stack of states, and the terminals that haven't been shifted yet.
 pub spec data Position { stack: List<u32>, rest: List<u32> }
@@ -15,7 +15,7 @@ pub spec fn next_action<T: Tables>(tables: T, at: Position) -> Action? {
 pub spec fn step<T: Tables>(tables: T, at: Position) -> Position? {
   match try next_action(tables, at) {
     :shift(state) => {
-      if at.rest[0] == Int(Builtin.end) { return none }
+      if not can_be_shifted(at.rest[0]) { return none }
       Position { stack: at.stack + [state], rest: at.rest[1..] }
     }
     :reduce(rule) => {

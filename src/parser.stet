@@ -10,7 +10,7 @@ import ./counts { total }
 import ./model { Position, leads, next_action, reduces }
 import ./sections { Malformed }
 import ./tables { Action, Tables }
-import ./terminals { Builtin }
+import ./terminals { Builtin, can_be_shifted }
 
 pub type Fate = shifted | accepted | rejected
 
@@ -115,7 +115,7 @@ pub inline fn Stack.feed<T: Tables, E>(
     proof stopping_here(tables, @intact, old @states, terminal, watch.reductions, @states)
     match tables.action(top, terminal) else fail Malformed {} {
       :shift(state) => {
-        if is_end { fail Malformed {} }
+        if not can_be_shifted(terminal) { fail Malformed {} }
         @states.push(state)
         proof shifting(tables, @intact, old @states, terminal, watch.reductions, before, state)
         return Fed { fate: :shifted, reductions: watch.reductions }

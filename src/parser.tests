@@ -120,9 +120,26 @@ test "impossible tables are refused" {
   expect parse_forged([:shift(0)], [0], 0, "a") fails Malformed {}
   expect parse_forged([:accept], [0], 0, "a") fails Malformed {}
 
+  // Shifting a character that begins no token, in tables that would then accept the job.
+  tables = PlainTables {
+    rows: [Row { actions: [:accept, :shift(0), :error, :error, :error, :error], gotos: [] }],
+    rules: [],
+  }
+
+  expect parse_with(tables, "s : NAME ;", "?") fails Malformed {}
+
   // Reducing forever, on the spot or with a stack that grows.
   expect parse_forged([:shift(1), :reduce(0)], [1, 1], 1, "a") fails Malformed {}
   expect parse_forged([:reduce(0), :reduce(0), :reduce(0)], [1, 2, 0], 0, "") fails Malformed {}
+}
+
+test "a loop of any length is found, however many reductions lead into it" {
+  (lead, lap) = (each(0, 31, 32, 33, 500), each(1, 2, 31, 32, 33, 500))
+
+  // Each state reduces by an empty rule to the next, and the last goes back to the loop's start.
+  count = lead + lap
+  gotos = List.filled_by(count, state => u32(if state + 1 == count { lead } else { state + 1 }))
+  expect parse_forged(List.filled(count, Action.reduce(0)), gotos, 0, "") fails Malformed {}
 }
 
 type Cell = shift | reduce | error

@@ -47,7 +47,7 @@ proof fn shifting<T: Tables>(
   now: [u32],
   state: u32,
 ) {
-  require reduces_above(tables, intact, from, terminal, count, now), terminal != Int(Builtin.end)
+  require reduces_above(tables, intact, from, terminal, count, now), can_be_shifted(terminal)
   require next_action(tables, facing(now, terminal)) == Action.shift(state)
   claim every floor in 0..intact {
     leads(tables, from[floor..], [terminal], count, (now + [state])[floor..])

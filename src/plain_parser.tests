@@ -113,7 +113,7 @@ inline fn Stack.feed<T: Tables, E>(
   loop {
     match tables.action(@top, terminal) else fail Malformed {} {
       :shift(state) => {
-        if is_end { fail Malformed {} }
+        if is_end or terminal == Int(Builtin.invalid) { fail Malformed {} }
         @below.push(@top)
         @top = state
         return :shifted

@@ -14,6 +14,11 @@ pub table Builtin | title: Str {
 
 pub const first_literal = Builtin.all.size
 
+// No rule names the first two terminals, so only forged tables would shift one.
+pub inline fn can_be_shifted(terminal: u32) -> Bool {
+  terminal != Int(Builtin.end) and terminal != Int(Builtin.invalid)
+}
+
 pub const word_starts = ascii_set_where(c => c is 'a'..='z' | 'A'..='Z' | '_')
 pub const word_bytes = ascii_set_where(c => c is 'a'..='z' | 'A'..='Z' | '_' | '0'..='9')
 
