@@ -155,11 +155,17 @@ pub fn lines_for_forged_tables(edit rng: Rng) -> Text {
   List.filled_by(200, _ => if rng.chance(0.005) { "x ? 2\n" } else { lines[rng.below(4)] }).join("")
 }
 
-test "forged tables get the plain parser's trace and verdict too" (seed: u64) {
-  var rng = random.new(seed)
+// Passes on the lexicon of those lines.
+pub fn with_forged_words<E>(use: fn(Lexicon) fails E) {
   grammar = notation.read(`s : "cut" NEWLINE ;`)
   bytes = packer.pack(grammar, full.build(grammar, automaton.build(grammar)))
-  words = image.open(bytes).lexicon
-  job = lines_for_forged_tables(edit rng)
-  _ = checked_verdict(forged_tables(edit rng, words.terminal_count()), words, job, rng.below(400))
+  use(image.open(bytes).lexicon)
+}
+
+test "forged tables get the plain parser's trace and verdict too" (seed: u64) {
+  var rng = random.new(seed)
+  with_forged_words(words => {
+    tables = forged_tables(edit rng, words.terminal_count())
+    _ = checked_verdict(tables, words, lines_for_forged_tables(edit rng), rng.below(400))
+  })
 }

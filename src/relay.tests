@@ -1,7 +1,9 @@
 import random
 import system { FakeDisk, FakeStdin, FakeStdout }
 import ./automaton
-import ./controller { Controller, printed }
+import ./controller {
+  Controller, forged_tables, lines_for_forged_tables, printed, with_forged_words,
+}
 import ./full
 import ./image
 import ./notation
@@ -19,13 +21,17 @@ fn relayed(grammar_text: Str, job: Str, sizes: Sizes = small) -> Int {
   grammar = notation.read(grammar_text)
   bytes = packer.pack(grammar, full.build(grammar, automaton.build(grammar)))
   packed = image.open(bytes)
+  relayed_by(packed, packed.lexicon, job, sizes)
+}
+
+fn relayed_by<T: Tables>(tables: T, words: Lexicon, job: Str, sizes: Sizes) -> Int {
   io.save("job", job)
   with Stdout, Console = FakeStdout.new() {
-    (reader, progress) = print_trace(packed, packed.lexicon, io.reader("job"), sizes)
+    (reader, progress) = print_trace(tables, words, io.reader("job"), sizes)
     rest = reader.read_all()
-    ending = printed(add => Controller(true, progress).finish(packed, packed.lexicon, rest, add))
+    ending = printed(add => Controller(true, progress).finish(tables, words, rest, add))
     expect Stdout.out.utf8_lossy() + ending
-      == printed(add => plain_parser.run(packed, packed.lexicon, job, true, add))
+      == printed(add => plain_parser.run(tables, words, job, true, add))
     job.size - rest.size
   }
 }
@@ -48,6 +54,14 @@ test "relaying stops at a long line, a deep stack or a piece with a huge trace" 
 
   doubling = List.filled_by(11, n => "n{n} : n{n + 1} n{n + 1} ;").join("") + "n11 : %empty ;"
   expect relayed("s : n0 NAME ;" + doubling, "a" + "\n".repeat(2 * small.piece)) == 0
+}
+
+test "forged tables give the plain parser's trace too" (seed: u64) {
+  var rng = random.new(seed)
+  with_forged_words(words => {
+    tables = forged_tables(edit rng, words.terminal_count())
+    _ = relayed_by(tables, words, lines_for_forged_tables(edit rng), small)
+  })
 }
 
 test "the cores can take their turns in any order" {

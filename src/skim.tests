@@ -1,7 +1,9 @@
 import random { Rng }
 import system { FakeDisk }
 import ./automaton
-import ./controller { Controller, printed }
+import ./controller {
+  Controller, forged_tables, lines_for_forged_tables, printed, with_forged_words,
+}
 import ./full
 import ./image
 import ./notation
@@ -23,13 +25,16 @@ fn skimmed(job: Str) -> Int {
   grammar = notation.read(blocks)
   bytes = packer.pack(grammar, full.build(grammar, automaton.build(grammar)))
   packed = image.open(bytes)
+  skimmed_by(packed, packed.lexicon, job)
+}
+
+fn skimmed_by<T: Tables>(tables: T, words: Lexicon, job: Str) -> Int {
   io.save("job", job)
-  reached = skim(packed, packed.lexicon, io.open("job"), job.size, small)
+  reached = skim(tables, words, io.open("job"), job.size, small)
 
   rest = job.bytes[reached.offset..]
-  expect printed(
-    add => Controller(false, reached.progress).finish(packed, packed.lexicon, rest, add)
-  ) == printed(add => plain_parser.run(packed, packed.lexicon, job, false, add))
+  expect printed(add => Controller(false, reached.progress).finish(tables, words, rest, add))
+    == printed(add => plain_parser.run(tables, words, job, false, add))
   reached.offset
 }
 
@@ -65,6 +70,14 @@ test "a good job is skimmed nearly to its end, and a bad one to its mistake" (se
 test "skimming stops at a line that's too long, wherever it is" {
   before = "cut 1\n".repeat(each(0, 49, 50, 51, 120))
   expect skimmed("{before}cut{" 1".repeat(400)}\n{"cut 2\n".repeat(200)}") <= before.size
+}
+
+test "forged tables give the plain parser's verdict too" (seed: u64) {
+  var rng = random.new(seed)
+  with_forged_words(words => {
+    tables = forged_tables(edit rng, words.terminal_count())
+    _ = skimmed_by(tables, words, lines_for_forged_tables(edit rng))
+  })
 }
 
 test "the cores can take their turns in any order" {
