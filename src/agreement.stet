@@ -44,7 +44,6 @@ pub proof fn actions_agree(full: FullTables, packed: Image, state: u32, terminal
 
   if state < full.state_count() and terminal < full.terminal_count {
     prove row_agrees(full, packed, u32.wrap(Int(state)))
-    prove cell_agrees(full, packed, state, u32.wrap(Int(terminal)))
   }
 }
 
@@ -55,11 +54,6 @@ pub proof fn gotos_agree(full: FullTables, packed: Image, state: u32, nontermina
   }
 
   if state < full.state_count() { prove row_agrees(full, packed, u32.wrap(Int(state))) }
-}
-
-pub proof fn rules_agree(full: FullTables, packed: Image, rule: u32) {
-  require agree(full, packed)
-  claim if full.rule(rule) is some(shape) { packed.rule(rule) == shape }
 }
 
 pub fn check(full: FullTables, packed: Image) -> Bool {

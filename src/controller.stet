@@ -102,8 +102,6 @@ fn Controller.parse_tokens<T: Tables, E>(
   is_traced = @is_traced
   var tokeniser = Tokeniser(lexicon, text), reductions = progress.reductions, trace = Lines {}
   loop {
-    invariant tokeniser.job == text and identical(tokeniser.lexicon, lexicon)
-
     token = tokeniser.next()
     if token.terminal == Int(Builtin.end) and not is_last { break }
     if progress.ahead > 0 {

@@ -32,8 +32,6 @@ pub fn are_harmless(full: FullTables, packed: Image) -> Bool {
 
   sources = sources_of(full)
   for terminal in 0..full.terminal_count {
-    invariant every done: u32 { done >= terminal or is_never_passed(full, packed, done) }
-
     windows = windows_after_errors(full, packed, sources, u32(terminal)) else return false
     proof closed_windows_hold(full, packed, sources, u32(terminal), windows)
   }
@@ -80,10 +78,6 @@ fn sources_of(full: FullTables) -> Sources {
 
   var sources = Sources()
   for state in 0..full.state_count() {
-    invariant every done: u32, column: u32 {
-      done >= state or has_cell(full, sources, done, column)
-    }
-
     from = u32(state)
     for number in 0..max(full.terminal_count, full.nonterminal_count) {
       invariant every done: u32, column: u32 {
@@ -254,7 +248,6 @@ proof fn closed_windows_hold(
   require has_all_sources(full, sources), are_closed(full, packed, sources, terminal, windows)
   claim is_never_passed(full, packed, terminal)
 
-  unfold is_never_passed(full, packed, terminal)
   prove every at: Position, steps: Int {
     if is_path(full, at.stack)
         and next_action(full, at) == Action.error
@@ -263,7 +256,6 @@ proof fn closed_windows_hold(
     }
   } by {
     top = at.stack.size - 1
-    prove at.stack[..top] + [at.stack[top]] == at.stack
     a_window_holds(
       full,
       packed,
@@ -300,12 +292,10 @@ proof fn a_window_holds(
   prove leads_within(packed, sources, rest[0], window, windows)
   if steps > 0 {
     model.steps_add_up(packed, start, 1, steps - 1)
-    prove after(packed, start, 1) == model.step(packed, start)
     if next_action(packed, start) is some(:reduce(rule)) and packed.rule(rule) is some(shape) {
       depth = window.size - shape.size
       if depth >= 1 and packed.goto(window[depth - 1], shape.nonterminal) is some(state) {
         next = window[..depth] + [state]
-        prove model.step(packed, start) == Position { stack: below + next, rest }
         a_window_holds(full, packed, sources, windows, below, next, rest, steps - 1)
       }
 
@@ -316,8 +306,6 @@ proof fn a_window_holds(
           (below + [window[0]])[below.size - 1],
           (below + [window[0]])[below.size],
         )
-        prove lower + ([under] + window) == below + window
-        prove lower + [under] == (below + [window[0]])[..below.size]
         a_window_holds(full, packed, sources, windows, lower, [under] + window, rest, steps)
       }
     }
@@ -345,7 +333,6 @@ proof fn an_image_stops_too(full: FullTables, packed: Image, job: [u32], steps: 
     stacks_are_paths(full, job, steps)
     equivalence.an_image_keeps_up(full, packed, job, steps)
     prove is_never_passed(full, packed, at.rest[0])
-    unfold is_never_passed(full, packed, at.rest[0])
     prove every later: Int {
       later < steps or is_held_at(packed, after(packed, start, later), at.rest)
     } by {

@@ -26,8 +26,6 @@ pub proof fn an_image_keeps_up(full: FullTables, packed: Image, job: [u32], step
     an_image_keeps_up(full, packed, job, steps - 1)
     if after(full, start, steps - 1) is some(at) { steps_agree(full, packed, at) }
   }
-
-  if after(full, start, steps) is some(at) { steps_agree(full, packed, at) }
 }
 
 proof fn steps_agree(full: FullTables, packed: Image, at: Position) {
@@ -41,7 +39,6 @@ proof fn steps_agree(full: FullTables, packed: Image, at: Position) {
   if next_action(full, at) is some(action) {
     agreement.actions_agree(full, packed, at.stack[at.stack.size - 1], at.rest[0])
     if action is :reduce(rule) and full.rule(rule) is some(shape) and shape.size < at.stack.size {
-      agreement.rules_agree(full, packed, rule)
       agreement.gotos_agree(
         full,
         packed,

@@ -116,13 +116,13 @@ pub fn build(grammar: Grammar, machine: Automaton) -> FullTables fails Conflicts
   cells.reserve(machine.state_count(), machine.shifts.items.size * 5 / 4)
   sole_reductions.reserve(machine.state_count())
   for state in 0..machine.state_count() {
+    // Until a conflict is listed, no state so far has had one.
     invariant if conflicts.is_empty() {
       every done in 0..state { is_settled(grammar, machine, found, done) }
     }
 
     sole = sole_reduction(machine, found, state)
     if sole is not none or machine.finished.at(state).is_empty() {
-      prove is_settled(grammar, machine, found, state)
       for shift in machine.shifts.at(state) {
         cells.push(Cell { terminal: shift.symbol, action: :shift(shift.target) })
       }
@@ -217,7 +217,6 @@ fn Chooser.add_row(
     @choices.shift = @targets[terminal]
     list_reductions(machine, found, state, terminal, edit @choices.rules)
     if choose(grammar, terminal, @choices) is some(action) {
-      prove not has_conflict(grammar, machine, found, state, terminal)
       cells.push(Cell { terminal, action })
     } else {
       conflicts.push(Conflict { state, terminal, choices: @choices })
@@ -241,12 +240,6 @@ inline fn add_lookaheads(
   }
 
   for at in 0..machine.finished.at(state).size {
-    invariant every earlier in 0..at {
-      every terminal: u32 {
-        if is_lookahead(machine, found, state, earlier, terminal) { wanted.holds(terminal) }
-      }
-    }
-
     wanted.add_all(found.sets.at(found.numbers[machine.finished.start_of(state) + at]))
   }
 }
@@ -283,8 +276,6 @@ inline fn list_reductions(
 
   rules.clear()
   for at, rule in machine.finished.at(state) {
-    invariant are_reductions(machine, found, state, terminal, at, rules)
-
     set = found.numbers[machine.finished.start_of(state) + at]
     if sparse_sets.has(found.sets.at(set), terminal) { rules.push(rule) }
   }

@@ -53,8 +53,6 @@ pub inline fn Interner.number<T: Plain + Equal>(edit self, list: [T], bits: fn(T
 
   var at = hash & (@slots.size - 1)
   while @slots[at].number != no_number {
-    invariant 0 <= at < @slots.size
-
     if @slots[at].hash == hash and @at(@slots[at].number) == list { return @slots[at].number }
     at = (at + 1) & (@slots.size - 1)
   }
@@ -72,8 +70,6 @@ fn doubled(slots: [Slot], count: ProofOnly<Int>) -> List<Slot> {
 
   var larger = free_slots(slots.size * 2)
   for slot in slots {
-    invariant larger.size == slots.size * 2 and every other in larger { other.is_below(count) }
-
     if slot.number == no_number { continue }
     var at = slot.hash & (larger.size - 1)
     while larger[at].number != no_number { at = (at + 1) & (larger.size - 1) }

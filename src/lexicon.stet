@@ -35,10 +35,6 @@ pub fn read(edit reader: Reader) -> Lexicon fails Malformed {
 
   var longest_punctuation: Size = 0
   for literal in 0..Int(ends.size) - 1 {
-    invariant every earlier in 0..literal {
-      is_sound(spellings, ends, earlier, longest_punctuation)
-    }
-
     spelling = spelling_of(spellings, ends, literal) else fail Malformed {}
     if not terminals.is_literal(spelling) { fail Malformed {} }
     if spelling.find_in(punctuation) is not none and spelling.size > longest_punctuation {

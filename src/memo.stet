@@ -205,12 +205,9 @@ pub inline fn Memo.start<T: Tables>(
   }
 
   if @is_full() { self = Memo() }
-  proof an_empty_memo_is_right(self, _tables, _book)
   spec ready = self
   window = @window_on(stack)
   proof staying_right(_tables, ready, _book, self, _book)
-  proof parsing_nothing(_tables, _book, _found, stack.states)
-  prove @whole_stack(stack, window) == stack.states
   Run { from: proof_only(stack.states), window }
 }
 
@@ -392,16 +389,11 @@ fn Memo.work_out<T: Tables>(
   stack.replace_above(@floor, @states_in(window))
   terminals = book.terminals(phrase)
   spec before = stack.states
-  prove before[..@floor] == (old stack.states)[..@floor] and before[@floor..] == @states_in(window)
   reductions = try stack.feed_all(tables, terminals)
   prove leads(tables, before[0..], terminals, reductions, stack.states[0..])
-  prove leads(tables, before, terminals, reductions, stack.states)
   if @is_full() {
     self = Memo()
-    first = @window_on(stack)
-    proof an_empty_memo_is_right(self, tables, book)
-    prove @whole_stack(stack, first) == stack.states
-    return Worked { to: first, reductions }
+    return Worked { to: @window_on(stack), reductions }
   }
 
   // The parser has looked at the last state that it left intact, and at none below that.
@@ -410,7 +402,6 @@ fn Memo.work_out<T: Tables>(
   if not is_inside_window { @floor = max(stack.intact - max_window_size / 2, 0) }
   to = @window_on(stack)
   proof staying_right(tables, old self, book, self, book)
-  prove @whole_stack(stack, to) == stack.states
   if not is_inside_window or @floor != floor or reductions > u8.max_value() {
     return Worked { to, reductions }
   }
@@ -422,13 +413,8 @@ fn Memo.work_out<T: Tables>(
     reductions: u8(reductions),
   }
 
-  prove leads(tables, before[floor..], terminals, reductions, stack.states[floor..])
-  prove @states_in(window) == before[floor..]
   proof a_key_has_both(window, phrase)
-  prove move.is_right(tables, book, @windows) by { unfold move.is_right(tables, book, @windows) }
-  spec unlearned = self
   slot = @learn(move, window ^ phrase)
-  proof learning(tables, book, unlearned, slot, move, self)
   Worked { to, reductions, event: :learned(slot, is_first: @move_count == 1) }
 }
 

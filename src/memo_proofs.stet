@@ -3,8 +3,6 @@ part of memo
 
 pub proof fn an_empty_memo_is_right<T: Tables>(memo: Memo, tables: T, book: Phrasebook) {
   claim if memo.is_empty() { memo.is_right(tables, book) }
-
-  unfold memo.is_right(tables, book)
 }
 
 // The splitter adds to the book between one piece and the next.
@@ -16,8 +14,6 @@ pub proof fn more_phrases_do_no_harm<T: Tables>(
 ) {
   require next_book.extends(book)
   claim if memo.is_right(tables, book) { memo.is_right(tables, next_book) }
-
-  staying_right(tables, memo, book, memo, next_book)
 }
 
 proof fn staying_right<T: Tables>(
@@ -31,31 +27,6 @@ proof fn staying_right<T: Tables>(
     next.windows.lists.extends(memo.windows.lists),
     next_book.extends(book)
   claim if memo.is_right(tables, book) { next.is_right(tables, next_book) }
-
-  unfold memo.is_right(tables, book)
-  unfold next.is_right(tables, next_book)
-  prove every move in memo.moves {
-    if move.is_right(tables, book, memo.windows) { move.is_right(tables, next_book, next.windows) }
-  } by {
-    unfold move.is_right(tables, book, memo.windows)
-    unfold move.is_right(tables, next_book, next.windows)
-  }
-}
-
-proof fn learning<T: Tables>(
-  tables: T,
-  book: Phrasebook,
-  memo: Memo,
-  slot: u16,
-  move: Move,
-  next: Memo,
-) {
-  require next.moves == memo.moves.with_item_at(slot, move), identical(next.windows, memo.windows)
-  require move.is_right(tables, book, memo.windows)
-  claim if memo.is_right(tables, book) { next.is_right(tables, book) }
-
-  unfold memo.is_right(tables, book)
-  unfold next.is_right(tables, book)
 }
 
 proof fn a_key_has_both(window: Window, phrase: Phrase) {
@@ -85,9 +56,6 @@ proof fn recalling<T: Tables>(
     memo.whole_stack(stack, move.to),
   )
 
-  a_key_has_both(window, phrase)
-  unfold memo.is_right(tables, book)
-  unfold move.is_right(tables, book, memo.windows)
   model.leads_on_any_stack(
     tables,
     stack.states[..memo.floor],
@@ -96,12 +64,6 @@ proof fn recalling<T: Tables>(
     move.reductions,
     memo.windows.at(number_of(move.to)),
   )
-}
-
-proof fn parsing_nothing<T: Tables>(tables: T, book: Phrasebook, found: [Phrase], from: [u32]) {
-  claim has_parsed(tables, book, found, 0, from, 0, 0, from)
-
-  unfold has_parsed(tables, book, found, 0, from, 0, 0, from)
 }
 
 proof fn parsing_one_more<T: Tables>(
@@ -132,8 +94,6 @@ proof fn parsing_one_more<T: Tables>(
     to,
   )
 
-  prove found[..at + 1][..at] == found[..at]
-  unfold has_parsed(tables, book, found, at, run.from, run.tokens, reductions, middle)
   model.leads_further(
     tables,
     run.from,

@@ -98,14 +98,6 @@ pub proof fn surroundings_are_ignored<T: Tables>(
 
   if steps > 0 {
     surroundings_are_ignored(tables, below, start, more, steps - 1)
-    if after(tables, start, steps - 1) is some(at) { step_ignores(tables, below, at, more) }
-  }
-}
-
-proof fn step_ignores<T: Tables>(tables: T, below: [u32], at: Position, more: [u32]) {
-  claim if step(tables, at) is some(next) {
-    step(tables, Position { stack: below + at.stack, rest: at.rest + more })
-      == Position { stack: below + next.stack, rest: next.rest + more }
   }
 }
 
@@ -230,7 +222,6 @@ proof fn a_loop_goes_on<T: Tables>(
 
   start = Position { stack: below + top, rest }
   surroundings_are_ignored(tables, below, Position { stack: top, rest }, [], lap)
-  prove after(tables, start, lap) == Position { stack: (below + between) + top, rest }
   if steps <= lap {
     earlier_steps_were_made(tables, start, steps, lap)
   } else {

@@ -104,9 +104,9 @@ pub inline fn Stack.feed<T: Tables, E>(
   is_end = terminal == Int(Builtin.end)
   var watch = LoopWatch(), top = @states[@states.size - 1]
   loop {
-    invariant @marked() == old @marked()
     invariant 1 <= @intact <= @states.size and top == @states[@states.size - 1]
-    invariant @intact <= old @intact and @states[..@intact] == (old @states)[..@intact]
+
+    // The model has made the same reductions, both on the stack and on the watch's marked pair.
     invariant reduces_above(tables, @intact, old @states, terminal, watch.reductions, @states)
     invariant watch.follows(tables, terminal, @states)
 
@@ -162,10 +162,6 @@ pub inline fn Stack.feed_all<T: Tables>(edit self, tables: T, terminals: [u32]) 
   var reductions = 0
   for at, terminal in terminals {
     invariant @marked() == old @states and 1 <= @intact <= min((old @states).size, @states.size)
-    invariant @states[..@intact] == (old @states)[..@intact]
-    invariant every floor in 0..@intact {
-      leads(tables, (old @states)[floor..], terminals[..at], reductions, @states[floor..])
-    }
 
     spec before = @states
     fed = @feed(tables, terminal, _ => {}) catch Malformed {} {
@@ -186,8 +182,6 @@ pub inline fn Stack.feed_all<T: Tables>(edit self, tables: T, terminals: [u32]) 
         @states[floor..],
       )
     } by {
-      prove goes(tables, before[floor..], terminal, fed, @states[floor..])
-      prove terminals[..at + 1] == terminals[..at] + [terminal]
       model.leads_further(
         tables,
         (old @states)[floor..],

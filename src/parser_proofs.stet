@@ -33,8 +33,6 @@ proof fn stopping_here<T: Tables>(
     model.never_settles(tables, facing(from, terminal))
   }
 
-  prove reduces(tables, from[0..], terminal, count, now[0..])
-
   model.a_dead_end_never_settles(tables, from, terminal, count, now)
 }
 
@@ -51,9 +49,6 @@ proof fn shifting<T: Tables>(
   require next_action(tables, facing(now, terminal)) == Action.shift(state)
   claim every floor in 0..intact {
     leads(tables, from[floor..], [terminal], count, (now + [state])[floor..])
-  } by {
-    prove model.step(tables, facing(now[floor..], terminal))
-      == Position { stack: (now + [state])[floor..], rest: [] }
   }
 }
 
@@ -86,8 +81,6 @@ proof fn reducing<T: Tables>(
 
   prove every floor in 0..min(intact, next.size - 1) {
     reduces(tables, from[floor..], terminal, count + 1, next[floor..])
-  } by {
-    reducing_above(tables, floor, terminal, now, next)
   }
 }
 
@@ -156,18 +149,14 @@ proof fn watching<T: Tables>(
   claim if is_loop { model.never_settles(tables, facing(from, terminal)) }
 
   unfold watch.follows(tables, terminal, now)
-  unfold next_watch.follows(tables, terminal, next)
   floor = watch.marked_depth - 1
   top = next.size - 2
   pair = watch.marked_pair()
   lap = watch.reductions + 1 - watch.marked_at
-  prove next[top..] == [next[top], next[top + 1]]
   if watch.reductions >= unwatched_reductions and floor <= top {
     reducing_above(tables, floor, terminal, now, next)
     prove reduces(tables, pair, terminal, lap, next[floor..])
     if is_loop {
-      reducing_above(tables, 0, terminal, now, next)
-      prove next == next[..top] + pair and next[floor..] == next[floor..top] + pair
       model.a_loop_never_settles(
         tables,
         facing(from, terminal),

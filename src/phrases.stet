@@ -90,12 +90,6 @@ pub fn Splitter.new(lexicon: Lexicon) -> Splitter {
 
   var has_digits_in_keywords = false
   for terminal in first_literal..lexicon.terminal_count() {
-    invariant has_digits_in_keywords or every earlier in 0..terminal {
-      if lexicon.spelling(earlier) is some(spelling) {
-        every byte in spelling { not byte.is_digit() }
-      }
-    }
-
     if lexicon.spelling(terminal) is some(spelling) and has_digit(spelling) {
       has_digits_in_keywords = true
     }
@@ -178,9 +172,6 @@ pub simd fn Splitter.split(edit self, lexicon: Lexicon, lines: [u8], edit found:
     count = find_breaks(text, edit breaks)
     for first in 0..count by batch_size {
       invariant start <= offset + text.size and (first >= count or start <= offset + breaks[first])
-      invariant @grew_from(old self, lexicon)
-        and found.fits(self, lines.size)
-        and found.has_places == old found.has_places
 
       ends = breaks[first..min(first + batch_size, count)]
       @split_batch(lexicon, lines, start, offset, ends, edit batch, edit found)
@@ -261,8 +252,6 @@ inline fn find_breaks(text: [u8], edit breaks: [u16; stretch + 4]) -> Int {
 
   var count = 0
   for at in 0..text.size by width {
-    invariant count <= at and are_rising(breaks, count, at)
-
     block = text[at..][..width]
     count = list_bits(masks.bitmask_x64(k => block[k] == '\n'), at, edit breaks, count)
   }
@@ -280,7 +269,6 @@ inline fn list_bits(mask: u64, at: Size, edit breaks: [u16; stretch + 4], count:
 
   // Writing four at a time, even if some are spare, saves a branch that's hard to predict.
   loop {
-    invariant count <= next <= total and left.count_ones() == total - next
     invariant are_rising(breaks, next, at + masks.first_set_bit(left))
 
     for k in 0..4 {
@@ -344,11 +332,6 @@ inline fn Splitter.split_line(
 
   var start = from
   loop {
-    invariant start <= end
-    invariant @grew_from(old self, lexicon)
-      and found.fits(self, lines.size)
-      and found.has_places == old found.has_places
-
     block = lines[start..][..width]
     whole = size_before_comment(block, end - start)
     size = if whole <= width { whole } else { masks.bitmask_x64(k => block[k] == ' ').bit_width() }
@@ -397,28 +380,14 @@ fn Splitter.learn(edit self, lexicon: Lexicon, text: [u8], shape: Shape, at: u16
     return none
   }
 
-  proof unfold @is_right(lexicon)
-  some(spellings) = read_phrase(
-    lexicon,
-    @has_digits_in_keywords,
-    text,
-    proof_only(shape),
-    edit @terminals,
-  ) else {
-    proof staying_right(old self, self, lexicon)
-    return none
-  }
+  spellings =
+    try read_phrase(lexicon, @has_digits_in_keywords, text, proof_only(shape), edit @terminals)
 
-  some(phrase) = @book.number(@terminals) else {
-    proof staying_right(old self, self, lexicon)
-    return none
-  }
-
+  phrase = try @book.number(@terminals)
   slot = Slot { shape: u16(@shapes.size), phrase }
   @slots[at] = slot
   @shapes.push(shape)
   @spellings.push(spellings)
-  proof staying_right(old self, self, lexicon)
   slot
 }
 
@@ -440,9 +409,8 @@ fn read_phrase(
 
   var tokeniser = Tokeniser(lexicon, text), spellings = Spellings {}
   terminals.clear()
-  proof shapes.no_tokens_yet(lexicon, text)
   loop {
-    invariant tokeniser.job == text and identical(tokeniser.lexicon, lexicon)
+    // Every job that begins like the text has had the same terminals so far.
     invariant if knows_keywords {
       shapes.all_begin_with(lexicon, text, tokeniser.offset, terminals)
     }
@@ -504,9 +472,6 @@ fn Splitter.split_into_tokens(
 
   var tokeniser = Tokeniser(lexicon, lines[start..end])
   loop {
-    invariant tokeniser.job.size == end - start and identical(tokeniser.lexicon, lexicon)
-    invariant found.fits(self, lines.size) and found.has_places == old found.has_places
-
     token = tokeniser.next()
     if token.terminal == Int(Builtin.end) { return }
     place = Place { start: start + token.start, size: token.end - token.start, shape: lone_token }

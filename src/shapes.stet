@@ -65,12 +65,6 @@ pub spec fn all_begin_with(lexicon: Lexicon, text: [u8], end: Int, terminals: [u
   }
 }
 
-pub proof fn no_tokens_yet(lexicon: Lexicon, text: [u8]) {
-  claim all_begin_with(lexicon, text, 0, [])
-
-  unfold all_begin_with(lexicon, text, 0, [])
-}
-
 pub proof fn one_more_token(lexicon: Lexicon, text: [u8], end: Int, terminals: [u32]) {
   spec start = next_start(text, end, lexicon.has_newline)
   spec found = match_at(lexicon, text, start)
@@ -82,10 +76,6 @@ pub proof fn one_more_token(lexicon: Lexicon, text: [u8], end: Int, terminals: [
 
   claim all_begin_with(lexicon, text, found.end, terminals + [found.terminal])
 
-  unfold all_begin_with(lexicon, text, end, terminals)
-  unfold all_begin_with(lexicon, text, found.end, terminals + [found.terminal])
-  blanks_are_alike(text, text, end, lexicon.has_newline)
-  tokens_are_alike(lexicon, text, text, start)
   prove every job: List<u8> {
     if begins_like(job, text) {
       terminals_from(lexicon, job, end)
@@ -101,32 +91,6 @@ pub proof fn no_more_tokens(lexicon: Lexicon, text: [u8], end: Int, terminals: [
   require 0 <= end <= text.size, all_begin_with(lexicon, text, end, terminals)
   require next_start(text, end, lexicon.has_newline) == text.size
   claim all_begin_with(lexicon, text, resumption(text), terminals)
-
-  unfold all_begin_with(lexicon, text, end, terminals)
-  unfold all_begin_with(lexicon, text, resumption(text), terminals)
-  prove every job: List<u8> {
-    if begins_like(job, text) {
-      terminals_from(lexicon, job, end) == terminals_from(lexicon, job, resumption(text))
-    }
-  } by {
-    blanks_are_alike(job, text, end, lexicon.has_newline)
-  }
-}
-
-pub proof fn a_phrase_is_read(lexicon: Lexicon, text: [u8], terminals: [u32], job: [u8]) {
-  spec ends_line = text.last() == '#' and lexicon.has_newline
-
-  require all_begin_with(lexicon, text, resumption(text), terminals), begins_like(job, text)
-
-  claim reads_as(
-    lexicon,
-    job,
-    text.size,
-    if ends_line { terminals + [terminal_of(:newline)] } else { terminals },
-  )
-
-  unfold all_begin_with(lexicon, text, resumption(text), terminals)
-  prove (terminals + [terminal_of(:newline)])[..terminals.size] == terminals
 }
 
 proof fn blanks_are_alike(job: [u8], text: [u8], from: Int, has_newline: Bool) {
@@ -142,11 +106,6 @@ proof fn blanks_are_alike(job: [u8], text: [u8], from: Int, has_newline: Bool) {
   if from < resumption(text) { blanks_are_alike(job, text, from + 1, has_newline) }
 }
 
-proof fn runs_are_alike(run: Run, job: [u8], text: [u8], from: Int) {
-  require begins_like(job, text), 0 <= from <= text.size, run.end(text, from) < text.size
-  claim run.end(job, from) == run.end(text, from)
-}
-
 proof fn literals_are_alike(lexicon: Lexicon, job: [u8], text: [u8], start: Int, end: Int) {
   require begins_like(job, text),
     0 <= start <= end <= text.size,
@@ -154,23 +113,7 @@ proof fn literals_are_alike(lexicon: Lexicon, job: [u8], text: [u8], start: Int,
   decreases end
   claim longest_literal(lexicon, job, start, end) == longest_literal(lexicon, text, start, end)
 
-  prove job[start..end] == text[start..end]
-
   if end > start { literals_are_alike(lexicon, job, text, start, end - 1) }
-}
-
-proof fn words_are_alike(lexicon: Lexicon, job: [u8], text: [u8], start: Int, end: Int) {
-  require begins_like(job, text), 0 <= start <= end <= text.size
-  require has_no_digits_in_literals(lexicon) or every at in start..end { not text[at].is_digit() }
-  claim lexicon.find(job[start..end]) == lexicon.find(text[start..end])
-
-  if text[start..end].find_where(byte => byte.is_digit()) is some(at) {
-    prove job[start..end][at].is_digit() and text[start..end][at].is_digit()
-    prove lexicon.find(job[start..end]) is none
-    prove lexicon.find(text[start..end]) is none
-  } else {
-    prove job[start..end] == text[start..end]
-  }
 }
 
 proof fn tokens_are_alike(lexicon: Lexicon, job: [u8], text: [u8], start: Int) {
@@ -179,17 +122,7 @@ proof fn tokens_are_alike(lexicon: Lexicon, job: [u8], text: [u8], start: Int) {
   claim match_at(lexicon, job, start) == match_at(lexicon, text, start)
   claim match_at(lexicon, text, start).end <= resumption(text)
 
-  if text[start].is_digit() {
-    runs_are_alike(:digits, job, text, start + 1)
-    point = Run.digits.end(text, start + 1)
-    if text[point] == '.' { runs_are_alike(:digits, job, text, point + 1) }
-  } else if Run.word.has(text[start]) {
-    runs_are_alike(:word, job, text, start + 1)
-    words_are_alike(lexicon, job, text, start, Run.word.end(text, start + 1))
-  } else if text[start] == '"' {
-    runs_are_alike(:string_body, job, text, start + 1)
-  } else if text[start] != '\n' {
-    runs_are_alike(:punctuation, job, text, start)
+  if Run.punctuation.has(text[start]) {
     literals_are_alike(lexicon, job, text, start, Run.punctuation.end(text, start))
   }
 }

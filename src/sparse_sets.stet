@@ -59,10 +59,6 @@ pub inline fn Builder.add_all(edit self, set: [Word]) {
   }
 
   for at, word in set {
-    invariant every symbol: u32 {
-      if (old self).holds(symbol) { @holds(symbol) }
-    }
-
     invariant every earlier in 0..at {
       every symbol: u32 {
         if set[earlier].has(symbol) { @holds(symbol) }
@@ -100,10 +96,6 @@ pub fn Builder.drain_symbols(edit self, edit symbols: List<u32>) {
 
   symbols.clear()
   for index, bits in @words {
-    invariant every symbol: u32 {
-      if symbol / 64 < index and @holds(symbol) { symbols.has(symbol) }
-    }
-
     if bits != 0 { push_symbols(Word { index: u32(index), bits }, edit symbols) }
   }
 

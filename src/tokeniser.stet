@@ -62,13 +62,9 @@ inline fn after_blanks(job: [u8], offset: Size, has_newline: Bool) -> Size {
 
   var at = offset
   while at < job.size {
-    invariant offset <= at <= job.size
-      and next_start(job, at, has_newline) == next_start(job, offset, has_newline)
-
     if blanks.has(job[at]) or job[at] == '\n' and not has_newline {
       at += 1
     } else if job[at] == '#' {
-      prove at + 1 + job[at + 1..].find_or_end('\n') == Run.comment.end(job, at + 1)
       at += 1 + job[at + 1..].find_or_end('\n')
     } else {
       break
@@ -89,17 +85,11 @@ inline fn token_at(lexicon: Lexicon, job: [u8], start: Size) -> Token {
   first = job[start]
   if word_starts.has(first) {
     end = job.skip(start + 1, word_bytes)
-    prove end == Run.word.end(job, start + 1)
     return Token { terminal: lexicon.find(job[start..end]) else u32(Int(Builtin.name)), start, end }
   }
 
   if digits.has(first) {
     point = job.skip(start + 1, digits)
-    prove point == Run.digits.end(job, start + 1)
-    prove if point < job.size {
-      job.skip(point + 1, digits) == Run.digits.end(job, point + 1)
-    }
-
     has_fraction = point + 1 < job.size and job[point] == '.' and digits.has(job[point + 1])
     return token_of(:number, start, if has_fraction { job.skip(point + 1, digits) } else { point })
   }
@@ -107,7 +97,6 @@ inline fn token_at(lexicon: Lexicon, job: [u8], start: Size) -> Token {
   if first == '\n' { return token_of(:newline, start, start + 1) }
   if first == '"' {
     close = start + 1 + job[start + 1..].find_in_or_end(string_ends)
-    prove close == Run.string_body.end(job, start + 1)
     if close < job.size and job[close] == '"' { return token_of(:string, start, close + 1) }
   }
 

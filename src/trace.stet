@@ -149,8 +149,6 @@ fn Writer.add_template<T: Tables>(
   first = @templates.cuts.size - 1
   edit part = @lines
   for terminal in terminals {
-    invariant first < @templates.cuts.size
-
     _ = @stack.feed(tables, terminal, rule => part.reduce(rule))
     part.shift(lexicon, terminal, "")
     if is_spelled_out(terminal) {
@@ -221,8 +219,6 @@ inline fn copy_blocks(text: [u8], from: Size, end: Size, edit out: [u8], to: Int
 
   var done = 0
   loop {
-    invariant 0 <= done <= end - from
-
     out[to + done..][..block].copy_from(text[from + done..][..block])
     done += block
     if done >= end - from { return }
