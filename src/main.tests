@@ -1,4 +1,5 @@
 // These tests run the real main on a simulated machine.
+import sim
 import server/scenarios {
   CommandResult, check_all_or_nothing, read_file, read_file_bytes, run_command, write_file,
 }
@@ -164,5 +165,25 @@ test "a damaged image is refused before the job is looked for" with scenarios {
       write_file("image", bytes)
       expect run_command("run image missing") == refused(4, "image: {message}")
     }
+  })
+}
+
+// This is large enough to be skimmed, and has few tokens for its size.
+fn long_job() -> Text {
+  "cut z 1  # {"-".repeat(1000)}\n".repeat(min_size_to_skim / 1000)
+}
+
+test "a long job that's emptied while it's being read isn't accepted" with scenarios {
+  with_tool(() => {
+    _ = pack_moves()
+    write_file("job", long_job())
+    (run, _) = sim.pause_at_file_operation(
+      15,
+      1m,
+      () => run_command("run image job"),
+      _ => write_file("job", ""),
+    )
+
+    expect run == refused(2, `lathe: "job": it's busy`)
   })
 }
