@@ -187,3 +187,34 @@ test "a long job that's emptied while it's being read isn't accepted" with scena
     expect run == refused(2, `lathe: "job": it's busy`)
   })
 }
+
+test "whenever a job is cut short, the verdict is on the job before or after, or there's none"
+    with scenarios {
+  set_time_limit(120s)
+  job = long_job()
+  command = "run image job{each("", " --trace")}"
+  cut = job.first_bytes(each(0, job.size / 4))
+  with_tool(() => {
+    _ = pack_moves()
+    right_answers = [cut, job].map(text => {
+      write_file("job", text)
+      run_command(command)
+    })
+
+    var operation = 0
+    loop {
+      operation += 1
+      write_file("job", job)
+      (run, paused) = sim.pause_at_file_operation(
+        operation,
+        1m,
+        () => run_command(command),
+        _ => write_file("job", cut),
+      )
+
+      is_refused = run.exit_code == 2 and run.stderr == `lathe: "job": it's busy` + "\n"
+      expect right_answers.has(run) or is_refused
+      if paused is none { return }
+    }
+  })
+}
