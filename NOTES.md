@@ -42,6 +42,8 @@ Jobs:
 - A job file of more than 2^56 bytes, which only a sparse one can be, is refused as too large.
 - A file isn't read far past its first mistake, but a pipe is read to its end. If a read fails
   partway through a job, part of the trace may already have been printed.
+- A job file that's found to have shrunk during a run is refused as busy. Other changes to it
+  aren't noticed, so replace a job by renaming.
 - A rejected job's trace from the image may end with more reductions than the full tables make.
 
 Images:

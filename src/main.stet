@@ -179,7 +179,12 @@ fn open_job<T: Tables>(
   }
 
   reached = skim.skim(tables, words, file, size)
-  (file.into_reader(at: reached.offset), reached.progress)
+
+  // A reader notices if its file shrinks from now on, but not if it did while it was skimmed.
+  shrunk = file.error(:busy)
+  rest = file.into_reader(at: reached.offset)
+  if rest.size() is some(size_now) and size_now < size { fail shrunk }
+  (rest, reached.progress)
 }
 
 fn open_stream<T: Tables>(
