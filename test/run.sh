@@ -43,3 +43,12 @@ test ! -e ambiguous.image
 head -c 4000 lathe.image > short.image
 expect_exit 4 "$PROGRAM" run short.image spindle.job
 expect_text err 'the image is truncated'
+
+# Every command says so if its output can't be written.
+if [ -w /dev/full ]; then
+  for command in 'check lathe.grammar' 'rules lathe.grammar' 'pack lathe.grammar -o lathe.image' \
+    'run lathe.image spindle.job' 'full lathe.grammar spindle.job --trace'; do
+    expect_exit 2 sh -c "\"\$PROGRAM\" $command > /dev/full"
+    expect_text err '"standard output": the disk is full'
+  done
+fi
