@@ -79,7 +79,8 @@ fn flawed(file: cli.File, flaw: analysis.Flaw) -> Refusal {
 
 fn check(file: cli.File) {
   grammar = read_grammar(file)
-  Console.print("{file}: {summary(grammar, build_tables(file, grammar))}")
+  tables = build_tables(file, grammar)
+  io.with_stdout(add => add("{file}: {summary(grammar, tables)}\n"))
 }
 
 fn summary(grammar: Grammar, tables: FullTables) -> Text {
@@ -102,11 +103,11 @@ fn pack(grammar_file: cli.File, image_file: cli.File) {
 
   full_size = tables.byte_size()
   percent = (100.0 * F64(bytes.size) / F64(full_size)).to_fixed(1)
-  Console.print("{grammar_file}: {summary(grammar, tables)}")
-  Console.print(
-    "{image_file}: {bytes.size.with_commas()} bytes, {percent}% of the full tables' "
-      + full_size.with_commas()
-  )
+  io.with_stdout(add => {
+    add("{grammar_file}: {summary(grammar, tables)}\n")
+    add("{image_file}: {bytes.size.with_commas()} bytes, ")
+    add("{percent}% of the full tables' {full_size.with_commas()}\n")
+  })
 }
 
 fn run_packed(image_file: cli.File, job: cli.FileOrDash, options: Run) {
