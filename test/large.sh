@@ -55,6 +55,18 @@ if huge=$(mktemp -p /dev/shm 2> /dev/null); then
   fi
 fi
 
+# An image is refused without being read to its end, even if it's larger than memory.
+cp lathe.image long.image
+for image in long.image zeros.image; do
+  truncate -s 1T $image
+  code=0
+  lathe run $image "$examples/spindle.job" 2>> images.err || code=$?
+  rm $image
+  test "$code" = 4
+done
+grep -q '^long.image: the image is longer than its header says' images.err
+grep -q "^zeros.image: this isn't a table image" images.err
+
 # 4,000 rules, whose image has more slots than 16 bits can count.
 awk 'BEGIN {
   print "s : %empty ;"
