@@ -117,6 +117,11 @@ fn run_packed(image_file: cli.File, job: cli.FileOrDash, options: Run) {
   claim before io.stdin() { image.open returned _ }
   claim never uses io.reader_or_stdin
 
+  // Either file could be larger than memory, so neither is read whole.
+  claim never uses io.read
+  claim never uses io.File.read_all
+  claim never uses io.Reader.read_all
+
   bytes = io.read(image_file.path())
   {
     packed = image.open(bytes)
