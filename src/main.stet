@@ -116,13 +116,14 @@ fn run_packed(image_file: cli.File, job: cli.FileOrDash, options: Run) {
   claim before io.open_stdin() { image.open returned _ }
   claim before io.stdin() { image.open returned _ }
   claim never uses io.reader_or_stdin
+  claim never uses io.reader except [read_image]
 
   // Either file could be larger than memory, so neither is read whole.
   claim never uses io.read
   claim never uses io.File.read_all
   claim never uses io.Reader.read_all
 
-  bytes = io.read(image_file.path())
+  bytes = read_image(image_file)
   {
     packed = image.open(bytes)
     run_job(packed, packed.lexicon, job, options)
@@ -133,6 +134,13 @@ fn run_packed(image_file: cli.File, job: cli.FileOrDash, options: Run) {
       else => fail e
     }
   }
+}
+
+// Stops early if the image will be refused whatever follows.
+fn read_image(file: cli.File) -> List<u8> {
+  var reader = io.reader(file.path()), bytes = List<u8>()
+  while not seal.is_hopeless(bytes) and reader.next() is some(chunk) { bytes.extend(chunk) }
+  bytes
 }
 
 fn bad_image(file: cli.File, reason: Str) -> Refusal {

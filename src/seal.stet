@@ -57,6 +57,22 @@ pub fn unseal(image: [u8]) -> [u8] fails Damage {
   image[header_size..]
 }
 
+// Whether `unseal` refuses all that begins with these bytes, and for the same reason.
+pub fn is_hopeless(start: [u8]) -> Bool {
+  claim if result { not is_intact(start) }
+  claim if result {
+    every image: List<u8> {
+      if image.size >= start.size and image[..start.size] == start { not is_intact(image) }
+    }
+  }
+
+  // Nothing is worth reading past the size in its header.
+  claim result or start.size < 16 or start.size <= start.load_le32(4)
+
+  start.size >= header_size + checksum_size
+    and (start[..magic.size] != magic.bytes or start.size > start.load_le32(magic.size))
+}
+
 pub proof fn a_truncated_image_is_refused(image: [u8], size: Size) {
   require is_intact(image), size < image.size
   claim not is_intact(image[..size])

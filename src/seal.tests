@@ -15,3 +15,17 @@ test "each kind of damage is named" {
     expect unseal(flipped) fails :bad_checksum
   }
 }
+
+fn damage_in(image: [u8]) -> Damage? {
+  _ = unseal(image) catch damage { return damage }
+  none
+}
+
+test "a hopeless start is refused as the whole would be" (sections: List<u8>, tail: List<u8>) {
+  image = seal(sections)
+  for whole in [image, tail, image + tail, magic.bytes.list() + tail] {
+    for size in 0..=whole.size {
+      if is_hopeless(whole[..size]) { expect damage_in(whole[..size]) == damage_in(whole) }
+    }
+  }
+}
