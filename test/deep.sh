@@ -1,0 +1,25 @@
+#!/bin/sh
+# A mistake on top of a deep stack has to be explained in about the time that the job takes to parse.
+# Each run takes under a second. One that went down the stack for every token would take a minute.
+set -eu
+
+expect_mistake() {
+  message=$1
+  shift
+  code=0
+  timeout 10 "$PROGRAM" "$@" 2> err || code=$?
+  if [ "$code" != 1 ] || ! grep -qF -- "$message" err; then
+    echo "$*: expected '$message', but got exit code $code: $(head -c 200 err)"
+    exit 1
+  fi
+}
+
+# A list of statements that's right-recursive, in a language with many keywords.
+awk 'BEGIN {
+  print "job : %empty | \"use\" word job ;"
+  for (i = 0; i < 3000; i++) printf "word : \"k%d\" ;\n", i
+}' > list.grammar
+"$PROGRAM" pack list.grammar -o list.image
+awk 'BEGIN { for (i = 0; i < 1000000; i++) print "use k1"; print "k2" }' > list.job
+expect_mistake '1000001:1: found "k2", but expected the end of the job or "use"' \
+  run list.image list.job
