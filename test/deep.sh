@@ -23,3 +23,17 @@ awk 'BEGIN {
 awk 'BEGIN { for (i = 0; i < 1000000; i++) print "use k1"; print "k2" }' > list.job
 expect_mistake '1000001:1: found "k2", but expected the end of the job or "use"' \
   run list.image list.job
+
+# The tokens that go down the stack may also be wanted at its foot, and then the full tables take
+# them there too. Each link of the chain may have one state or several, or an empty part.
+for link in '"use" chain' '"use" middle ; middle : chain' '"use" chain tail ; tail : %empty'; do
+  awk -v link="$link" 'BEGIN {
+    print "job : chain word ; chain : %empty | " link " ;"
+    for (i = 0; i < 3000; i++) printf "word : \"k%d\" ;\n", i
+  }' > chain.grammar
+  "$PROGRAM" pack chain.grammar -o chain.image
+  awk 'BEGIN { for (i = 0; i < 1000000; i++) print "use"; print "?" }' > chain.job
+  message='1000001:1: found the stray character ?, but expected "use", "k0", "k1", '
+  expect_mistake "$message" run chain.image chain.job
+  expect_mistake "$message" full chain.grammar chain.job
+done
