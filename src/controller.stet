@@ -110,7 +110,7 @@ fn Controller.parse_tokens<T: Tables, E>(
     }
 
     progress.stack.mark()
-    fed = progress.stack.feed(tables, token.terminal, rule => {
+    fed = progress.stack.feed(tables, token.terminal, (rule, _) => {
       if is_traced {
         trace.reduce(rule)
         trace.flush_if_long(add)

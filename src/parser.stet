@@ -78,12 +78,13 @@ pub spec fn goes<T: Tables>(tables: T, from: [u32], terminal: u32, fed: Fed, to:
   }
 }
 
-// Makes all the reductions that a terminal calls for, and then shifts it if it can.
+// Makes all the reductions that a terminal calls for, and then shifts it if it can. `on_reduce`
+// gets each one's rule, and the state that called for it.
 pub inline fn Stack.feed<T: Tables, E>(
   edit self,
   tables: T,
   terminal: u32,
-  on_reduce: fn(u32) fails E,
+  on_reduce: fn(u32, u32) fails E,
 ) -> Fed fails E | Malformed {
   // However it ends, it can be undone.
   claim @marked() == old @marked()
@@ -95,6 +96,8 @@ pub inline fn Stack.feed<T: Tables, E>(
       goes(tables, (old @states)[floor..], terminal, result, @states[floor..])
     }
   }
+
+  claim if succeeds and result.fate == :shifted { @states.size > @intact }
 
   // It refuses the tables only if the model would get stuck, or would never finish.
   claim if fails Malformed {} {
@@ -121,6 +124,7 @@ pub inline fn Stack.feed<T: Tables, E>(
         return Fed { fate: :shifted, reductions: watch.reductions }
       }
       :reduce(rule) => {
+        state = top
         shape = tables.rule(rule) else fail Malformed {}
         depth = @states.size - shape.size
         if depth < 1 { fail Malformed {} }
@@ -134,7 +138,7 @@ pub inline fn Stack.feed<T: Tables, E>(
         is_loop = watch.sees_loop(depth, exposed, top)
         proof watching(tables, old @states, terminal, watched, before, watch, @states, is_loop)
         if is_loop { fail Malformed {} }
-        on_reduce(rule)
+        on_reduce(rule, state)
       }
       :accept => {
         if not is_end { fail Malformed {} }
@@ -164,7 +168,7 @@ pub inline fn Stack.feed_all<T: Tables>(edit self, tables: T, terminals: [u32]) 
     invariant @marked() == old @states and 1 <= @intact <= min((old @states).size, @states.size)
 
     spec before = @states
-    fed = @feed(tables, terminal, _ => {}) catch Malformed {} {
+    fed = @feed(tables, terminal, (_, _) => {}) catch Malformed {} {
       Fed { fate: :rejected, reductions: 0 }
     }
 
@@ -220,14 +224,44 @@ pub fn Stack.expected<T: Tables>(edit self, tables: T, terminal_count: Size) -> 
     every terminal in result { terminal < terminal_count }
   }
 
-  var possible = List<u32>()
-  for number in 0..terminal_count {
-    terminal = u32.of(number) else fail Malformed {}
+  var possible = List<u32>(), untried = List<u32>()
+  for number in 0..terminal_count { untried.push(u32.of(number) else fail Malformed {}) }
+  while untried.pop() is some(leader) {
+    invariant every terminal in possible { terminal < terminal_count }
+    invariant every terminal in untried { terminal < terminal_count }
+
     @undo()
-    if @feed(tables, terminal, _ => {}).fate != :rejected { possible.push(terminal) }
+    var rules = Map<u32, u32>()  // by state
+    fate = @feed(tables, leader, (rule, state) => { rules[state] = rule }).fate
+    if fate != :rejected { possible.push(leader) }
+
+    // Reductions can go all the way down a deep stack. So a terminal that would make just the same
+    // ones isn't taken through them again, and starts from the state where they ended.
+    last = @states[@states.size - 1 - Int(fate == :shifted)]
+    var others = List<u32>()
+    for terminal in untried {
+      invariant every each in possible { each < terminal_count }
+      invariant every each in others { each < terminal_count }
+
+      is_alike = tables.action(last, terminal) is not some(:reduce(_))
+        and rules.all((state, rule) => tables.action(state, terminal) == Action.reduce(rule))
+      if not is_alike {
+        others.push(terminal)
+      } else if takes(tables, last, terminal) {
+        possible.push(terminal)
+      }
+    }
+
+    untried = others
   }
 
-  possible
+  possible.sorted()
+}
+
+// Whether a state that doesn't reduce on a terminal shifts it or accepts.
+fn takes<T: Tables>(tables: T, state: u32, terminal: u32) -> Bool {
+  var stack = Stack { states: [state] }
+  stack.feed(tables, terminal, (_, _) => {}).fate != :rejected
 }
 
 // Finds a run of reductions that would never end, by Brent's method. It marks the top two states of
