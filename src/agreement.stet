@@ -5,7 +5,7 @@ import ./grammar { Grammar }
 import ./image { Image, check_byte }
 import ./lexicon { Lexicon }
 import ./tables { Action }
-import ./terminals { first_literal }
+import ./terminals { Builtin, first_literal }
 
 // The image has every rule, action and goto of the full tables. Where they have a plain error, it
 // has the state's default, which is an error too, or one of that state's own reductions.
@@ -223,8 +223,18 @@ pub spec fn knows_literals(grammar: Grammar, lexicon: Lexicon) -> Bool {
     }
 }
 
+// The lexicon makes line breaks tokens exactly when a rule has one.
+pub spec fn knows_newline(grammar: Grammar, lexicon: Lexicon) -> Bool {
+  lexicon.has_newline == any rule in grammar.rules { rule.right.has(Int(Builtin.newline)) }
+}
+
 pub fn check_literals(grammar: Grammar, lexicon: Lexicon) -> Bool {
-  claim if result { knows_literals(grammar, lexicon) }
+  claim if result {
+    knows_literals(grammar, lexicon) and knows_newline(grammar, lexicon)
+  }
+
+  has_newline = grammar.rules.any(rule => rule.right.has(Int(Builtin.newline)))
+  if lexicon.has_newline != has_newline { return false }
 
   for at, literal in grammar.literals {
     terminal = lexicon.find(literal) else return false

@@ -41,6 +41,12 @@ test "an image doesn't know the literals of another grammar" {
   words = image.open(bytes).lexicon
   expect check_literals(grammar, words)
 
-  other = each(`e : "cut" ;`, `e : "<=" "cut" ;`, `e : "cut" "<" ;`, `e : "cut" "<=" "x" ;`)
+  other = each(
+    `e : "cut" ;`,
+    `e : "<=" "cut" ;`,
+    `e : "cut" "<" ;`,
+    `e : "cut" "<=" "x" ;`,
+    `e : "cut" "<=" NEWLINE ;`,
+  )
   expect not check_literals(notation.read(other), words)
 }

@@ -306,6 +306,15 @@ pub fn choose(grammar: Grammar, terminal: Symbol, choices: Choices) -> Action? {
         == (token.level == rule.level and token.associativity == :nonassoc)
   }
 
+  // It does nothing that wasn't one of the choices.
+  claim match result {
+    some(:shift(target)) => choices.shift == target
+    some(:reduce(rule)) => choices.rules == [Int(rule)]
+    some(:accept) => choices.rules == [start_rule] and choices.shift is none
+    some(:forbidden) => choices.rules.size == 1 and choices.shift is not none
+    some(:error) | none => true
+  }
+
   match (choices.shift, choices.rules[..]) {
     (none, []) => :error
     (some(target), []) => :shift(target)

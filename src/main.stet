@@ -92,6 +92,10 @@ fn pack(grammar_file: cli.File, image_file: cli.File) {
   // No image is saved for a grammar whose tables were refused, as they are if it has conflicts.
   claim before io.save(_, _, _) { full.build returned _ }
 
+  // What's saved is what the packer has checked, and nothing is written in any other way.
+  claim before io.save(_, saved, _) { packer.pack returned saved }
+  claim never uses files except [files.read, io.save]
+
   if io.is_same_file(grammar_file.path(), image_file.path()) {
     fail Refusal { problem: :bad_command, message: "{image_file}: this is the grammar itself" }
   }
