@@ -8,6 +8,16 @@
   other memory the controller has. The image is only ever read in place, and no table is rebuilt
   from it. But for speed the simulator remembers what it did with lines that it has seen, in a few
   megabytes for each core, which a real controller might not have. That never changes an answer.
+- Should a mistake in a piped job be reported at once? Here the pipe is first read to its end, so
+  that its writer isn't cut off. The cost is that the message waits for a slow writer, and never
+  comes if the input is endless, as with `yes` or /dev/urandom.
+- Should a grammar be refused if it's too costly? SPEC.md gives no limit, so none is. These take
+  over 25 s: a 60-rule grammar of empty rules that double at each level, whose jobs need 2^60
+  reductions even to explain a mistake; 20 KB of punctuation, if a literal has 2,000 characters of
+  it; and explaining the 1,586 conflicts of 600 random rules. Explanations could stop after the
+  first few dozen.
+- Should `pack -o /dev/stdout` be refused, as `-o -` is? It prints its report after the image, so
+  `run` then refuses that output as too long.
 
 ## Rules that always hold
 1. The controller accepts a job from the image exactly when the full tables accept it, and with the
@@ -18,7 +28,8 @@
 4. No conflict is settled silently. Either a precedence declaration settles it, or it's explained
    and no image is written.
 5. An image that's cut short, or that fails its checksum, is refused before any of a job is read.
-6. No image and no job can crash the controller, or make it run forever.
+6. No image and no job can crash the controller, short of a line or a nesting that's larger than
+   memory. None can make it run forever, if the job has an end.
 
 ## Other rules
 Grammars:
@@ -47,7 +58,8 @@ Jobs:
 - A rejected job's trace from the image may end with more reductions than the full tables make.
 
 Images:
-- An image with bytes after its end is refused too.
+- An image with bytes after its end is refused too. No file is read far past the size in its
+  header, or past a header that isn't an image's.
 - An image with a correct checksum and impossible tables is refused when that shows, which may be
   partway through a job. The checksum guards against accidents, and not against forgery.
 - An image has no names for rules or nonterminals, so a trace gives rules by number.

@@ -1,6 +1,6 @@
 #!/bin/sh
-# A mistake on top of a deep stack has to be explained in about the time that the job takes to parse.
-# Each run takes under a second. One that went down the stack for every token would take a minute.
+# A mistake on top of a deep stack has to be explained about as quickly as the job is parsed. Each
+# run takes under a second. One that went down the stack for every token would be stopped.
 set -eu
 
 expect_mistake() {
