@@ -1,7 +1,8 @@
 // These tests run the real main on a simulated machine.
 import sim
 import server/scenarios {
-  CommandResult, check_all_or_nothing, read_file, read_file_bytes, run_command, write_file,
+  CommandResult, check_all_or_nothing, read_file, read_file_bytes, run_command, start_command,
+  write_file,
 }
 
 const moves = """
@@ -113,6 +114,42 @@ test "a rejected job says where it stopped, and what could have been there" with
     for (job, message) in cases {
       expect run_command("{command} -", input: job) == refused(1, "-:{message}")
     }
+  })
+}
+
+test "a piped job is stopped at its mistake, while the pipe is still open" with scenarios {
+  command = "{each_parser()} -{each("", " --trace")}"
+  with_tool(() => {
+    _ = pack_moves()
+    lathe = start_command(command)
+    lathe.type_text("cut z 1\ncut x 2\n")
+    expect lathe.wait_for_exit(1s) == 1
+    expect lathe.stderr() == `-:2:5: found "x", but expected "z"` + "\n"
+  })
+}
+
+test "a piped job's last line needs no line break, and its end can be its mistake" with scenarios {
+  steps = """
+    reduce 1
+    shift "cut"
+    shift "x"
+    shift NUMBER 1
+    shift NEWLINE
+    reduce 2
+    shift "cut"
+
+    """
+  with_tool(() => {
+    write_file(
+      "g",
+      `job : %empty | job "cut" "x" NUMBER NEWLINE | job "pass" NEWLINE job "end" NEWLINE ;`,
+    )
+    expect run_command("full g - --trace", input: "cut x 1\ncut 2\ncut x 3\n")
+      == CommandResult { ..refused(1, `-:2:5: found NUMBER 2, but expected "x"`), stdout: steps }
+    expect run_command("full g -", input: "cut x 1\npass\ncut x 2.5\nend")
+      == CommandResult { stdout: "-: accepted, with 12 tokens and 5 reductions\n" }
+    expect run_command("full g -", input: "pass\ncut x 1\n")
+      == refused(1, `-:3:1: found the end of the job, but expected "cut", "pass" or "end"`)
   })
 }
 
