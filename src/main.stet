@@ -152,6 +152,9 @@ fn bad_image(file: cli.File, reason: Str) -> Refusal {
 }
 
 fn run_job<T: Tables>(tables: T, words: Lexicon, file: cli.FileOrDash, options: Run) {
+  // A read can wait for ever, so there's none while a whole line is waiting to be parsed.
+  claim before io.Reader.fill(reader, _) { not reader.buffered().has('\n') }
+
   var (job, progress) = open_job(tables, words, file, options)
   io.with_stdout(add => {
     verdict = parse_job(

@@ -1,8 +1,10 @@
 // These tests run the real main on a simulated machine.
+import random
 import sim
+import tasks
 import server/scenarios {
-  CommandResult, check_all_or_nothing, read_file, read_file_bytes, run_command, start_command,
-  write_file,
+  CommandResult, HostProcess, check_all_or_nothing, read_file, read_file_bytes, run_command,
+  start_command, write_file,
 }
 
 const moves = """
@@ -125,6 +127,68 @@ test "a piped job is stopped at its mistake, while the pipe is still open" with 
     lathe.type_text("cut z 1\ncut x 2\n")
     expect lathe.wait_for_exit(1s) == 1
     expect lathe.stderr() == `-:2:5: found "x", but expected "z"` + "\n"
+  })
+}
+
+// This takes the same jobs as `skim.blocks`, but its line breaks are blanks.
+const free_blocks = """
+  job : %empty | job "cut" numbers | job NAME STRING | job "if" NAME job "end" ;
+  numbers : NUMBER | numbers NUMBER ;
+  """
+
+// Returns a job for those grammars, which may be several pieces long, and usually has a mistake.
+fn any_edited_job(edit rng: random.Rng) -> Text {
+  comment = "# {"-".repeat([0, 3000, 70_000][rng.below(3)])}\n"
+  job = skim.any_job(edit rng, 5) + comment.repeat(rng.below(5)) + skim.any_job(edit rng, 20)
+  at = job.size - rng.below(min(job.size, 500))
+  job.first_bytes(at) + ["", " ? ", " end ", "\nif worn\n"][rng.below(4)] + job[at..]
+}
+
+// Returns the size of a job up to the break after the line that a message names, if there is one.
+fn size_through_mistake(job: Str, message: Str) -> Int? {
+  line = try (try message.split(':').get(1)).to_int()
+  lines = job.split('\n').list()
+  if line < lines.size { lines[..line].sum(text => text.size + 1) } else { none }
+}
+
+// Sends the bytes in bursts of any size, with pauses between some of them.
+fn dribble(edit rng: random.Rng, lathe: HostProcess, bytes: [u8]) {
+  var at = 0
+  while at < bytes.size {
+    burst = bytes[at..].first_items(rng.between(1, [3, 100, bytes.size][rng.below(3)]))
+    lathe.type_bytes(burst)
+    at += burst.size
+    if rng.chance(0.7) { _ = tasks.sleep(1s) }
+  }
+}
+
+test "however a job arrives, it gets a file's answer as soon as that's known" (
+  seed: u64,
+  is_traced: Bool,
+) with scenarios {
+  set_time_limit(120s)
+  var rng = random.new(seed)
+  job = any_edited_job(edit rng)
+  command = "{["full moves", "run image"][rng.below(2)]} {if is_traced { "--trace" } else { "" }}"
+  with_tool(() => {
+    write_file("moves", [skim.blocks, free_blocks][rng.below(2)])
+    _ = pack_moves()
+    write_file("saved", job)
+    from_file = run_command("{command} saved")
+
+    lathe = start_command("{command} -")
+    if size_through_mistake(job, from_file.stderr) is some(size) {
+      dribble(edit rng, lathe, job.bytes[..size - 1])
+      lathe.type_text(["\n", "\ncut 1", "\n?\n", job[size - 1..]][rng.below(4)])
+    } else {
+      dribble(edit rng, lathe, job)
+      expect lathe.wait_for_exit(1m) is none
+      lathe.close_input()
+    }
+
+    expect lathe.wait_for_exit(1s) == from_file.exit_code
+    expect lathe.stdout() == from_file.stdout.replace("saved:", "-:")
+    expect lathe.stderr() == from_file.stderr.replace("saved:", "-:")
   })
 }
 
