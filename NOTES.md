@@ -8,9 +8,6 @@
   other memory the controller has. The image is only ever read in place, and no table is rebuilt
   from it. But for speed the simulator remembers what it did with lines that it has seen, in a few
   megabytes for each core, which a real controller might not have. That never changes an answer.
-- Should a mistake in a piped job be reported at once? Here the pipe is first read to its end, so
-  that its writer isn't cut off. The cost is that the message waits for a slow writer, and never
-  comes if the input is endless, as with `yes` or /dev/urandom.
 - Should a grammar be refused if it's too costly? SPEC.md gives no limit, so none is. These take
   over 25 s: a 60-rule grammar of empty rules that double at each level, whose jobs need 2^60
   reductions even to explain a mistake; 20 KB of punctuation, if a literal has 2,000 characters of
@@ -29,7 +26,9 @@
    and no image is written.
 5. An image that's cut short, or that fails its checksum, is refused before any of a job is read.
 6. No image and no job can crash the controller, short of a line or a nesting that's larger than
-   memory. None can make it run forever, if the job has an end.
+   memory. Only an endless job with no mistake in it may keep the controller going.
+7. A bad job is stopped at its first mistake, with the same message and trace, however its bytes are
+   split up or delayed, and whatever follows that line.
 
 ## Other rules
 Grammars:
@@ -51,8 +50,11 @@ Jobs:
 - Columns count bytes. A job is parsed as it's read, so only a line has to fit in memory, and it can
   nest as deeply as memory allows.
 - A job file of more than 2^56 bytes, which only a sparse one can be, is refused as too large.
-- A file isn't read far past its first mistake, but a pipe is read to its end. If a read fails
-  partway through a job, part of the trace may already have been printed.
+- A piped job is stopped once its first mistake's line has arrived, with its line break, and that may
+  cut its writer off. A good job is accepted only when its input ends. Until then its trace may be
+  held back.
+- A file isn't read far past its first mistake. If a read fails partway through a job, part of the
+  trace may already have been printed.
 - A job file that's found to have shrunk during a run is refused as busy. Other changes to it
   aren't noticed, so replace a job by renaming.
 - A rejected job's trace from the image may end with more reductions than the full tables make.

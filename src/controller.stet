@@ -90,7 +90,8 @@ pub fn Controller.finish<T: Tables, E>(
   "accepted, with {tokens} and {@progress.reductions.with_noun("reduction", "reductions")}"
 }
 
-fn Controller.parse_tokens<T: Tables, E>(
+// Parses a token at a time. Unless the text `is_last`, it has to be whole lines.
+pub fn Controller.parse_tokens<T: Tables, E>(
   edit self,
   tables: T,
   lexicon: Lexicon,

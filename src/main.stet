@@ -3,6 +3,7 @@ import cli
 import io
 import scan
 import ./analysis
+import ./arrival
 import ./automaton
 import ./conflicts
 import ./controller { Controller, Progress }
@@ -154,6 +155,7 @@ fn bad_image(file: cli.File, reason: Str) -> Refusal {
 fn run_job<T: Tables>(tables: T, words: Lexicon, file: cli.FileOrDash, options: Run) {
   // A read can wait for ever, so there's none while a whole line is waiting to be parsed.
   claim before io.Reader.fill(reader, _) { not reader.buffered().has('\n') }
+  claim never uses io.Reader.next
 
   var (job, progress) = open_job(tables, words, file, options)
   io.with_stdout(add => {
@@ -164,11 +166,6 @@ fn run_job<T: Tables>(tables: T, words: Lexicon, file: cli.FileOrDash, options: 
       Controller(options.trace, progress),
       add,
     ) catch controller.Rejection(e) {
-      // Whatever is writing the job to a pipe still gets to finish.
-      if job.size() is none {
-        while job.next() is not none {}
-      }
-
       fail Refusal { problem: :bad_job, message: "{file}:{e.message}" }
     }
 
@@ -217,8 +214,8 @@ fn open_stream<T: Tables>(
   if options.trace { relay.print_trace(tables, words, job) } else { (job, Progress {}) }
 }
 
-// How much of a job is read at once, unless a line is longer.
-const piece_size = 64 << 10
+// Below this size, setting up to parse by phrases costs more than it saves.
+const min_size_by_phrases = 64 << 10
 
 fn parse_job<T: Tables>(
   tables: T,
@@ -229,12 +226,15 @@ fn parse_job<T: Tables>(
 ) -> Text {
   claim never panics except [counts.total]
 
-  var wanted = piece_size
-  while job.fill(wanted) >= wanted {
+  while arrival.wait_for_line(edit job) {
     size = (job.buffered().find_last('\n') else -1) + 1
-    lathe.parse_lines(tables, words, job.buffered()[..size], add)
+    if job.position() + size < min_size_by_phrases {
+      lathe.parse_tokens(tables, words, job.buffered()[..size], is_last: false, add)
+    } else {
+      lathe.parse_lines(tables, words, job.buffered()[..size], add)
+    }
+
     job.skip(size)
-    wanted = max(piece_size, job.buffered().size * 2)
   }
 
   lathe.finish(tables, words, job.buffered(), add)

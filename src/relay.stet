@@ -7,6 +7,7 @@ must only panic explicitly
 
 import cores
 import io
+import ./arrival
 import ./controller { Progress }
 import ./counts
 import ./lexicon { Lexicon }
@@ -37,7 +38,7 @@ pub fn print_trace<T: Tables>(
 ) -> (io.Reader, Progress) {
   claim never panics except [counts.total, trace_of]
 
-  if not shortcut.suits(lexicon) or job.fill(sizes.piece) < sizes.piece {
+  if not shortcut.suits(lexicon) or (job.size() is some(size) and size < sizes.piece) {
     return (job, Progress {})
   }
 
@@ -71,8 +72,8 @@ fn Source.next<T: Tables>(edit self, tables: T, lexicon: Lexicon, size: Size) ->
   require shortcut.suits(lexicon)
 
   core = try Core.of(ThisCore.me())
-  if @progress.stack.states.size > max_depth or @job.fill(size) < size { return none }
-  lines = @job.buffered()[..try @job.buffered()[..size].find_last('\n') + 1].list()
+  if @progress.stack.states.size > max_depth or not arrival.wait_for_line(edit @job) { return none }
+  lines = @job.buffered()[..try @job.buffered().first_items(size).find_last('\n') + 1].list()
   var worker = match take Idle.borrow_worker(core) {
     some(idle) if idle.is_for(lexicon) and idle.is_traced() => idle
     else => Shortcut(lexicon, is_traced: true)
