@@ -40,6 +40,11 @@ expect_exit 3 "$PROGRAM" pack ambiguous.grammar -o ambiguous.image
 expect_text err 'shift/reduce conflict on'
 test ! -e ambiguous.image
 
+echo 'job : %empty | job "cut" "x" NUMBER NEWLINE | job "pass" NEWLINE job "end" NEWLINE ;' > g
+expect_exit 2 "$PROGRAM" pack g -o /dev/stdout
+expect_text err 'standard output'
+test ! -s out
+
 head -c 4000 lathe.image > short.image
 expect_exit 4 "$PROGRAM" run short.image spindle.job
 expect_text err 'the image is truncated'
