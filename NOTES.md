@@ -13,8 +13,6 @@
   reductions even to explain a mistake; 20 KB of punctuation, if a literal has 2,000 characters of
   it; and explaining the 1,586 conflicts of 600 random rules. Explanations could stop after the
   first few dozen.
-- Should `pack -o /dev/stdout` be refused, as `-o -` is? It prints its report after the image, so
-  `run` then refuses that output as too long.
 
 ## Rules that always hold
 1. The controller accepts a job from the image exactly when the full tables accept it, and with the
@@ -29,6 +27,7 @@
    memory. Only an endless job with no mistake in it may keep the controller going.
 7. A bad job is stopped at its first mistake, with the same message and trace, however its bytes are
    split up or delayed, and whatever follows that line.
+8. When `pack` exits with 0, what it saved is an image that `run` opens.
 
 ## Other rules
 Grammars:
@@ -68,3 +67,7 @@ Images:
 - The full tables' size counts each cell in the fewest whole bytes that hold any action. The image's
   includes the keywords and the frame, so for a tiny grammar it can be the larger.
 - `pack` replaces an image whole or not at all, and refuses to save over its grammar.
+- `pack` refuses to save where its standard output goes, by any name, including /dev/tty. /dev/null
+  is always allowed, even as /dev/stdout.
+- `pack` refuses `-o /dev/stderr` if that's a file with something in it, since the image would be
+  added to that.

@@ -1,4 +1,4 @@
-// The command line. Only this module opens files. It hands a large job to skim.stet or relay.stet.
+// The command line. It opens the files, and hands a large job to skim.stet or relay.stet.
 import cli
 import io
 import scan
@@ -8,6 +8,7 @@ import ./automaton
 import ./conflicts
 import ./controller { Controller, Progress }
 import ./counts
+import ./destination
 import ./full { FullTables }
 import ./grammar { Grammar }
 import ./image
@@ -97,8 +98,11 @@ fn pack(grammar_file: cli.File, image_file: cli.File) {
   claim before io.save(_, saved, _) { packer.pack returned saved }
   claim never uses files except [files.read, io.save]
 
-  if io.is_same_file(grammar_file.path(), image_file.path()) {
-    fail Refusal { problem: :bad_command, message: "{image_file}: this is the grammar itself" }
+  // The report can't end up in the image.
+  claim before io.save(path, _, _) { destination.is_standard_output(path) returned false }
+
+  if why_not_to_save(grammar_file.path(), image_file.path()) is some(reason) {
+    fail Refusal { problem: :bad_command, message: "{image_file}: {reason}" }
   }
 
   grammar = read_grammar(grammar_file)
@@ -113,6 +117,16 @@ fn pack(grammar_file: cli.File, image_file: cli.File) {
     add("{image_file}: {bytes.size.with_commas()} bytes, ")
     add("{percent}% of the full tables' {full_size.with_commas()}\n")
   })
+}
+
+fn why_not_to_save(grammar: Path, image: Path) -> Str? {
+  if io.is_same_file(grammar, image) { return "this is the grammar itself" }
+  if destination.is_standard_output(image) { return "this is the standard output" }
+  if destination.adds_to_standard_error(image) {
+    return "this is the standard error, and isn't empty"
+  }
+
+  none
 }
 
 fn run_packed(image_file: cli.File, job: cli.FileOrDash, options: Run) {
