@@ -102,3 +102,12 @@ code=0
 lathe check noise.grammar 2> err || code=$?
 test "$code" = 3
 tail -n 1 err | grep -q '^noise.grammar: [0-9,]* conflicts$'
+
+# 600 rules whose conflicts take half a minute to explain in full.
+cp "$(dirname "$0")/tangle.grammar" tangle
+code=0
+timeout 10 "$PROGRAM" check tangle > out 2> err || code=$?
+test "$code" = 3
+test ! -s out
+test "$(tail -n 1 err)" = 'tangle: 999 conflicts, of which the first 20 are explained'
+test "$(grep -c '^tangle:.* conflict on ' err)" = 20
