@@ -13,6 +13,8 @@ data Sighting { state: Int, terminals: Set<Symbol> = Set() }
 // Returns a paragraph for each dilemma, which begins with the number of a line in the grammar. One
 // mistake can give a conflict in thousands of cells, so only the first of them is the example.
 pub fn explain(grammar: Grammar, states: [State], conflicts: [Conflict]) -> List<Text> {
+  claim result.size <= 20
+
   var sightings = Map<Dilemma, Sighting>()
   for conflict in conflicts {
     for dilemma in dilemmas(grammar, conflict) {

@@ -67,6 +67,46 @@ test "check passes a good grammar, and explains a bad one" with scenarios {
   })
 }
 
+// Returns a grammar with one conflict for each operator.
+fn ambiguous_operators(count: Size) -> Text {
+  numbers = List.filled_by(count, at => at + 1)
+  "s : {numbers.map(n => "\"k{n}\" e{n}").join(" | ")} ;\n"
+    + numbers.map(n => "e{n} : NUMBER | e{n} \"op{n}\" e{n} ;\n").join("")
+}
+
+fn operator_conflict(n: Int, count: Int) -> Text {
+  rule = count + 2 * n
+  """
+    g:{n + 1}: shift/reduce conflict on "op{n}"
+      After "k{n}" e{n} "op{n}" e{n}, with "op{n}" next, the parser could
+        shift for rule {rule}, e{n} : e{n} . "op{n}" e{n}
+        reduce by rule {rule}, e{n} : e{n} "op{n}" e{n} .
+      Give "op{n}" and rule {rule} a precedence, or rewrite the rules.
+
+
+    """
+}
+
+test "every conflict is counted and stops the command, and the first 20 are explained"
+    with scenarios {
+  (count, last_line) = each(
+    (2, "2 conflicts"),
+    (19, "19 conflicts"),
+    (20, "20 conflicts"),
+    (21, "21 conflicts, of which the first 20 are explained"),
+    (1000, "1,000 conflicts, of which the first 20 are explained"),
+  )
+  paragraphs = List.filled_by(min(count, 20), at => operator_conflict(at + 1, count))
+  with_tool(() => {
+    write_file("g", ambiguous_operators(count))
+    for command in ["check g", "pack g -o image", "full g -"] {
+      expect run_command(command) == refused(3, "{paragraphs.join("")}g: {last_line}")
+    }
+
+    expect read_file_bytes("image") is none
+  })
+}
+
 // These are the commands that parse a job by `moves`.
 fn each_parser() -> Str { each("full moves", "run image") }
 
