@@ -10,9 +10,8 @@
   megabytes for each core, which a real controller might not have. That never changes an answer.
 - Should a grammar be refused if it's too costly? SPEC.md gives no limit, so none is. These take
   over 25 s: a 60-rule grammar of empty rules that double at each level, whose jobs need 2^60
-  reductions even to explain a mistake; 20 KB of punctuation, if a literal has 2,000 characters of
-  it; and explaining the 1,586 conflicts of 600 random rules. Explanations could stop after the
-  first few dozen.
+  reductions even to explain a mistake; and 20 KB of punctuation, if a literal has 2,000 characters
+  of it.
 
 ## Rules that always hold
 1. The controller accepts a job from the image exactly when the full tables accept it, and with the
@@ -20,8 +19,8 @@
 2. A bad job is stopped at the same token by the image and by the full tables.
 3. The tables accept the jobs that the grammar describes and no others, apart from those that its
    precedence declarations rule out.
-4. No conflict is settled silently. Either a precedence declaration settles it, or it's explained
-   and no image is written.
+4. No conflict is settled silently. A grammar with any conflict that precedence doesn't settle,
+   whether it's explained or only counted, is refused and never gives an image.
 5. An image that's cut short, or that fails its checksum, is refused before any of a job is read.
 6. No image and no job can crash the controller, short of a line or a nesting that's larger than
    memory. Only an endless job with no mistake in it may keep the controller going.
@@ -33,6 +32,7 @@
 Grammars:
 - Two reductions on one token are always a conflict, whatever their precedences.
 - A rule, or a pair of rules, that's in conflict in many states is explained and counted once.
+- Conflicts are in the order of the first state that has each. That decides which 20 are explained.
 - A grammar is refused if a nonterminal can't be reached or can never end. So is one in which a
   nonterminal can consist of just itself, or begin with itself after an empty part, even if
   precedence settles its conflicts, because default reductions could then loop.

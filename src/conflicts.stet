@@ -10,10 +10,18 @@ type Dilemma = shift_or_reduce(Int) | reduce_either(Int, Int)
 // The first state that has a dilemma, and every terminal that any state has it on.
 data Sighting { state: Int, terminals: Set<Symbol> = Set() }
 
-// Returns a paragraph for each dilemma, which begins with the number of a line in the grammar. One
-// mistake can give a conflict in thousands of cells, so only the first of them is the example.
-pub fn explain(grammar: Grammar, states: [State], conflicts: [Conflict]) -> List<Text> {
-  claim result.size <= 20
+// `count` is of all the dilemmas. Each paragraph begins with the number of a line in the grammar.
+pub data Explanation { count: Size, paragraphs: List<Text> }
+
+// Gives a paragraph to each of the first `limit` dilemmas, since finding their examples is slow.
+// One mistake can give a conflict in thousands of cells, so only the first of them is the example.
+pub fn explain(
+  grammar: Grammar,
+  states: [State],
+  conflicts: [Conflict],
+  limit: Size = 20,
+) -> Explanation {
+  claim result.paragraphs.size == min(result.count, limit)
 
   var sightings = Map<Dilemma, Sighting>()
   for conflict in conflicts {
@@ -24,21 +32,26 @@ pub fn explain(grammar: Grammar, states: [State], conflicts: [Conflict]) -> List
   }
 
   finder = Finder(grammar, states)
-  sightings.map((dilemma, sighting) => {
-    state = sighting.state
-    terminals = sighting.terminals.keys()
-    names = terminals.map(terminal => grammar.names[terminal]).join(", ")
-    match dilemma {
-      :shift_or_reduce(rule) => {
-        "{grammar.rules[rule].line}: shift/reduce conflict on {names}\n"
-          + explain_shift(finder, state, terminals[0], rule)
-      }
-      :reduce_either(first, second) => {
-        "{grammar.rules[second].line}: reduce/reduce conflict on {names}\n"
-          + explain_reductions(finder, state, terminals[0], [first, second])
-      }
+  all = sightings.entry_list()
+  paragraphs = all.first_items(limit).map(entry => paragraph(finder, entry.key, entry.value))
+  Explanation { count: all.size, paragraphs }
+}
+
+fn paragraph(finder: Finder, dilemma: Dilemma, sighting: Sighting) -> Text {
+  grammar = finder.grammar
+  state = sighting.state
+  terminals = sighting.terminals.keys()
+  names = terminals.map(terminal => grammar.names[terminal]).join(", ")
+  match dilemma {
+    :shift_or_reduce(rule) => {
+      "{grammar.rules[rule].line}: shift/reduce conflict on {names}\n"
+        + explain_shift(finder, state, terminals[0], rule)
     }
-  })
+    :reduce_either(first, second) => {
+      "{grammar.rules[second].line}: reduce/reduce conflict on {names}\n"
+        + explain_reductions(finder, state, terminals[0], [first, second])
+    }
+  }
 }
 
 fn dilemmas(grammar: Grammar, conflict: Conflict) -> List<Dilemma> {

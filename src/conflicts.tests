@@ -6,7 +6,7 @@ import ./random_grammars
 fn explanations(grammar: Grammar) -> List<Text> {
   states = automaton.build(grammar).states(grammar)
   _ = full.build(grammar, automaton.build(grammar)) catch full.Conflicts(found) {
-    return explain(grammar, states, found.all)
+    return explain(grammar, states, found.all).paragraphs
   }
 
   []
@@ -78,6 +78,24 @@ test "every conflict gets an explanation" (seed: u64, has_precedence: Bool) {
   states = automaton.build(grammar).states(grammar)
   _ = full.build(grammar, automaton.build(grammar)) catch e {
     full.Conflicts(found) = e else return
-    for conflict in found.all { expect not explain(grammar, states, [conflict]).is_empty() }
+    for conflict in found.all {
+      expect not explain(grammar, states, [conflict]).paragraphs.is_empty()
+    }
+  }
+}
+
+test "a limit changes neither the count nor the paragraphs that are left" (
+  seed: u64,
+  has_precedence: Bool,
+) {
+  var rng = random.new(seed)
+  grammar = random_grammars.any_grammar(edit rng, has_precedence)
+  states = automaton.build(grammar).states(grammar)
+  _ = full.build(grammar, automaton.build(grammar)) catch e {
+    full.Conflicts(found) = e else return
+    all = explain(grammar, states, found.all, Size.largest()).paragraphs
+    limit = rng.below(all.size + 1)
+    expect explain(grammar, states, found.all, limit)
+      == Explanation { count: all.size, paragraphs: all[..limit] }
   }
 }

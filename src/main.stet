@@ -66,13 +66,18 @@ fn build_tables(file: cli.File, grammar: Grammar) -> FullTables {
     match e {
       analysis.Flaw(flaw) => fail flawed(file, flaw)
       full.Conflicts(found) => {
-        paragraphs = conflicts.explain(grammar, machine.states(grammar), found.all)
-        message = paragraphs.map(paragraph => "{file}:{paragraph}\n\n").join("")
-          + "{file}: {paragraphs.size.with_noun("conflict", "conflicts")}"
-        fail Refusal { problem: :bad_grammar, message }
+        fail conflicted(file, conflicts.explain(grammar, machine.states(grammar), found.all))
       }
     }
   }
+}
+
+fn conflicted(file: cli.File, explanation: conflicts.Explanation) -> Refusal {
+  shown = explanation.paragraphs.size
+  var message = explanation.paragraphs.map(paragraph => "{file}:{paragraph}\n\n").join("")
+  message.add("{file}: {explanation.count.with_noun("conflict", "conflicts")}")
+  if shown < explanation.count { message.add(", of which the first {shown} are explained") }
+  Refusal { problem: :bad_grammar, message }
 }
 
 fn flawed(file: cli.File, flaw: analysis.Flaw) -> Refusal {

@@ -101,7 +101,7 @@ awk '
 code=0
 lathe check noise.grammar 2> err || code=$?
 test "$code" = 3
-tail -n 1 err | grep -q '^noise.grammar: [0-9,]* conflicts$'
+test "$(tail -n 1 err)" = 'noise.grammar: 1,922 conflicts, of which the first 20 are explained'
 
 # 600 rules whose conflicts take half a minute to explain in full.
 cp "$(dirname "$0")/tangle.grammar" tangle
