@@ -1,17 +1,7 @@
 # Notes
 
 ## Open questions
-- SPEC.md says that conflicts are explained, but not whether a grammar that has them is still
-  packed. Here it isn't, since a lathe shouldn't guess what a job means. Precedence declarations
-  are the way to settle a conflict on purpose.
-- SPEC.md says that jobs are parsed from the image "without unpacking it", and doesn't say how much
-  other memory the controller has. The image is only ever read in place, and no table is rebuilt
-  from it. But for speed the simulator remembers what it did with lines that it has seen, in a few
-  megabytes for each core, which a real controller might not have. That never changes an answer.
-- Should a grammar be refused if it's too costly? SPEC.md gives no limit, so none is. These take
-  over 25 s: a 60-rule grammar of empty rules that double at each level, whose jobs need 2^60
-  reductions even to explain a mistake; and 20 KB of punctuation, if a literal has 2,000 characters
-  of it.
+None.
 
 ## Rules that always hold
 1. The controller accepts a job from the image exactly when the full tables accept it, and with the
@@ -27,6 +17,8 @@
 7. A bad job is stopped at its first mistake, with the same message and trace, however its bytes are
    split up or delayed, and whatever follows that line.
 8. When `pack` exits with 0, what it saved is an image that `run` opens.
+9. The image is only read in place. The simulator may remember lines, in bounded memory, so long as
+   no answer changes.
 
 ## Other rules
 Grammars:
@@ -36,6 +28,7 @@ Grammars:
 - A grammar is refused if a nonterminal can't be reached or can never end. So is one in which a
   nonterminal can consist of just itself, or begin with itself after an empty part, even if
   precedence settles its conflicts, because default reductions could then loop.
+- No grammar is refused for being costly.
 - Precedence can rule out jobs that the rules allow, and there's no warning of that.
 - A literal can't contain `#` or `"`. One that's only in a precedence line isn't a token.
 
