@@ -42,9 +42,9 @@ Jobs:
 - Columns count bytes. A job is parsed as it's read, so only a line has to fit in memory, and it can
   nest as deeply as memory allows.
 - A job file of more than 2^56 bytes, which only a sparse one can be, is refused as too large.
-- A piped job is stopped once its first mistake's line has arrived, with its line break, and that may
-  cut its writer off. A good job is accepted only when its input ends. Until then its trace may be
-  held back.
+- A piped job is stopped once its first mistake's line has arrived, with its line break, and that
+  may cut its writer off. A good job is accepted only when its input ends. Until then its trace may
+  be held back.
 - A file isn't read far past its first mistake. If a read fails partway through a job, part of the
   trace may already have been printed.
 - A job file that's found to have shrunk during a run is refused as busy. Other changes to it

@@ -172,8 +172,12 @@ fn bad_image(file: cli.File, reason: Str) -> Refusal {
 }
 
 fn run_job<T: Tables>(tables: T, words: Lexicon, file: cli.FileOrDash, options: Run) {
-  // A read can wait for ever, so there's none while a whole line is waiting to be parsed.
-  claim before io.Reader.fill(reader, _) { not reader.buffered().has('\n') }
+  // A read can wait for ever, so there's none while a whole line is waiting to be parsed, and none
+  // insists on more than the next byte, which could end one.
+  claim before io.Reader.fill(reader, size) {
+    not reader.buffered().has('\n') and size <= reader.buffered().size + 1
+  }
+
   claim never uses io.Reader.next
 
   var (job, progress) = open_job(tables, words, file, options)

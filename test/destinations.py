@@ -33,7 +33,7 @@ names = {
 
 
 class Place:
-    """`fd` writes to it, `path` names it if anything does, and `before` is what it held at first."""
+    """`fd` writes to it, `path` names it if anything does, and `before` is what it first held."""
 
     def __init__(self, kind, name):
         self.kind, self.path, self.before = kind, None, b""
