@@ -228,13 +228,26 @@ pub spec fn knows_newline(grammar: Grammar, lexicon: Lexicon) -> Bool {
   lexicon.has_newline == any rule in grammar.rules { rule.right.has(Int(Builtin.newline)) }
 }
 
+// The lexicon has `%error` exactly when the grammar does, and by the same number.
+pub spec fn knows_error(grammar: Grammar, lexicon: Lexicon) -> Bool {
+  match lexicon.error_terminal() {
+    some(terminal) => grammar.error_terminal() == Int(terminal)
+    none => grammar.error_terminal() is none
+  }
+}
+
 pub fn check_literals(grammar: Grammar, lexicon: Lexicon) -> Bool {
   claim if result {
-    knows_literals(grammar, lexicon) and knows_newline(grammar, lexicon)
+    knows_literals(grammar, lexicon)
+      and knows_newline(grammar, lexicon)
+      and knows_error(grammar, lexicon)
   }
 
   has_newline = grammar.rules.any(rule => rule.right.has(Int(Builtin.newline)))
   if lexicon.has_newline != has_newline { return false }
+  if lexicon.error_terminal().map(terminal => Int(terminal)) != grammar.error_terminal() {
+    return false
+  }
 
   for at, literal in grammar.literals {
     terminal = lexicon.find(literal) else return false

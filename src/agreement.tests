@@ -47,6 +47,7 @@ test "an image doesn't know the literals of another grammar" {
     `e : "cut" "<" ;`,
     `e : "cut" "<=" "x" ;`,
     `e : "cut" "<=" NEWLINE ;`,
+    `e : "cut" "<=" %error ;`,
   )
   expect not check_literals(notation.read(other), words)
 }

@@ -151,7 +151,11 @@ fn rejection<T: Tables>(
   proved require token.start <= token.end <= text.size and token.terminal < lexicon.terminal_count()
 
   possible = progress.stack.expected(tables, lexicon.terminal_count())
-  wanted = one_of(possible.map(terminal => title(lexicon, terminal)))
+  var wanted = one_of(possible.map(terminal => title(lexicon, terminal)))
+  if possible.is_empty() and lexicon.error_terminal() is some(error) {
+    progress.stack.undo()
+    if progress.stack.feed(tables, error, (_, _) => {}).fate == :shifted { wanted = "nothing" }
+  }
 
   // The line and the column both count from 1. A column counts bytes.
   before = text[..token.start]

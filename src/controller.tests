@@ -55,9 +55,13 @@ fn spread_out(edit rng: Rng, job: Str) -> Text {
   job.words().map(word => "{word}{gaps[rng.below(gaps.size)]}").join("")
 }
 
-test "a job in pieces gets the plain parser's trace and verdict" (seed: u64, has_precedence: Bool) {
+test "a job in pieces gets the plain parser's trace and verdict" (
+  seed: u64,
+  has_precedence: Bool,
+  has_error: Bool,
+) {
   var rng = random.new(seed)
-  (grammar, tables) = random_grammars.good_grammar(edit rng, has_precedence)
+  (grammar, tables) = random_grammars.good_grammar(edit rng, has_precedence, has_error)
   bytes = packer.pack(grammar, tables)
   packed = image.open(bytes)
   for _ in 0..4 {

@@ -18,10 +18,10 @@ test "the lathe's image stops every bad job at the token where its full tables d
   expect are_harmless(tables, image.open(bytes))
 }
 
-test "so does any grammar's" (seed: u64, has_precedence: Bool) {
+test "so does any grammar's" (seed: u64, has_precedence: Bool, has_error: Bool) {
   var rng = random.new(seed)
   for _ in 0..5 {
-    (grammar, tables) = random_grammars.good_grammar(edit rng, has_precedence)
+    (grammar, tables) = random_grammars.good_grammar(edit rng, has_precedence, has_error)
     bytes = packer.pack(grammar, tables)
     expect are_harmless(tables, image.open(bytes))
   }

@@ -68,10 +68,14 @@ fn refusal_of(build_tables: fn() fails Conflicts | analysis.Flaw) -> Text? {
   none
 }
 
-test "every cell and every conflict is as in the plain tables" (seed: u64, has_precedence: Bool) {
+test "every cell and every conflict is as in the plain tables" (
+  seed: u64,
+  has_precedence: Bool,
+  has_error: Bool,
+) {
   var rng = random.new(seed)
   for _ in 0..10 {
-    grammar = random_grammars.any_grammar(edit rng, has_precedence)
+    grammar = random_grammars.any_grammar(edit rng, has_precedence, has_error)
     refusal = refusal_of(() => { _ = tables_of(grammar) })
     expect refusal == refusal_of(() => { _ = plain_tables.build(grammar) })
     if refusal is not none { continue }

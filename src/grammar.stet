@@ -1,4 +1,5 @@
 // A context-free grammar, with its symbols and rules numbered.
+import ./terminals { error_title }
 
 // The terminals come first, and then the nonterminals.
 pub type Symbol = Int
@@ -26,6 +27,9 @@ pub fn Grammar.symbol_count(self) -> Size { @names.size }
 pub fn Grammar.terminal_count(self) -> Size { @precedences.size }
 
 pub fn Grammar.is_terminal(self, symbol: Symbol) -> Bool { symbol < @terminal_count() }
+
+// Returns none unless a rule uses `%error`.
+pub fn Grammar.error_terminal(self) -> Symbol? { @names.find(error_title) }
 
 pub fn Grammar.rule_text(self, rule: Int) -> Text {
   right = @rules[rule].right

@@ -1,6 +1,7 @@
 // A grammar's literals, as the controller looks them up in an image. They take four sections:
 //
-//   numbers   just one: 1 if the grammar uses NEWLINE, and 0 if line breaks are blanks
+//   numbers   1 if the grammar uses NEWLINE, and 0 if line breaks are blanks. Only if it uses
+//             `%error` is there a second number, which is 1
 //   bytes     the literals' spellings, one after another
 //   numbers   0, and then where each spelling ends
 //   numbers   a hash table with linear probing, of literals counted from 1, with 0 for a free slot
@@ -12,6 +13,7 @@ import ./terminals { Builtin, first_literal, punctuation }
 
 pub type Lexicon {
   pub readonly has_newline: Bool,
+  has_error: Bool,
   pub readonly longest_punctuation: Size,
   spellings: [u8],
   ends: Numbers,
@@ -27,7 +29,9 @@ spec fn is_sound(spellings: [u8], ends: Numbers, literal: Size, longest_punctuat
 }
 
 pub fn read(edit reader: Reader) -> Lexicon fails Malformed {
-  has_newline = (reader.numbers().get(0) else fail Malformed {}) == 1
+  flags = reader.numbers()
+  has_newline = (flags.get(0) else fail Malformed {}) == 1
+  has_error = flags.get(1) == 1
   spellings = reader.bytes()
   ends = reader.numbers()
   slots = reader.numbers()
@@ -42,10 +46,19 @@ pub fn read(edit reader: Reader) -> Lexicon fails Malformed {
     }
   }
 
-  Lexicon { has_newline, longest_punctuation, spellings, ends, slots }
+  Lexicon { has_newline, has_error, longest_punctuation, spellings, ends, slots }
 }
 
+// Counts the terminals that a job's tokens can be, which leaves out `%error`.
 pub fn Lexicon.terminal_count(self) -> Size { first_literal + Int(@ends.size) - 1 }
+
+// Returns none unless the grammar uses `%error`.
+pub fn Lexicon.error_terminal(self) -> u32? {
+  // So the tokeniser never finds it, and it's never among the terminals that are expected.
+  claim if result is some(terminal) { terminal >= @terminal_count() }
+
+  if @has_error { u32.of(@terminal_count()) } else { none }
+}
 
 // Returns none unless the terminal is a literal.
 pub inline fn Lexicon.spelling(self, terminal: Size) -> [u8]? {

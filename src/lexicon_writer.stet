@@ -20,7 +20,9 @@ pub fn put_lexicon(edit out: List<u8>, grammar: Grammar) {
   }
 
   has_newline = grammar.rules.any(rule => rule.right.has(Int(Builtin.newline)))
-  put_numbers(edit out, [u32(Int(has_newline))])
+  var flags: List<u32> = [u32(Int(has_newline))]
+  if grammar.error_terminal() is not none { flags.push(1) }
+  put_numbers(edit out, flags)
   put_bytes(edit out, spellings)
   put_numbers(edit out, ends)
   put_numbers(edit out, slots)

@@ -257,6 +257,60 @@ test "a piped job's last line needs no line break, and its end can be its mistak
   })
 }
 
+const passes = """
+  %left "+"
+  job : %empty | job line ;
+  line : "cut" "x" value NEWLINE
+       | "pass" NUMBER NEWLINE job "end" NEWLINE
+       | "pass" %error NEWLINE job "end" NEWLINE
+       | %error NEWLINE ;
+  value : NUMBER | "(" value ")" | value "+" value ;
+  """
+
+// Both the full tables and the image have to give this answer.
+fn expect_answer(grammar: Str, options: Str, job: Str, answer: CommandResult) {
+  with_tool(() => {
+    write_file("moves", grammar)
+    _ = pack_moves()
+    expect run_command("full moves - {options}", input: job) == answer
+    expect run_command("run image - {options}", input: job) == answer
+  })
+}
+
+test "no job contains %error, and no message expects it" with scenarios {
+  any_line = `expected the end of the job, "cut" or "pass"`
+  ruled_out = "%nonassoc NAME\ns : e NAME | %error ; e : NAME | NAME NAME ;"
+  (grammar, job, message): (Str, Str, Text) = each(
+    (passes, "cut x 1\nx 2\ncut 3\n", "2:1: found \"x\", but {any_line}"),
+    (passes, "%error\n", "1:1: found the stray character %, but {any_line}"),
+    (`s : "skip" %error ";" ;`, "skip ;", `1:6: found ";", but expected nothing`),
+    (
+      ruled_out,
+      "a b",
+      "1:3: found NAME b, but expected nothing that the grammar's precedences allow",
+    ),
+  )
+  expect_answer(grammar, "", job, refused(1, "-:{message}"))
+}
+
+test "a conflict on %error is explained like any other" with scenarios {
+  explanation = """
+    g:1: shift/reduce conflict on %error
+      After s %error s, with %error next, the parser could
+        shift for rule 2, s : s . %error s
+        reduce by rule 2, s : s %error s .
+      Give %error and rule 2 a precedence, or rewrite the rules.
+
+    g: 1 conflict
+    """
+  with_tool(() => {
+    write_file("g", "s : NAME | s %error s ;")
+    expect run_command("check g") == refused(3, explanation)
+    write_file("g", "%left %error\ns : NAME | s %error s ;")
+    expect run_command("check g").exit_code == 0
+  })
+}
+
 test "pack says how large the image is" with scenarios {
   report = """
     moves: 4 rules, 10 states, no conflicts

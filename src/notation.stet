@@ -7,9 +7,9 @@
 // The first rule's left side is the start symbol.
 import scan { Scanner }
 import ./grammar { Associativity, Grammar, Precedence, Rule, Symbol, start_rule }
-import ./terminals { Builtin, first_literal, word_bytes, word_starts }
+import ./terminals { Builtin, error_title, first_literal, word_bytes, word_starts }
 
-// A name, or a literal with its quotes, and where the text has it.
+// A name, `%error` or a literal with its quotes, and where the text has it.
 data Mention { name: Str, offset: Size }
 
 data Alternative { left: Mention, right: List<Mention>, precedence: Mention?, offset: Size }
@@ -88,7 +88,7 @@ fn read_alternative(edit scanner: Scanner, left: Mention) -> Alternative {
   Alternative { left, right, precedence, offset }
 }
 
-// Returns none if neither a name nor a literal comes next.
+// Returns none unless a name, `%error` or a literal comes next.
 fn read_mention(edit scanner: Scanner) -> Mention? {
   first = try scanner.skip_to_token()
   offset = scanner.offset()
@@ -96,6 +96,7 @@ fn read_mention(edit scanner: Scanner) -> Mention? {
     return Mention { name: scanner.eat_while(word_bytes), offset }
   }
 
+  if scanner.eat_keyword(error_title, word_bytes) { return Mention { name: error_title, offset } }
   if not scanner.eat("\"") { return none }
 
   spelling = scanner.eat_until_one_of(ascii_set("\"\n"))
@@ -118,6 +119,11 @@ fn resolve(draft: Draft, scanner: Scanner) -> Grammar {
     for mention in alternative.right {
       if mention.name.starts_with("\"") { _ = symbols.get_or_insert(mention.name, symbols.size) }
     }
+  }
+
+  literals = symbols.keys()[first_literal..].map(name => "{name.trim_chars("\"")}")
+  if draft.alternatives.any(each => each.right.any(mention => mention.name == error_title)) {
+    symbols[error_title] = symbols.size
   }
 
   terminal_names = symbols.keys()
@@ -157,6 +163,5 @@ fn resolve(draft: Draft, scanner: Scanner) -> Grammar {
 
   var rules_of = List.filled(symbols.size, List<Int>())
   for number, rule in rules { rules_of[rule.left].push(number) }
-  literals = terminal_names[first_literal..].map(name => "{name.trim_chars("\"")}")
   Grammar { names: symbols.keys(), literals, precedences, rules, rules_of }
 }

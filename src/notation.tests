@@ -33,6 +33,14 @@ test "a rule has the precedence that it names, or else that of its last token" {
   expect rules[6].precedence is none
 }
 
+test "%error is the last terminal if a rule uses it, and has a precedence like any other" {
+  grammar = read("%right %error\ns : \"a\" %error | %error \"b\" | %empty %prec %error ;")
+  expect grammar.rule_text(1) == `s : "a" %error`
+  expect grammar.literals == ["a", "b"] and grammar.error_terminal() == grammar.terminal_count() - 1
+  expect grammar.rules[1..].map(rule => rule.precedence is not none) == [true, false, true]
+  expect read("%left %error\nerror : \"error\" %prec %error ;").error_terminal() is none
+}
+
 fn mistake_in(text: Str) -> Text {
   _ = read(text) catch e { return "{e.line}:{e.column}: {e.message}" }
   "none"
@@ -53,6 +61,9 @@ test mistake_in {
   `a : "x y" ;`          => "1:5: a literal is either one word, or punctuation other than #"
   `a : NAME %prec b ;`   => "1:16: b has no precedence"
   `a : NAME %prec ;`     => "1:16: expected a token or a name"
+  `a : %errors ;`        => "1:5: expected a token, a name or %empty"
+  `a : %empty %error ;`  => "1:12: expected `;`"
+  `%error : NAME ;`      => "1:1: expected %left, %right or %nonassoc"
   `%token x`             => "1:1: expected %left, %right or %nonassoc"
   "%left\na : NAME ;"    => "1:6: expected a token or a name"
   `%left "+" ;`          => "1:11: expected a token or a name"

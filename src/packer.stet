@@ -13,6 +13,7 @@ pub fn pack(grammar: Grammar, tables: FullTables) -> List<u8> {
   claim agreement.agree(tables, image.open(result))
   claim agreement.knows_literals(grammar, image.open(result).lexicon)
   claim agreement.knows_newline(grammar, image.open(result).lexicon)
+  claim agreement.knows_error(grammar, image.open(result).lexicon)
   claim every job: List<u32>, steps: Int {
     equivalence.keeps_up(tables, image.open(result), job, steps)
   } by {

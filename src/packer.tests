@@ -48,10 +48,11 @@ fn extra_reductions(grammar_text: Str, jobs: [Text]) -> List<Int> {
 test "an image gives the same parses as the full tables, and stops at the same token" (
   seed: u64,
   has_precedence: Bool,
+  has_error: Bool,
 ) {
   var rng = random.new(seed)
   for _ in 0..5 {
-    (grammar, tables) = random_grammars.good_grammar(edit rng, has_precedence)
+    (grammar, tables) = random_grammars.good_grammar(edit rng, has_precedence, has_error)
     jobs = List.filled_by(20, _ => {
       random_grammars.job_text(grammar, random_grammars.any_job(edit rng, grammar))
     })

@@ -23,7 +23,14 @@ pub fn run<T: Tables, E>(
 
   if outcome.stop is some(token) {
     possible = expected(tables, lexicon, job, outcome.tokens)
-    wanted = one_of(possible.map(terminal => title(lexicon, terminal)))
+    listed = possible.filter(terminal => terminal < lexicon.terminal_count())
+    is_only_error = listed.is_empty() and not possible.is_empty()
+    wanted = if is_only_error {
+      "nothing"
+    } else {
+      one_of(listed.map(each => title(lexicon, each)))
+    }
+
     (line, column) = position(job, token)
     message = "{line}:{column}: found {describe(lexicon, job, token)}, but expected {wanted}"
     fail Rejection { message }
@@ -90,7 +97,7 @@ pub fn expected<T: Tables>(tables: T, lexicon: Lexicon, job: [u8], tokens: Int) 
   }
 
   var possible = List<u32>()
-  for number in 0..lexicon.terminal_count() {
+  for number in 0..lexicon.terminal_count() + Int(lexicon.error_terminal() is not none) {
     terminal = u32.of(number) else fail Malformed {}
     var trial = copy stack
     if trial.feed(tables, terminal, _ => {}) != :rejected { possible.push(terminal) }

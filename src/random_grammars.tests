@@ -10,18 +10,29 @@ import ./terminals { first_literal }
 pub const tokens: List<Text> = ["a", "b", "c"]
 
 // Returns a grammar over `tokens` with no useless nonterminals. Most have conflicts.
-pub fn any_grammar(edit rng: Rng, has_precedence: Bool = false) -> Grammar {
+pub fn any_grammar(
+  edit rng: Rng,
+  has_precedence: Bool = false,
+  has_error: Bool = false,
+) -> Grammar {
+  var names = tokens.map(token => "\"{token}\"")
+  if has_error { names.push("%error") }
   loop {
-    declarations = if has_precedence { precedences(edit rng) } else { "" }
-    grammar = notation.read(declarations + rules(edit rng))
+    declarations = if has_precedence { precedences(edit rng, names) } else { "" }
+    grammar = notation.read(declarations + rules(edit rng, names))
+    if has_error and grammar.error_terminal() is none { continue }
     if analysis.find_useless(grammar) is none { return grammar }
   }
 }
 
 // Returns a grammar that has no conflicts left, and isn't trivial, with its tables.
-pub fn good_grammar(edit rng: Rng, has_precedence: Bool) -> (Grammar, FullTables) {
+pub fn good_grammar(
+  edit rng: Rng,
+  has_precedence: Bool,
+  has_error: Bool = false,
+) -> (Grammar, FullTables) {
   loop {
-    grammar = any_grammar(edit rng, has_precedence)
+    grammar = any_grammar(edit rng, has_precedence, has_error)
     if grammar.rules.size <= 3 or grammar.literals.is_empty() { continue }
     return (grammar, full.build(grammar, automaton.build(grammar)) catch _ { continue })
   }
@@ -51,22 +62,24 @@ pub fn any_job(edit rng: Rng, grammar: Grammar) -> List<Int> {
   job
 }
 
+// Where the job has `%error`, its text has a stray character.
 pub fn job_text(grammar: Grammar, job: [Int]) -> Text {
-  job.map(terminal => grammar.literals[terminal - first_literal]).join(" ")
+  spellings = grammar.literals + ["?"]
+  job.map(terminal => spellings[terminal - first_literal]).join(" ")
 }
 
-fn precedences(edit rng: Rng) -> Text {
-  tokens.map(token => "%{["left", "right", "nonassoc"][rng.below(3)]} \"{token}\"\n").join("")
+fn precedences(edit rng: Rng, names: [Text]) -> Text {
+  names.map(name => "%{["left", "right", "nonassoc"][rng.below(3)]} {name}\n").join("")
 }
 
-fn rules(edit rng: Rng) -> Text {
+fn rules(edit rng: Rng, names: [Text]) -> Text {
   nonterminal_count = rng.between(1, 4)
   var text = ""
   for left in 0..nonterminal_count {
     for _ in 0..rng.between(1, 3) {
       right = List.filled_by(rng.below(4), _ => {
         if rng.chance(0.55) {
-          "\"{tokens[rng.below(tokens.size)]}\""
+          names[rng.below(names.size)]
         } else {
           "n{rng.below(nonterminal_count)}"
         }

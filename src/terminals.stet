@@ -14,6 +14,10 @@ pub table Builtin | title: Str {
 
 pub const first_literal = Builtin.all.size
 
+// The token that stands for a mistake. No job contains it. It's a terminal only if a rule uses it,
+// and then it follows the literals, so it changes no other terminal's number.
+pub const error_title = "%error"
+
 // No rule names the first two terminals, so only forged tables would shift one.
 pub inline fn can_be_shifted(terminal: u32) -> Bool {
   terminal != Int(Builtin.end) and terminal != Int(Builtin.invalid)
