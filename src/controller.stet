@@ -10,6 +10,7 @@ import ./shortcut { Shortcut }
 import ./tables { Tables }
 import ./terminals { Builtin }
 import ./tokeniser { Token, Tokeniser }
+import ./trials
 import ./wording { Lines, describe, one_of, title }
 
 // `message` begins with the token's line and column.
@@ -150,11 +151,14 @@ fn rejection<T: Tables>(
 ) -> Rejection {
   proved require token.start <= token.end <= text.size and token.terminal < lexicon.terminal_count()
 
-  possible = progress.stack.expected(tables, lexicon.terminal_count())
+  // The state in which the parser stopped can't tell what was expected, as the reductions that it
+  // made on the bad token may have ruled some terminals out.
+  progress.stack.undo()
+  possible = trials.expected(tables, progress.stack.states, lexicon.terminal_count())
   var wanted = one_of(possible.map(terminal => title(lexicon, terminal)))
   if possible.is_empty() and lexicon.error_terminal() is some(error) {
-    progress.stack.undo()
     if progress.stack.feed(tables, error, (_, _) => {}).fate == :shifted { wanted = "nothing" }
+    progress.stack.undo()
   }
 
   // The line and the column both count from 1. A column counts bytes.

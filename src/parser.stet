@@ -217,49 +217,8 @@ inline fn Stack.pop_to(edit self, depth: Size) {
   @states.truncate(depth)
 }
 
-// Returns the terminals that could have come at the mark. The state in which the parser stopped
-// can't tell, as the reductions that it made on the bad token may have ruled some out.
-pub fn Stack.expected<T: Tables>(edit self, tables: T, terminal_count: Size) -> List<u32> {
-  claim if succeeds {
-    every terminal in result { terminal < terminal_count }
-  }
-
-  var possible = List<u32>(), untried = List<u32>()
-  for number in 0..terminal_count { untried.push(u32.of(number) else fail Malformed {}) }
-  while untried.pop() is some(leader) {
-    invariant every terminal in possible { terminal < terminal_count }
-    invariant every terminal in untried { terminal < terminal_count }
-
-    @undo()
-    var rules = Map<u32, u32>()  // by state
-    fate = @feed(tables, leader, (rule, state) => { rules[state] = rule }).fate
-    if fate != :rejected { possible.push(leader) }
-
-    // Reductions can go all the way down a deep stack. So a terminal that would make just the same
-    // ones isn't taken through them again, and starts from the state where they ended.
-    last = @states[@states.size - 1 - Int(fate == :shifted)]
-    var others = List<u32>()
-    for terminal in untried {
-      invariant every each in possible { each < terminal_count }
-      invariant every each in others { each < terminal_count }
-
-      is_alike = tables.action(last, terminal) is not some(:reduce(_))
-        and rules.all((state, rule) => tables.action(state, terminal) == Action.reduce(rule))
-      if not is_alike {
-        others.push(terminal)
-      } else if takes(tables, last, terminal) {
-        possible.push(terminal)
-      }
-    }
-
-    untried = others
-  }
-
-  possible.sorted()
-}
-
 // Whether a state that doesn't reduce on a terminal shifts it or accepts.
-fn takes<T: Tables>(tables: T, state: u32, terminal: u32) -> Bool {
+pub fn takes<T: Tables>(tables: T, state: u32, terminal: u32) -> Bool {
   var stack = Stack { states: [state] }
   stack.feed(tables, terminal, (_, _) => {}).fate != :rejected
 }

@@ -37,3 +37,12 @@ for link in '"use" chain' '"use" middle ; middle : chain' '"use" chain tail ; ta
   expect_mistake "$message" run chain.image chain.job
   expect_mistake "$message" full chain.grammar chain.job
 done
+
+# Or they may go down together, and then each call for a reduction of its own.
+awk 'BEGIN {
+  print "job : chain word ; chain : %empty | \"use\" chain ;"
+  for (i = 0; i < 3000; i++) printf "word : gap%d \"k%d\" ; gap%d : %%empty ;\n", i, i, i
+}' > chain.grammar
+"$PROGRAM" pack chain.grammar -o chain.image
+expect_mistake "$message" run chain.image chain.job
+expect_mistake "$message" full chain.grammar chain.job
