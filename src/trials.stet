@@ -99,3 +99,54 @@ fn Group.follow<T: Tables>(
     @terminals = only.value
   }
 }
+
+// Returns the fewest states to pop that let the terminal come next, or none if no number will do.
+//
+// It tries every number in one sweep down the stack. Trials that come to have the same state on the
+// same floor will end alike, so only the one with the fewest pops goes on.
+pub fn fewest_pops<T: Tables>(tables: T, states: [u32], terminal: u32) -> Size? fails Malformed {
+  claim if succeeds and result is some(pops) { pops < states.size }
+
+  var fewest: Size = states.size, is_malformed = false
+  var waiting = Map<Size, Map<u32, Size>>()  // pops, by floor and then by the state on it
+  for floor in reverse 0..states.size {
+    var here = waiting.swap_remove(floor) else Map()
+    _ = here.get_or_insert(states[floor], states.size - 1 - floor)
+    for top, pops in here {
+      if pops > fewest { continue }
+      descent = descend(tables, states[..floor], top, terminal) catch Malformed {} {
+        Descent.malformed
+      }
+
+      match descent {
+        :lower(next_floor, next_top) => {
+          edit least = waiting.get_or_insert(next_floor, Map()).get_or_insert(next_top, pops)
+          least = min(least, pops)
+        }
+        :taken | :malformed => {
+          fewest = pops
+          is_malformed = descent == :malformed
+        }
+        :rejected => {}
+      }
+    }
+
+    if fewest < states.size and waiting.is_empty() { break }
+  }
+
+  if is_malformed { fail Malformed {} }
+  if fewest < states.size { fewest } else { none }
+}
+
+type Descent = lower(floor: Size, top: u32) | taken | rejected | malformed
+
+// Makes a terminal's reductions until one of them pops a state that's `below`.
+fn descend<T: Tables>(tables: T, below: [u32], top: u32, terminal: u32) -> Descent {
+  var trial = Trial { floor: below.size, top }
+  while tables.action(trial.top, terminal) is some(:reduce(rule)) {
+    trial.reduce(tables, below, rule)
+    if trial.floor < below.size { return :lower(trial.floor, trial.top) }
+  }
+
+  if parser.takes(tables, trial.top, terminal) { :taken } else { :rejected }
+}
