@@ -4,14 +4,15 @@ must only panic explicitly
 import ./counts { total }
 import ./lexicon { Lexicon }
 import ./memo { Parsed }
-import ./parser { Stack }
+import ./parser { Fed, Stack }
+import ./recovery { Mistakes, Recovery }
 import ./sections { Malformed }
 import ./shortcut { Shortcut }
 import ./tables { Tables }
 import ./terminals { Builtin }
 import ./tokeniser { Token, Tokeniser }
 import ./trials
-import ./wording { Lines, describe, one_of, title }
+import ./wording { Lines, describe, flush_size, one_of, title }
 
 // `message` begins with the token's line and column.
 pub data Rejection { message: Text }
@@ -33,35 +34,42 @@ pub fn Progress.advance(edit self, parsed: Parsed, line_count: Int) -> Bool {
   parsed.is_whole
 }
 
+// Unless it `finds_all` of a job's mistakes, the controller fails with a Rejection at the first.
+pub data Mode { is_traced: Bool = false, finds_all: Bool = false }
+
 // Takes a job in pieces, as it's read. No token spans lines, so those are cut between lines.
 //
 // It parses by phrases where it can, and by tokens wherever that stops. So it's always the parser
 // itself that rejects a job, or accepts it.
 pub type Controller {
-  is_traced: Bool,
+  mode: Mode,
   progress: Progress,
+  recovery: Recovery = Recovery(),
   by_phrases: Shortcut? = none,  // A short job never needs one.
 }
 
-pub fn Controller.new(is_traced: Bool, take progress: Progress = Progress {}) -> Controller {
-  Controller { is_traced, progress }
+pub fn Controller.new(mode: Mode, take progress: Progress = Progress {}) -> Controller {
+  Controller { mode, progress }
 }
 
 // Only a huge line makes a piece this long. Its list of phrases could be far larger than it is.
 const max_size_by_phrases = 1 << 20
 
-// Parses some whole lines. If it's traced, it passes `add` a line for each step.
+// Parses some whole lines. If it's traced, it passes `add` a line for each step. If it finds all
+// mistakes, it passes `report` each one's message.
 pub fn Controller.parse_lines<T: Tables, E>(
   edit self,
   tables: T,
   lexicon: Lexicon,
   lines: [u8],
   add: fn([u8]) fails E,
-) fails E | Malformed | Rejection {
+  report: fn(Str),
+) fails E | Malformed | Rejection | Mistakes {
   claim never panics except [total]
 
-  if shortcut.suits(lexicon) and lines.size <= max_size_by_phrases and @progress.ahead == 0 {
-    if @by_phrases?.is_for(lexicon) != true { @by_phrases = Shortcut(lexicon, @is_traced) }
+  is_in_step = @progress.ahead == 0 and not @recovery.is_skipping()
+  if shortcut.suits(lexicon) and lines.size <= max_size_by_phrases and is_in_step {
+    if @by_phrases?.is_for(lexicon) != true { @by_phrases = Shortcut(lexicon, @mode.is_traced) }
     edit by_phrases = @by_phrases else never
     by_phrases.split(lexicon, lines)
     parsed = if by_phrases.is_traced() {
@@ -73,7 +81,7 @@ pub fn Controller.parse_lines<T: Tables, E>(
     if @progress.advance(parsed, by_phrases.line_count) { return }
   }
 
-  @parse_tokens(tables, lexicon, lines, is_last: false, add)
+  @parse_tokens(tables, lexicon, lines, is_last: false, add, report)
 }
 
 // Parses the rest of the job, and returns a summary if it's accepted.
@@ -83,10 +91,15 @@ pub fn Controller.finish<T: Tables, E>(
   lexicon: Lexicon,
   rest: [u8],
   add: fn([u8]) fails E,
-) -> Text fails E | Malformed | Rejection {
+  report: fn(Str),
+) -> Text fails E | Malformed | Rejection | Mistakes {
   claim never panics except [total]
 
-  @parse_tokens(tables, lexicon, rest, is_last: true, add)
+  @parse_tokens(tables, lexicon, rest, is_last: true, add, report)
+  if @recovery.mistakes > 0 {
+    fail Mistakes { count: @recovery.mistakes, has_given_up: false }
+  }
+
   tokens = @progress.tokens.with_noun("token", "tokens")
   "accepted, with {tokens} and {@progress.reductions.with_noun("reduction", "reductions")}"
 }
@@ -99,74 +112,203 @@ pub fn Controller.parse_tokens<T: Tables, E>(
   text: [u8],
   is_last: Bool,
   add: fn([u8]) fails E,
-) fails E | Malformed | Rejection {
-  edit progress = @progress
-  is_traced = @is_traced
-  var tokeniser = Tokeniser(lexicon, text), reductions = progress.reductions, trace = Lines {}
-  loop {
-    token = tokeniser.next()
-    if token.terminal == Int(Builtin.end) and not is_last { break }
-    if progress.ahead > 0 {
-      progress.ahead -= 1
-      continue
-    }
-
-    progress.stack.mark()
-    fed = progress.stack.feed(tables, token.terminal, (rule, _) => {
-      if is_traced {
-        trace.reduce(rule)
-        trace.flush_if_long(add)
+  report: fn(Str),
+) fails E | Malformed | Rejection | Mistakes {
+  (lines, finds_all) = (@progress.lines, @mode.finds_all)
+  var tokeniser = Tokeniser(lexicon, text), trace = Lines {}
+  {
+    loop {
+      token = tokeniser.next()
+      is_end = token.terminal == Int(Builtin.end)
+      if is_end and not is_last { break }
+      if @progress.ahead > 0 {
+        @progress.ahead -= 1
+        continue
       }
-    }) catch e {
-      trace.flush(add)
-      fail e
-    }
 
-    reductions = total(reductions, fed.reductions)
-    if fed.fate != :shifted {
-      trace.flush(add)
-      if fed.fate == :accepted { break }
-      fail rejection(tables, lexicon, text, token, edit progress)
-    }
+      spelling = text[token.start..token.end]
+      @parse_token(tables, lexicon, token.terminal, spelling, edit trace, add, complaint => {
+        // The line and the column both count from 1. A column counts bytes.
+        before = text[..token.start]
+        line = total(lines_after(lines, before), 1)
+        column = before.size - (before.find_last('\n') else -1)
+        message = "{line}:{column}: {complaint}"
+        if not finds_all { fail Rejection { message } }
+        report(message)
+      })
 
-    if is_traced {
-      trace.shift(lexicon, token.terminal, text[token.start..token.end])
-      trace.flush_if_long(add)
+      if is_end { break }
     }
-
-    progress.tokens = total(progress.tokens, 1)
+  } catch e {
+    trace.flush(add)
+    fail e
   }
 
   trace.flush(add)
-  progress.reductions = reductions
-  progress.lines = lines_after(progress.lines, text)
+  @progress.lines = lines_after(lines, text)
 }
 
-fn rejection<T: Tables>(
+// Shifts a token, accepts the job at it, or skips it. If it's a mistake, `complain` is told first.
+inline fn Controller.parse_token<T: Tables, E>(
+  edit self,
   tables: T,
   lexicon: Lexicon,
-  text: [u8],
-  token: Token,
-  edit progress: Progress,
-) -> Rejection {
-  proved require token.start <= token.end <= text.size and token.terminal < lexicon.terminal_count()
+  terminal: u32,
+  spelling: [u8],
+  edit trace: Lines,
+  add: fn([u8]) fails E,
+  complain: fn(Str) fails Rejection,
+) fails E | Malformed | Rejection | Mistakes {
+  proved require terminal < lexicon.terminal_count()
 
-  // The state in which the parser stopped can't tell what was expected, as the reductions that it
-  // made on the bad token may have ruled some terminals out.
-  progress.stack.undo()
-  possible = trials.expected(tables, progress.stack.states, lexicon.terminal_count())
-  var wanted = one_of(possible.map(terminal => title(lexicon, terminal)))
-  if possible.is_empty() and lexicon.error_terminal() is some(error) {
-    if progress.stack.feed(tables, error, (_, _) => {}).fate == :shifted { wanted = "nothing" }
-    progress.stack.undo()
+  if not @recovery.is_skipping() {
+    if @offer(tables, lexicon, terminal, spelling, edit trace, add) { return }
+    trace.flush(add)
+    complain(complaint_about(tables, lexicon, terminal, spelling, edit @progress.stack))
+    @recover(tables, lexicon, edit trace, add)
   }
 
-  // The line and the column both count from 1. A column counts bytes.
-  before = text[..token.start]
-  line = total(lines_after(progress.lines, before), 1)
-  column = before.size - (before.find_last('\n') else -1)
-  found = describe(lexicon, token.terminal, text[token.start..token.end])
-  Rejection { message: "{line}:{column}: found {found}, but expected {wanted}" }
+  @resume_or_skip(tables, lexicon, terminal, spelling, edit trace, add)
+}
+
+fn Controller.recover<T: Tables, E>(
+  edit self,
+  tables: T,
+  lexicon: Lexicon,
+  edit trace: Lines,
+  add: fn([u8]) fails E,
+) fails E | Malformed | Mistakes {
+  is_traced = @mode.is_traced
+  @recovery.begin(tables, lexicon, edit @progress.stack, step => {
+    if not is_traced { return }
+    match step {
+      :pop(count) => trace.pop(count)
+      :reduce(rule) => trace.reduce(rule)
+      :shift_error => trace.shift_error()
+    }
+
+    trace.flush_if_long(add)
+  })
+}
+
+fn Controller.resume_or_skip<T: Tables, E>(
+  edit self,
+  tables: T,
+  lexicon: Lexicon,
+  terminal: u32,
+  spelling: [u8],
+  edit trace: Lines,
+  add: fn([u8]) fails E,
+) fails E | Malformed | Mistakes {
+  proved require terminal < lexicon.terminal_count()
+
+  if @recovery.awaits(terminal) and @offer(tables, lexicon, terminal, spelling, edit trace, add) {
+    @recovery.stop_skipping()
+  } else if terminal == Int(Builtin.end) {
+    fail @recovery.given_up()
+  } else if @mode.is_traced {
+    trace.skip(lexicon, terminal, spelling)
+    trace.flush_if_long(add)
+  }
+}
+
+// Gives the parser a token. If that can't come next, it returns false and leaves the stack alone.
+inline fn Controller.offer<T: Tables, E>(
+  edit self,
+  tables: T,
+  lexicon: Lexicon,
+  terminal: u32,
+  spelling: [u8],
+  edit trace: Lines,
+  add: fn([u8]) fails E,
+) -> Bool fails E | Malformed {
+  proved require terminal < lexicon.terminal_count()
+
+  edit stack = @progress.stack
+  stack.mark()
+  fed = if not @mode.is_traced {
+    stack.feed(tables, terminal, (_, _) => {})
+  } else if @mode.finds_all {
+    feed_and_trace_if_taken(tables, edit stack, terminal, edit trace, add)
+  } else {
+    feed_and_trace(tables, edit stack, terminal, edit trace, add)
+  }
+
+  if fed.fate == :rejected {
+    stack.undo()
+    return false
+  }
+
+  @progress.reductions = total(@progress.reductions, fed.reductions)
+  if fed.fate == :shifted {
+    @progress.tokens = total(@progress.tokens, 1)
+    if @mode.is_traced {
+      trace.shift(lexicon, terminal, spelling)
+      trace.flush_if_long(add)
+    }
+  }
+
+  true
+}
+
+inline fn feed_and_trace<T: Tables, E>(
+  tables: T,
+  edit stack: Stack,
+  terminal: u32,
+  edit trace: Lines,
+  add: fn([u8]) fails E,
+) -> Fed fails E | Malformed {
+  stack.feed(tables, terminal, (rule, _) => {
+    trace.reduce(rule)
+    trace.flush_if_long(add)
+  })
+}
+
+const max_held_size = 4 * flush_size
+
+// Holds the reductions back until they're known to count. If there are too many to hold, they're
+// made again, from the stack's mark.
+inline fn feed_and_trace_if_taken<T: Tables, E>(
+  tables: T,
+  edit stack: Stack,
+  terminal: u32,
+  edit trace: Lines,
+  add: fn([u8]) fails E,
+) -> Fed fails E | Malformed {
+  size_before = trace.bytes.size
+  fed = stack.feed(tables, terminal, (rule, _) => {
+    if trace.bytes.size < max_held_size { trace.reduce(rule) }
+  }) catch Malformed {} {
+    trace.bytes.truncate(size_before)
+    fail Malformed {}
+  }
+
+  if fed.fate != :rejected and trace.bytes.size < max_held_size { return fed }
+  trace.bytes.truncate(size_before)
+  if fed.fate == :rejected { return fed }
+  stack.undo()
+  feed_and_trace(tables, edit stack, terminal, edit trace, add)
+}
+
+// Says what was found, and what could have come in its place.
+fn complaint_about<T: Tables>(
+  tables: T,
+  lexicon: Lexicon,
+  terminal: u32,
+  spelling: [u8],
+  edit stack: Stack,
+) -> Text {
+  proved require terminal < lexicon.terminal_count()
+
+  possible = trials.expected(tables, stack.states, lexicon.terminal_count())
+  var wanted = one_of(possible.map(each => title(lexicon, each)))
+  if possible.is_empty() and lexicon.error_terminal() is some(error) {
+    stack.mark()
+    if stack.feed(tables, error, (_, _) => {}).fate == :shifted { wanted = "nothing" }
+    stack.undo()
+  }
+
+  "found {describe(lexicon, terminal, spelling)}, but expected {wanted}"
 }
 
 fn lines_after(lines: Int, text: [u8]) -> Int { total(lines, text.count(byte => byte == '\n')) }

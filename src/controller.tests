@@ -10,11 +10,12 @@ import ./random_grammars
 import ./tables { Action, RuleShape }
 
 // All that a run prints: its trace, and then its verdict.
-pub fn printed(run: fn(fn([u8])) -> Text fails Malformed | Rejection) -> Text {
+pub fn printed(run: fn(fn([u8])) -> Text fails Malformed | Rejection | Mistakes) -> Text {
   var trace = List<u8>()
   verdict = run(bytes => trace.extend(bytes)) catch e {
     match e {
       Rejection(rejection) => rejection.message
+      Mistakes(mistakes) => mistakes.summary()
       Malformed(_) => "malformed"
     }
   }
@@ -32,15 +33,15 @@ pub fn checked_verdict<T: Tables>(
 ) -> Text {
   answers = [true, false].map(is_traced => {
     answer = printed(add => {
-      var controller = Controller(is_traced), at = 0
+      var controller = Controller(Mode { is_traced }), at = 0
       while job[at..].find_last('\n') is some(last) {
         end = at + min(piece_size, last)
         lines = job[at..end + job[end..].find_or_end('\n') + 1]
-        controller.parse_lines(tables, words, lines, add)
+        controller.parse_lines(tables, words, lines, add, _ => {})
         at += lines.size
       }
 
-      controller.finish(tables, words, job[at..], add)
+      controller.finish(tables, words, job[at..], add, _ => {})
     })
 
     expect answer == printed(add => plain_parser.run(tables, words, job, is_traced, add))

@@ -6,7 +6,7 @@ import ./analysis
 import ./arrival
 import ./automaton
 import ./conflicts
-import ./controller { Controller, Progress }
+import ./controller { Controller, Mode, Progress }
 import ./counts
 import ./destination
 import ./full { FullTables }
@@ -16,6 +16,7 @@ import ./lexicon { Lexicon }
 import ./lexicon_writer
 import ./notation
 import ./packer
+import ./recovery
 import ./relay
 import ./seal
 import ./sections
@@ -36,6 +37,7 @@ data Pack {
 
 data Run {
   trace: Bool,  // print each shift and reduction
+  all: Bool,    // go on past each mistake, by the grammar's %error rules
 }
 
 Command is cli.Cli
@@ -186,15 +188,22 @@ fn run_job<T: Tables>(tables: T, words: Lexicon, file: cli.FileOrDash, options: 
       tables,
       words,
       edit job,
-      Controller(options.trace, progress),
+      Controller(Mode { is_traced: options.trace, finds_all: options.all }, progress),
       add,
-    ) catch controller.Rejection(e) {
-      fail Refusal { problem: :bad_job, message: "{file}:{e.message}" }
+      message => io.print_error("{file}:{message}"),
+    ) catch e {
+      match e {
+        controller.Rejection(first) => fail bad_job("{file}:{first.message}")
+        recovery.Mistakes(all) => fail bad_job("{file}: {all.summary()}")
+        else => fail e
+      }
     }
 
     add("{file}: {verdict}\n")
   })
 }
+
+fn bad_job(message: Str) -> Refusal { Refusal { problem: :bad_job, message } }
 
 // Below this size, starting the other cores costs more than it saves.
 const min_size_to_skim = 2 << 20
@@ -246,21 +255,22 @@ fn parse_job<T: Tables>(
   edit job: io.Reader,
   take lathe: Controller,
   add: fn([u8]) fails io.Error,
+  report: fn(Str),
 ) -> Text {
   claim never panics except [counts.total]
 
   while arrival.wait_for_line(edit job) {
     size = (job.buffered().find_last('\n') else -1) + 1
     if job.position() + size < min_size_by_phrases {
-      lathe.parse_tokens(tables, words, job.buffered()[..size], is_last: false, add)
+      lathe.parse_tokens(tables, words, job.buffered()[..size], is_last: false, add, report)
     } else {
-      lathe.parse_lines(tables, words, job.buffered()[..size], add)
+      lathe.parse_lines(tables, words, job.buffered()[..size], add, report)
     }
 
     job.skip(size)
   }
 
-  lathe.finish(tables, words, job.buffered(), add)
+  lathe.finish(tables, words, job.buffered(), add, report)
 }
 
 fn run_full(grammar_file: cli.File, job: cli.FileOrDash, options: Run) {

@@ -204,7 +204,7 @@ pub inline fn Stack.feed_all<T: Tables>(edit self, tables: T, terminals: [u32]) 
   reductions
 }
 
-inline fn Stack.pop_to(edit self, depth: Size) {
+pub inline fn Stack.pop_to(edit self, depth: Size) {
   require 1 <= depth <= @states.size
   claim @states == (old @states)[..depth] and @intact == min(old @intact, depth)
   claim @marked() == old @marked()

@@ -2,7 +2,7 @@ import random
 import system { FakeDisk, FakeStdin, FakeStdout }
 import ./automaton
 import ./controller {
-  Controller, forged_tables, lines_for_forged_tables, printed, with_forged_words,
+  Controller, Mode, forged_tables, lines_for_forged_tables, printed, with_forged_words,
 }
 import ./full
 import ./image
@@ -29,7 +29,10 @@ fn relayed_by<T: Tables>(tables: T, words: Lexicon, job: Str, sizes: Sizes) -> I
   with Stdout, Console = FakeStdout.new() {
     (reader, progress) = print_trace(tables, words, io.reader("job"), sizes)
     rest = reader.read_all()
-    ending = printed(add => Controller(true, progress).finish(tables, words, rest, add))
+    ending = printed(
+      add => Controller(Mode { is_traced: true }, progress)
+        .finish(tables, words, rest, add, _ => {})
+    )
     expect Stdout.out.utf8_lossy() + ending
       == printed(add => plain_parser.run(tables, words, job, true, add))
     job.size - rest.size

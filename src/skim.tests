@@ -2,7 +2,7 @@ import random { Rng }
 import system { FakeDisk }
 import ./automaton
 import ./controller {
-  Controller, forged_tables, lines_for_forged_tables, printed, with_forged_words,
+  Controller, Mode, forged_tables, lines_for_forged_tables, printed, with_forged_words,
 }
 import ./full
 import ./image
@@ -33,8 +33,9 @@ fn skimmed_by<T: Tables>(tables: T, words: Lexicon, job: Str) -> Int {
   reached = skim(tables, words, io.open("job"), job.size, small)
 
   rest = job.bytes[reached.offset..]
-  expect printed(add => Controller(false, reached.progress).finish(tables, words, rest, add))
-    == printed(add => plain_parser.run(tables, words, job, false, add))
+  expect printed(
+    add => Controller(Mode {}, reached.progress).finish(tables, words, rest, add, _ => {})
+  ) == printed(add => plain_parser.run(tables, words, job, false, add))
   reached.offset
 }
 

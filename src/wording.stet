@@ -4,7 +4,7 @@ must not panic
 import codec
 import printf
 import ./lexicon { Lexicon }
-import ./terminals { Builtin, first_literal }
+import ./terminals { Builtin, error_title, first_literal }
 
 // A trace is passed on once there's this much of it, while it's still in the nearest cache.
 pub const flush_size = 16 << 10
@@ -40,6 +40,16 @@ pub fn Lines.shift(edit self, lexicon: Lexicon, terminal: u32, spelling: [u8]) {
   }
 
   @bytes.push('\n')
+}
+
+pub fn Lines.pop(edit self, count: Size) { @bytes.extend("pop {count}\n") }
+
+pub fn Lines.shift_error(edit self) { @bytes.extend("shift {error_title}\n") }
+
+pub fn Lines.skip(edit self, lexicon: Lexicon, terminal: u32, spelling: [u8]) {
+  proved require terminal < lexicon.terminal_count()
+
+  @bytes.extend("skip {describe(lexicon, terminal, spelling)}\n")
 }
 
 pub inline fn Lines.flush_if_long<E>(edit self, add: fn([u8]) fails E) fails E {
