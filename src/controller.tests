@@ -23,6 +23,27 @@ pub fn printed(run: fn(fn([u8])) -> Text fails Malformed | Rejection | Mistakes)
   trace.utf8_lossy() + verdict
 }
 
+// Any messages from `--all` are among the trace's lines.
+pub fn printed_in_pieces<T: Tables>(
+  tables: T,
+  words: Lexicon,
+  job: [u8],
+  mode: Mode,
+  piece_size: Size,
+) -> Text {
+  printed(add => {
+    var controller = Controller(mode), at = 0
+    while job[at..].find_last('\n') is some(last) {
+      end = at + min(piece_size, last)
+      lines = job[at..end + job[end..].find_or_end('\n') + 1]
+      controller.parse_lines(tables, words, lines, add, message => add("{message}\n"))
+      at += lines.size
+    }
+
+    controller.finish(tables, words, job[at..], add, message => add("{message}\n"))
+  })
+}
+
 // Hands over a job in pieces of about this size, and compares what's printed with the plain
 // parser's, with and without a trace. Returns the verdict.
 pub fn checked_verdict<T: Tables>(
@@ -32,18 +53,7 @@ pub fn checked_verdict<T: Tables>(
   piece_size: Size = 9999,
 ) -> Text {
   answers = [true, false].map(is_traced => {
-    answer = printed(add => {
-      var controller = Controller(Mode { is_traced }), at = 0
-      while job[at..].find_last('\n') is some(last) {
-        end = at + min(piece_size, last)
-        lines = job[at..end + job[end..].find_or_end('\n') + 1]
-        controller.parse_lines(tables, words, lines, add, _ => {})
-        at += lines.size
-      }
-
-      controller.finish(tables, words, job[at..], add, _ => {})
-    })
-
+    answer = printed_in_pieces(tables, words, job, Mode { is_traced }, piece_size)
     expect answer == printed(add => plain_parser.run(tables, words, job, is_traced, add))
     answer
   })
@@ -51,7 +61,7 @@ pub fn checked_verdict<T: Tables>(
   answers[1]
 }
 
-fn spread_out(edit rng: Rng, job: Str) -> Text {
+pub fn spread_out(edit rng: Rng, job: Str) -> Text {
   gaps = [" ", " ", "\n", " # a b\n", "\r\n\n", " ".repeat(30)]
   job.words().map(word => "{word}{gaps[rng.below(gaps.size)]}").join("")
 }

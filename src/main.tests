@@ -446,6 +446,53 @@ test "--all gives up at the 100th mistake" with scenarios {
   expect_answer(passes, "--all", "?\n".repeat(count), refused(1, "{messages}-: {last_line}"))
 }
 
+test "--all prints each message once its line has arrived, and gives up without waiting"
+    with scenarios {
+  command = "{each_parser()} - --all{each("", " --trace")}"
+  with_tool(() => {
+    write_file("moves", passes)
+    _ = pack_moves()
+    lathe = start_command(command)
+    var messages = ""
+    for count in 1..=100 {
+      expect lathe.wait_for_exit(1s) is none
+      expect lathe.stderr() == messages
+      lathe.type_text("cut x 1\ncut 2\n")
+      messages.add("-:{2 * count}:5: found NUMBER 2, but expected \"x\"\n")
+    }
+
+    expect lathe.wait_for_exit(1s) == 1
+    expect lathe.stderr() == "{messages}-: gave up after 100 mistakes\n"
+  })
+}
+
+test "with --all, the image gives the full tables' answer however a job arrives" (
+  seed: u64,
+  is_traced: Bool,
+) with scenarios {
+  set_time_limit(120s)
+  var rng = random.new(seed)
+  job = any_edited_job(edit rng) + any_edited_job(edit rng)
+  options = if is_traced { "--all --trace" } else { "--all" }
+  grammars = [
+    skim.blocks + "statement : %error ;",
+    free_blocks + `job : job %error "cut" numbers ;`,
+  ]
+  with_tool(() => {
+    write_file("moves", grammars[rng.below(2)])
+    _ = pack_moves()
+    write_file("saved", job)
+    from_file = run_command("full moves saved {options}")
+
+    lathe = start_command("run image - {options}")
+    dribble(edit rng, lathe, job)
+    lathe.close_input()
+    expect lathe.wait_for_exit(1s) == from_file.exit_code
+    expect lathe.stdout() == from_file.stdout.replace("saved:", "-:")
+    expect lathe.stderr() == from_file.stderr.replace("saved:", "-:")
+  })
+}
+
 test "pack says how large the image is" with scenarios {
   report = """
     moves: 4 rules, 10 states, no conflicts

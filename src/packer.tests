@@ -9,6 +9,7 @@ import ./plain_parser { Step }
 import ./plain_packer
 import ./plain_tables
 import ./random_grammars
+import ./recovery
 import ./sections
 import ./tables { Action, Tables }
 
@@ -92,7 +93,7 @@ test "an image that was changed and sealed again can't crash or hang the control
   set_time_limit(120s)
   grammar = notation.read("""
     %nonassoc "<="
-    job : %empty | job e NEWLINE ;
+    job : %empty | job e NEWLINE {each("", "| job %error NEWLINE")} ;
     e : NAME | "cut" STRING | e "<=" e | "(" e ")" ;
     """)
   good = pack(grammar, full.build(grammar, automaton.build(grammar)))
@@ -106,6 +107,7 @@ test "an image that was changed and sealed again can't crash or hang the control
     answers.add(
       {
         packed = image.open(bytes)
+        _ = recovery.checked_recovery(packed, packed.lexicon, "a ) ? (\n( ( b\n{job}")
         verdict = controller.checked_verdict(packed, packed.lexicon, job)
         if verdict.contains("expected") { "rejected" } else { "{verdict.cut(',').0}" }
       } catch e {

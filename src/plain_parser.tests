@@ -3,6 +3,7 @@
 import ./controller { Rejection }
 import ./lexicon { Lexicon }
 import ./parser { Fate, LoopWatch }
+import ./recovery { Mistakes }
 import ./sections { Malformed }
 import ./tables { Tables }
 import ./terminals { Builtin }
@@ -23,21 +24,79 @@ pub fn run<T: Tables, E>(
 
   if outcome.stop is some(token) {
     possible = expected(tables, lexicon, job, outcome.tokens)
-    listed = possible.filter(terminal => terminal < lexicon.terminal_count())
-    is_only_error = listed.is_empty() and not possible.is_empty()
-    wanted = if is_only_error {
-      "nothing"
-    } else {
-      one_of(listed.map(each => title(lexicon, each)))
-    }
-
-    (line, column) = position(job, token)
-    message = "{line}:{column}: found {describe(lexicon, job, token)}, but expected {wanted}"
-    fail Rejection { message }
+    fail Rejection { message: message(lexicon, job, token, possible) }
   }
 
-  tokens = outcome.tokens.with_noun("token", "tokens")
-  "accepted, with {tokens} and {outcome.reductions.with_noun("reduction", "reductions")}"
+  summary(outcome.tokens, outcome.reductions)
+}
+
+// Like `run`, but with `--all`. It passes `add` the messages too. Everything is tried on a copy of
+// the stack first.
+pub fn run_all<T: Tables>(
+  tables: T,
+  lexicon: Lexicon,
+  job: [u8],
+  is_traced: Bool,
+  add: fn([u8]),
+) -> Text fails Malformed | Mistakes {
+  var tokeniser = Tokeniser(lexicon, job), stack = Stack {}
+  var tokens = 0, reductions = 0, count = 0
+  loop {
+    var token = tokeniser.next()
+    if not stack.takes(tables, token.terminal) {
+      add("{message(lexicon, job, token, stack.possible(tables, lexicon))}\n")
+      count += 1
+      given_up = Mistakes { count, has_given_up: true }
+      if count == 100 { fail given_up }
+
+      error = lexicon.error_terminal() else fail given_up
+      var pops = 0
+      while not stack.takes(tables, error) {
+        stack.top = stack.below.pop() else fail given_up
+        pops += 1
+      }
+
+      if is_traced { add("pop {pops}\n") }
+      _ = stack.feed(tables, error, rule => if is_traced { add("reduce {rule}\n") })
+      if is_traced { add("shift %error\n") }
+
+      possible = stack.possible_in_job(tables, lexicon)
+      while not possible.has(token.terminal) {
+        if token.terminal == Int(Builtin.end) { fail given_up }
+        if is_traced { add("skip {describe(lexicon, job, token)}\n") }
+        token = tokeniser.next()
+      }
+    }
+
+    fate = stack.feed(tables, token.terminal, rule => {
+      reductions += 1
+      if is_traced { add("reduce {rule}\n") }
+    })
+
+    if fate == :accepted { break }
+    if is_traced { add(trace_line(lexicon, job, :shift(token))) }
+    tokens += 1
+  }
+
+  if count > 0 { fail Mistakes { count, has_given_up: false } }
+  summary(tokens, reductions)
+}
+
+fn summary(token_count: Int, reductions: Int) -> Text {
+  tokens = token_count.with_noun("token", "tokens")
+  "accepted, with {tokens} and {reductions.with_noun("reduction", "reductions")}"
+}
+
+fn message(lexicon: Lexicon, job: [u8], token: Token, possible: [u32]) -> Text {
+  is_only_error = possible.size == 1 and lexicon.error_terminal() == possible[0]
+  wanted = if is_only_error {
+    "nothing"
+  } else {
+    one_of(possible.map(each => title(lexicon, each)))
+  }
+
+  (line, column) = position(job, token)
+  "{line}:{column}: found {describe(lexicon, job, token)}, but expected {wanted}"
 }
 
 fn trace_line(lexicon: Lexicon, job: [u8], step: Step) -> Text {
@@ -96,17 +155,28 @@ pub fn expected<T: Tables>(tables: T, lexicon: Lexicon, job: [u8], tokens: Int) 
     _ = stack.feed(tables, tokeniser.next().terminal, _ => {})
   }
 
-  var possible = List<u32>()
-  for number in 0..lexicon.terminal_count() + Int(lexicon.error_terminal() is not none) {
-    terminal = u32.of(number) else fail Malformed {}
-    var trial = copy stack
-    if trial.feed(tables, terminal, _ => {}) != :rejected { possible.push(terminal) }
-  }
-
-  possible
+  stack.possible(tables, lexicon)
 }
 
 type Stack { below: List<u32> = [], top: u32 = 0 }
+
+// This has `%error` only if nothing else can come next.
+fn Stack.possible<T: Tables>(self, tables: T, lexicon: Lexicon) -> List<u32> {
+  in_job = @possible_in_job(tables, lexicon)
+  error = lexicon.error_terminal() else return in_job
+  if in_job.is_empty() and @takes(tables, error) { [error] } else { in_job }
+}
+
+fn Stack.possible_in_job<T: Tables>(self, tables: T, lexicon: Lexicon) -> List<u32> {
+  terminals = List.filled_by(lexicon.terminal_count(), number => u32(number))
+  terminals.filter(terminal => @takes(tables, terminal))
+}
+
+// Whether the terminal can come next.
+fn Stack.takes<T: Tables>(self, tables: T, terminal: u32) -> Bool {
+  var trial = copy self
+  trial.feed(tables, terminal, _ => {}) != :rejected
+}
 
 // Makes all the reductions that a terminal calls for, and then shifts it if it can.
 inline fn Stack.feed<T: Tables, E>(

@@ -1,0 +1,91 @@
+import random
+import ./automaton
+import ./controller {
+  Mode, forged_tables, lines_for_forged_tables, printed, printed_in_pieces, spread_out,
+}
+import ./full { FullTables }
+import ./grammar { Grammar }
+import ./image
+import ./notation
+import ./packer
+import ./plain_parser
+import ./random_grammars { any_job, good_grammar, job_text }
+
+// Compares what `--all` prints with the plain parser's, with and without a trace. Returns the one
+// with.
+pub fn checked_recovery<T: Tables>(
+  tables: T,
+  words: Lexicon,
+  job: [u8],
+  piece_size: Size = 9999,
+) -> Text {
+  answers = [true, false].map(is_traced => {
+    answer = printed_in_pieces(tables, words, job, Mode { is_traced, finds_all: true }, piece_size)
+    expect answer == printed(add => plain_parser.run_all(tables, words, job, is_traced, add))
+    answer
+  })
+
+  answers[0]
+}
+
+// Checks the rules that always hold, and returns the last line that's printed.
+fn last_line(grammar: Grammar, tables: FullTables, job: Str, piece_size: Size) -> Text {
+  bytes = packer.pack(grammar, tables)
+  packed = image.open(bytes)
+  words = packed.lexicon
+  answer = checked_recovery(packed, words, job, piece_size)
+  expect answer == checked_recovery(tables, words, job)
+
+  without_all = printed_in_pieces(packed, words, job, Mode { is_traced: true }, piece_size)
+  lines = answer.lines()
+  messages = lines.filter(line => line.contains(": found "))
+  if messages.is_empty() {
+    expect answer == without_all and answer.contains("accepted")
+  } else {
+    expect without_all.lines().last() == messages[0] and not answer.contains("accepted")
+  }
+
+  places = messages.map(message => message.split(':').list()[..2].filter_map(part => part.to_int()))
+  for at in 1..places.size { expect places[at - 1] < places[at] }
+  lines[lines.size - 1]
+}
+
+test "any grammar's image and full tables recover as the plain parser does" (
+  seed: u64,
+  has_precedence: Bool,
+) {
+  var rng = random.new(seed)
+  (grammar, tables) = good_grammar(edit rng, has_precedence, has_error: true)
+  for parts in [1, 1, 1, 2, 4] {
+    texts = List.filled_by(parts, _ => job_text(grammar, any_job(edit rng, grammar)))
+    _ = last_line(grammar, tables, spread_out(edit rng, texts.join(" ")), rng.below(200))
+  }
+}
+
+fn last_line_by(grammar_text: Str, job: Str) -> Text {
+  grammar = notation.read(grammar_text)
+  last_line(grammar, full.build(grammar, automaton.build(grammar)), job, 300)
+}
+
+test "a token can have more reductions than a trace holds back, whether or not they count" {
+  grammar = `s : list ";" | "(" list ")" ; list : NAME | NAME list | %error ;`
+  names = "a ".repeat(10_000)
+  expect last_line_by(grammar, "{names};") == "accepted, with 10,001 tokens and 10,001 reductions"
+  expect last_line_by(grammar, "{names}) ;") == "1 mistake"
+}
+
+test "skipping goes on through many pieces" {
+  grammar = `s : %empty | s NAME NEWLINE | s %error ";" NEWLINE ;`
+  job = "{"a\n".repeat(500)}?\n{"a\n".repeat(500)};\n".repeat(3)
+  expect last_line_by(grammar, job) == "3 mistakes"
+}
+
+test "with forged tables, recovery ends as the plain parser's does" (seed: u64) {
+  var rng = random.new(seed)
+  grammar = notation.read(`s : "cut" NEWLINE %error ;`)
+  bytes = packer.pack(grammar, full.build(grammar, automaton.build(grammar)))
+  var tables = forged_tables(edit rng, grammar.terminal_count())
+  for edit row in tables.rows { row.actions[rng.below(row.actions.size)] = :error }
+  job = lines_for_forged_tables(edit rng)
+  _ = checked_recovery(tables, image.open(bytes).lexicon, job, rng.below(400))
+}
