@@ -8,6 +8,7 @@
 %left "*" "/" "mod"
 %right negation
 %right "^"
+%right %error    # A bad line among the settings doesn't end them.
 
 # The shape of a job
 
@@ -16,7 +17,7 @@ job : "job" STRING eol settings definitions "begin" eol block "end" "job" eol ;
 blank_lines : %empty | blank_lines NEWLINE ;
 eol : NEWLINE | eol NEWLINE ;
 settings : %empty | settings setting eol ;
-definitions : %empty | definitions definition eol ;
+definitions : %empty %prec %error | definitions definition eol ;
 block : %empty | block statement eol ;
 
 # Settings
@@ -207,3 +208,18 @@ value : NUMBER | STRING | NAME | "true" | "false" | "pi"
       | value "^" value ;
 reading : axis | "rpm" | "feed" | "torque" | "tool" | "parts" | "input" "[" value "]" ;
 function : "abs" | "sqrt" | "sin" | "cos" | "tan" | "atan" | "round" | "floor" | "min" | "max" ;
+
+# Mistakes, for --all. These come last, so that the rules above keep their numbers.
+
+setting : %error ;
+definition : %error
+           | "profile" %error eol segments "end" "profile"
+           | "profile" %error eol "end" "profile"    # Its only segment may have been skipped.
+           | "routine" %error eol block "end" "routine" ;
+segment : %error ;
+statement : %error ;
+control : "if" %error eol block alternatives "end" "if"
+        | "while" %error eol block "end" "while"
+        | "repeat" %error eol block "end" "repeat"
+        | "for" %error eol block "end" "for" ;
+alternatives : "else" %error eol block alternatives ;    # It may have been meant as `else if`.

@@ -21,7 +21,7 @@ expect_text() {
 cp "$(dirname "$0")"/../examples/* .
 
 expect_exit 0 "$PROGRAM" pack lathe.grammar -o lathe.image
-expect_text out '330 rules'
+expect_text out '342 rules'
 
 expect_exit 0 "$PROGRAM" full lathe.grammar spindle.job --trace
 mv out full.trace
