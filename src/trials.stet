@@ -85,6 +85,8 @@ fn Group.follow<T: Tables>(
 
     var by_rule = Map<u32, List<u32>>()
     for terminal in @terminals {
+      invariant are_below(taken, _count) and every _, alike in by_rule { are_below(alike, _count) }
+
       if tables.action(top, terminal) is some(:reduce(rule)) {
         by_rule.get_or_insert(rule, []).push(terminal)
       } else if parser.takes(tables, top, terminal) {
