@@ -114,10 +114,13 @@ pub fn Controller.parse_tokens<T: Tables, E>(
   add: fn([u8]) fails E,
   report: fn(Str),
 ) fails E | Malformed | Rejection | Mistakes {
-  (lines, finds_all) = (@progress.lines, @mode.finds_all)
+  finds_all = @mode.finds_all
   var tokeniser = Tokeniser(lexicon, text), trace = Lines {}
+  var place = Place { lines: @progress.lines }, counted: Size = 0  // It has passed this many bytes.
   {
     loop {
+      invariant counted <= tokeniser.offset
+
       token = tokeniser.next()
       is_end = token.terminal == Int(Builtin.end)
       if is_end and not is_last { break }
@@ -128,11 +131,9 @@ pub fn Controller.parse_tokens<T: Tables, E>(
 
       spelling = text[token.start..token.end]
       @parse_token(tables, lexicon, token.terminal, spelling, edit trace, add, complaint => {
-        // The line and the column both count from 1. A column counts bytes.
-        before = text[..token.start]
-        line = total(lines_after(lines, before), 1)
-        column = before.size - (before.find_last('\n') else -1)
-        message = "{line}:{column}: {complaint}"
+        place.pass(text[counted..token.start])
+        counted = token.start
+        message = "{place.text()}: {complaint}"
         if not finds_all { fail Rejection { message } }
         report(message)
       })
@@ -145,8 +146,24 @@ pub fn Controller.parse_tokens<T: Tables, E>(
   }
 
   trace.flush(add)
-  @progress.lines = lines_after(lines, text)
+  place.pass(text[counted..])
+  @progress.lines = place.lines
 }
+
+// A place in a job, after some whole lines and some bytes of the next.
+data Place { lines: Int, bytes: Int = 0 }
+
+fn Place.pass(edit self, text: [u8]) {
+  @lines = total(@lines, text.count(byte => byte == '\n'))
+  @bytes = if text.find_last('\n') is some(at) {
+    text.size - at - 1
+  } else {
+    total(@bytes, text.size)
+  }
+}
+
+// The line and the column, which both count from 1.
+fn Place.text(self) -> Text { "{total(@lines, 1)}:{total(@bytes, 1)}" }
 
 // Shifts a token, accepts the job at it, or skips it. If it's a mistake, `complain` is told first.
 inline fn Controller.parse_token<T: Tables, E>(
@@ -310,5 +327,3 @@ fn complaint_about<T: Tables>(
 
   "found {describe(lexicon, terminal, spelling)}, but expected {wanted}"
 }
-
-fn lines_after(lines: Int, text: [u8]) -> Int { total(lines, text.count(byte => byte == '\n')) }
