@@ -66,6 +66,7 @@ pub fn Controller.parse_lines<T: Tables, E>(
   report: fn(Str),
 ) fails E | Malformed | Rejection | Mistakes {
   claim never panics except [total]
+  claim @recovery.mistakes >= old @recovery.mistakes
 
   is_in_step = @progress.ahead == 0 and not @recovery.is_skipping()
   if shortcut.suits(lexicon) and lines.size <= max_size_by_phrases and is_in_step {
@@ -95,6 +96,10 @@ pub fn Controller.finish<T: Tables, E>(
 ) -> Text fails E | Malformed | Rejection | Mistakes {
   claim never panics except [total]
 
+  // Recovery never leads to a bad job being accepted.
+  claim if old @recovery.mistakes > 0 { fails }
+  claim if succeeds { @recovery.mistakes == 0 }
+
   @parse_tokens(tables, lexicon, rest, is_last: true, add, report)
   if @recovery.mistakes > 0 {
     fail Mistakes { count: @recovery.mistakes, has_given_up: false }
@@ -114,6 +119,8 @@ pub fn Controller.parse_tokens<T: Tables, E>(
   add: fn([u8]) fails E,
   report: fn(Str),
 ) fails E | Malformed | Rejection | Mistakes {
+  claim @recovery.mistakes >= old @recovery.mistakes
+
   finds_all = @mode.finds_all
   var tokeniser = Tokeniser(lexicon, text), trace = Lines {}
   var place = Place { lines: @progress.lines }, counted: Size = 0  // It has passed this many bytes.
@@ -178,6 +185,14 @@ inline fn Controller.parse_token<T: Tables, E>(
 ) fails E | Malformed | Rejection | Mistakes {
   proved require terminal < lexicon.terminal_count()
 
+  // No token gets two messages, and each message is counted.
+  claim complaint_about.calls.size <= 1
+  claim if succeeds {
+    @recovery.mistakes == old @recovery.mistakes + complaint_about.calls.size
+  }
+
+  claim if old @recovery.is_skipping() { complaint_about never called }
+
   if not @recovery.is_skipping() {
     if @offer(tables, lexicon, terminal, spelling, edit trace, add) { return }
     trace.flush(add)
@@ -240,6 +255,7 @@ inline fn Controller.offer<T: Tables, E>(
   add: fn([u8]) fails E,
 ) -> Bool fails E | Malformed {
   proved require terminal < lexicon.terminal_count()
+  claim if succeeds and not result { @progress.stack.states == old @progress.stack.states }
 
   edit stack = @progress.stack
   stack.mark()
