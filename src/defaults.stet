@@ -301,11 +301,6 @@ proof fn a_window_holds(
 
       if depth < 1 and below.last() is some(under) {
         lower = below[..below.size - 1]
-        prove is_transition(
-          full,
-          (below + [window[0]])[below.size - 1],
-          (below + [window[0]])[below.size],
-        )
         a_window_holds(full, packed, sources, windows, lower, [under] + window, rest, steps)
       }
     }

@@ -205,9 +205,7 @@ pub inline fn Memo.start<T: Tables>(
   }
 
   if @is_full() { self = Memo() }
-  spec ready = self
   window = @window_on(stack)
-  proof staying_right(_tables, ready, _book, self, _book)
   Run { from: proof_only(stack.states), window }
 }
 
@@ -413,7 +411,6 @@ fn Memo.work_out<T: Tables>(
     reductions: u8(reductions),
   }
 
-  proof a_key_has_both(window, phrase)
   slot = @learn(move, window ^ phrase)
   Worked { to, reductions, event: :learned(slot, is_first: @move_count == 1) }
 }

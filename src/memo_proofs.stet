@@ -29,10 +29,6 @@ proof fn staying_right<T: Tables>(
   claim if memo.is_right(tables, book) { next.is_right(tables, next_book) }
 }
 
-proof fn a_key_has_both(window: Window, phrase: Phrase) {
-  claim key_of(window, phrase) >> 16 == window and u16.wrap(key_of(window, phrase)) == phrase
-}
-
 proof fn recalling<T: Tables>(
   tables: T,
   memo: Memo,

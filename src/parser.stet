@@ -109,8 +109,10 @@ pub inline fn Stack.feed<T: Tables, E>(
   loop {
     invariant 1 <= @intact <= @states.size and top == @states[@states.size - 1]
 
-    // The model has made the same reductions, both on the stack and on the watch's marked pair.
+    // The model has made the same reductions on the stack.
     invariant reduces_above(tables, @intact, old @states, terminal, watch.reductions, @states)
+
+    // So it has on the watch's marked pair, which is why a loop that's seen is a real one.
     invariant watch.follows(tables, terminal, @states)
 
     spec before = @states

@@ -155,7 +155,6 @@ proof fn watching<T: Tables>(
   lap = watch.reductions + 1 - watch.marked_at
   if watch.reductions >= unwatched_reductions and floor <= top {
     reducing_above(tables, floor, terminal, now, next)
-    prove reduces(tables, pair, terminal, lap, next[floor..])
     if is_loop {
       model.a_loop_never_settles(
         tables,

@@ -164,9 +164,6 @@ pub simd fn Splitter.split(edit self, lexicon: Lexicon, lines: [u8], edit found:
   var breaks = [u16(0); stretch + 4], batch = Batch {}, start: Size = 0, line_count = 0
   for offset in 0..roomy by stretch {
     invariant start <= min(offset, roomy) and 0 <= line_count <= min(offset, roomy)
-    invariant @grew_from(old self, lexicon)
-      and found.fits(self, lines.size)
-      and found.has_places == old found.has_places
 
     text = lines[offset..min(offset + stretch, roomy)]
     count = find_breaks(text, edit breaks)

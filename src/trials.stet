@@ -51,7 +51,6 @@ pub fn expected<T: Tables>(tables: T, states: [u32], count: Size) -> List<u32> {
   var taken = List<u32>(), groups: List<Group> = [Group { terminals, trial: start }]
   while groups.pop() is some(group) {
     invariant every each in groups { each.fits(states.size, count) }
-    invariant are_below(taken, count)
 
     groups.append(group.follow(tables, states, proof_only(count), edit taken))
   }
