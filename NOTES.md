@@ -1,7 +1,10 @@
 # Notes
 
 ## Open questions
-None.
+- Does the loader care where an image's fill is? The ticket for `--page` doesn't say. It's put just
+  before the checksum, so a filled file ends with those 8 bytes, and its header gives the filled
+  size. If it were only added to the end, a file that was cut short in its fill would pass for a
+  whole one, against rule 5.
 
 ## Rules that always hold
 1. The controller accepts a job from the image exactly when the full tables accept it, and with the
@@ -12,6 +15,7 @@ None.
 4. No conflict is settled silently. A grammar with any conflict that precedence doesn't settle,
    whether it's explained or only counted, is refused and never gives an image.
 5. An image that's cut short, or that fails its checksum, is refused before any of a job is read.
+   Its fill counts as part of it.
 6. No image and no job can crash the controller, short of a line or a nesting that's larger than
    memory. Only an endless job may keep the controller going, and without `--all` only one with no
    mistake in it. No image, even a forged one, makes recovery crash or loop.
@@ -25,6 +29,9 @@ None.
 11. `--all` never changes whether a job is accepted, or its first message, or a good job's trace.
 12. Each message is about a later token than the one before.
 13. Images from before `%error` still run, and a grammar without it packs to the bytes that it did.
+14. A filled image gives every job the same verdict, messages and trace as the unfilled one.
+15. A saved image has exactly the size that `pack` reports. With `--page N`, that's the smallest
+    multiple of N that holds it. Without it, there's no fill.
 
 ## Other rules
 Grammars:
@@ -79,8 +86,9 @@ Recovery, with `--all`:
   `else if`, so another `else` can follow it. A profile with a bad first line needs no segments.
 
 Images:
-- An image with bytes after its end is refused too. No file is read far past the size in its
-  header, or past a header that isn't an image's.
+- An image with bytes after its end is refused too, even bytes of 0xFF, so only `pack` can fill one.
+  No file is read far past the size in its header, or past a header that isn't an image's.
+- An image that's already a whole number of pages is the same with `--page` as without.
 - An image with a correct checksum and impossible tables is refused when that shows, which may be
   partway through a job. The checksum guards against accidents, and not against forgery.
 - An image has no names for rules or nonterminals, so a trace gives rules by number.
