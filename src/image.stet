@@ -8,6 +8,9 @@
 //   numbers   by state, the base of its row of gotos, whose columns are nonterminals
 //   bytes     by slot of the shared array, its check byte
 //   numbers   by slot, its value
+//   fill      any number of bytes of 0xFF, to make the sealed image a whole number of flash pages
+//
+// The fill is inside the seal, so that an image that has lost any of it is refused.
 //
 // A goto's value is a state. An action's is 0 for `forbidden`, a state to shift to, or the number
 // of states plus a rule to reduce by. No state shifts to state 0, and reducing by rule 0 accepts.
@@ -33,6 +36,7 @@ pub type Image {
   goto_bases: Numbers,
   pub readonly checks: [u8],
   values: Numbers,
+  pub readonly fill_size: Size,
 }
 
 // Only finds where each section is. Nothing is copied or unpacked.
@@ -50,6 +54,7 @@ pub fn open(bytes: [u8]) -> Image fails Damage | Malformed {
     goto_bases: reader.numbers(),
     checks: reader.bytes(),
     values: reader.numbers(),
+    fill_size: reader.fill(),
   }
 
   fits_together = reader.is_at_end()

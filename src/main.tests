@@ -545,6 +545,18 @@ test "a damaged image is refused before the job is looked for" with scenarios {
   })
 }
 
+test "only fill can come between an image's tables and its checksum" with scenarios {
+  with_tool(() => {
+    good = pack_moves()
+    packed_tables = good[8..good.size - 8].list()
+    write_file("image", seal.seal(packed_tables + [0xff, 0xff]))
+    expect run_command("run image -", input: "cut z 1")
+      == CommandResult { stdout: "-: accepted, with 4 tokens and 3 reductions\n" }
+    write_file("image", seal.seal(packed_tables + [0xff, 0, 0xff]))
+    expect run_command("run image missing") == refused(4, "image: the image's tables are malformed")
+  })
+}
+
 // This is large enough to be skimmed, and has few tokens for its size.
 fn long_job() -> Text {
   "cut z 1  # {"-".repeat(1000)}\n".repeat(min_size_to_skim / 1000)

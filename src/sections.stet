@@ -6,11 +6,16 @@
 //
 // Everything has its lowest byte and bit first. The width is the least that holds every number, so
 // a small grammar doesn't pay for the sizes that a large one needs.
+//
+// The last section can be followed by fill, which has no count, since it may be a single byte.
 must not panic
 
 // How many bytes have to follow the last section, so that one 64-bit load can fetch any number. In
 // an image, the checksum is there.
 pub const margin = 8
+
+// This is what erased flash holds.
+pub const fill_byte: u8 = 0xff
 
 // The sections don't fit together, though the checksum may be right.
 pub data Malformed {}
@@ -45,6 +50,14 @@ pub fn Reader.numbers(edit self) -> Numbers fails Malformed {
   size = @rest.le32(0) else fail Malformed {}
   width = Width.of(@rest.get(4) else fail Malformed {}) else fail Malformed {}
   Numbers { bytes: @skip_over(5, (Int(size) * width + 7) / 8), size, width }
+}
+
+// Moves past any fill, and returns its size. The margin isn't fill, whatever it holds.
+pub fn Reader.fill(edit self) -> Size fails Malformed {
+  room = @rest.slice(0, @rest.size - margin) else fail Malformed {}
+  size = room.find_where(byte => byte != fill_byte) else room.size
+  @rest = @rest[size..]
+  size
 }
 
 // Moves past a section, and returns everything from the start of its contents.

@@ -24,6 +24,17 @@ test "what's written reads back, at every width" (raw: List<u32>, width: Width, 
   expect reader.bytes() == bytes and reader.is_at_end()
 }
 
+test "fill runs up to the margin, or to a byte that isn't 0xFF" (size: u8, other: u8) {
+  erased = List.filled(Int(size) + margin, u8(0xff))
+  var reader = Reader(erased)
+  expect reader.fill() == size and reader.is_at_end()
+
+  spoilt = List.filled(size, u8(0xff)) + [other] + List.filled(margin, u8(0xff))
+  reader = Reader(spoilt)
+  _ = reader.fill()
+  expect reader.is_at_end() == (other == 0xff)
+}
+
 fn read_both(sections: [u8]) {
   var reader = Reader(sections)
   _ = reader.numbers()
