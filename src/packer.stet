@@ -8,8 +8,12 @@ import ./image
 import ./lexicon_writer { put_lexicon }
 import ./seal
 import ./section_writer { put_bytes, put_numbers }
+import ./sections { fill_byte }
 
-pub fn pack(grammar: Grammar, tables: FullTables) -> List<u8> {
+pub type PageSize = Int where 1 <= it <= 1_048_576
+
+// Returns an image that's a whole number of pages.
+pub fn pack(grammar: Grammar, tables: FullTables, page: PageSize = 1) -> List<u8> {
   claim agreement.agree(tables, image.open(result))
   claim agreement.knows_literals(grammar, image.open(result).lexicon)
   claim agreement.knows_newline(grammar, image.open(result).lexicon)
@@ -20,11 +24,17 @@ pub fn pack(grammar: Grammar, tables: FullTables) -> List<u8> {
     equivalence.an_image_keeps_up(tables, image.open(result), job, steps)
   }
 
-  bytes = seal.seal(sections_of(grammar, tables))
+  bytes = seal_in_pages(sections_of(grammar, tables), page)
   packed = image.open(bytes) catch _ { panic("a new image can be opened") }
   if not agreement.check(tables, packed) { panic("a new image agrees with its tables") }
   if not agreement.check_literals(grammar, packed.lexicon) { panic("a new image has its literals") }
   bytes
+}
+
+fn seal_in_pages(take contents: List<u8>, page: PageSize) -> List<u8> {
+  size = seal.frame_size + contents.size
+  contents.grow_by(size.round_up(page) - size, fill_byte)
+  seal.seal(contents)
 }
 
 fn sections_of(grammar: Grammar, tables: FullTables) -> List<u8> {

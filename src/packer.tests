@@ -62,6 +62,46 @@ test "an image gives the same parses as the full tables, and stops at the same t
   }
 }
 
+// Returns all that's printed for a job, with and without `--all` and `--trace`.
+fn answers_from(bytes: [u8], job: Str) -> List<Text> {
+  opened = image.open(bytes)
+  [(false, false), (false, true), (true, false), (true, true)].map(((is_traced, finds_all)) => {
+    mode = controller.Mode { is_traced, finds_all }
+    controller.printed_in_pieces(opened, opened.lexicon, job, mode, 9999)
+  })
+}
+
+test "a filled image gives the verdicts, messages and traces of the unfilled one" (
+  seed: u64,
+  has_precedence: Bool,
+  has_error: Bool,
+) {
+  var rng = random.new(seed)
+  (grammar, tables) = random_grammars.good_grammar(edit rng, has_precedence, has_error)
+  page = rng.between(1, 300)
+  (unfilled, filled) = (pack(grammar, tables), pack(grammar, tables, page))
+  expect filled == plain_packer.pack(grammar, plain_tables.build(grammar), page)
+  expect image.open(filled).fill_size == filled.size - unfilled.size
+  for _ in 0..10 {
+    job = random_grammars.job_text(grammar, random_grammars.any_job(edit rng, grammar))
+    expect answers_from(filled, job) == answers_from(unfilled, job)
+  }
+}
+
+test "a filled image is refused if it's cut short, changed or added to, even in its fill" {
+  grammar = notation.read("s : NAME ;")
+  filled = pack(grammar, full.build(grammar, automaton.build(grammar)), page: 264)
+  expect image.open(filled).fill_size > 100
+  expect image.open(filled + [0xff]) fails :too_long
+  for at in 0..filled.size {
+    expect image.open(filled[..at]) fails :truncated
+
+    var flipped = copy filled
+    flipped[at] ^= 1
+    expect image.open(flipped) fails seal.Damage(_)
+  }
+}
+
 test "defaults make extra reductions before an error" {
   grammar = `e : e "+" t | t ; t : t "*" f | f ; f : "(" e ")" | NAME ;`
   expect extra_reductions(grammar, ["a + b", "a b", "a + b ?", "a +"]) == [0, 3, 3, 0]

@@ -7,7 +7,7 @@ import ./plain_tables { PlainTables, Row }
 import ./seal
 import ./section_writer { put_bytes, put_numbers }
 
-pub fn pack(grammar: Grammar, tables: PlainTables) -> List<u8> {
+pub fn pack(grammar: Grammar, tables: PlainTables, page: Int = 1) -> List<u8> {
   rows = tables.rows
   terminal_count = grammar.terminal_count()
   nonterminal_count = grammar.symbol_count() - terminal_count
@@ -34,6 +34,7 @@ pub fn pack(grammar: Grammar, tables: PlainTables) -> List<u8> {
   put_numbers(edit out, shared.bases[rows.size..])
   put_bytes(edit out, shared.checks)
   put_numbers(edit out, shared.values)
+  while seal.seal(out).size % page != 0 { out.push(0xff) }
   seal.seal(out)
 }
 

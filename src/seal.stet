@@ -11,6 +11,7 @@ import crc
 const magic = "LPT1"
 const header_size = 8
 const checksum_size = 8
+pub const frame_size = header_size + checksum_size
 
 // The most that the size field can count.
 pub const max_sections_size = (1 << 32) - 1 - header_size - checksum_size
