@@ -15,7 +15,7 @@ import ./image
 import ./lexicon { Lexicon }
 import ./lexicon_writer
 import ./notation
-import ./packer
+import ./packer { PageSize }
 import ./recovery
 import ./relay
 import ./seal
@@ -32,7 +32,8 @@ type Command =
   | full(grammar: cli.File, job: cli.FileOrDash, Run)  // parse a job from a grammar's full tables
 
 data Pack {
-  out: cli.File,  // where to save the image
+  out: cli.File,    // where to save the image
+  page: PageSize?,  // fill it out to a whole number of flash pages of N bytes
 }
 
 data Run {
@@ -41,7 +42,7 @@ data Run {
 }
 
 Command is cli.Cli
-Pack is cli.Cli { out as "-o --out IMAGE" }
+Pack is cli.Cli { out as "-o --out IMAGE", page as "--page N" }
 Run is cli.Cli
 
 table Problem | exit_code: u8 {
@@ -97,7 +98,7 @@ fn summary(grammar: Grammar, tables: FullTables) -> Text {
   "{rules}, {tables.state_count()} states, no conflicts"
 }
 
-fn pack(grammar_file: cli.File, image_file: cli.File) {
+fn pack(grammar_file: cli.File, image_file: cli.File, page: PageSize?) {
   // No image is saved for a grammar whose tables were refused, as they are if it has conflicts.
   claim before io.save(_, _, _) { full.build returned _ }
 
@@ -114,7 +115,7 @@ fn pack(grammar_file: cli.File, image_file: cli.File) {
 
   grammar = read_grammar(grammar_file)
   tables = build_tables(grammar_file, grammar)
-  bytes = packer.pack(grammar, tables)
+  bytes = packer.pack(grammar, tables, page else 1)
   io.save(image_file.path(), bytes)
 
   full_size = tables.byte_size()
@@ -123,7 +124,15 @@ fn pack(grammar_file: cli.File, image_file: cli.File) {
     add("{grammar_file}: {summary(grammar, tables)}\n")
     add("{image_file}: {bytes.size.with_commas()} bytes, ")
     add("{percent}% of the full tables' {full_size.with_commas()}\n")
+    if page is some(size) { add("{image_file}: {page_summary(bytes, size)}\n") }
   })
+}
+
+fn page_summary(bytes: [u8], page: PageSize) -> Text {
+  packed = image.open(bytes) catch _ { panic("a new image can be opened") }
+  pages = (bytes.size / page).with_noun("page", "pages")
+  spare = packed.fill_size.with_noun("byte", "bytes")
+  "{pages} of {page.with_noun("byte", "bytes")}, with {spare} to spare"
 }
 
 fn why_not_to_save(grammar: Path, image: Path) -> Str? {
@@ -287,7 +296,7 @@ fn perform(command: Command) {
   match command {
     :rules(file) => io.with_stdout(add => add(read_grammar(file).listing()))
     :check(file) => check(file)
-    :pack(grammar, options) => pack(grammar, options.out)
+    :pack(grammar, options) => pack(grammar, options.out, options.page)
     :run(packed, job, options) => run_packed(packed, job, options)
     :full(grammar, job, options) => run_full(grammar, job, options)
   }

@@ -28,6 +28,18 @@ mv out full.trace
 expect_exit 0 "$PROGRAM" run lathe.image spindle.job --trace
 cmp full.trace out
 
+# The sample in whole flash pages, and in the largest page.
+expect_exit 0 "$PROGRAM" pack lathe.grammar -o 256.image --page 256
+expect_text out '256.image: 10,240 bytes, 2.3%'
+expect_text out '256.image: 40 pages of 256 bytes, with 147 bytes to spare'
+test "$(wc -c < 256.image)" -eq 10240
+expect_exit 0 "$PROGRAM" pack lathe.grammar -o largest.image --page 1048576
+test "$(wc -c < largest.image)" -eq 1048576
+for image in 256.image largest.image; do
+  expect_exit 0 "$PROGRAM" run $image spindle.job --trace
+  cmp full.trace out
+done
+
 sed 's/coolant flood/coolant on/' spindle.job > wrong.job
 expect_exit 1 "$PROGRAM" run lathe.image - < wrong.job
 expect_text err '-:30:11: found "on", but expected "flood", "mist", "air", "through" or "off"'
