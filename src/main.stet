@@ -106,6 +106,12 @@ fn pack(grammar_file: cli.File, image_file: cli.File, page: PageSize?) {
   claim before io.save(_, saved, _) { packer.pack returned saved }
   claim never uses files except [files.read, io.save]
 
+  // The loader takes only whole pages. Pages of one byte need no fill.
+  claim before packer.pack(_, _, size) { size == (page else 1) }
+  claim before io.save(_, saved, _) {
+    if page is some(size) { saved.size % size == 0 }
+  }
+
   // The report can't end up in the image.
   claim before io.save(path, _, _) { destination.is_standard_output(path) returned false }
 

@@ -14,6 +14,7 @@ pub type PageSize = Int where 1 <= it <= 1_048_576
 
 // Returns an image that's a whole number of pages.
 pub fn pack(grammar: Grammar, tables: FullTables, page: PageSize = 1) -> List<u8> {
+  claim result == seal_in_pages(sections_of(grammar, tables), page)
   claim agreement.agree(tables, image.open(result))
   claim agreement.knows_literals(grammar, image.open(result).lexicon)
   claim agreement.knows_newline(grammar, image.open(result).lexicon)
@@ -32,6 +33,15 @@ pub fn pack(grammar: Grammar, tables: FullTables, page: PageSize = 1) -> List<u8
 }
 
 fn seal_in_pages(take contents: List<u8>, page: PageSize) -> List<u8> {
+  // It takes the fewest pages that hold the unfilled image, which is left alone if it fills them.
+  spec unfilled = seal.seal(old contents)
+  claim result.size % page == 0 and unfilled.size <= result.size < unfilled.size + page
+  claim if unfilled.size % page == 0 { result == unfilled }
+
+  // The contents are unchanged, and all that's added is 0xFF, between them and the checksum.
+  claim seal.is_intact(result) and result[8..unfilled.size - 8] == old contents
+  claim every at in unfilled.size - 8..result.size - 8 { result[at] == 0xff }
+
   size = seal.frame_size + contents.size
   contents.grow_by(size.round_up(page) - size, fill_byte)
   seal.seal(contents)
