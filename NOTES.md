@@ -4,7 +4,8 @@
 - Does the loader care where an image's fill is? The ticket for `--page` doesn't say. It's put just
   before the checksum, so a filled file ends with those 8 bytes, and its header gives the filled
   size. If it were only added to the end, a file that was cut short in its fill would pass for a
-  whole one, against rule 5.
+  whole one, against rule 5. A reader has to know of the fill: a `run` from before `--page` refuses
+  a filled image as malformed.
 
 ## Rules that always hold
 1. The controller accepts a job from the image exactly when the full tables accept it, and with the
