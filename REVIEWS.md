@@ -70,3 +70,93 @@ Each of these was tried, and is as README.md or NOTES.md says, or isn't ruled ou
   Saving through links and descriptors, to a full disk, and 20 times at once.
 - Jobs that were cut short or replaced during a run, pipes held open after a mistake, standard input
   that was partly read, and a trace fed back in as a job.
+
+## 2027-01-07, a second review, of 7df0f81
+The code hasn't changed since the review above, so its two bugs are still open. This one looked
+where that one didn't. It too found no wrong verdict, wrong trace or panic. There are four lesser
+bugs, and the first two take an unusual way of naming the image. The commands are for bash.
+
+### Bugs, worst first
+**1. A failed `pack` destroys the old image, if that's named by a descriptor.** The limit on a
+file's size stands in for a full disk.
+
+    lathe pack examples/lathe.grammar -o tmp/saved
+    (ulimit -f 4; lathe pack examples/lathe.grammar -o /dev/fd/7 7<> tmp/saved)
+
+- Right: `tmp/saved` is still the old image, as it is with `-o tmp/saved`. NOTES.md says that
+  "`pack` replaces an image whole or not at all".
+- Seen: exit code 2, and `tmp/saved` has 4,096 bytes, which `run` refuses as truncated.
+  `-o /dev/stdin < tmp/saved` does the same.
+
+**2. `pack` can exit with 0 and leave an image that's refused.** It takes a standard error that was
+written to and then emptied, as a log is when it's rotated.
+
+    { echo old >&2; : > tmp/saved; lathe pack examples/lathe.grammar -o /dev/stderr; } 2> tmp/saved
+
+- Right: a refusal, or an image of 10,093 bytes that `run` opens, by rules 8 and 15 in NOTES.md.
+- Seen: exit code 0 and a report of 10,093 bytes. The file has 10,097, and `run` says `this isn't a
+  table image`.
+
+**3. A real ambiguity can be explained as only a limit of LALR(1).** Run `check` on this:
+
+    job : "rough" outer "x" | "rough" inner "z" | "finish" outer "z" | "finish" inner "x"
+        | "rough" outer "stop" | "rough" inner "stop" ;
+    outer : NAME ;
+    inner : NAME ;
+
+- Right: the explanation shows that `rough a stop` has two parses, or else doesn't say that there's
+  no doubt. SPEC.md asks for conflicts to be explained.
+- Seen: one conflict, on `"x", "z", "stop"`. Its examples are for `"x"`, after `"rough" NAME` and
+  after `"finish" NAME`. It ends `Neither place is in doubt by itself, but LALR(1) gives them one
+  state. Write out separate rules for one of them.` But the first place is in doubt on `"stop"`.
+  After taking that advice the grammar is still refused, and only then is the ambiguity shown.
+- In small random grammars, 644 explanations ended that way. In 606 of them, canonical LR(1) has a
+  conflict between the same two rules, on a token that's listed.
+
+**4. With `--all`, 50 mistakes can make a job 36 times as slow.** Here the list is right-recursive.
+
+    echo 'job : %empty | line job ; line : "cut" NUMBER NEWLINE | %error NEWLINE ;' > tmp/list
+    lathe pack tmp/list -o tmp/list.image
+    awk 'BEGIN { for (i = 1; i <= 8000000; i++) print (i % 160000 ? "cut" : "cat"), "1200.500" }' > tmp/job
+    lathe run tmp/list.image tmp/job --all
+
+- Right: about 0.4 s, which is what the mended job takes through a pipe. The owner asked that "a job
+  of 100 MB with 50 scattered mistakes takes about as long as a good one does through a pipe"
+  (1387dec). The sample grammar meets that.
+- Seen: the right count of mistakes after 14 s. `full` takes 2.3 s.
+
+### For the owner to decide
+- **A grammar of 342 rules, with no conflict, can take 6 minutes to pack.** SPEC.md asks for
+  seconds. This one has 18 cycles, each of which takes all but one of 18 words, in any order. It has
+  2,359,622 states and an image of 118 MB, so no controller could use it, but there's no warning.
+  `check` alone takes 33 s and 5 GB. With `n = 16`, `pack` takes 25 s. README.md warns only of slow
+  runs.
+
+      n = 18
+      print("job :", " | ".join(f"c{i}" for i in range(n)), ";")
+      for i in range(n):
+          print(f'c{i} : "g{i}"', *(f'| "w{j}" c{i}' for j in range(n) if j != i), ";")
+
+- **"Can never end" may name a rule that's right.** With `%empty |` taken out of the sample's
+  `block`, on line 21, the only message is about `file`, on line 15.
+- **A trace changes a string that has a tab in it.** The tab is shown as U+FFFD, like any control
+  character. Neither README.md nor NOTES.md says so.
+- **`pack` can exit with 2 after it has replaced the image,** if it can't print its report, as with
+  `> /dev/full`. The new image is whole.
+
+### What was tried
+- Long jobs in languages other than the sample's: 570 jobs of 0.2 to 2.4 MB, for 285 random
+  grammars. They had keywords with digits, literals of about 64 bytes, hundreds of reductions on one
+  token, right recursion, and up to 150 slips. `run` and `full`, with and without `--trace`, gave
+  the messages, traces and counts of a separate LALR(1) parser that was written for this review.
+- 145,000 explanations of conflicts, from 23,000 grammars, against LR(1) items. Every example leads
+  to its reductions, and every line number and list of tokens is right. Bug 3 is the only fault.
+- 6,000 jobs in the sample's language with several slips at once, on neighbouring lines or on
+  nearly all. Each slip that gives one message alone still gave just its own.
+- Jobs from a terminal, a socket and non-blocking pipes, with the program stopped and continued.
+  One, two and three cores. A slow reader of the trace. A job of 4.4 billion lines.
+- Closed and full standard streams, and low limits on open files, the stack and a file's size.
+  Odd file names, hard links, `..` after a link, and other ways to write `-o` and `--page`.
+- The size and speed of grammars with 300 levels of operators, 150 optional words or 400 G-codes.
+  Their images are 1% to 29% of the full tables, and the two that were given long jobs parsed over
+  4 million tokens a second.
