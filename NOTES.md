@@ -1,12 +1,5 @@
 # Notes
 
-## Open questions
-- Does the loader care where an image's fill is? The ticket for `--page` doesn't say. It's put just
-  before the checksum, so a filled file ends with those 8 bytes, and its header gives the filled
-  size. If it were only added to the end, a file that was cut short in its fill would pass for a
-  whole one, against rule 5. A reader has to know of the fill: a `run` from before `--page` refuses
-  a filled image as malformed.
-
 ## Rules that always hold
 1. The controller accepts a job from the image exactly when the full tables accept it, and with the
    same parse.
@@ -89,6 +82,9 @@ Recovery, with `--all`:
 Images:
 - An image with bytes after its end is refused too, even bytes of 0xFF, so only `pack` can fill one.
   No file is read far past the size in its header, or past a header that isn't an image's.
+- The fill comes just before the checksum, and the header gives the filled size. So a `run` from
+  before `--page` refuses a filled image as malformed.
+- `--page +5` and `--page 007` mean 5 and 7.
 - An image that's already a whole number of pages is the same with `--page` as without.
 - An image with a correct checksum and impossible tables is refused when that shows, which may be
   partway through a job. The checksum guards against accidents, and not against forgery.
