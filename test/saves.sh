@@ -1,0 +1,15 @@
+#!/bin/sh
+# Ways to name an image's place that a simulated disk doesn't have. destinations.py tries many more.
+set -eu
+
+cp "$(dirname "$0")/../examples/lathe.grammar" g
+"$PROGRAM" pack g -o image
+
+# The limit on a file's size stands in for a full disk.
+for place in saved '/dev/fd/7 7<> saved' '/dev/stdin < saved'; do
+  cp image saved
+  code=0
+  sh -c "ulimit -f 4; \"\$PROGRAM\" pack g -o $place" > /dev/null 2> err || code=$?
+  test "$code" = 2
+  cmp image saved
+done
