@@ -13,3 +13,12 @@ for place in saved '/dev/fd/7 7<> saved' '/dev/stdin < saved'; do
   test "$code" = 2
   cmp image saved
 done
+
+# Standard error is empty again, as after a log is rotated, but its next write isn't at the start.
+code=0
+{ echo old >&2; : > saved; "$PROGRAM" pack g -o /dev/stderr || code=$?; } 2> saved
+case $code in
+  0) cmp image saved ;;
+  2) test "$(grep -c LPT1 saved)" = 0 ;;
+  *) exit 1 ;;
+esac
