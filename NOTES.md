@@ -15,7 +15,8 @@
    mistake in it. No image, even a forged one, makes recovery crash or loop.
 7. Without `--all`, a bad job is stopped at its first mistake, with the same message and trace,
    however its bytes are split up or delayed, and whatever follows that line.
-8. When `pack` exits with 0, what it saved is an image that `run` opens.
+8. However its place is named, `pack` replaces an image whole or not at all. It exits with 0 only if
+   what it saved is exactly the image, which `run` opens.
 9. The image is only read in place. The simulator may remember lines, in bounded memory, so long as
    no answer changes.
 10. With `--all`, the image and the full tables give exactly the same messages, trace and exit code,
@@ -91,8 +92,4 @@ Images:
 - An image has no names for rules or nonterminals, so a trace gives rules by number.
 - The full tables' size counts each cell in the fewest whole bytes that hold any action. The image's
   includes the keywords and the frame, so for a tiny grammar it can be the larger.
-- `pack` replaces an image whole or not at all, and refuses to save over its grammar.
-- `pack` refuses to save where its standard output goes, by any name, including /dev/tty. /dev/null
-  is always allowed, even as /dev/stdout.
-- `pack` refuses `-o /dev/stderr` if that's a file with something in it, since the image would be
-  added to that.
+- `pack` can exit with 2 after it has saved the whole image, if it can't print its report.

@@ -1,7 +1,31 @@
-// Recognises the places where an image would be saved together with other bytes.
+// Saves an image, and recognises the places where that wouldn't be whole and exact.
 import file_details
 import io
 import unix { Metadata }
+
+// The place could only be written directly, as a device is, or a file that a descriptor names.
+pub data NotReplaceable {}
+
+// Any place but a stream is replaced by a rename, or not at all.
+pub fn save(path: Path, image: [u8]) {
+  // Whatever is named through /dev, `io.save` writes directly, where `io.save_with` refuses.
+  claim before io.save(place, saved, _) { is_stream(place) returned true and saved == image }
+  claim never uses files except [files.read, io.save, io.save_with]
+
+  if is_stream(path) { return io.save(path, image) }
+  io.save_with(path, add => add(image)) catch e {
+    if e.reason == :invalid and io.stat(path)?.kind is some(:file | :char_device) {
+      fail NotReplaceable {}
+    }
+
+    fail e
+  }
+}
+
+// These hold no old image, and change no bytes. A terminal isn't one, since it may.
+fn is_stream(path: Path) -> Bool {
+  io.stat(path)?.kind is some(:pipe | :socket) or io.is_same_file(path, "/dev/null")
+}
 
 // Whether it's where standard output goes, by any name. /dev/null keeps nothing, so it never is.
 pub fn is_standard_output(path: Path) -> Bool {
@@ -11,13 +35,9 @@ pub fn is_standard_output(path: Path) -> Bool {
   not io.is_same_file(path, "/dev/null") and device_of(place) == device_of(output)
 }
 
-// A save by a link such as /dev/stderr doesn't replace that file, but adds to what it holds.
-pub fn adds_to_standard_error(path: Path) -> Bool {
-  io.stat_no_follow(path)?.kind == :link
-    and io.is_same_file(path, "/dev/stderr")
-    and io.stat(path) is some(file)
-    and file.kind == :file
-    and file.size > 0
+// Whether it's the file that standard error goes to, by any name.
+pub fn is_error_file(path: Path) -> Bool {
+  io.stat(path)?.kind == :file and io.is_same_file(path, "/dev/stderr")
 }
 
 // Returns its major and minor numbers. /dev/tty has its own, but stands for another device.

@@ -100,20 +100,20 @@ fn summary(grammar: Grammar, tables: FullTables) -> Text {
 
 fn pack(grammar_file: cli.File, image_file: cli.File, page: PageSize?) {
   // No image is saved for a grammar whose tables were refused, as they are if it has conflicts.
-  claim before io.save(_, _, _) { full.build returned _ }
+  claim before destination.save(_, _) { full.build returned _ }
 
   // What's saved is what the packer has checked, and nothing is written in any other way.
-  claim before io.save(_, saved, _) { packer.pack returned saved }
-  claim never uses files except [files.read, io.save]
+  claim before destination.save(_, saved) { packer.pack returned saved }
+  claim never uses files except [files.read, destination.save]
 
   // The loader takes only whole pages. Pages of one byte need no fill.
   claim before packer.pack(_, _, size) { size == (page else 1) }
-  claim before io.save(_, saved, _) {
+  claim before destination.save(_, saved) {
     if page is some(size) { saved.size % size == 0 }
   }
 
   // The report can't end up in the image.
-  claim before io.save(path, _, _) { destination.is_standard_output(path) returned false }
+  claim before destination.save(path, _) { destination.is_standard_output(path) returned false }
 
   if why_not_to_save(grammar_file.path(), image_file.path()) is some(reason) {
     fail Refusal { problem: :bad_command, message: "{image_file}: {reason}" }
@@ -122,7 +122,10 @@ fn pack(grammar_file: cli.File, image_file: cli.File, page: PageSize?) {
   grammar = read_grammar(grammar_file)
   tables = build_tables(grammar_file, grammar)
   bytes = packer.pack(grammar, tables, page else 1)
-  io.save(image_file.path(), bytes)
+  destination.save(image_file.path(), bytes) catch destination.NotReplaceable {} {
+    reason = "an image can't be saved whole through a descriptor or to a device"
+    fail Refusal { problem: :bad_command, message: "{image_file}: {reason}" }
+  }
 
   full_size = tables.byte_size()
   percent = (100.0 * F64(bytes.size) / F64(full_size)).to_fixed(1)
@@ -144,8 +147,8 @@ fn page_summary(bytes: [u8], page: PageSize) -> Text {
 fn why_not_to_save(grammar: Path, image: Path) -> Str? {
   if io.is_same_file(grammar, image) { return "this is the grammar itself" }
   if destination.is_standard_output(image) { return "this is the standard output" }
-  if destination.adds_to_standard_error(image) {
-    return "this is the standard error, and isn't empty"
+  if io.stat_no_follow(image)?.kind == :link and destination.is_error_file(image) {
+    return "this is the standard error, so an image can't be saved whole there"
   }
 
   none

@@ -105,7 +105,7 @@ def check_elsewhere(kind, name, output_kind):
     place, output = Place(kind, "saved"), Place(output_kind, "report")
     run = pack(name, place, output.fd)
     output.close()
-    wanted = (0, b"" if kind == "null" else image)
+    wanted = {"null": (0, b""), "terminal": (2, b"")}.get(kind, (0, image))
     found = (run.returncode, place.close(name))
     expect(f"-o {name}, with output to a {output_kind}", found, wanted)
 
@@ -115,10 +115,12 @@ def check_standard_error(kind, name):
     run = pack(name, place, output.fd, errors=place.fd)
     output.close()
     held = place.close()
-    if kind == "log" and name != "saved":
-        expect(f"-o {name} is a log", (run.returncode, image in held), (2, False))
+    case = f"-o {name} is the {kind} that errors go to"
+    if kind == "pipe" or name == "saved":
+        expect(case, (run.returncode, held), (0, image))
     else:
-        expect(f"-o {name} is the {kind} that errors go to", (run.returncode, held), (0, image))
+        found = (run.returncode, image in held, b"an image can't be saved whole" in held)
+        expect(case, found, (2, False, True))
 
 
 streams = ["/dev/stdout", "/dev/fd/1", "/proc/self/fd/1", "/dev/fd/{fd}", "to_stdout"]
