@@ -2,6 +2,7 @@
 import file_details
 import io
 import unix { Metadata }
+import ./seal
 
 // The place could only be written directly, as a device is, or a file that a descriptor names.
 pub data NotReplaceable {}
@@ -38,6 +39,11 @@ pub fn is_standard_output(path: Path) -> Bool {
 // Whether it's the file that standard error goes to, by any name.
 pub fn is_error_file(path: Path) -> Bool {
   io.stat(path)?.kind == :file and io.is_same_file(path, "/dev/stderr")
+}
+
+// Whether it holds an image, and standard error goes there too.
+pub fn is_image_open_for_errors(path: Path) -> Bool {
+  is_error_file(path) and io.open(path).read_exact(0, seal.magic.size) == seal.magic.bytes.list()
 }
 
 // Returns its major and minor numbers. /dev/tty has its own, but stands for another device.

@@ -54,6 +54,9 @@ table Problem | exit_code: u8 {
 
 data Refusal { problem: Problem, message: Text }
 
+// Standard error goes to the old image, which any message would spoil.
+data SilentRefusal {}
+
 fn read_grammar(file: cli.File) -> Grammar {
   grammar = notation.read(io.read(file.path()).utf8_lossy()) catch scan.ParseError(e) {
     fail Refusal { problem: :bad_grammar, message: "{file}:{e.line}:{e.column}: {e.message}" }
@@ -115,14 +118,16 @@ fn pack(grammar_file: cli.File, image_file: cli.File, page: PageSize?) {
   // The report can't end up in the image.
   claim before destination.save(path, _) { destination.is_standard_output(path) returned false }
 
-  if why_not_to_save(grammar_file.path(), image_file.path()) is some(reason) {
+  place = image_file.path()
+  if destination.is_image_open_for_errors(place) { fail SilentRefusal {} }
+  if why_not_to_save(grammar_file.path(), place) is some(reason) {
     fail Refusal { problem: :bad_command, message: "{image_file}: {reason}" }
   }
 
   grammar = read_grammar(grammar_file)
   tables = build_tables(grammar_file, grammar)
   bytes = packer.pack(grammar, tables, page else 1)
-  destination.save(image_file.path(), bytes) catch destination.NotReplaceable {} {
+  destination.save(place, bytes) catch destination.NotReplaceable {} {
     reason = "an image can't be saved whole through a descriptor or to a device"
     fail Refusal { problem: :bad_command, message: "{image_file}: {reason}" }
   }
@@ -319,6 +324,7 @@ fn main() -> u8 {
         io.print_error(refusal.message)
         return refusal.problem.exit_code
       }
+      SilentRefusal(_) => return Problem.bad_command.exit_code
       io.Error(error) => return io.report(Problem.bad_command.exit_code, "lathe: {error}")
     }
   }

@@ -8,7 +8,7 @@ must not panic
 
 import crc
 
-const magic = "LPT1"
+pub const magic = "LPT1"
 const header_size = 8
 const checksum_size = 8
 pub const frame_size = header_size + checksum_size

@@ -60,9 +60,11 @@ def check_file(name, descriptor, before, flags, offset, room):
     held = saved.read_bytes()
     if code == 0:
         is_right = held == image
+    elif descriptor == 2 and before == old_image:
+        is_right = code == 2 and held == before
     elif name == "saved" and room is None:
         is_right = False  # Refusing everything won't do.
-    elif descriptor == 2 and before != old_image:
+    elif descriptor == 2:
         is_right = code == 2 and image[:8] not in held  # A log gets the message.
     else:
         is_right = code == 2 and held == before
