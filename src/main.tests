@@ -67,6 +67,48 @@ test "check passes a good grammar, and explains a bad one" with scenarios {
   })
 }
 
+test "LALR(1) is blamed only if no input leaves both rules possible on a listed token"
+    with scenarios {
+  crossed = `job : "rough" outer "x" | "rough" inner "z" | "finish" outer "z" | "finish" inner "x"`
+  on_a_later_token = """
+    g:4: reduce/reduce conflict on "x", "z", "stop"
+      After "rough" NAME, with "stop" next, the parser could
+        reduce by rule 7, outer : NAME .
+        reduce by rule 8, inner : NAME .
+      Rewrite the rules so that the next token tells them apart.
+    """
+  in_a_later_state = """
+    g:4: reduce/reduce conflict on "x", "z"
+      After "face" "off" NAME, with "x" next, the parser could
+        reduce by rule 8, outer : NAME .
+        reduce by rule 9, inner : NAME .
+      Rewrite the rules so that the next token tells them apart.
+    """
+  nowhere = """
+    g:3: reduce/reduce conflict on "x", "z"
+      After "rough" NAME, with "x" next, the parser could
+        reduce by rule 5, outer : NAME .
+      After "finish" NAME, with "x" next, the parser could
+        reduce by rule 6, inner : NAME .
+      Neither place is in doubt by itself, but LALR(1) gives them one state. Write out
+      separate rules for one of them.
+    """
+  (more, explanation): (Text, Text) = each(
+    ("\n" + `| "rough" outer "stop" | "rough" inner "stop"`, on_a_later_token),
+    (
+      "\n" + `| "face" "off" outer "x" | "face" "off" inner "x" | "face" "off" NAME "y"`,
+      in_a_later_state,
+    ),
+    ("", nowhere),
+  )
+  with_tool(() => {
+    write_file("g", "{crossed}{more} ;\nouter : NAME ;\ninner : NAME ;\n")
+    for command in ["check g", "pack g -o image"] {
+      expect run_command(command) == refused(3, "{explanation}\n\ng: 1 conflict")
+    }
+  })
+}
+
 // Returns a grammar with one conflict for each operator.
 fn ambiguous_operators(count: Size) -> Text {
   numbers = List.filled_by(count, at => at + 1)
