@@ -1,5 +1,7 @@
 import random
+import ./analysis
 import ./automaton
+import ./lr1_model
 import ./notation
 import ./random_grammars
 
@@ -97,5 +99,89 @@ test "a limit changes neither the count nor the paragraphs that are left" (
     limit = rng.below(all.size + 1)
     expect explain(grammar, states, found.all, limit)
       == Explanation { count: all.size, paragraphs: all[..limit] }
+  }
+}
+
+fn symbol_named(grammar: Grammar, name: Str) -> Symbol {
+  grammar.names.find(name) else panic("an explanation names {name}, which isn't in the grammar")
+}
+
+fn between(line: Str, opening: Str, closing: Str) -> Str? {
+  from line
+
+  (try line.cut_text(opening).1).cut_text(closing).0
+}
+
+fn can_reduce(grammar: Grammar, items: Set<lr1_model.Item>, rule: Int, lookahead: Symbol) -> Bool {
+  items.has(lr1_model.Item { rule, dot: grammar.rules[rule].right.size, lookahead })
+}
+
+// Reads a paragraph as the grammar's author would, and checks all that it says by canonical LR(1).
+fn expect_true(grammar: Grammar, paragraph: Str) {
+  names = between(paragraph, " conflict on ", "\n") else panic("a conflict lists its tokens")
+  listed = names.split_text(", ").map(name => symbol_named(grammar, name))
+  var items = Set<lr1_model.Item>(), token = 0, cores = List<Set<(Int, Int)>>(), rules = List<Int>()
+  for line in paragraph.lines() {
+    if between(line, ", with ", " next") is some(name) {
+      token = symbol_named(grammar, name)
+      expect listed.has(token)
+      items = lr1_model.start(grammar)
+      for word in (between(line, "After ", ", with ") else "").words() {
+        items = lr1_model.after(grammar, items, symbol_named(grammar, word))
+      }
+
+      cores.push(Set.of(items.map(item => (item.rule, item.dot))))
+    } else if between(line, "reduce by rule ", ",")?.to_int() is some(rule) {
+      expect can_reduce(grammar, items, rule, token)
+      rules.push(rule)
+    } else if between(line, "shift for rule ", ",")?.to_int() is some(rule) {
+      expect items.any(
+        item => item.rule == rule and grammar.rules[rule].right.get(item.dot) == token
+      )
+    }
+  }
+
+  if not paragraph.contains("LALR(1)") {
+    expect cores.size == 1
+    return
+  }
+
+  expect cores.size == 2 and cores[0] == cores[1]
+  expect not lr1_model.all_states(grammar).any(state => {
+    listed.any(terminal => rules.all(rule => can_reduce(grammar, state, rule, terminal)))
+  })
+}
+
+// Its names have much the same rules and come in several places, so that LALR(1) is often to blame.
+fn crossed_grammar(edit rng: random.Rng) -> Grammar {
+  loop {
+    var text = ""
+    for _ in 0..rng.between(4, 7) {
+      opening = [`"p"`, `"q"`, `"r" "p"`][rng.below(3)]
+      closing = [`"x"`, `"y"`, `"z"`, ""][rng.below(4)]
+      text.add("s : {opening} n{rng.below(3)} {closing} ;\n")
+    }
+
+    for left in 0..3 {
+      other = "n{rng.below(3)}"
+      more = ["", "", "| \"k\" {other}", "| {other} \"x\"", "| {other}", "| %empty"][rng.below(6)]
+      text.add("n{left} : NAME {more} ;\n")
+    }
+
+    grammar = notation.read(text)
+    if analysis.find_useless(grammar) is none { return grammar }
+  }
+}
+
+test "all that an explanation says is true of the grammar" (seed: u64, has_precedence: Bool) {
+  set_time_limit(120s)
+  var rng = random.new(seed)
+  for grammar in [
+    random_grammars.any_grammar(edit rng, has_precedence),
+    crossed_grammar(edit rng),
+    crossed_grammar(edit rng),
+  ] {
+    paragraphs = explanations(grammar) catch analysis.Flaw(_) { continue }
+    for paragraph in paragraphs { expect_true(grammar, paragraph) }
   }
 }
