@@ -1,5 +1,10 @@
 # Notes
 
+## Open questions
+- Is "Neither place is in doubt by itself" too broad? As the ticket says, it's about that conflict's
+  two rules and the tokens that it lists. One of the places can still be in doubt with a shift or a
+  third rule, which is then counted as a conflict of its own.
+
 ## Rules that always hold
 1. The controller accepts a job from the image exactly when the full tables accept it, and with the
    same parse.
@@ -27,6 +32,7 @@
 14. A filled image gives every job the same verdict, messages and trace as the unfilled one.
 15. A saved image has exactly the size that `pack` reports. With `--page N`, that's the smallest
     multiple of N that holds it. Without it, there's no fill.
+16. All that a conflict's explanation says is true of the grammar.
 
 ## Other rules
 Grammars:

@@ -14,7 +14,7 @@ data Sighting { state: Int, terminals: Set<Symbol> = Set() }
 pub data Explanation { count: Size, paragraphs: List<Text> }
 
 // Gives a paragraph to each of the first `limit` dilemmas, since finding their examples is slow.
-// One mistake can give a conflict in thousands of cells, so only the first of them is the example.
+// One mistake can give a conflict in thousands of cells, so only one of them is the example.
 pub fn explain(
   grammar: Grammar,
   states: [State],
@@ -49,7 +49,7 @@ fn paragraph(finder: Finder, dilemma: Dilemma, sighting: Sighting) -> Text {
     }
     :reduce_either(first, second) => {
       "{grammar.rules[second].line}: reduce/reduce conflict on {names}\n"
-        + explain_reductions(finder, state, terminals[0], [first, second])
+        + explain_reductions(finder, state, terminals, [first, second])
     }
   }
 }
@@ -83,14 +83,16 @@ fn explain_shift(finder: Finder, state: Int, terminal: Symbol, rule: Int) -> Tex
   text + "  Give {unranked.join(" and ")} a precedence, or rewrite the rules."
 }
 
-fn explain_reductions(finder: Finder, state: Int, terminal: Symbol, rules: [Int]) -> Text {
+// The state is one that has the conflict on the first terminal.
+fn explain_reductions(finder: Finder, state: Int, terminals: [Symbol], rules: [Int]) -> Text {
   grammar = finder.grammar
-  if finder.context(state, terminal, rules) is some(context) {
-    return situation(grammar, context, terminal)
+  if finder.shared_example(terminals, rules) is some(example) {
+    return situation(grammar, example.symbols, example.terminal)
       + rules.map(rule => reduction(grammar, rule)).join("")
       + "  Rewrite the rules so that the next token tells them apart."
   }
 
+  terminal = terminals[0]
   cases = rules.map(rule => {
     situation(grammar, context_of(finder, state, terminal, rule), terminal)
       + reduction(grammar, rule)

@@ -24,6 +24,31 @@ pub fn Finder.new(grammar: Grammar, states: [State]) -> Finder {
   Finder { grammar, states, predecessors, nullable: analysis.nullable_symbols(grammar) }
 }
 
+// What the parser has read, and the token that's next.
+pub data Example { symbols: List<Symbol>, terminal: Symbol }
+
+// Finds input after which it's right to reduce by either rule, with one of the terminals next.
+pub fn Finder.shared_example(self, terminals: [Symbol], rules: [Int]) -> Example? {
+  states = @states_that_finish(rules)
+  for terminal in terminals {
+    for state in states {
+      if @context(state, terminal, rules) is some(symbols) { return Example { symbols, terminal } }
+    }
+  }
+
+  none
+}
+
+fn Finder.states_that_finish(self, rules: [Int]) -> List<Int> {
+  finished = rules.map(rule => Item { rule, dot: @grammar.rules[rule].right.size })
+  var found = List<Int>()
+  for number, state in @states {
+    if finished.all(item => state.items.has(item)) { found.push(number) }
+  }
+
+  found
+}
+
 // A point in the search. It has a list of items for each reduction that's still in need of the
 // token. That need is met if the token can follow the rule of any item in the list.
 data Goal { state: Int, needs: List<List<Item>> }
