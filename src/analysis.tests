@@ -1,5 +1,7 @@
 import ./notation
 
+const sample: Str = embed "../examples/lathe.grammar"
+
 test "a symbol is nullable if all of one of its rules is" {
   grammar = notation.read("a : b c NAME ; b : c c | NAME ; c : %empty ;")
   nullable = nullable_symbols(grammar)
@@ -17,6 +19,37 @@ test "a nonterminal that no job can have is a flaw" {
     == "2: b can never end, since each of its rules needs one that can't"
   expect flaw_of("a : NAME ;\nb : c ; c : b | NAME ;")
     == "2: b can't be reached from the first rule"
+}
+
+fn endless(line: Int, name: Str) -> Text {
+  "{line}: {name} can never end, since each of its rules needs one that can't"
+}
+
+test "the name that can never end is the one to mend, and not one that only uses it" {
+  blocks = """
+    file : job ;
+    job : "begin" block "end" ;
+    block : block line ;
+    line : "cut" NUMBER | "pass" block "end" ;
+    """
+  expect flaw_of(blocks) == endless(3, "block")
+
+  values = """
+    job : "cut" value | "pass" moves ;
+    moves : moves "," value | value ;
+    value : value "+" term | term ;
+    term : "(" value ")" ;
+    """
+  expect flaw_of(values) == endless(3, "value")
+
+  lists = """
+    job : feeds tools ;
+    tools : tools "tool" ;
+    feeds : feeds "feed" ;
+    """
+  expect flaw_of(lists) == endless(2, "tools")
+
+  expect flaw_of(sample.replace("block : %empty |", "block :")) == endless(21, "block")
 }
 
 test "a rule that can be reduced forever is a flaw" {
