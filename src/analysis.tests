@@ -1,3 +1,4 @@
+import random
 import ./notation
 
 const sample: Str = embed "../examples/lathe.grammar"
@@ -50,6 +51,64 @@ test "the name that can never end is the one to mend, and not one that only uses
   expect flaw_of(lists) == endless(2, "tools")
 
   expect flaw_of(sample.replace("block : %empty |", "block :")) == endless(21, "block")
+}
+
+// Returns the symbols that can never end, if those in `mended` could.
+fn plain_endless(grammar: Grammar, mended: [Int]) -> Set<Int> {
+  var names = Set.of(grammar.rules.map(rule => rule.left).filter(name => not mended.has(name)))
+  for _ in grammar.rules {
+    for rule in grammar.rules {
+      if not rule.right.any(symbol => names.has(symbol)) { _ = names.swap_remove(rule.left) }
+    }
+  }
+
+  names
+}
+
+// One name needs another if the other is in one of its rules, or is needed by one that is.
+fn plain_needs(grammar: Grammar, names: Set<Int>) -> Set<(Int, Int)> {
+  var needs = Set<(Int, Int)>()
+  for _ in names {
+    for rule in grammar.rules.filter(rule => names.has(rule.left)) {
+      for used in rule.right.filter(symbol => names.has(symbol)) {
+        for other in names {
+          if other == used or needs.has((used, other)) { needs.add((rule.left, other)) }
+        }
+      }
+    }
+  }
+
+  needs
+}
+
+test "of the names that can never end, the first that's at fault is reported" (seed: u64) {
+  var rng = random.new(seed)
+  count = rng.between(1, 8)
+  var lines = List.filled_by(count + rng.below(count), at => {
+    right = List.filled_by(rng.below(3), _ => "n{rng.below(count)}")
+    "n{at % count} : NAME {right.join(" ")} ;\n"
+  })
+
+  rng.shuffle(edit lines)
+  text = lines.join("")
+  grammar = notation.read(text)
+  names = plain_endless(grammar, [])
+  needs = plain_needs(grammar, names)
+  culprit = grammar.rules.first_where(rule => {
+    names.has(rule.left)
+      and names.all(other => not needs.has((rule.left, other)) or needs.has((other, rule.left)))
+  })
+
+  some(rule) = culprit else {
+    expect names.is_empty() and not flaw_of(text).contains("can never end")
+    return
+  }
+
+  expect flaw_of(text) == endless(rule.line, grammar.names[rule.left])
+
+  // It still couldn't end if every name that doesn't need it were mended.
+  others = names.keys().filter(other => not needs.has((other, rule.left)))
+  expect plain_endless(grammar, others).has(rule.left)
 }
 
 test "a rule that can be reduced forever is a flaw" {
