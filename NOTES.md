@@ -42,6 +42,9 @@ Grammars:
 - A grammar is refused if a nonterminal can't be reached or can never end. So is one in which a
   nonterminal can consist of just itself, or begin with itself after an empty part, even if
   precedence settles its conflicts, because default reductions could then loop.
+- Among names that can never end, one needs another if the other is in one of its rules, or is
+  needed by one that is. The message is about the first that's needed in turn by every name that it
+  needs, and gives its first rule's line.
 - No grammar is refused for being costly.
 - Precedence can rule out jobs that the rules allow, and there's no warning of that.
 - A literal can't contain `#` or `"`. One that's only in a precedence line isn't a token.

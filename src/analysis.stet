@@ -26,9 +26,7 @@ fn deriving_only(grammar: Grammar, take marked: List<Bool>) -> List<Bool> {
 
 // Finds a nonterminal that can't be part of any job.
 pub fn find_useless(grammar: Grammar) -> Flaw? {
-  terminals = List.filled_by(grammar.symbol_count(), symbol => grammar.is_terminal(symbol))
-  can_end = deriving_only(grammar, terminals)
-  if grammar.rules[start_rule + 1..].first_where(rule => not can_end[rule.left]) is some(rule) {
+  if first_endless(grammar) is some(rule) {
     return flaw_in(grammar, rule, "can never end, since each of its rules needs one that can't")
   }
 
@@ -36,6 +34,24 @@ pub fn find_useless(grammar: Grammar) -> Flaw? {
   is_used = leads_to(grammar, (_, _) => true).reached([grammar.rules[start_rule].left])
   unused = try grammar.rules.first_where(rule => not is_used[rule.left])
   flaw_in(grammar, unused, "can't be reached from the first rule")
+}
+
+// Of the names that can never end, finds the first that's needed in turn by all those that it
+// needs. A name that only uses one of those may be right as it is.
+fn first_endless(grammar: Grammar) -> Rule? {
+  terminals = List.filled_by(grammar.symbol_count(), symbol => grammar.is_terminal(symbol))
+  can_end = deriving_only(grammar, terminals)
+  if can_end.all(it_can => it_can) { return none }
+
+  needs = leads_to(grammar, (rule, at) => not can_end[rule.left] and not can_end[rule.right[at]])
+  groups = needs.strongly_connected_components()
+  needs_others = List.filled_by(groups.count, group => {
+    groups.members(group).any(name => needs.successors(name).any(to => groups.labels[to] != group))
+  })
+
+  grammar.rules.first_where(
+    rule => not can_end[rule.left] and not needs_others[groups.labels[rule.left]]
+  )
 }
 
 // Finds a rule that could make a parser reduce forever without reading a token. Such a grammar has
