@@ -83,10 +83,15 @@ pub fn find_loop(grammar: Grammar) -> Flaw? {
   none
 }
 
-// Says, for each symbol, whether it can derive a string that begins with the terminal.
-pub fn symbols_beginning_with(grammar: Grammar, nullable: [Bool], terminal: Int) -> List<Bool> {
-  // allow(slow-guard): the check is of a list of one symbol.
-  begins_with(grammar, nullable).reversed().reached([terminal])
+// Returns a mask for each symbol. It has a bit for each of the terminals, which is set if the
+// symbol can derive a string that begins with that one.
+pub fn first_terminals(grammar: Grammar, nullable: [Bool], terminals: [Int]) -> List<u64> {
+  require terminals.size <= 64
+
+  var own = List.filled(grammar.symbol_count(), u64(0))
+  for at, terminal in terminals { own[terminal] = u64(1) << at }
+  firsts = begins_with(grammar, nullable)
+  firsts.gather_bits(firsts.strongly_connected_components(), own)
 }
 
 // Returns the graph from each nonterminal to the symbols that one of its rules can begin with.

@@ -3,44 +3,115 @@
 // The shortest path to a conflict's state won't do, because the token may not be able to follow the
 // rule there. So this searches backward from the state, through the rules that enclose each
 // reduction, until it finds the ones that supply the token.
+//
+// A search visits each spot, or each pair of spots in one state, only once. Remembering whole sets
+// of them instead would take exponential time.
+import bitset { BitSet }
+import graph { Components, Graph }
 import ./analysis
 import ./automaton { Item, State }
 import ./grammar { Grammar, Symbol, start_rule }
 import ./terminals { Builtin }
 
+// A state's items that have this left side and dot. The same tokens can follow all of their rules.
+data Spot { state: Int, left: Symbol, dot: Int }
+
+// Whatever can follow one of a spot's `sources` can follow it too. If its dot is at the start,
+// those are the spots that enclose it and can end with it. Otherwise, it has one in each of the
+// state's predecessors, in their order.
 pub type Finder {
   pub readonly grammar: read Grammar,
   pub readonly states: [State],
   predecessors: List<List<Int>>,
   nullable: List<Bool>,
+  spots: List<Spot>,       // state by state
+  first_spots: List<Int>,  // by state
+  numbers: Map<Spot, Int>,
+  next_symbols: List<List<Symbol>>,  // by spot, those that its enclosing items can have after it
+  sources: Graph,
+  components: Components,
 }
 
 pub fn Finder.new(grammar: Grammar, states: [State]) -> Finder {
-  var predecessors = List.filled(states.size, List<Int>())
+  var predecessors = List.filled(states.size, List<Int>()), numbers = Map<Spot, Int>()
+  var first_spots = List<Int>()
   for number, state in states {
+    first_spots.push(numbers.size)
     for _, successor in state.successors { predecessors[successor].push(number) }
+    for item in state.items {
+      _ = numbers.get_or_insert(spot_of(grammar, number, item), numbers.size)
+    }
   }
 
-  Finder { grammar, states, predecessors, nullable: analysis.nullable_symbols(grammar) }
+  spots = numbers.keys()
+  var source_lists = spots.map(spot => {
+    if spot.dot == 0 { return List<Int>() }
+    predecessors[spot.state].map(state => numbers[Spot { ..spot, state, dot: spot.dot - 1 }])
+  })
+
+  nullable = analysis.nullable_symbols(grammar)
+  var next_symbols = List.filled(spots.size, List<Symbol>())
+  next_symbols[numbers[spot_of(grammar, 0, Item { rule: start_rule, dot: 0 })]] = [Int(Builtin.end)]
+  for number, state in states {
+    for item in state.items {
+      left = item.next_symbol(grammar) else continue
+      if grammar.is_terminal(left) { continue }
+      inner = numbers[Spot { state: number, left, dot: 0 }]
+      rest = grammar.rules[item.rule].right[item.dot + 1..]
+      first_needed = rest.find_where(symbol => not nullable[symbol]) else rest.size
+      next_symbols[inner].extend(rest.first_items(first_needed + 1))
+      if first_needed == rest.size {
+        source_lists[inner].push(numbers[spot_of(grammar, number, item)])
+      }
+    }
+  }
+
+  sources = Graph.of_lists(source_lists)
+  components = sources.strongly_connected_components()
+  Finder {
+    grammar,
+    states,
+    predecessors,
+    nullable,
+    spots,
+    first_spots,
+    numbers,
+    next_symbols,
+    sources,
+    components,
+  }
+}
+
+fn spot_of(grammar: Grammar, state: Int, item: Item) -> Spot {
+  Spot { state, left: grammar.rules[item.rule].left, dot: item.dot }
 }
 
 // What the parser has read, and the token that's next.
 pub data Example { symbols: List<Symbol>, terminal: Symbol }
 
-// Finds input after which it's right to reduce by either rule, with one of the terminals next.
+// The spots, both in one state, that the token still has to be able to follow.
+data Need { spot: Int, other: Int? }
+
+// Returns symbols that lead to the state, and after which it's right to reduce any of the one or
+// two rules when the terminal is next. It returns none if no symbols suit all of the rules at once.
+pub fn Finder.context(self, state: Int, terminal: Symbol, rules: [Int]) -> List<Symbol>? {
+  (try @search([@need_of(state, rules)], [terminal])).symbols
+}
+
+// Finds input after which it's right to reduce by either rule, with one of the terminals next. It
+// prefers the first terminal, and then the earliest state.
 pub fn Finder.shared_example(self, terminals: [Symbol], rules: [Int]) -> Example? {
-  states = @states_that_finish(rules)
-  for terminal in terminals {
-    for state in states {
-      if @context(state, terminal, rules) is some(symbols) { return Example { symbols, terminal } }
-    }
+  needs = @states_that_finish(rules).map(state => @need_of(state, rules))
+  if @search(needs, terminals[..1]) is some(example) { return example }
+  for others in terminals[1..].chunks(64) {
+    if @search(needs, others) is some(example) { return example }
   }
 
   none
 }
 
 fn Finder.states_that_finish(self, rules: [Int]) -> List<Int> {
-  finished = rules.map(rule => Item { rule, dot: @grammar.rules[rule].right.size })
+  finished = rules.map(rule => @finished(rule))
   var found = List<Int>()
   for number, state in @states {
     if finished.all(item => state.items.has(item)) { found.push(number) }
@@ -49,59 +120,126 @@ fn Finder.states_that_finish(self, rules: [Int]) -> List<Int> {
   found
 }
 
-// A point in the search. It has a list of items for each reduction that's still in need of the
-// token. That need is met if the token can follow the rule of any item in the list.
-data Goal { state: Int, needs: List<List<Item>> }
+fn Finder.finished(self, rule: Int) -> Item { Item { rule, dot: @grammar.rules[rule].right.size } }
 
-// Returns symbols that lead to the state, and after which it's right to reduce any of the rules
-// when the terminal is next. It returns none if no symbols suit all of the rules at once.
-pub fn Finder.context(self, state: Int, terminal: Symbol, rules: [Int]) -> List<Symbol>? {
-  can_begin = analysis.symbols_beginning_with(@grammar, @nullable, terminal)
-  finished = rules.map(rule => [Item { rule, dot: @grammar.rules[rule].right.size }].list())
+fn Finder.need_of(self, state: Int, rules: [Int]) -> Need {
+  require 1 <= rules.size <= 2
 
-  // Each goal is queued with the symbols that lie between its state and the conflict.
-  var queue = Deque<(Goal, List<Symbol>)>(), seen = Set<Goal>()
-  queue.push_back((Goal { state, needs: finished }, []))
-  while queue.pop_front() is some((goal, symbols)) {
-    unmet = goal.needs.filter_map(items => @unmet_need(goal.state, items, can_begin))
-    if unmet.is_empty() { return @shortest_path(goal.state) + symbols }
-    if unmet.any(items => items.is_empty()) { continue }
+  spots = rules.map(rule => @numbers[spot_of(@grammar, state, @finished(rule))])
+  Need { spot: spots[0], other: spots.get(1) }
+}
 
-    needs = unmet.map(items => items.map(item => Item { ..item, dot: item.dot - 1 }))
-    longer = [@symbol_into(goal.state)].list() + symbols
-    for predecessor in @predecessors[goal.state] {
-      earlier = Goal { state: predecessor, needs }
-      if seen.add(earlier) { queue.push_back((earlier, longer)) }
+// Each mask is by spot, with a bit for each of `terminals`. A terminal is `supplied` if it can come
+// next in an enclosing item, and `possible` if it can follow after some input that leads there.
+data Search {
+  terminals: [Symbol],
+  supplied: List<u64>,
+  possible: List<u64>,
+  // by spot, the others that it has been paired with, counting from its state's first
+  seen: List<BitSet>,
+}
+
+// Returns an example for the first of the needs that any of the terminals can meet.
+fn Finder.search(self, needs: [Need], terminals: [Symbol]) -> Example? {
+  firsts = analysis.first_terminals(@grammar, @nullable, terminals)
+  supplied = @next_symbols.map(symbols => {
+    var bits = u64(0)
+    for symbol in symbols { bits |= firsts[symbol] }
+    bits
+  })
+
+  var search = Search {
+    terminals,
+    supplied,
+    possible: @sources.gather_bits(@components, supplied),
+    seen: List.filled(@spots.size, BitSet()),
+  }
+
+  for need in needs {
+    if @search_from(need, edit search) is some(example) { return example }
+  }
+
+  none
+}
+
+// The symbols that lie between a state and the conflict: this one, and then those of another step.
+data Step { symbol: Symbol, next: Int? }
+
+fn Finder.search_from(self, start: Need, edit search: Search) -> Example? {
+  // Each goal has the needs that one path leads back to. It's enough to meet any of them.
+  var goals = Deque<(List<Need>, Int?)>(), steps = List<Step>()
+  goals.push_back(([start], none))
+  while goals.pop_front() is some((needs, next)) {
+    match @look_within_state(needs, edit search) {
+      :met(example) => return Example {
+        ..example,
+        symbols: example.symbols + symbols_from(steps, next),
+      }
+      :unmet(unmet) => {
+        state = @spots[(unmet.first() else continue).spot].state
+        steps.push(Step { symbol: @symbol_into(state), next })
+        for at in 0..@predecessors[state].size {
+          earlier = unmet.map(need => {
+            Need { spot: @source(need.spot, at), other: need.other.map(spot => @source(spot, at)) }
+          })
+
+          goals.push_back((earlier, steps.size - 1))
+        }
+      }
     }
   }
 
   none
 }
 
-// Replaces each item that begins in this state by the enclosing items that could end with it. That
-// leaves only items that began in earlier states. It returns none if it finds the token instead.
-fn Finder.unmet_need(self, state: Int, items: [Item], can_begin: [Bool]) -> List<Item>? {
-  var pending = items.list(), unmet = List<Item>(), replaced = Set<Symbol>()
-  while pending.pop() is some(item) {
-    left = @grammar.rules[item.rule].left
-    if item.dot > 0 {
-      unmet.push(item)
-    } else if item.rule == start_rule {
-      if can_begin[Int(Builtin.end)] { return none }
-    } else if replaced.add(left) {
-      for parent in @states[state].items {
-        if parent.next_symbol(@grammar) != left { continue }
-        rest = @grammar.rules[parent.rule].right[parent.dot + 1..]
-        first_needed = rest.find_where(symbol => not @nullable[symbol]) else rest.size
-        if rest.first_items(first_needed + 1).any(symbol => can_begin[symbol]) { return none }
-        if first_needed == rest.size { pending.push(parent) }
-      }
+fn Finder.source(self, spot: Int, at: Int) -> Int { @sources.successors(spot)[at] }
+
+fn symbols_from(steps: [Step], first: Int?) -> List<Symbol> {
+  var symbols = List<Symbol>(), next = first
+  while next is some(at) {
+    symbols.push(steps[at].symbol)
+    next = steps[at].next
+  }
+
+  symbols
+}
+
+// An example that leads to the state, or else the new needs whose rules all began in earlier
+// states.
+type Finding = met(Example) | unmet(List<Need>)
+
+// Replaces each spot that begins in this state by its sources, until one is supplied with a token.
+fn Finder.look_within_state(self, take pending: List<Need>, edit search: Search) -> Finding {
+  var unmet = List<Need>()
+  while pending.pop() is some(need) {
+    Need { spot, other } = need
+    partner = other else spot
+    wanted = search.possible[spot] & search.possible[partner]
+    if wanted == 0 or not search.seen[spot].add(partner - @first_spots[@spots[spot].state]) {
+      continue
+    }
+
+    supplied = search.supplied[spot] & wanted
+    if supplied != 0 {
+      return :met(@example_of(need, search.terminals[supplied.trailing_zeros()]))
+    } else if @spots[spot].dot == 0 {
+      for source in @sources.successors(spot) { pending.push(Need { spot: source, other }) }
+    } else if other is some(beginning) and @spots[beginning].dot == 0 {
+      pending.push(Need { spot: beginning, other: spot })
+    } else {
+      unmet.push(need)
     }
   }
 
-  unmet.sort_by(item => (item.rule, item.dot))
-  unmet.dedup()
-  unmet
+  :unmet(unmet)
+}
+
+// The terminal follows the first spot whatever came before, so only the other limits the input.
+fn Finder.example_of(self, need: Need, terminal: Symbol) -> Example {
+  spot = need.other
+    else return Example { symbols: @shortest_path(@spots[need.spot].state), terminal }
+
+  @search([Need { spot, other: none }], [terminal]) else panic("the terminal is possible there")
 }
 
 // The states are in breadth-first order, so a state's first predecessor is nearest to the start.
