@@ -13,6 +13,9 @@ data Sighting { state: Int, terminals: Set<Symbol> = Set() }
 // `count` is of all the dilemmas. Each paragraph begins with the number of a line in the grammar.
 pub data Explanation { count: Size, paragraphs: List<Text> }
 
+// How far to search for input that leaves two rules possible. This much takes a few seconds.
+const search_budget = 100_000_000
+
 // Gives a paragraph to each of the first `limit` dilemmas, since finding their examples is slow.
 // One mistake can give a conflict in thousands of cells, so only one of them is the example.
 pub fn explain(
@@ -20,6 +23,7 @@ pub fn explain(
   states: [State],
   conflicts: [Conflict],
   limit: Size = 20,
+  budget: Size = search_budget,
 ) -> Explanation {
   claim result.paragraphs.size == min(result.count, limit)
 
@@ -33,11 +37,19 @@ pub fn explain(
 
   finder = Finder(grammar, states)
   all = sightings.entry_list()
-  paragraphs = all.first_items(limit).map(entry => paragraph(finder, entry.key, entry.value))
+  var paragraphs = List<Text>(), left: Int = budget
+  for entry in all.first_items(limit) {
+    // Half is kept back, so that a costly dilemma doesn't leave the later ones undecided.
+    kept = left / 2
+    left -= kept
+    paragraphs.push(paragraph(finder, entry.key, entry.value, edit left))
+    left += kept
+  }
+
   Explanation { count: all.size, paragraphs }
 }
 
-fn paragraph(finder: Finder, dilemma: Dilemma, sighting: Sighting) -> Text {
+fn paragraph(finder: Finder, dilemma: Dilemma, sighting: Sighting, edit budget: Int) -> Text {
   grammar = finder.grammar
   state = sighting.state
   terminals = sighting.terminals.keys()
@@ -49,7 +61,7 @@ fn paragraph(finder: Finder, dilemma: Dilemma, sighting: Sighting) -> Text {
     }
     :reduce_either(first, second) => {
       "{grammar.rules[second].line}: reduce/reduce conflict on {names}\n"
-        + explain_reductions(finder, state, terminals, [first, second])
+        + explain_reductions(finder, state, terminals, [first, second], edit budget)
     }
   }
 }
@@ -84,12 +96,26 @@ fn explain_shift(finder: Finder, state: Int, terminal: Symbol, rule: Int) -> Tex
 }
 
 // The state is one that has the conflict on the first terminal.
-fn explain_reductions(finder: Finder, state: Int, terminals: [Symbol], rules: [Int]) -> Text {
+fn explain_reductions(
+  finder: Finder,
+  state: Int,
+  terminals: [Symbol],
+  rules: [Int],
+  edit budget: Int,
+) -> Text {
   grammar = finder.grammar
-  if finder.shared_example(terminals, rules) is some(example) {
-    return situation(grammar, example.symbols, example.terminal)
-      + rules.map(rule => reduction(grammar, rule)).join("")
-      + "  Rewrite the rules so that the next token tells them apart."
+  conclusion = match finder.doubt(terminals, rules, edit budget) {
+    :shown(example) => {
+      return situation(grammar, example.symbols, example.terminal)
+        + rules.map(rule => reduction(grammar, rule)).join("")
+        + "  Rewrite the rules so that the next token tells them apart."
+    }
+    :ruled_out => {
+      "  Neither place is in doubt by itself, but LALR(1) gives them one state. Write out\n"
+        + "  separate rules for one of them."
+    }
+    :undecided =>
+      "  It would take too long to find out whether one input leaves both rules possible."
   }
 
   terminal = terminals[0]
@@ -98,9 +124,7 @@ fn explain_reductions(finder: Finder, state: Int, terminals: [Symbol], rules: [I
       + reduction(grammar, rule)
   })
 
-  cases.join("")
-    + "  Neither place is in doubt by itself, but LALR(1) gives them one state. Write out\n"
-    + "  separate rules for one of them."
+  cases.join("") + conclusion
 }
 
 fn context_of(finder: Finder, state: Int, terminal: Symbol, rule: Int) -> List<Symbol> {

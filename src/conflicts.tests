@@ -5,10 +5,10 @@ import ./lr1_model
 import ./notation
 import ./random_grammars
 
-fn explanations(grammar: Grammar) -> List<Text> {
+fn explanations(grammar: Grammar, budget: Size = search_budget) -> List<Text> {
   states = automaton.build(grammar).states(grammar)
   _ = full.build(grammar, automaton.build(grammar)) catch full.Conflicts(found) {
-    return explain(grammar, states, found.all).paragraphs
+    return explain(grammar, states, found.all, budget: budget).paragraphs
   }
 
   []
@@ -72,6 +72,25 @@ test "a conflict that comes from merging states shows both places" {
     f : NAME ;
     """)
   expect explanations(grammar) == [expected]
+}
+
+const undecided = "It would take too long to find out whether one input leaves both rules possible."
+
+test "a conflict that's too costly to decide shows both places, and blames neither cause" {
+  expected = """
+    3: reduce/reduce conflict on "c", "d"
+      After "a" NAME, with "c" next, the parser could
+        reduce by rule 5, e : NAME .
+      After "b" NAME, with "c" next, the parser could
+        reduce by rule 6, f : NAME .
+      {undecided}
+    """
+  grammar = notation.read("""
+    s : "a" e "c" | "a" f "d" | "b" f "c" | "b" e "d" ;
+    e : NAME ;
+    f : NAME ;
+    """)
+  expect explanations(grammar, budget: 1) == [expected]
 }
 
 test "every conflict gets an explanation" (seed: u64, has_precedence: Bool) {
@@ -141,12 +160,13 @@ fn expect_true(grammar: Grammar, paragraph: Str) {
     }
   }
 
-  if not paragraph.contains("LALR(1)") {
+  if paragraph.ends_with("rewrite the rules.") or paragraph.ends_with("tells them apart.") {
     expect cores.size == 1
     return
   }
 
   expect cores.size == 2 and cores[0] == cores[1]
+  if paragraph.ends_with(undecided) { return }
   expect not lr1_model.all_states(grammar).any(state => {
     listed.any(terminal => rules.all(rule => can_reduce(grammar, state, rule, terminal)))
   })
@@ -182,6 +202,12 @@ test "all that an explanation says is true of the grammar" (seed: u64, has_prece
     crossed_grammar(edit rng),
   ] {
     paragraphs = explanations(grammar) catch analysis.Flaw(_) { continue }
+    expect not paragraphs.any(paragraph => paragraph.ends_with(undecided))
     for paragraph in paragraphs { expect_true(grammar, paragraph) }
+
+    // So it is wherever the search is cut short.
+    for paragraph in explanations(grammar, rng.below(300)) {
+      if not paragraphs.has(paragraph) { expect_true(grammar, paragraph) }
+    }
   }
 }

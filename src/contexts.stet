@@ -95,19 +95,24 @@ data Need { spot: Int, other: Int? }
 // Returns symbols that lead to the state, and after which it's right to reduce any of the one or
 // two rules when the terminal is next. It returns none if no symbols suit all of the rules at once.
 pub fn Finder.context(self, state: Int, terminal: Symbol, rules: [Int]) -> List<Symbol>? {
-  (try @search([@need_of(state, rules)], [terminal])).symbols
+  (try @search_fully(@need_of(state, rules), terminal)).symbols
 }
 
-// Finds input after which it's right to reduce by either rule, with one of the terminals next. It
-// prefers the first terminal, and then the earliest state.
-pub fn Finder.shared_example(self, terminals: [Symbol], rules: [Int]) -> Example? {
+// Whether some input leaves two rules possible.
+pub type Doubt = shown(Example) | ruled_out | undecided
+
+// Looks for input after which it's right to reduce by either rule, with one of the terminals next.
+// It prefers the first terminal, and then the earliest state. Each spot or pair that it looks at
+// costs 1 from the budget, and it stops soon after that has run out.
+pub fn Finder.doubt(self, terminals: [Symbol], rules: [Int], edit budget: Int) -> Doubt {
   needs = @states_that_finish(rules).map(state => @need_of(state, rules))
-  if @search(needs, terminals[..1]) is some(example) { return example }
+  if @search(needs, terminals[..1], edit budget) is some(example) { return :shown(example) }
   for others in terminals[1..].chunks(64) {
-    if @search(needs, others) is some(example) { return example }
+    if budget <= 0 { break }
+    if @search(needs, others, edit budget) is some(example) { return :shown(example) }
   }
 
-  none
+  if budget > 0 { :ruled_out } else { :undecided }
 }
 
 fn Finder.states_that_finish(self, rules: [Int]) -> List<Int> {
@@ -135,12 +140,17 @@ data Search {
   terminals: [Symbol],
   supplied: List<u64>,
   possible: List<u64>,
-  // by spot, the others that it has been paired with, counting from its state's first
-  seen: List<BitSet>,
+  seen: List<BitSet>,  // by spot, its partners so far, counted from its state's first spot
+  budget: Int,
+}
+
+fn Finder.search_fully(self, need: Need, terminal: Symbol) -> Example? {
+  var budget = Int.max_value()
+  @search([need], [terminal], edit budget)
 }
 
 // Returns an example for the first of the needs that any of the terminals can meet.
-fn Finder.search(self, needs: [Need], terminals: [Symbol]) -> Example? {
+fn Finder.search(self, needs: [Need], terminals: [Symbol], edit budget: Int) -> Example? {
   firsts = analysis.first_terminals(@grammar, @nullable, terminals)
   supplied = @next_symbols.map(symbols => {
     var bits = u64(0)
@@ -153,13 +163,16 @@ fn Finder.search(self, needs: [Need], terminals: [Symbol]) -> Example? {
     supplied,
     possible: @sources.gather_bits(@components, supplied),
     seen: List.filled(@spots.size, BitSet()),
+    budget: budget - @spots.size,
   }
 
+  var example: Example? = none
   for need in needs {
-    if @search_from(need, edit search) is some(example) { return example }
+    if example is none { example = @search_from(need, edit search) }
   }
 
-  none
+  budget = search.budget
+  example
 }
 
 // The symbols that lie between a state and the conflict: this one, and then those of another step.
@@ -169,7 +182,7 @@ fn Finder.search_from(self, start: Need, edit search: Search) -> Example? {
   // Each goal has the needs that one path leads back to. It's enough to meet any of them.
   var goals = Deque<(List<Need>, Int?)>(), steps = List<Step>()
   goals.push_back(([start], none))
-  while goals.pop_front() is some((needs, next)) {
+  while search.budget > 0 and goals.pop_front() is some((needs, next)) {
     match @look_within_state(needs, edit search) {
       :met(example) => return Example {
         ..example,
@@ -212,6 +225,7 @@ type Finding = met(Example) | unmet(List<Need>)
 fn Finder.look_within_state(self, take pending: List<Need>, edit search: Search) -> Finding {
   var unmet = List<Need>()
   while pending.pop() is some(need) {
+    search.budget -= 1
     Need { spot, other } = need
     partner = other else spot
     wanted = search.possible[spot] & search.possible[partner]
@@ -239,7 +253,7 @@ fn Finder.example_of(self, need: Need, terminal: Symbol) -> Example {
   spot = need.other
     else return Example { symbols: @shortest_path(@spots[need.spot].state), terminal }
 
-  @search([Need { spot, other: none }], [terminal]) else panic("the terminal is possible there")
+  @search_fully(Need { spot, other: none }, terminal) else panic("the terminal is possible there")
 }
 
 // The states are in breadth-first order, so a state's first predecessor is nearest to the start.

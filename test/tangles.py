@@ -1,5 +1,5 @@
 #!/usr/bin/env python3
-"""Has badly tangled grammars refused. Most take under a second, where the limit is ten."""
+"""Has badly tangled grammars refused. All but the costliest take about a second or less."""
 import os
 import pathlib
 import random
@@ -33,39 +33,51 @@ def shuffles(ending):
     return "".join(f'c{i} : "a" c{a[i]} | "b" c{b[i]} | {ending(i)} ;\n' for i in range(100))
 
 
-def expect_refused(case, grammar, explained, *phrases):
+def cycle(name, size):
+    """It counts each "a", which multiplies the number of states by `size`."""
+    rules = [f'{name}{i} : "a" {name}{(i + 1) % size} | "b" {name}{i} ;\n' for i in range(size)]
+    return f's : {name}0 ; {name}0 : "{name}" ;\n' + "".join(rules)
+
+
+def expect_refused(case, grammar, *phrases, is_decided=True):
     pathlib.Path("g").write_text(grammar)
+    limit = 10 if is_decided else 30
     try:
-        run = subprocess.run([program, "check", "g"], capture_output=True, text=True, timeout=10)
+        run = subprocess.run([program, "check", "g"], capture_output=True, text=True, timeout=limit)
     except subprocess.TimeoutExpired:
-        return failures.append(f"{case}: no answer in 10 s")
+        return failures.append(f"{case}: no answer in {limit} s")
     found = (run.returncode, run.stdout, run.stderr.count(" conflict on "))
-    if found != (3, "", explained) or not all(phrase in run.stderr for phrase in phrases):
+    found += ("It would take too long" not in run.stderr,)
+    if found != (3, "", 20, is_decided) or not all(phrase in run.stderr for phrase in phrases):
         failures.append(f"{case}: got {found}, ending {run.stderr[-200:]!r}")
 
 
 for seed, count in [(156, "812"), (15, "852"), (73, "1,039")]:
     last_line = f"g: {count} conflicts, of which the first 20 are explained\n"
-    expect_refused(f"seed {seed}", tangled_sample(seed), 20, last_line)
+    expect_refused(f"seed {seed}", tangled_sample(seed), last_line)
 
 for seed in range(200, 240):
-    expect_refused(f"seed {seed}", tangled_sample(seed), 20, "the first 20 are explained")
+    expect_refused(f"seed {seed}", tangled_sample(seed), "the first 20 are explained")
 
 # Each name has its own token after it, so no input is in doubt between two endings, and every search
 # has to finish. The extra rule for c0 puts their conflicts first.
 merged = "".join(f's : c{i} "t{i}" ;\n' for i in range(100)) + 'c0 : "k" NAME "n" ;\n'
 merged += shuffles(lambda i: f'"k" e{i % 21}') + "".join(f"e{i} : NAME ;\n" for i in range(21))
-expect_refused("merged states", merged, 20, "LALR(1) gives them one state", "g: 99 conflicts,")
+expect_refused("merged states", merged, "LALR(1) gives them one state", "g: 99 conflicts,")
 
 # Now there's one such input, in a later state and on the last of 100 tokens.
 doubt = 's : "one" "more" e0 "t99" | "one" "more" e1 "t99" ;\n'
-expect_refused("one doubt", merged + doubt, 20, 'After "one" "more" NAME, with "t99" next')
+expect_refused("one doubt", merged + doubt, 'After "one" "more" NAME, with "t99" next')
+
+# With 437 times as many states, even the pairs of names would take a minute to search.
+costly = merged + cycle("p", 19) + cycle("q", 23)
+expect_refused("too costly", costly, "g: 99 conflicts,", is_decided=False)
 
 # The token that's in conflict comes from a rule that began 40 symbols earlier.
 far = "s : far NUMBER ; far : " + '"k" ' * 40 + "any ;\n"
 far += "".join(f"any : c{i} ;\n" for i in range(100))
 far += shuffles(lambda i: "e" if i % 2 else f'"w{i}"') + "c0 : NAME NUMBER ; e : NAME ;\n"
-expect_refused("a far token", far, 20, "shift/reduce conflict on NUMBER", "g: 50 conflicts,")
+expect_refused("a far token", far, "shift/reduce conflict on NUMBER", "g: 50 conflicts,")
 
 print("\n".join(failures))
 sys.exit(1 if failures else 0)
