@@ -74,6 +74,24 @@ test "a conflict that comes from merging states shows both places" {
   expect explanations(grammar) == [expected]
 }
 
+test "an input in doubt is found even where its conflict is counted for an earlier rule" {
+  expected = """
+    5: reduce/reduce conflict on "c", "d"
+      After "k" NAME, with "d" next, the parser could
+        reduce by rule 9, e : NAME .
+        reduce by rule 10, f : NAME .
+      Rewrite the rules so that the next token tells them apart.
+    """
+  grammar = notation.read("""
+    s : "a" e "c" | "a" f "d" | "b" f "c" | "b" e "d"
+      | "k" earlier "d" | "k" e "d" | "k" f "d" ;
+    earlier : NAME ;
+    e : NAME ;
+    f : NAME ;
+    """)
+  expect explanations(grammar)[0] == expected
+}
+
 const undecided = "It would take too long to find out whether one input leaves both rules possible."
 
 test "a conflict that's too costly to decide shows both places, and blames neither cause" {
