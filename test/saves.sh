@@ -1,5 +1,5 @@
 #!/bin/sh
-# Ways to name an image's place that a simulated disk doesn't have. destinations.py tries many more.
+# Ways to name an image's place that a simulated disk doesn't have. exact_saves.py tries many more.
 set -eu
 
 cp "$(dirname "$0")/../examples/lathe.grammar" g

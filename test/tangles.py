@@ -59,8 +59,8 @@ for seed, count in [(156, "812"), (15, "852"), (73, "1,039")]:
 for seed in range(200, 240):
     expect_refused(f"seed {seed}", tangled_sample(seed), "the first 20 are explained")
 
-# Each name has its own token after it, so no input is in doubt between two endings, and every search
-# has to finish. The extra rule for c0 puts their conflicts first.
+# Each name has its own token after it, so no input is in doubt between two endings, and every
+# search has to finish. The extra rule for c0 puts their conflicts first.
 merged = "".join(f's : c{i} "t{i}" ;\n' for i in range(100)) + 'c0 : "k" NAME "n" ;\n'
 merged += shuffles(lambda i: f'"k" e{i % 21}') + "".join(f"e{i} : NAME ;\n" for i in range(21))
 expect_refused("merged states", merged, "LALR(1) gives them one state", "g: 99 conflicts,")
