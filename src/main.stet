@@ -8,7 +8,7 @@ import ./automaton
 import ./conflicts
 import ./controller { Controller, Mode, Progress }
 import ./counts
-import ./destination
+import ./destination { ForbiddenPlace }
 import ./full { FullTables }
 import ./grammar { Grammar }
 import ./image
@@ -52,10 +52,7 @@ table Problem | exit_code: u8 {
   bad_image   | 4
 }
 
-data Refusal { problem: Problem, message: Text }
-
-// Standard error goes to the old image, which any message would spoil.
-data SilentRefusal {}
+data Refusal { problem: Problem, message: Text? }
 
 fn read_grammar(file: cli.File) -> Grammar {
   grammar = notation.read(io.read(file.path()).utf8_lossy()) catch scan.ParseError(e) {
@@ -119,18 +116,14 @@ fn pack(grammar_file: cli.File, image_file: cli.File, page: PageSize?) {
   claim before destination.save(path, _) { destination.is_standard_output(path) returned false }
 
   place = image_file.path()
-  if destination.is_image_open_for_errors(place) { fail SilentRefusal {} }
-  if why_not_to_save(grammar_file.path(), place) is some(reason) {
-    fail Refusal { problem: :bad_command, message: "{image_file}: {reason}" }
+  destination.check(place, grammar_file.path()) catch ForbiddenPlace(kind) {
+    fail forbidden(image_file, kind)
   }
 
   grammar = read_grammar(grammar_file)
   tables = build_tables(grammar_file, grammar)
   bytes = packer.pack(grammar, tables, page else 1)
-  destination.save(place, bytes) catch destination.NotReplaceable {} {
-    reason = "an image can't be saved whole through a descriptor or to a device"
-    fail Refusal { problem: :bad_command, message: "{image_file}: {reason}" }
-  }
+  destination.save(place, bytes) catch ForbiddenPlace(kind) { fail forbidden(image_file, kind) }
 
   full_size = tables.byte_size()
   percent = (100.0 * F64(bytes.size) / F64(full_size)).to_fixed(1)
@@ -142,21 +135,15 @@ fn pack(grammar_file: cli.File, image_file: cli.File, page: PageSize?) {
   })
 }
 
+fn forbidden(file: cli.File, place: ForbiddenPlace) -> Refusal {
+  Refusal { problem: :bad_command, message: place.message.map(reason => "{file}: {reason}") }
+}
+
 fn page_summary(bytes: [u8], page: PageSize) -> Text {
   packed = image.open(bytes) catch _ { panic("a new image can be opened") }
   pages = (bytes.size / page).with_noun("page", "pages")
   spare = packed.fill_size.with_noun("byte", "bytes")
   "{pages} of {page.with_noun("byte", "bytes")}, with {spare} to spare"
-}
-
-fn why_not_to_save(grammar: Path, image: Path) -> Str? {
-  if io.is_same_file(grammar, image) { return "this is the grammar itself" }
-  if destination.is_standard_output(image) { return "this is the standard output" }
-  if io.stat_no_follow(image)?.kind == :link and destination.is_error_file(image) {
-    return "this is the standard error, so an image can't be saved whole there"
-  }
-
-  none
 }
 
 fn run_packed(image_file: cli.File, job: cli.FileOrDash, options: Run) {
@@ -321,10 +308,9 @@ fn main() -> u8 {
   perform(command) catch e {
     match e {
       Refusal(refusal) => {
-        io.print_error(refusal.message)
+        if refusal.message is some(message) { io.print_error(message) }
         return refusal.problem.exit_code
       }
-      SilentRefusal(_) => return Problem.bad_command.exit_code
       io.Error(error) => return io.report(Problem.bad_command.exit_code, "lathe: {error}")
     }
   }
