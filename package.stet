@@ -4,4 +4,4 @@ stet 55 sha384:26ddffcae810c9e652173bd82c143449b901fbec22662ef3d37be99e9c436ea6b
 limits src/main.stet
   may read args, /dev/null, /dev/stderr, /dev/stdout, /dev/tty, /proc/self/stat
   may edit $--out
-  only src/arrival, src/destination, src/main, src/relay, src/skim may use files
+  only src/arrival, src/destination, src/job_reader, src/main, src/relay, src/skim may use files

@@ -1,26 +1,23 @@
-// The command line. It opens the files, and hands a large job to skim.stet or relay.stet.
+// The command line. It runs each command, and words its report or its refusal.
 import cli
 import io
 import scan
 import ./analysis
-import ./arrival
 import ./automaton
 import ./conflicts
-import ./controller { Controller, Mode, Progress }
-import ./counts
+import ./controller { Controller, Mode }
 import ./destination { ForbiddenPlace }
 import ./full { FullTables }
 import ./grammar { Grammar }
 import ./image
+import ./job_reader
 import ./lexicon { Lexicon }
 import ./lexicon_writer
 import ./notation
 import ./packer { PageSize }
 import ./recovery
-import ./relay
 import ./seal
 import ./sections
-import ./skim
 import ./tables { Tables }
 
 // Packs a grammar into a small image of LALR(1) tables, and parses lathe jobs from that image.
@@ -192,9 +189,9 @@ fn run_job<T: Tables>(tables: T, words: Lexicon, file: cli.FileOrDash, options: 
 
   claim never uses io.Reader.next
 
-  var (job, progress) = open_job(tables, words, file, options)
+  var (job, progress) = job_reader.open(tables, words, file.path(), options.trace)
   io.with_stdout(add => {
-    verdict = parse_job(
+    verdict = job_reader.parse(
       tables,
       words,
       edit job,
@@ -214,74 +211,6 @@ fn run_job<T: Tables>(tables: T, words: Lexicon, file: cli.FileOrDash, options: 
 }
 
 fn bad_job(message: Str) -> Refusal { Refusal { problem: :bad_job, message } }
-
-// Below this size, starting the other cores costs more than it saves.
-const min_size_to_skim = 2 << 20
-
-// Returns a reader for the rest of the job, after any part that could be parsed on several cores.
-fn open_job<T: Tables>(
-  tables: T,
-  words: Lexicon,
-  name: cli.FileOrDash,
-  options: Run,
-) -> (io.Reader, Progress) {
-  claim never panics except [counts.total, relay.trace_of]
-
-  opened = if name.path() is some(path) { io.open(path) } else { io.open_stdin() }
-  some(file) = take opened else return open_stream(tables, words, io.stdin(), options)
-  stat = file.stat()
-
-  // Only a sparse file can be this large. A reader would take it for a pipe, and read it to its
-  // end.
-  size = Size.of(stat.size) else fail file.error(:too_large)
-  if options.trace or stat.kind != :file or size < min_size_to_skim {
-    return open_stream(tables, words, file.into_reader(), options)
-  }
-
-  reached = skim.skim(tables, words, file, size)
-
-  // A reader notices if its file shrinks from now on, but not if it did while it was skimmed.
-  shrunk = file.error(:busy)
-  rest = file.into_reader(at: reached.offset)
-  if rest.size() is some(size_now) and size_now < size { fail shrunk }
-  (rest, reached.progress)
-}
-
-fn open_stream<T: Tables>(
-  tables: T,
-  words: Lexicon,
-  take job: io.Reader,
-  options: Run,
-) -> (io.Reader, Progress) {
-  if options.trace { relay.print_trace(tables, words, job) } else { (job, Progress {}) }
-}
-
-// Below this size, setting up to parse by phrases costs more than it saves.
-const min_size_by_phrases = 64 << 10
-
-fn parse_job<T: Tables>(
-  tables: T,
-  words: Lexicon,
-  edit job: io.Reader,
-  take lathe: Controller,
-  add: fn([u8]) fails io.Error,
-  report: fn(Str),
-) -> Text {
-  claim never panics except [counts.total]
-
-  while arrival.wait_for_line(edit job) {
-    size = (job.buffered().find_last('\n') else -1) + 1
-    if job.position() + size < min_size_by_phrases {
-      lathe.parse_tokens(tables, words, job.buffered()[..size], is_last: false, add, report)
-    } else {
-      lathe.parse_lines(tables, words, job.buffered()[..size], add, report)
-    }
-
-    job.skip(size)
-  }
-
-  lathe.finish(tables, words, job.buffered(), add, report)
-}
 
 fn run_full(grammar_file: cli.File, job: cli.FileOrDash, options: Run) {
   grammar = read_grammar(grammar_file)

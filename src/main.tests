@@ -2,6 +2,8 @@
 import random
 import sim
 import tasks
+import ./job_reader
+import ./skim
 import server/scenarios {
   CommandResult, HostProcess, check_all_or_nothing, read_file, read_file_bytes, run_command,
   start_command, write_file,
@@ -684,7 +686,7 @@ test "only fill can come between an image's tables and its checksum" with scenar
 
 // This is large enough to be skimmed, and has few tokens for its size.
 fn long_job() -> Text {
-  "cut z 1  # {"-".repeat(1000)}\n".repeat(min_size_to_skim / 1000)
+  "cut z 1  # {"-".repeat(1000)}\n".repeat(job_reader.min_size_to_skim / 1000)
 }
 
 test "a long job that's emptied while it's being read isn't accepted" with scenarios {
