@@ -1,15 +1,11 @@
 #!/usr/bin/env python3
 """Has badly tangled grammars refused. All but the costliest take about a second or less."""
-import os
 import pathlib
 import random
 import re
 import subprocess
-import sys
 
-program = os.environ["PROGRAM"]
-sample = (pathlib.Path(__file__).parent / "../examples/lathe.grammar").read_text()
-failures = []
+from helpers import failures, finish, program, sample
 
 
 def tangled_sample(seed):
@@ -79,5 +75,4 @@ far += "".join(f"any : c{i} ;\n" for i in range(100))
 far += shuffles(lambda i: "e" if i % 2 else f'"w{i}"') + "c0 : NAME NUMBER ; e : NAME ;\n"
 expect_refused("a far token", far, "shift/reduce conflict on NUMBER", "g: 50 conflicts,")
 
-print("\n".join(failures))
-sys.exit(1 if failures else 0)
+finish()

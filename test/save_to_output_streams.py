@@ -1,23 +1,22 @@
 #!/usr/bin/env python3
-"""Packs to each kind of place by each of its names, with standard output going to each kind too.
+"""Packs to where standard output or standard error goes, for each kind of place and by each name.
 
-Either pack succeeds and the place holds just the image, or it refuses and the place is untouched.
+This checks which of those are refused, and with what message. It also checks that other places
+aren't mistaken for standard output, wherever that goes.
 """
 import fcntl
 import os
 import pathlib
 import socket
 import subprocess
-import sys
 import termios
 import tty
 
-program = os.environ["PROGRAM"]
-pathlib.Path("g").write_text('job : %empty | job "cut" "x" NUMBER NEWLINE ;\n')
+from helpers import failures, finish, image_of, program
+
+image = image_of('job : %empty | job "cut" "x" NUMBER NEWLINE ;\n')
 pathlib.Path("job").write_text("cut x 1\n")
-subprocess.run([program, "pack", "g", "-o", "image"], check=True, stdout=subprocess.DEVNULL)
 subprocess.run([program, "run", "image", "job"], check=True, stdout=subprocess.DEVNULL)
-image = pathlib.Path("image").read_bytes()
 os.symlink("/dev/stdout", "to_stdout")
 
 # Each kind of place, with its own names. A log is a file that isn't empty.
@@ -85,9 +84,6 @@ def pack(name, place, output, errors=subprocess.PIPE):
     )
 
 
-failures = []
-
-
 def expect(case, found, wanted):
     if found != wanted:
         failures.append(f"{case}: expected {wanted!r:.60}, but got {found!r:.60}")
@@ -137,5 +133,4 @@ for name in ["/dev/stderr", "/dev/fd/2"]:
         check_standard_error(kind, name)
 check_standard_error("log", "saved")
 
-print("\n".join(failures))
-sys.exit(1 if failures else 0)
+finish()
