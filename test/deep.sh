@@ -1,17 +1,13 @@
 #!/bin/sh
 # A mistake on top of a deep stack has to be explained about as quickly as the job is parsed. Each
 # run takes under a second. One that went down the stack for every token would be stopped.
-set -eu
+. "$(dirname "$0")/helpers.sh"
 
 expect_mistake() {
   message=$1
   shift
-  code=0
-  timeout 10 "$PROGRAM" "$@" 2> err || code=$?
-  if [ "$code" != 1 ] || ! grep -qF -- "$message" err; then
-    echo "$*: expected '$message', but got exit code $code: $(head -c 200 err)"
-    exit 1
-  fi
+  expect_exit 1 timeout 10 "$PROGRAM" "$@"
+  expect_text err "$message"
 }
 
 # A list of statements that's right-recursive, in a language with many keywords.

@@ -1,9 +1,8 @@
 #!/bin/sh
 # Runs large inputs through the built program. Each takes about a second or less, so the time limits
 # only catch a change that makes something many times slower.
-set -eu
+. "$(dirname "$0")/helpers.sh"
 
-examples=$(dirname "$0")/../examples
 lathe() { timeout 30 "$PROGRAM" "$@"; }
 
 # A job of 14 million tokens, which repeats the sample's statements.
@@ -20,11 +19,10 @@ grep -q 'accepted, with 14,600,140 tokens' packed.out
 
 # A file is shared out among the cores, and a pipe isn't. They have to find the same mistake.
 awk '/coolant flood/ && ++seen == 99000 { $0 = "  coolant on" } { print }' long.job > wrong.job
-code=0
-lathe run lathe.image - < wrong.job 2> file.err || code=$?
-test "$code" = 1
-cat wrong.job | lathe run lathe.image - 2> pipe.err || true
-cmp file.err pipe.err
+expect_exit 1 lathe run lathe.image - < wrong.job
+mv err file.err
+cat wrong.job | expect_exit 1 lathe run lathe.image -
+cmp file.err err
 grep -q '^-:1980010:11: found "on", but expected "flood"' file.err
 
 # So is a trace, which is too long to keep.
@@ -35,9 +33,7 @@ test "$(lathe run lathe.image wrong.job --trace 2> err | grep -c '^shift')" = 14
 
 # A million open parentheses, and then the end of the job.
 awk 'BEGIN { printf "job \"deep\"\nbegin\nlet a = "; for (i = 0; i < 1000000; i++) printf "(" }' > deep.job
-code=0
-lathe run lathe.image deep.job 2> err || code=$?
-test "$code" = 1
+expect_exit 1 lathe run lathe.image deep.job
 grep -q '^deep.job:3:1000009: found NEWLINE' err
 
 # A sparse file of an exabyte is refused, where it once crashed or was read for ever.
@@ -47,25 +43,20 @@ if huge=$(mktemp -p /dev/shm 2> /dev/null); then
   echo '?' > "$huge"
   if truncate -s 1E "$huge" 2> /dev/null; then
     for options in '' --trace; do
-      code=0
-      lathe run lathe.image "$huge" $options 2> err || code=$?
-      test "$code" = 2
-      grep -q 'too large' err
+      expect_exit 2 lathe run lathe.image "$huge" $options
+      expect_text err 'too large'
     done
   fi
 fi
 
 # An image is refused without being read to its end, even if it's larger than memory.
 cp lathe.image long.image
-for image in long.image zeros.image; do
-  truncate -s 1T $image
-  code=0
-  lathe run $image "$examples/spindle.job" 2>> images.err || code=$?
-  rm $image
-  test "$code" = 4
-done
-grep -q '^long.image: the image is longer than its header says' images.err
-grep -q "^zeros.image: this isn't a table image" images.err
+truncate -s 1T long.image zeros.image
+expect_exit 4 lathe run long.image "$examples/spindle.job"
+expect_last_line err 'long.image: the image is longer than its header says'
+expect_exit 4 lathe run zeros.image "$examples/spindle.job"
+expect_last_line err "zeros.image: this isn't a table image"
+rm long.image zeros.image
 
 # 4,000 rules, whose image has more slots than 16 bits can count.
 awk 'BEGIN {
@@ -98,16 +89,12 @@ awk '
     }
   }
 ' > noise.grammar
-code=0
-lathe check noise.grammar 2> err || code=$?
-test "$code" = 3
-test "$(tail -n 1 err)" = 'noise.grammar: 1,922 conflicts, of which the first 20 are explained'
+expect_exit 3 lathe check noise.grammar
+expect_last_line err 'noise.grammar: 1,922 conflicts, of which the first 20 are explained'
 
 # 600 rules whose conflicts take half a minute to explain in full.
 cp "$(dirname "$0")/tangle.grammar" tangle
-code=0
-timeout 10 "$PROGRAM" check tangle > out 2> err || code=$?
-test "$code" = 3
+expect_exit 3 timeout 10 "$PROGRAM" check tangle
 test ! -s out
-test "$(tail -n 1 err)" = 'tangle: 999 conflicts, of which the first 20 are explained'
+expect_last_line err 'tangle: 999 conflicts, of which the first 20 are explained'
 test "$(grep -c '^tangle:.* conflict on ' err)" = 20

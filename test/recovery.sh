@@ -1,7 +1,7 @@
 #!/bin/sh
 # Recovery at its real size. Each run takes about a second or less. One that went down the stack for
 # every pop or every skipped token, or that waited for more input, would be stopped.
-set -eu
+. "$(dirname "$0")/helpers.sh"
 
 # Runs both kinds of table on the files `grammar` and `job`, and checks the last line of the errors.
 expect_count() {
@@ -9,12 +9,10 @@ expect_count() {
   shift
   "$PROGRAM" pack grammar -o image > /dev/null
   for command in 'run image' 'full grammar'; do
-    code=0
-    timeout 20 "$PROGRAM" $command job --all "$@" > "$command.out" 2> "$command.err" || code=$?
-    if [ "$code" != 1 ] || [ "$(tail -n 1 "$command.err")" != "job: $count" ]; then
-      echo "$command, $(head -n 1 grammar): expected $count, but got exit code $code"
-      exit 1
-    fi
+    expect_exit 1 timeout 20 "$PROGRAM" $command job --all "$@"
+    expect_last_line err "job: $count"
+    mv out "$command.out"
+    mv err "$command.err"
   done
 
   cmp 'run image.out' 'full grammar.out'
@@ -39,7 +37,7 @@ with_words 'job : list ";" | "(" list word ; list : %error | "use" list ;' > gra
 expect_count '1 mistake'
 
 # A million open parentheses.
-cp "$(dirname "$0")/../examples/lathe.grammar" grammar
+cp "$examples/lathe.grammar" grammar
 { printf 'job "deep"\nbegin\nlet a = '; { million '('; million ']'; } | tr -d '\n'; printf '\nend job\n'; } > job
 expect_count '1 mistake'
 
@@ -51,11 +49,12 @@ awk 'BEGIN {
 }' > job
 expect_count '50 mistakes'
 grep -q '^job:3000002:11: found "on"' 'run image.err'
-cat job | timeout 20 "$PROGRAM" run image - --all 2>&1 | sed 's/^-:/job:/' | cmp - 'run image.err'
+cat job | expect_exit 1 timeout 20 "$PROGRAM" run image - --all
+cat out err | sed 's/^-:/job:/' | cmp - 'run image.err'
 
 # Giving up ends an endless job.
-{ echo 'job "endless"'; yes '?'; } 2> /dev/null | timeout 20 "$PROGRAM" run image - --all 2> err || test $? = 1
-test "$(tail -n 1 err)" = '-: gave up after 100 mistakes'
+{ echo 'job "endless"'; yes '?'; } 2> /dev/null | expect_exit 1 timeout 20 "$PROGRAM" run image - --all
+expect_last_line err '-: gave up after 100 mistakes'
 
 # 100 MB with 50 mistakes on one line.
 echo 'job : %empty | job "cut" NUMBER ";" | job %error ";" ;' > grammar
@@ -64,5 +63,5 @@ expect_count '50 mistakes'
 grep -q '^job:1:99999998: found the stray' 'run image.err'
 
 # In one stream with the trace, each message comes between the steps before and after it.
-echo 'cut ? ;' | "$PROGRAM" run image - --all --trace > both 2>&1 || test $? = 1
-test "$(cut -d ' ' -f 1 both | tr '\n' ' ')" = 'reduce shift -:1:5: pop shift skip shift reduce -: '
+echo 'cut ? ;' | expect_exit 1 sh -c '"$PROGRAM" run image - --all --trace 2>&1'
+test "$(cut -d ' ' -f 1 out | tr '\n' ' ')" = 'reduce shift -:1:5: pop shift skip shift reduce -: '
