@@ -1,4 +1,5 @@
 import ./automaton
+import ./fixtures { image_of, states_of, tables_of }
 import ./lists { Lists }
 import ./notation
 import ./packer
@@ -13,10 +14,9 @@ fn changed<T: Plain>(lists: Lists<T>, change: fn(T) -> T?) -> Lists<T> {
 
 test "an image doesn't agree with tables that differ from its own in one way" {
   grammar = notation.read(`e : e "+" NAME | NAME ;`)
-  states = automaton.build(grammar).states(grammar)
-  var tables = full.build(grammar, automaton.build(grammar))
-  bytes = packer.pack(grammar, tables)
-  packed = image.open(bytes)
+  states = states_of(grammar)
+  var tables = tables_of(grammar)
+  packed = image.open(packer.pack(grammar, tables))
   expect check(tables, packed)
 
   name = try grammar.names.find("NAME")
@@ -36,10 +36,9 @@ test "an image doesn't agree with tables that differ from its own in one way" {
 }
 
 test "an image doesn't know the literals of another grammar" {
-  grammar = notation.read(`e : "cut" "<=" ;`)
-  bytes = packer.pack(grammar, full.build(grammar, automaton.build(grammar)))
-  words = image.open(bytes).lexicon
-  expect check_literals(grammar, words)
+  text = `e : "cut" "<=" ;`
+  words = image.open(image_of(text)).lexicon
+  expect check_literals(notation.read(text), words)
 
   other = each(
     `e : "cut" ;`,

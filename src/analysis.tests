@@ -1,7 +1,6 @@
 import random
+import ./fixtures { sample_grammar }
 import ./notation
-
-const sample: Str = embed "../examples/lathe.grammar"
 
 test "a symbol is nullable if all of one of its rules is" {
   grammar = notation.read("a : b c NAME ; b : c c | NAME ; c : %empty ;")
@@ -50,7 +49,7 @@ test "the name that can never end is the one to mend, and not one that only uses
     """
   expect flaw_of(lists) == endless(2, "tools")
 
-  expect flaw_of(sample.replace("block : %empty |", "block :")) == endless(21, "block")
+  expect flaw_of(sample_grammar.replace("block : %empty |", "block :")) == endless(21, "block")
 }
 
 // Returns the symbols that can never end, if those in `mended` could.

@@ -1,17 +1,12 @@
 import random
 import ./analysis
-import ./automaton
+import ./fixtures { conflicts_of, states_of }
 import ./lr1_model
 import ./notation
 import ./random_grammars
 
 fn explanations(grammar: Grammar, budget: Size = search_budget) -> List<Text> {
-  states = automaton.build(grammar).states(grammar)
-  _ = full.build(grammar, automaton.build(grammar)) catch full.Conflicts(found) {
-    return explain(grammar, states, found.all, budget: budget).paragraphs
-  }
-
-  []
+  explain(grammar, states_of(grammar), conflicts_of(grammar), budget: budget).paragraphs
 }
 
 test "the example for a dangling else has both of its ifs" {
@@ -114,12 +109,10 @@ test "a conflict that's too costly to decide shows both places, and blames neith
 test "every conflict gets an explanation" (seed: u64, has_precedence: Bool) {
   var rng = random.new(seed)
   grammar = random_grammars.any_grammar(edit rng, has_precedence)
-  states = automaton.build(grammar).states(grammar)
-  _ = full.build(grammar, automaton.build(grammar)) catch e {
-    full.Conflicts(found) = e else return
-    for conflict in found.all {
-      expect not explain(grammar, states, [conflict]).paragraphs.is_empty()
-    }
+  states = states_of(grammar)
+  found = conflicts_of(grammar) catch analysis.Flaw(_) { return }
+  for conflict in found {
+    expect not explain(grammar, states, [conflict]).paragraphs.is_empty()
   }
 }
 
@@ -129,14 +122,12 @@ test "a limit changes neither the count nor the paragraphs that are left" (
 ) {
   var rng = random.new(seed)
   grammar = random_grammars.any_grammar(edit rng, has_precedence)
-  states = automaton.build(grammar).states(grammar)
-  _ = full.build(grammar, automaton.build(grammar)) catch e {
-    full.Conflicts(found) = e else return
-    all = explain(grammar, states, found.all, Size.largest()).paragraphs
-    limit = rng.below(all.size + 1)
-    expect explain(grammar, states, found.all, limit)
-      == Explanation { count: all.size, paragraphs: all[..limit] }
-  }
+  states = states_of(grammar)
+  found = conflicts_of(grammar) catch analysis.Flaw(_) { return }
+  all = explain(grammar, states, found, Size.largest()).paragraphs
+  limit = rng.below(all.size + 1)
+  expect explain(grammar, states, found, limit)
+    == Explanation { count: all.size, paragraphs: all[..limit] }
 }
 
 fn symbol_named(grammar: Grammar, name: Str) -> Symbol {

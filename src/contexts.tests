@@ -1,5 +1,5 @@
 import random
-import ./automaton
+import ./fixtures { conflicts_of, states_of }
 import ./full
 import ./lr1_model
 import ./notation
@@ -27,14 +27,12 @@ fn Finder.check(self, conflict: full.Conflict, rules: [Int]) {
 }
 
 fn check_conflicts(grammar: Grammar) {
-  states = automaton.build(grammar).states(grammar)
+  states = states_of(grammar)
   finder = Finder(grammar, states)
-  _ = full.build(grammar, automaton.build(grammar)) catch full.Conflicts(conflicts) {
-    for conflict in conflicts.all {
-      rules = conflict.choices.rules
-      for rule in rules { finder.check(conflict, [rule]) }
-      for rule in rules[1..] { finder.check(conflict, [rules[0], rule]) }
-    }
+  for conflict in conflicts_of(grammar) {
+    rules = conflict.choices.rules
+    for rule in rules { finder.check(conflict, [rule]) }
+    for rule in rules[1..] { finder.check(conflict, [rules[0], rule]) }
   }
 }
 

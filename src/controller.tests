@@ -1,8 +1,6 @@
 import random { Rng }
-import ./automaton
-import ./full
+import ./fixtures { image_of }
 import ./image
-import ./notation
 import ./packer
 import ./plain_parser
 import ./plain_tables { PlainTables, Row }
@@ -73,8 +71,7 @@ test "a job in pieces gets the plain parser's trace and verdict" (
 ) {
   var rng = random.new(seed)
   (grammar, tables) = random_grammars.good_grammar(edit rng, has_precedence, has_error)
-  bytes = packer.pack(grammar, tables)
-  packed = image.open(bytes)
+  packed = image.open(packer.pack(grammar, tables))
   for _ in 0..4 {
     job = spread_out(
       edit rng,
@@ -86,9 +83,7 @@ test "a job in pieces gets the plain parser's trace and verdict" (
 }
 
 fn verdicts(grammar_text: Str, jobs: [Text]) -> List<Text> {
-  grammar = notation.read(grammar_text)
-  bytes = packer.pack(grammar, full.build(grammar, automaton.build(grammar)))
-  packed = image.open(bytes)
+  packed = image.open(image_of(grammar_text))
   jobs.map(job => checked_verdict(packed, packed.lexicon, job))
 }
 
@@ -172,9 +167,7 @@ pub fn lines_for_forged_tables(edit rng: Rng) -> Text {
 
 // Passes on the lexicon of those lines.
 pub fn with_forged_words<E>(use: fn(Lexicon) fails E) {
-  grammar = notation.read(`s : "cut" NEWLINE ;`)
-  bytes = packer.pack(grammar, full.build(grammar, automaton.build(grammar)))
-  use(image.open(bytes).lexicon)
+  use(image.open(image_of(`s : "cut" NEWLINE ;`)).lexicon)
 }
 
 test "forged tables get the plain parser's trace and verdict too" (seed: u64) {

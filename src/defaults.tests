@@ -1,6 +1,5 @@
 import random
-import ./automaton
-import ./full
+import ./fixtures { sample_grammar, tables_of }
 import ./image
 import ./lists { Lists }
 import ./notation
@@ -8,12 +7,10 @@ import ./packer
 import ./random_grammars
 import ./sparse_sets { Word }
 
-const grammar_file: [u8] = embed "../examples/lathe.grammar"
-
 test "the lathe's image stops every bad job at the token where its full tables do" {
   set_time_limit(120s)
-  grammar = notation.read(grammar_file.utf8_lossy())
-  tables = full.build(grammar, automaton.build(grammar))
+  grammar = notation.read(sample_grammar)
+  tables = tables_of(grammar)
   bytes = packer.pack(grammar, tables)
   expect are_harmless(tables, image.open(bytes))
 }
@@ -30,7 +27,7 @@ test "so does any grammar's" (seed: u64, has_precedence: Bool, has_error: Bool) 
 test "a lookahead that's missing is found, though the image still agrees cell by cell" {
   grammar =
     notation.read(`s : list "x" | list "y" ; list : %empty | list item ; item : "(" NAME ")" ;`)
-  var tables = full.build(grammar, automaton.build(grammar))
+  var tables = tables_of(grammar)
   missing = u64(1) << try grammar.names.find(each(`"x"`, `"y"`, `"("`))
   var sets = Lists<Word>()
   for set in 0..tables.sets.size() {

@@ -1,8 +1,7 @@
 // Tests of the lathe's own job language, in examples/.
 import random
-import ./automaton
 import ./controller { checked_verdict }
-import ./full { FullTables }
+import ./fixtures { image_of, sample_grammar, tables_of }
 import ./image
 import ./notation
 import ./packer
@@ -10,13 +9,12 @@ import ./plain_packer
 import ./plain_tables
 import ./recovery { checked_recovery }
 
-const grammar_file: [u8] = embed "../examples/lathe.grammar"
 const job_file: [u8] = embed "../examples/spindle.job"
 
 test "the lathe's grammar packs small, and its image judges edited jobs as its tables do" {
   set_time_limit(120s)
-  grammar = notation.read(grammar_file.utf8_lossy())
-  tables = full.build(grammar, automaton.build(grammar))
+  grammar = notation.read(sample_grammar)
+  tables = tables_of(grammar)
   bytes = packer.pack(grammar, tables)
   expect grammar.rules.size > 300 and bytes.size * 40 < tables.byte_size()
   expect bytes == plain_packer.pack(grammar, plain_tables.build(grammar))
@@ -37,11 +35,6 @@ test "the lathe's grammar packs small, and its image judges edited jobs as its t
   }
 
   expect 10 < accepted < 290
-}
-
-fn image_of(grammar_text: Str) -> List<u8> {
-  grammar = notation.read(grammar_text)
-  packer.pack(grammar, full.build(grammar, automaton.build(grammar)))
 }
 
 // This has each kind of line that recovery has a rule for.
@@ -95,8 +88,7 @@ fn slips(line: Str) -> List<Text> {
 
 test "a slip in a line gives one message, and the next line is checked" {
   set_time_limit(120s)
-  bytes = image_of(grammar_file.utf8_lossy())
-  packed = image.open(bytes)
+  packed = image.open(image_of(sample_grammar))
   lines = every_kind.lines().map(line => "{line}")
   for at, line in lines {
     for slip in slips(line) {
@@ -114,14 +106,13 @@ test "a slip in a line gives one message, and the next line is checked" {
 
 test "the rules for mistakes change no other rule's number, and no verdict or first message" {
   set_time_limit(120s)
-  text = grammar_file.utf8_lossy()
-  earlier_text = text.cut_text("# Mistakes").0
+  earlier_text = sample_grammar.cut_text("# Mistakes").0
   earlier_rules = notation.read(earlier_text).listing()
   expect earlier_rules.lines().size == 330
-    and notation.read(text).listing().starts_with(earlier_rules)
+    and notation.read(sample_grammar).listing().starts_with(earlier_rules)
 
   // This is the image that was packed before there was any `%error`.
-  (bytes, earlier_bytes) = (image_of(text), image_of(earlier_text))
+  (bytes, earlier_bytes) = (image_of(sample_grammar), image_of(earlier_text))
   expect earlier_bytes.size == 8528 and earlier_bytes.le64(8520) == 0xaf55_1664_6f7a_1a89
 
   (packed, earlier) = (image.open(bytes), image.open(earlier_bytes))

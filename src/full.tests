@@ -1,15 +1,13 @@
 import random
-import ./automaton
+import ./fixtures { conflicts_of, states_of, tables_of }
 import ./notation
 import ./plain_tables
 import ./random_grammars
 
-fn tables_of(grammar: Grammar) -> FullTables { build(grammar, automaton.build(grammar)) }
-
 // Returns what the tables do on a token, after they've read the symbols from the start.
 fn action_after(text: Str, symbols: Str, token: Str) -> Action? {
   grammar = notation.read(text)
-  states = automaton.build(grammar).states(grammar)
+  states = states_of(grammar)
   var state = 0
   for name in symbols.words() {
     state = states[state].successors[try grammar.names.find(name)]
@@ -40,10 +38,7 @@ test "precedence settles a shift against a reduction" {
   expect action_after(operators, `e "<" e`, `"<"`) == Action.forbidden
 }
 
-fn conflict_count(text: Str) -> Int {
-  _ = tables_of(notation.read(text)) catch Conflicts(conflicts) { return conflicts.all.size }
-  0
-}
+fn conflict_count(text: Str) -> Int { conflicts_of(notation.read(text)).size }
 
 test conflict_count {
   `e : NAME | e "+" e ;`                            => 1

@@ -49,6 +49,12 @@ pub fn read(edit reader: Reader) -> Lexicon fails Malformed {
   Lexicon { has_newline, has_error, longest_punctuation, spellings, ends, slots }
 }
 
+// Opens a lexicon that has no image around it.
+pub fn open(bytes: [u8]) -> Lexicon fails Malformed {
+  var reader = Reader(bytes)
+  read(edit reader)
+}
+
 // Counts the terminals that a job's tokens can be, which leaves out `%error`.
 pub fn Lexicon.terminal_count(self) -> Size { first_literal + Int(@ends.size) - 1 }
 

@@ -1,5 +1,6 @@
 import random
 import ./automaton
+import ./fixtures { states_of }
 import ./lr1_model
 import ./notation
 import ./plain_automaton
@@ -35,7 +36,7 @@ fn plain_reductions(grammar: Grammar) -> Set<(Int, Int, Int)> {
 // LALR(1) by its definition: the canonical LR(1) states, merged where they have the same rules and
 // dots. It also checks that each LR(0) state has those rules and dots.
 fn merged_reductions(grammar: Grammar) -> Set<(Int, Int, Int)> {
-  states = automaton.build(grammar).states(grammar)
+  states = states_of(grammar)
   cores = states.map(state => Set.of(state.items.map(item => (item.rule, item.dot))))
   var found = Set<(Int, Int, Int)>()
   for items in lr1_model.all_states(grammar) {
@@ -53,7 +54,7 @@ fn merged_reductions(grammar: Grammar) -> Set<(Int, Int, Int)> {
 
 test "a grammar that's LALR(1) but not SLR(1) doesn't reduce on = at the start of a job" {
   grammar = notation.read(`s : l "=" r | r ; l : "*" r | NAME ; r : l ;`)
-  states = automaton.build(grammar).states(grammar)
+  states = states_of(grammar)
   after_l = states[0].successors[try grammar.names.find("l")]
   found =
     real_reductions(grammar).keys().filter(((state, rule, _)) => (state, rule) == (after_l, 5))

@@ -216,8 +216,7 @@ fn run_full(grammar_file: cli.File, job: cli.FileOrDash, options: Run) {
   grammar = read_grammar(grammar_file)
   tables = build_tables(grammar_file, grammar)
   bytes = lexicon_writer.lexicon_alone(grammar)
-  var reader = sections.Reader(bytes)
-  run_job(tables, lexicon.read(edit reader), job, options) catch sections.Malformed {} {
+  run_job(tables, lexicon.open(bytes), job, options) catch sections.Malformed {} {
     panic("tables that were just built are well formed")
   }
 }

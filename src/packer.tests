@@ -1,9 +1,9 @@
 import random
-import ./automaton
 import ./controller
+import ./fixtures { image_of, states_of, tables_of }
 import ./image
 import ./lexicon { Lexicon }
-import ./lexicon_writer
+import ./lexicon_writer { lexicon_alone }
 import ./notation
 import ./plain_parser { Step }
 import ./plain_packer
@@ -26,9 +26,7 @@ fn expect_same(grammar: Grammar, tables: FullTables, jobs: [Text]) -> List<Int> 
   bytes = pack(grammar, tables)
   expect bytes == plain_packer.pack(grammar, plain_tables.build(grammar))
   opened = image.open(bytes)
-  lexicon_bytes = lexicon_writer.lexicon_alone(grammar)
-  var reader = sections.Reader(lexicon_bytes)
-  words = lexicon.read(edit reader)
+  words = lexicon.open(lexicon_alone(grammar))
   jobs.map(job => {
     plain = parse_with(tables, words, job)
     packed = parse_with(opened, opened.lexicon, job)
@@ -43,7 +41,7 @@ fn expect_same(grammar: Grammar, tables: FullTables, jobs: [Text]) -> List<Int> 
 
 fn extra_reductions(grammar_text: Str, jobs: [Text]) -> List<Int> {
   grammar = notation.read(grammar_text)
-  expect_same(grammar, full.build(grammar, automaton.build(grammar)), jobs)
+  expect_same(grammar, tables_of(grammar), jobs)
 }
 
 test "an image gives the same parses as the full tables, and stops at the same token" (
@@ -90,7 +88,7 @@ test "a filled image gives the verdicts, messages and traces of the unfilled one
 
 test "a filled image is refused if it's cut short, changed or added to, even in its fill" {
   grammar = notation.read("s : NAME ;")
-  filled = pack(grammar, full.build(grammar, automaton.build(grammar)), page: 264)
+  filled = pack(grammar, tables_of(grammar), page: 264)
   expect image.open(filled).fill_size > 100
   expect image.open(filled + [0xff]) fails :too_long
   for at in 0..filled.size {
@@ -114,8 +112,8 @@ test "a default doesn't replace the error that %nonassoc asks for" {
 
 test "a state's commonest reduction is its default" {
   grammar = notation.read(`s : a "x" | b "y" | b "z" ; a : NAME ; b : NAME ;`)
-  states = automaton.build(grammar).states(grammar)
-  bytes = pack(grammar, full.build(grammar, automaton.build(grammar)))
+  states = states_of(grammar)
+  bytes = pack(grammar, tables_of(grammar))
   after_name = states[0].successors[try grammar.names.find("NAME")]
   expect image.open(bytes).default_action(u32(after_name)) == Action.reduce(5)
   expect image.open(bytes).default_action(0) == Action.error
@@ -131,12 +129,11 @@ test "a grammar can have more terminals and nonterminals than a check byte count
 
 test "an image that was changed and sealed again can't crash or hang the controller" {
   set_time_limit(120s)
-  grammar = notation.read("""
+  good = image_of("""
     %nonassoc "<="
     job : %empty | job e NEWLINE {each("", "| job %error NEWLINE")} ;
     e : NAME | "cut" STRING | e "<=" e | "(" e ")" ;
     """)
-  good = pack(grammar, full.build(grammar, automaton.build(grammar)))
   good_sections = seal.unseal(good)[..good.size - 16]
   job = "(a <= cut \"b\")\nc{" ".repeat(130)}\nc"
   var answers = Set<Text>()

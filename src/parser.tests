@@ -1,9 +1,8 @@
 import random
-import ./automaton
 import ./earley_model
-import ./full
+import ./fixtures { tables_of }
 import ./grammar { Grammar }
-import ./lexicon_writer
+import ./lexicon_writer { lexicon_alone }
 import ./notation
 import ./plain_parser { Step, expected, parse }
 import ./plain_tables { PlainTables, Row }
@@ -14,9 +13,8 @@ import ./lexicon
 // Returns the rules that were reduced, or else where the job was stopped and what could be there.
 fn parse_with<T: Tables>(tables: T, grammar_text: Str, job: Str) -> Text {
   grammar = notation.read(grammar_text)
-  bytes = lexicon_writer.lexicon_alone(grammar)
-  var reader = sections.Reader(bytes), rules = List<u32>()
-  words = lexicon.read(edit reader)
+  words = lexicon.open(lexicon_alone(grammar))
+  var rules = List<u32>()
   outcome = parse(tables, words, job, step => if step is :reduce(rule) { rules.push(rule) })
   expect outcome.reductions == rules.size
   if outcome.stop is none { return "{rules}" }
@@ -25,8 +23,7 @@ fn parse_with<T: Tables>(tables: T, grammar_text: Str, job: Str) -> Text {
 }
 
 fn parse_by(grammar_text: Str, job: Str) -> Text {
-  grammar = notation.read(grammar_text)
-  parse_with(full.build(grammar, automaton.build(grammar)), grammar_text, job)
+  parse_with(tables_of(notation.read(grammar_text)), grammar_text, job)
 }
 
 const operators = """
@@ -73,9 +70,7 @@ fn is_derivation(grammar: Grammar, job: [Int], steps: [Step]) -> Bool {
 test "the full tables agree with Earley's recogniser" (seed: u64, has_precedence: Bool) {
   var rng = random.new(seed)
   (grammar, tables) = random_grammars.good_grammar(edit rng, has_precedence)
-  bytes = lexicon_writer.lexicon_alone(grammar)
-  var reader = sections.Reader(bytes)
-  words = lexicon.read(edit reader)
+  words = lexicon.open(lexicon_alone(grammar))
   for _ in 0..10 {
     job = random_grammars.any_job(edit rng, grammar)
     var steps = List<Step>()

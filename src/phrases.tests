@@ -1,7 +1,6 @@
 import random { Rng }
-import ./lexicon_writer
+import ./lexicon_writer { lexicon_alone }
 import ./notation
-import ./sections
 
 // A terminal, and where the text has it if a trace spells it out.
 data Seen { terminal: u32, span: (Int, Int)? }
@@ -42,9 +41,7 @@ fn Splitter.check(edit self, words: Lexicon, lines: [u8]) -> Int {
 }
 
 fn with_lexicon(grammar_text: Str, use: fn(Lexicon)) {
-  bytes = lexicon_writer.lexicon_alone(notation.read(grammar_text))
-  var reader = sections.Reader(bytes)
-  use(lexicon.read(edit reader))
+  use(lexicon.open(lexicon_alone(notation.read(grammar_text))))
 }
 
 // The last lines of a text are split into tokens, so this comes after those that a test is about.

@@ -1,7 +1,7 @@
 // Small random grammars, for the tests that compare the real code with a plain model.
 import random { Rng }
 import ./analysis
-import ./automaton
+import ./fixtures { tables_of }
 import ./full { FullTables }
 import ./grammar { Grammar }
 import ./notation
@@ -34,7 +34,7 @@ pub fn good_grammar(
   loop {
     grammar = any_grammar(edit rng, has_precedence, has_error)
     if grammar.rules.size <= 3 or grammar.literals.is_empty() { continue }
-    return (grammar, full.build(grammar, automaton.build(grammar)) catch _ { continue })
+    return (grammar, tables_of(grammar) catch _ { continue })
   }
 }
 

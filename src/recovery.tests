@@ -1,8 +1,8 @@
 import random
-import ./automaton
 import ./controller {
   Mode, forged_tables, lines_for_forged_tables, printed, printed_in_pieces, spread_out,
 }
+import ./fixtures { image_of, tables_of }
 import ./full { FullTables }
 import ./grammar { Grammar }
 import ./image
@@ -30,8 +30,7 @@ pub fn checked_recovery<T: Tables>(
 
 // Checks the rules that always hold, and returns the last line that's printed.
 fn last_line(grammar: Grammar, tables: FullTables, job: Str, piece_size: Size) -> Text {
-  bytes = packer.pack(grammar, tables)
-  packed = image.open(bytes)
+  packed = image.open(packer.pack(grammar, tables))
   words = packed.lexicon
   answer = checked_recovery(packed, words, job, piece_size)
   expect answer == checked_recovery(tables, words, job)
@@ -64,7 +63,7 @@ test "any grammar's image and full tables recover as the plain parser does" (
 
 fn last_line_by(grammar_text: Str, job: Str) -> Text {
   grammar = notation.read(grammar_text)
-  last_line(grammar, full.build(grammar, automaton.build(grammar)), job, 300)
+  last_line(grammar, tables_of(grammar), job, 300)
 }
 
 test "a token can have more reductions than a trace holds back, whether or not they count" {
@@ -82,10 +81,9 @@ test "skipping goes on through many pieces" {
 
 test "with forged tables, recovery ends as the plain parser's does" (seed: u64) {
   var rng = random.new(seed)
-  grammar = notation.read(`s : "cut" NEWLINE %error ;`)
-  bytes = packer.pack(grammar, full.build(grammar, automaton.build(grammar)))
-  var tables = forged_tables(edit rng, grammar.terminal_count())
+  text = `s : "cut" NEWLINE %error ;`
+  var tables = forged_tables(edit rng, notation.read(text).terminal_count())
   for edit row in tables.rows { row.actions[rng.below(row.actions.size)] = :error }
   job = lines_for_forged_tables(edit rng)
-  _ = checked_recovery(tables, image.open(bytes).lexicon, job, rng.below(400))
+  _ = checked_recovery(tables, image.open(image_of(text)).lexicon, job, rng.below(400))
 }

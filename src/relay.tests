@@ -1,13 +1,10 @@
 import random
 import system { FakeDisk, FakeStdin, FakeStdout }
-import ./automaton
 import ./controller {
   Controller, Mode, forged_tables, lines_for_forged_tables, printed, with_forged_words,
 }
-import ./full
+import ./fixtures { image_of }
 import ./image
-import ./notation
-import ./packer
 import ./plain_parser
 import ./skim { any_job, blocks }
 
@@ -18,9 +15,7 @@ const small = Sizes { piece: 300, block: 500 }
 
 // Relays a job and then finishes it, and returns how many of its bytes were relayed.
 fn relayed(grammar_text: Str, job: Str, sizes: Sizes = small) -> Int {
-  grammar = notation.read(grammar_text)
-  bytes = packer.pack(grammar, full.build(grammar, automaton.build(grammar)))
-  packed = image.open(bytes)
+  packed = image.open(image_of(grammar_text))
   relayed_by(packed, packed.lexicon, job, sizes)
 }
 

@@ -1,13 +1,10 @@
 import random { Rng }
 import system { FakeDisk }
-import ./automaton
 import ./controller {
   Controller, Mode, forged_tables, lines_for_forged_tables, printed, with_forged_words,
 }
-import ./full
+import ./fixtures { image_of }
 import ./image
-import ./notation
-import ./packer
 import ./plain_parser
 
 with Fs, Disk, FileInfo, FileControl = FakeDisk.new()
@@ -22,9 +19,7 @@ const small = Sizes { piece: 300, overhang: 120 }
 
 // Skims a job and then finishes it, and returns how many of its bytes were skimmed.
 fn skimmed(job: Str) -> Int {
-  grammar = notation.read(blocks)
-  bytes = packer.pack(grammar, full.build(grammar, automaton.build(grammar)))
-  packed = image.open(bytes)
+  packed = image.open(image_of(blocks))
   skimmed_by(packed, packed.lexicon, job)
 }
 

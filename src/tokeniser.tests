@@ -1,13 +1,10 @@
-import ./lexicon_writer
+import ./lexicon_writer { lexicon_alone }
 import ./notation
-import ./sections
 
 // Shows each token as its terminal's name, with its text unless it's a literal or a line break.
 fn tokens(grammar_text: Str, job: Str) -> Text {
   grammar = notation.read(grammar_text)
-  bytes = lexicon_writer.lexicon_alone(grammar)
-  var reader = sections.Reader(bytes)
-  words = lexicon.read(edit reader)
+  words = lexicon.open(lexicon_alone(grammar))
   var tokeniser = Tokeniser(words, job), shown = List<Text>()
   loop {
     token = tokeniser.next()
