@@ -1,13 +1,12 @@
 // Tests of the lathe's own job language, in examples/.
 import random
-import ./controller { checked_verdict }
 import ./fixtures { image_of, sample_grammar, tables_of }
 import ./image
 import ./notation
 import ./packer
 import ./plain_packer
 import ./plain_tables
-import ./recovery { checked_recovery }
+import ./transcripts { all_traced, checked_answer }
 
 const job_file: [u8] = embed "../examples/spindle.job"
 
@@ -20,7 +19,7 @@ test "the lathe's grammar packs small, and its image judges edited jobs as its t
   expect bytes == plain_packer.pack(grammar, plain_tables.build(grammar))
 
   packed = image.open(bytes)
-  expect checked_verdict(packed, packed.lexicon, job_file)
+  expect checked_answer(packed, packed.lexicon, job_file)
     == "accepted, with 286 tokens and 359 reductions"
 
   var rng = random.new(1), accepted = 0
@@ -29,8 +28,8 @@ test "the lathe's grammar packs small, and its image judges edited jobs as its t
     var edited = copy words
     edited[rng.below(words.size)] = words[rng.below(words.size)]
     job = edited.map(word => word.list()).join(" ")
-    answer = checked_verdict(packed, packed.lexicon, job)
-    expect answer == checked_verdict(tables, packed.lexicon, job)
+    answer = checked_answer(packed, packed.lexicon, job)
+    expect answer == checked_answer(tables, packed.lexicon, job)
     accepted += Int(answer.starts_with("accepted"))
   }
 
@@ -94,11 +93,11 @@ test "a slip in a line gives one message, and the next line is checked" {
     for slip in slips(line) {
       var job = copy lines
       job[at] = slip
-      answer = checked_recovery(packed, packed.lexicon, job.join("\n"))
+      answer = checked_answer(packed, packed.lexicon, job.join("\n"), all_traced)
       expect answer.contains("\n{at + 1}:") and answer.ends_with("\n1 mistake")
 
       job[at + 1] = slips(lines[at + 1]).first() else continue
-      both = checked_recovery(packed, packed.lexicon, job.join("\n"))
+      both = checked_answer(packed, packed.lexicon, job.join("\n"), all_traced)
       expect both.contains("\n{at + 2}:") and both.ends_with("\n2 mistakes")
     }
   }
@@ -122,8 +121,8 @@ test "the rules for mistakes change no other rule's number, and no verdict or fi
       var edited = copy lines
       edited[at] = other
       job = edited.join("\n")
-      expect checked_verdict(packed, packed.lexicon, job)
-        == checked_verdict(earlier, earlier.lexicon, job)
+      expect checked_answer(packed, packed.lexicon, job)
+        == checked_answer(earlier, earlier.lexicon, job)
     }
   }
 }

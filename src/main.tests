@@ -2,12 +2,12 @@
 import random
 import sim
 import tasks
-import ./job_reader
-import ./skim
 import server/scenarios {
   CommandResult, HostProcess, check_all_or_nothing, read_file, read_file_bytes, run_command,
   start_command, write_file,
 }
+import ./job_reader
+import ./random_jobs { any_edited_job, blocks, free_blocks }
 
 const moves = """
   job : %empty | job move NEWLINE ;
@@ -214,20 +214,6 @@ test "a piped job is stopped at its mistake, while the pipe is still open" with 
   })
 }
 
-// This takes the same jobs as `skim.blocks`, but its line breaks are blanks.
-const free_blocks = """
-  job : %empty | job "cut" numbers | job NAME STRING | job "if" NAME job "end" ;
-  numbers : NUMBER | numbers NUMBER ;
-  """
-
-// Returns a job for those grammars, which may be several pieces long, and usually has a mistake.
-fn any_edited_job(edit rng: random.Rng) -> Text {
-  comment = "# {"-".repeat([0, 3000, 70_000][rng.below(3)])}\n"
-  job = skim.any_job(edit rng, 5) + comment.repeat(rng.below(5)) + skim.any_job(edit rng, 20)
-  at = job.size - rng.below(min(job.size, 500))
-  job.first_bytes(at) + ["", " ? ", " end ", "\nif worn\n"][rng.below(4)] + job[at..]
-}
-
 // Returns the size of a job up to the break after the line that a message names, if there is one.
 fn size_through_mistake(job: Str, message: Str) -> Int? {
   line = try (try message.split(':').get(1)).to_int()
@@ -255,7 +241,7 @@ test "however a job arrives, it gets a file's answer as soon as that's known" (
   job = any_edited_job(edit rng)
   command = "{["full moves", "run image"][rng.below(2)]} {if is_traced { "--trace" } else { "" }}"
   with_tool(() => {
-    write_file("moves", [skim.blocks, free_blocks][rng.below(2)])
+    write_file("moves", [blocks, free_blocks][rng.below(2)])
     _ = pack_moves()
     write_file("saved", job)
     from_file = run_command("{command} saved")
@@ -518,10 +504,7 @@ test "with --all, the image gives the full tables' answer however a job arrives"
   var rng = random.new(seed)
   job = any_edited_job(edit rng) + any_edited_job(edit rng)
   options = if is_traced { "--all --trace" } else { "--all" }
-  grammars = [
-    skim.blocks + "statement : %error ;",
-    free_blocks + `job : job %error "cut" numbers ;`,
-  ]
+  grammars = [blocks + "statement : %error ;", free_blocks + `job : job %error "cut" numbers ;`]
   with_tool(() => {
     write_file("moves", grammars[rng.below(2)])
     _ = pack_moves()

@@ -9,9 +9,9 @@ import ./plain_parser { Step }
 import ./plain_packer
 import ./plain_tables
 import ./random_grammars
-import ./recovery
 import ./sections
 import ./tables { Action, Tables }
+import ./transcripts { all_traced, checked_answer, printed_in_pieces }
 
 data Parse { steps: List<Step>, outcome: plain_parser.Outcome, expected: List<u32> }
 
@@ -65,7 +65,7 @@ fn answers_from(bytes: [u8], job: Str) -> List<Text> {
   opened = image.open(bytes)
   [(false, false), (false, true), (true, false), (true, true)].map(((is_traced, finds_all)) => {
     mode = controller.Mode { is_traced, finds_all }
-    controller.printed_in_pieces(opened, opened.lexicon, job, mode, 9999)
+    printed_in_pieces(opened, opened.lexicon, job, mode)
   })
 }
 
@@ -144,8 +144,8 @@ test "an image that was changed and sealed again can't crash or hang the control
     answers.add(
       {
         packed = image.open(bytes)
-        _ = recovery.checked_recovery(packed, packed.lexicon, "a ) ? (\n( ( b\n{job}")
-        verdict = controller.checked_verdict(packed, packed.lexicon, job)
+        _ = checked_answer(packed, packed.lexicon, "a ) ? (\n( ( b\n{job}", all_traced)
+        verdict = checked_answer(packed, packed.lexicon, job)
         if verdict.contains("expected") { "rejected" } else { "{verdict.cut(',').0}" }
       } catch e {
         match e {

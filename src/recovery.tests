@@ -1,39 +1,22 @@
 import random
-import ./controller {
-  Mode, forged_tables, lines_for_forged_tables, printed, printed_in_pieces, spread_out,
-}
+import ./controller { Mode }
 import ./fixtures { image_of, tables_of }
+import ./forgeries { forged_tables, lines_for_forged_tables }
 import ./full { FullTables }
 import ./grammar { Grammar }
 import ./image
 import ./notation
 import ./packer
-import ./plain_parser
 import ./random_grammars { any_job, good_grammar, job_text }
-
-// Compares what `--all` prints with the plain parser's, with and without a trace. Returns the one
-// with.
-pub fn checked_recovery<T: Tables>(
-  tables: T,
-  words: Lexicon,
-  job: [u8],
-  piece_size: Size = 9999,
-) -> Text {
-  answers = [true, false].map(is_traced => {
-    answer = printed_in_pieces(tables, words, job, Mode { is_traced, finds_all: true }, piece_size)
-    expect answer == printed(add => plain_parser.run_all(tables, words, job, is_traced, add))
-    answer
-  })
-
-  answers[0]
-}
+import ./random_jobs { spread_out }
+import ./transcripts { all_traced, checked_answer, printed_in_pieces }
 
 // Checks the rules that always hold, and returns the last line that's printed.
 fn last_line(grammar: Grammar, tables: FullTables, job: Str, piece_size: Size) -> Text {
   packed = image.open(packer.pack(grammar, tables))
   words = packed.lexicon
-  answer = checked_recovery(packed, words, job, piece_size)
-  expect answer == checked_recovery(tables, words, job)
+  answer = checked_answer(packed, words, job, all_traced, piece_size)
+  expect answer == checked_answer(tables, words, job, all_traced)
 
   without_all = printed_in_pieces(packed, words, job, Mode { is_traced: true }, piece_size)
   lines = answer.lines()
@@ -85,5 +68,5 @@ test "with forged tables, recovery ends as the plain parser's does" (seed: u64) 
   var tables = forged_tables(edit rng, notation.read(text).terminal_count())
   for edit row in tables.rows { row.actions[rng.below(row.actions.size)] = :error }
   job = lines_for_forged_tables(edit rng)
-  _ = checked_recovery(tables, image.open(image_of(text)).lexicon, job, rng.below(400))
+  _ = checked_answer(tables, image.open(image_of(text)).lexicon, job, all_traced, rng.below(400))
 }

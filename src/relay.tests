@@ -1,12 +1,11 @@
 import random
 import system { FakeDisk, FakeStdin, FakeStdout }
-import ./controller {
-  Controller, Mode, forged_tables, lines_for_forged_tables, printed, with_forged_words,
-}
+import ./controller { Controller, Mode }
 import ./fixtures { image_of }
+import ./forgeries { forged_tables, lines_for_forged_tables, with_forged_words }
 import ./image
-import ./plain_parser
-import ./skim { any_job, blocks }
+import ./random_jobs { any_block_job, blocks }
+import ./transcripts { printed, printed_plainly }
 
 with Fs, Disk, FileInfo, FileControl = FakeDisk.new()
 with Stdin = FakeStdin.new("")
@@ -24,19 +23,16 @@ fn relayed_by<T: Tables>(tables: T, words: Lexicon, job: Str, sizes: Sizes) -> I
   with Stdout, Console = FakeStdout.new() {
     (reader, progress) = print_trace(tables, words, io.reader("job"), sizes)
     rest = reader.read_all()
-    ending = printed(
-      add => Controller(Mode { is_traced: true }, progress)
-        .finish(tables, words, rest, add, _ => {})
-    )
-    expect Stdout.out.utf8_lossy() + ending
-      == printed(add => plain_parser.run(tables, words, job, true, add))
+    mode = Mode { is_traced: true }
+    ending = printed(add => Controller(mode, progress).finish(tables, words, rest, add, _ => {}))
+    expect Stdout.out.utf8_lossy() + ending == printed_plainly(tables, words, job, mode)
     job.size - rest.size
   }
 }
 
 test "a good job is relayed nearly to its end, and a bad one to its mistake" (seed: u64) {
   var rng = random.new(seed)
-  job = any_job(edit rng, 100)
+  job = any_block_job(edit rng, 100)
   expect relayed(blocks, job) > job.size - small.piece
 
   at = rng.below(job.size)
@@ -64,7 +60,7 @@ test "forged tables give the plain parser's trace too" (seed: u64) {
 
 test "the cores can take their turns in any order" {
   var rng = random.new(1)
-  job = any_job(edit rng, 60)
+  job = any_block_job(edit rng, 60)
   simulate(() => {
     _ = relayed(blocks, job) catch io.Error(_) { 0 }  // A failing disk is part of the simulation.
   })

@@ -1,5 +1,5 @@
-import random { Rng }
-import ./controller { forged_tables }
+import random
+import ./forgeries { forged_tables }
 import ./image
 import ./packer
 import ./parser { Stack }
