@@ -33,6 +33,18 @@ pub const passes = """
   value : NUMBER | "(" value ")" | value "+" value ;
   """
 
+// This has each kind of precedence.
+pub const formulas = """
+  %nonassoc "<"
+  %left "-"
+  %right "^"
+  %right negation
+  job : %empty | job value NEWLINE ;
+  value : NUMBER | value "<" value | value "-" value
+        | value "^" value | "-" value %prec negation ;
+  job : job %error NEWLINE ;    # A name can have its rules in several places.
+  """
+
 // Both the full tables and the image have to give this answer.
 pub fn expect_answer(grammar: Str, options: Str, job: Str, answer: CommandResult) {
   with_tool(() => {

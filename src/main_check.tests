@@ -1,6 +1,6 @@
 // Tests of `check`, and of the conflicts that stop `pack` and `full` too.
 import server/scenarios { CommandResult, read_file_bytes, run_command, write_file }
-import ./main { passes, refused, with_tool }
+import ./main { refused, with_tool }
 
 test "check passes a good grammar, and explains a bad one" with scenarios {
   explanation = """
@@ -20,6 +20,13 @@ test "check passes a good grammar, and explains a bad one" with scenarios {
     write_file("loops", "%left NAME\ns : e s NUMBER | NAME ; e : %empty %prec NAME ;")
     expect run_command("check loops")
       == refused(3, "loops:2: s can begin with itself after a part that may be empty")
+  })
+}
+
+test "check refuses a rule that can't be reached" with scenarios {
+  with_tool(() => {
+    write_file("g", `job : "cut" NUMBER ;` + "\n" + `spare : "stop" ;`)
+    expect run_command("check g") == refused(3, "g:2: spare can't be reached from the first rule")
   })
 }
 

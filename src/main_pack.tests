@@ -2,7 +2,7 @@
 import server/scenarios {
   CommandResult, check_all_or_nothing, read_file, read_file_bytes, run_command, write_file,
 }
-import ./main { moves, pack_moves, refused, with_tool }
+import ./main { formulas, moves, pack_moves, refused, with_tool }
 
 test "pack says how large the image is" with scenarios {
   report = """
@@ -13,6 +13,18 @@ test "pack says how large the image is" with scenarios {
   with_tool(() => {
     expect run_command("pack moves -o image") == CommandResult { stdout: report }
     expect (try read_file_bytes("image")).size == 128
+  })
+}
+
+test "pack counts no conflict that precedence settles" with scenarios {
+  report = """
+    g: 8 rules, 15 states, no conflicts
+    image: 147 bytes, 75.4% of the full tables' 195
+
+    """
+  with_tool(() => {
+    write_file("g", formulas)
+    expect run_command("pack g -o image") == CommandResult { stdout: report }
   })
 }
 
@@ -106,6 +118,15 @@ test "pack saves nothing for a grammar with conflicts, and never over the gramma
     expect read_file_bytes("image") is none
     expect run_command("pack moves -o ./moves") == refused(2, "./moves: this is the grammar itself")
     expect read_file("moves") == moves
+  })
+}
+
+test "pack saves nothing for a grammar that could loop" with scenarios {
+  with_tool(() => {
+    write_file("g", "%left NAME\njob : gap job NUMBER | NAME ;\ngap : %empty %prec NAME ;\n")
+    expect run_command("pack g -o image")
+      == refused(3, "g:2: job can begin with itself after a part that may be empty")
+    expect read_file_bytes("image") is none
   })
 }
 

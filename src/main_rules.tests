@@ -1,6 +1,6 @@
 // Tests of `rules`, and of the refusals that every command shares.
 import server/scenarios { CommandResult, run_command, write_file }
-import ./main { refused, with_tool }
+import ./main { formulas, refused, with_tool }
 
 test "rules lists the rules by number" with scenarios {
   listing = """
@@ -12,6 +12,25 @@ test "rules lists the rules by number" with scenarios {
     """
   with_tool(() => {
     expect run_command("rules moves") == CommandResult { stdout: listing }
+  })
+}
+
+test "rules are numbered as they're written, even if a name has them in several places"
+    with scenarios {
+  listing = """
+    1 job : %empty
+    2 job : job value NEWLINE
+    3 value : NUMBER
+    4 value : value "<" value
+    5 value : value "-" value
+    6 value : value "^" value
+    7 value : "-" value
+    8 job : job %error NEWLINE
+
+    """
+  with_tool(() => {
+    write_file("g", formulas)
+    expect run_command("rules g") == CommandResult { stdout: listing }
   })
 }
 

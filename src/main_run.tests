@@ -1,6 +1,8 @@
 // Tests of `run` and `full`: verdicts, messages, traces and refused images.
 import server/scenarios { CommandResult, run_command, write_file }
-import ./main { each_parser, expect_answer, moves, pack_moves, passes, refused, with_tool }
+import ./main {
+  each_parser, expect_answer, formulas, moves, pack_moves, passes, refused, with_tool,
+}
 import ./seal
 
 test "an accepted job, and its trace" with scenarios {
@@ -24,6 +26,83 @@ test "an accepted job, and its trace" with scenarios {
     expect run_command("{command} - --trace", input: "cut z 1.5\n")
       == CommandResult { stdout: steps }
   })
+}
+
+test "a trace follows each kind of precedence, and %nonassoc stops a job" with scenarios {
+  steps = """
+    reduce 1
+    shift NUMBER 1
+    reduce 3
+    shift "-"
+    shift NUMBER 2
+    reduce 3
+    reduce 5
+    shift "-"
+    shift "-"
+    shift NUMBER 3
+    reduce 3
+    reduce 7
+    shift "^"
+    shift NUMBER 4
+    reduce 3
+    shift "^"
+    shift NUMBER 5
+    reduce 3
+    reduce 6
+    reduce 6
+    reduce 5
+    shift NEWLINE
+    reduce 2
+    shift NUMBER 6
+    reduce 3
+    shift "<"
+    shift NUMBER 7
+    reduce 3
+
+    """
+  message = `-:2:7: found "<", but expected NEWLINE, "-" or "^"`
+  job = "1 - 2 - - 3 ^ 4 ^ 5\n6 < 7 < 8\n"
+  expect_answer(formulas, "--trace", job, CommandResult { ..refused(1, message), stdout: steps })
+}
+
+test "a trace shows each kind of token, and a lone carriage return doesn't end a comment"
+    with scenarios {
+  grammar = """
+    job : %empty | job word ;
+    word : "say" STRING | "<" | "<=" | "." | NAME | NUMBER | NEWLINE ;
+    """
+  steps = """
+    reduce 1
+    shift "say"
+    shift STRING "a\u{fffd}b"
+    reduce 3
+    reduce 2
+    shift NEWLINE
+    reduce 9
+    reduce 2
+    shift NAME x10
+    reduce 7
+    reduce 2
+    shift "<"
+    reduce 4
+    reduce 2
+    shift "<="
+    reduce 5
+    reduce 2
+    shift NUMBER 2
+    reduce 8
+    reduce 2
+    shift "."
+    reduce 6
+    reduce 2
+    shift NEWLINE
+    reduce 9
+    reduce 2
+    -: accepted, with 9 tokens and 17 reductions
+
+    """
+  job = "say \"a\tb\"\r\nx10<<=2.# old\rsay"
+  expect_answer(grammar, "--trace", job, CommandResult { stdout: steps })
 }
 
 test "a rejected job says where it stopped, and what could have been there" with scenarios {
@@ -69,6 +148,7 @@ test "a damaged image is refused before the job is looked for" with scenarios {
     flipped[good.size / 2] ^= 1
     cases: List<(List<u8>, Text)> = [
       ([], "the image is truncated"),
+      (copy "LPT1".bytes, "the image is truncated"),
       (good[..good.size - 1], "the image is truncated"),
       (good + [0], "the image is longer than its header says"),
       (flipped, "the image fails its checksum"),
