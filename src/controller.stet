@@ -1,6 +1,7 @@
 // The simulated controller, which parses a job and says how that went.
 must only panic explicitly
 
+import ./complaints { complaint_about }
 import ./counts { total }
 import ./lexicon { Lexicon }
 import ./memo { Parsed }
@@ -11,8 +12,7 @@ import ./shortcut { Shortcut }
 import ./tables { Tables }
 import ./terminals { Builtin }
 import ./tokeniser { Token, Tokeniser }
-import ./trials
-import ./wording { Lines, describe, flush_size, one_of, title }
+import ./wording { Lines, flush_size }
 
 // `message` begins with the token's line and column.
 pub data Rejection { message: Text }
@@ -196,7 +196,7 @@ inline fn Controller.parse_token<T: Tables, E>(
   if not @recovery.is_skipping() {
     if @offer(tables, lexicon, terminal, spelling, edit trace, add) { return }
     trace.flush(add)
-    complain(complaint_about(tables, lexicon, terminal, spelling, edit @progress.stack))
+    complain(complaint_about(tables, lexicon, terminal, spelling, @progress.stack.states))
     @recover(tables, lexicon, edit trace, add)
   }
 
@@ -321,25 +321,4 @@ inline fn feed_and_trace_if_taken<T: Tables, E>(
   if fed.fate == :rejected { return fed }
   stack.undo()
   feed_and_trace(tables, edit stack, terminal, edit trace, add)
-}
-
-// Says what was found, and what could have come in its place.
-fn complaint_about<T: Tables>(
-  tables: T,
-  lexicon: Lexicon,
-  terminal: u32,
-  spelling: [u8],
-  edit stack: Stack,
-) -> Text {
-  proved require terminal < lexicon.terminal_count()
-
-  possible = trials.expected(tables, stack.states, lexicon.terminal_count())
-  var wanted = one_of(possible.map(each => title(lexicon, each)))
-  if possible.is_empty() and lexicon.error_terminal() is some(error) {
-    stack.mark()
-    if stack.feed(tables, error, (_, _) => {}).fate == :shifted { wanted = "nothing" }
-    stack.undo()
-  }
-
-  "found {describe(lexicon, terminal, spelling)}, but expected {wanted}"
 }

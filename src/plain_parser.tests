@@ -91,6 +91,8 @@ fn message(lexicon: Lexicon, job: [u8], token: Token, possible: [u32]) -> Text {
   is_only_error = possible.size == 1 and lexicon.error_terminal() == possible[0]
   wanted = if is_only_error {
     "nothing"
+  } else if possible.is_empty() {
+    "nothing that the grammar's precedences allow"
   } else {
     one_of(possible.map(each => title(lexicon, each)))
   }

@@ -11,6 +11,13 @@ import ./tables { Tables }
 // A stack that has the real one's first `floor` states, then `between`, and then `top`.
 data Trial { floor: Size, between: List<u32> = [], top: u32, watch: LoopWatch = LoopWatch() }
 
+fn Trial.new(states: [u32]) -> Trial {
+  require states.size >= 1
+  claim result.floor < states.size
+
+  Trial { floor: states.size - 1, top: states[states.size - 1] }
+}
+
 inline fn Trial.reduce<T: Tables>(edit self, tables: T, states: [u32], rule: u32) {
   proved require @floor <= states.size
   claim @floor <= old @floor
@@ -25,6 +32,18 @@ inline fn Trial.reduce<T: Tables>(edit self, tables: T, states: [u32], rule: u32
   exposed = @between.last() else states[depth - 1]
   @top = tables.goto(exposed, shape.nonterminal) else fail Malformed {}
   if @watch.sees_loop(depth, exposed, @top) { fail Malformed {} }
+}
+
+// Whether the terminal would be shifted or accepted, after its reductions.
+pub fn can_come_next<T: Tables>(tables: T, states: [u32], terminal: u32) -> Bool {
+  require states.size >= 1
+
+  var trial = Trial(states)
+  while tables.action(trial.top, terminal) is some(:reduce(rule)) {
+    trial.reduce(tables, states, rule)
+  }
+
+  parser.takes(tables, trial.top, terminal)
 }
 
 // Terminals that have all called for the same reductions so far.
@@ -47,8 +66,7 @@ pub fn expected<T: Tables>(tables: T, states: [u32], count: Size) -> List<u32> {
 
   var terminals = List<u32>()
   for number in 0..count { terminals.push(u32.of(number) else fail Malformed {}) }
-  start = Trial { floor: states.size - 1, top: states[states.size - 1] }
-  var taken = List<u32>(), groups: List<Group> = [Group { terminals, trial: start }]
+  var taken = List<u32>(), groups: List<Group> = [Group { terminals, trial: Trial(states) }]
   while groups.pop() is some(group) {
     invariant every each in groups { each.fits(states.size, count) }
 

@@ -6,7 +6,7 @@ import ./parser { Stack }
 import ./random_grammars
 import ./tables { Action }
 
-fn can_come_next<T: Tables>(tables: T, states: [u32], terminal: u32) -> Bool {
+fn parser_takes<T: Tables>(tables: T, states: [u32], terminal: u32) -> Bool {
   var stack = Stack()
   stack.replace_above(0, states)
   stack.feed(tables, terminal, (_, _) => {}).fate != :rejected
@@ -16,12 +16,15 @@ fn can_come_next<T: Tables>(tables: T, states: [u32], terminal: u32) -> Bool {
 fn expect_plain_answers<T: Tables>(tables: T, states: [u32], count: Size) {
   terminals = List.filled_by(count, number => u32(number))
   expect unless_malformed(() => expected(tables, states, count))
-    == unless_malformed(() => terminals.filter(each => can_come_next(tables, states, each)))
+    == unless_malformed(() => terminals.filter(each => parser_takes(tables, states, each)))
 
   numbers = List.filled_by(states.size, pops => pops)
   for terminal in terminals {
+    expect unless_malformed(() => can_come_next(tables, states, terminal))
+      == unless_malformed(() => parser_takes(tables, states, terminal))
+
     plain = unless_malformed(() => {
-      numbers.find_where(pops => can_come_next(tables, states[..states.size - pops], terminal))
+      numbers.find_where(pops => parser_takes(tables, states[..states.size - pops], terminal))
         else -1
     })
 

@@ -91,10 +91,10 @@ fn literal(lexicon: Lexicon, terminal: u32) -> [u8] {
   lexicon.spelling(terminal) else never
 }
 
+// Joins them as in "a, b or c".
 pub fn one_of(choices: [Text]) -> Text {
-  match choices {
-    [] => "nothing that the grammar's precedences allow"
-    [only] => only
-    [.., last] => "{choices[..choices.size - 1].join(", ")} or {last}"
-  }
+  require choices.size >= 1
+
+  last = choices.size - 1
+  if last == 0 { choices[last] } else { "{choices[..last].join(", ")} or {choices[last]}" }
 }
