@@ -260,7 +260,7 @@ inline fn Controller.offer<T: Tables, E>(
   edit stack = @progress.stack
   stack.mark()
   fed = if not @mode.is_traced {
-    stack.feed(tables, terminal, (_, _) => {})
+    stack.feed(tables, terminal, _ => {})
   } else if @mode.finds_all {
     feed_and_trace_if_taken(tables, edit stack, terminal, edit trace, add)
   } else {
@@ -291,7 +291,7 @@ inline fn feed_and_trace<T: Tables, E>(
   edit trace: Lines,
   add: fn([u8]) fails E,
 ) -> Fed fails E | Malformed {
-  stack.feed(tables, terminal, (rule, _) => {
+  stack.feed(tables, terminal, rule => {
     trace.reduce(rule)
     trace.flush_if_long(add)
   })
@@ -309,7 +309,7 @@ inline fn feed_and_trace_if_taken<T: Tables, E>(
   add: fn([u8]) fails E,
 ) -> Fed fails E | Malformed {
   size_before = trace.bytes.size
-  fed = stack.feed(tables, terminal, (rule, _) => {
+  fed = stack.feed(tables, terminal, rule => {
     if trace.bytes.size < max_held_size { trace.reduce(rule) }
   }) catch Malformed {} {
     trace.bytes.truncate(size_before)

@@ -79,12 +79,12 @@ pub spec fn goes<T: Tables>(tables: T, from: [u32], terminal: u32, fed: Fed, to:
 }
 
 // Makes all the reductions that a terminal calls for, and then shifts it if it can. `on_reduce`
-// gets each one's rule, and the state that called for it.
+// gets each one's rule.
 pub inline fn Stack.feed<T: Tables, E>(
   edit self,
   tables: T,
   terminal: u32,
-  on_reduce: fn(u32, u32) fails E,
+  on_reduce: fn(u32) fails E,
 ) -> Fed fails E | Malformed {
   // However it ends, it can be undone.
   claim @marked() == old @marked()
@@ -126,7 +126,6 @@ pub inline fn Stack.feed<T: Tables, E>(
         return Fed { fate: :shifted, reductions: watch.reductions }
       }
       :reduce(rule) => {
-        state = top
         shape = tables.rule(rule) else fail Malformed {}
         depth = @states.size - shape.size
         if depth < 1 { fail Malformed {} }
@@ -140,7 +139,7 @@ pub inline fn Stack.feed<T: Tables, E>(
         is_loop = watch.sees_loop(depth, exposed, top)
         proof watching(tables, old @states, terminal, watched, before, watch, @states, is_loop)
         if is_loop { fail Malformed {} }
-        on_reduce(rule, state)
+        on_reduce(rule)
       }
       :accept => {
         if not is_end { fail Malformed {} }
@@ -170,7 +169,7 @@ pub inline fn Stack.feed_all<T: Tables>(edit self, tables: T, terminals: [u32]) 
     invariant @marked() == old @states and 1 <= @intact <= min((old @states).size, @states.size)
 
     spec before = @states
-    fed = @feed(tables, terminal, (_, _) => {}) catch Malformed {} {
+    fed = @feed(tables, terminal, _ => {}) catch Malformed {} {
       Fed { fate: :rejected, reductions: 0 }
     }
 
@@ -222,7 +221,7 @@ pub inline fn Stack.pop_to(edit self, depth: Size) {
 // Whether a state that doesn't reduce on a terminal shifts it or accepts.
 pub fn takes<T: Tables>(tables: T, state: u32, terminal: u32) -> Bool {
   var stack = Stack { states: [state] }
-  stack.feed(tables, terminal, (_, _) => {}).fate != :rejected
+  stack.feed(tables, terminal, _ => {}).fate != :rejected
 }
 
 // Finds a run of reductions that would never end, by Brent's method. It marks the top two states of

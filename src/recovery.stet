@@ -44,7 +44,7 @@ pub fn Recovery.begin<T: Tables, E>(
 
   stack.pop_to(stack.states.size - pops)
   on_step(:pop(pops))
-  _ = stack.feed(tables, error, (rule, _) => on_step(:reduce(rule)))
+  _ = stack.feed(tables, error, rule => on_step(:reduce(rule)))
   on_step(:shift_error)
   @awaited = trials.expected(tables, stack.states, lexicon.terminal_count())
 }

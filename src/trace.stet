@@ -149,7 +149,7 @@ fn Writer.add_template<T: Tables>(
   first = @templates.cuts.size - 1
   edit part = @lines
   for terminal in terminals {
-    _ = @stack.feed(tables, terminal, (rule, _) => part.reduce(rule))
+    _ = @stack.feed(tables, terminal, rule => part.reduce(rule))
     part.shift(lexicon, terminal, "")
     if is_spelled_out(terminal) {
       // The spelling goes before the line break.
@@ -268,7 +268,7 @@ fn Writer.write_steps<T: Tables, E>(
   @stack.rewind_from(moved)
   var left = copy piece.splitter.spellings[place.shape]
   for terminal in terminals {
-    _ = @stack.feed(tables, terminal, (rule, _) => {
+    _ = @stack.feed(tables, terminal, rule => {
       @lines.reduce(rule)
       @lines.flush_if_long(add)
     })

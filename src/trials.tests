@@ -9,7 +9,7 @@ import ./tables { Action }
 fn parser_takes<T: Tables>(tables: T, states: [u32], terminal: u32) -> Bool {
   var stack = Stack()
   stack.replace_above(0, states)
-  stack.feed(tables, terminal, (_, _) => {}).fate != :rejected
+  stack.feed(tables, terminal, _ => {}).fate != :rejected
 }
 
 // Compares with feeding each terminal to the parser, after each number of pops in turn.
