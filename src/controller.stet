@@ -4,35 +4,19 @@ must only panic explicitly
 import ./complaints { complaint_about }
 import ./counts { total }
 import ./lexicon { Lexicon }
-import ./memo { Parsed }
+import ./locator { Locator }
 import ./parser { Fed, Stack }
+import ./progress { Progress }
 import ./recovery { Mistakes, Recovery }
 import ./sections { Malformed }
 import ./shortcut { Shortcut }
 import ./tables { Tables }
 import ./terminals { Builtin }
-import ./tokeniser { Token, Tokeniser }
+import ./tokeniser { Token }
 import ./wording { Lines, flush_size }
 
 // `message` begins with the token's line and column.
 pub data Rejection { message: Text }
-
-// How much of a job has been parsed. That's `lines` whole lines, and `ahead` tokens after them.
-pub data Progress {
-  stack: Stack = Stack(),
-  lines: Int = 0,
-  ahead: Int = 0,
-  tokens: Int = 0,
-  reductions: Int = 0,
-}
-
-// Counts what the memo parsed of some lines. Returns false if it stopped before their end.
-pub fn Progress.advance(edit self, parsed: Parsed, line_count: Int) -> Bool {
-  @tokens = total(@tokens, parsed.tokens)
-  @reductions = total(@reductions, parsed.reductions)
-  if parsed.is_whole { @lines = total(@lines, line_count) } else { @ahead = parsed.tokens }
-  parsed.is_whole
-}
 
 // Unless it `finds_all` of a job's mistakes, the controller fails with a Rejection at the first.
 pub data Mode { is_traced: Bool = false, finds_all: Bool = false }
@@ -105,8 +89,7 @@ pub fn Controller.finish<T: Tables, E>(
     fail Mistakes { count: @recovery.mistakes, has_given_up: false }
   }
 
-  tokens = @progress.tokens.with_noun("token", "tokens")
-  "accepted, with {tokens} and {@progress.reductions.with_noun("reduction", "reductions")}"
+  @progress.summary()
 }
 
 // Parses a token at a time. Unless the text `is_last`, it has to be whole lines.
@@ -121,30 +104,17 @@ pub fn Controller.parse_tokens<T: Tables, E>(
 ) fails E | Malformed | Rejection | Mistakes {
   claim @recovery.mistakes >= old @recovery.mistakes
 
-  finds_all = @mode.finds_all
-  var tokeniser = Tokeniser(lexicon, text), trace = Lines {}
-  var place = Place { lines: @progress.lines }, counted: Size = 0  // It has passed this many bytes.
+  var tokeniser = @progress.unparsed_tokens(lexicon, text)
+  var locator = Locator(text, @progress.lines), trace = Lines {}
   {
     loop {
-      invariant counted <= tokeniser.offset
+      invariant locator.text == text and locator.offset <= tokeniser.offset
 
       token = tokeniser.next()
       is_end = token.terminal == Int(Builtin.end)
       if is_end and not is_last { break }
-      if @progress.ahead > 0 {
-        @progress.ahead -= 1
-        continue
-      }
-
       spelling = text[token.start..token.end]
-      @parse_token(tables, lexicon, token.terminal, spelling, edit trace, add, complaint => {
-        place.pass(text[counted..token.start])
-        counted = token.start
-        message = "{place.text()}: {complaint}"
-        if not finds_all { fail Rejection { message } }
-        report(message)
-      })
-
+      @parse_token(tables, lexicon, token, spelling, edit locator, edit trace, add, report)
       if is_end { break }
     }
   } catch e {
@@ -153,37 +123,25 @@ pub fn Controller.parse_tokens<T: Tables, E>(
   }
 
   trace.flush(add)
-  place.pass(text[counted..])
-  @progress.lines = place.lines
+  locator.move_to(text.size)
+  @progress.lines = locator.lines
 }
 
-// A place in a job, after some whole lines and some bytes of the next.
-data Place { lines: Int, bytes: Int = 0 }
-
-fn Place.pass(edit self, text: [u8]) {
-  @lines = total(@lines, text.count(byte => byte == '\n'))
-  @bytes = if text.find_last('\n') is some(at) {
-    text.size - at - 1
-  } else {
-    total(@bytes, text.size)
-  }
-}
-
-// The line and the column, which both count from 1.
-fn Place.text(self) -> Text { "{total(@lines, 1)}:{total(@bytes, 1)}" }
-
-// Shifts a token, accepts the job at it, or skips it. If it's a mistake, `complain` is told first.
+// Shifts a token, accepts the job at it, or skips it. If it's a mistake, that's reported first.
 inline fn Controller.parse_token<T: Tables, E>(
   edit self,
   tables: T,
   lexicon: Lexicon,
-  terminal: u32,
+  token: Token,
   spelling: [u8],
+  edit locator: Locator,
   edit trace: Lines,
   add: fn([u8]) fails E,
-  complain: fn(Str) fails Rejection,
+  report: fn(Str),
 ) fails E | Malformed | Rejection | Mistakes {
-  proved require terminal < lexicon.terminal_count()
+  proved require token.terminal < lexicon.terminal_count()
+  proved require locator.offset <= token.start <= locator.text.size
+  claim locator.text == old locator.text and locator.offset <= token.start
 
   // No token gets two messages, and each message is counted.
   claim complaint_about.calls.size <= 1
@@ -193,10 +151,15 @@ inline fn Controller.parse_token<T: Tables, E>(
 
   claim if old @recovery.is_skipping() { complaint_about never called }
 
+  terminal = token.terminal
   if not @recovery.is_skipping() {
     if @offer(tables, lexicon, terminal, spelling, edit trace, add) { return }
     trace.flush(add)
-    complain(complaint_about(tables, lexicon, terminal, spelling, @progress.stack.states))
+    complaint = complaint_about(tables, lexicon, terminal, spelling, @progress.stack.states)
+    locator.move_to(token.start)
+    message = "{locator.place()}: {complaint}"
+    if not @mode.finds_all { fail Rejection { message } }
+    report(message)
     @recover(tables, lexicon, edit trace, add)
   }
 

@@ -1,9 +1,10 @@
 // Reads a job, and hands it to the controller. skim.stet or relay.stet may take its start.
 import io
 import ./arrival
-import ./controller { Controller, Progress }
+import ./controller { Controller }
 import ./counts
 import ./lexicon { Lexicon }
+import ./progress { Progress }
 import ./relay
 import ./skim
 import ./tables { Tables }

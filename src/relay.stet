@@ -8,10 +8,10 @@ must only panic explicitly
 import cores
 import io
 import ./arrival
-import ./controller { Progress }
 import ./counts
 import ./lexicon { Lexicon }
 import ./parser { Stack }
+import ./progress { Progress }
 import ./shortcut { Shortcut }
 import ./tables { Tables }
 

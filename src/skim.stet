@@ -7,12 +7,12 @@ must only panic explicitly
 
 import cores
 import io
-import ./controller { Progress }
 import ./counts
 import ./lexicon { Lexicon }
 import ./memo { Memo }
 import ./phrasebook { Phrase, Phrasebook }
 import ./phrases { Found, Splitter }
+import ./progress { Progress }
 import ./tables { Tables }
 
 // `offset` is the start of the line that `progress` has reached.
