@@ -68,7 +68,7 @@ pub fn parse<T: Tables>(
   while arrival.wait_for_line(edit job) {
     size = (job.buffered().find_last('\n') else -1) + 1
     if job.position() + size < min_size_by_phrases {
-      lathe.parse_tokens(tables, words, job.buffered()[..size], is_last: false, add, report)
+      lathe.parse_tokens(tables, words, job.buffered()[..size], add, report)
     } else {
       lathe.parse_lines(tables, words, job.buffered()[..size], add, report)
     }

@@ -5,7 +5,7 @@ import scan
 import ./analysis
 import ./automaton
 import ./conflicts
-import ./controller { Controller, Mode }
+import ./controller { Controller }
 import ./destination { ForbiddenPlace }
 import ./full { FullTables }
 import ./grammar { Grammar }
@@ -19,6 +19,7 @@ import ./recovery
 import ./seal
 import ./sections
 import ./tables { Tables }
+import ./token_parser { Mode, Rejection }
 
 // Packs a grammar into a small image of LALR(1) tables, and parses lathe jobs from that image.
 type Command =
@@ -200,7 +201,7 @@ fn run_job<T: Tables>(tables: T, words: Lexicon, file: cli.FileOrDash, options: 
       message => io.print_error("{file}:{message}"),
     ) catch e {
       match e {
-        controller.Rejection(first) => fail bad_job("{file}:{first.message}")
+        Rejection(first) => fail bad_job("{file}:{first.message}")
         recovery.Mistakes(all) => fail bad_job("{file}: {all.summary()}")
         else => fail e
       }

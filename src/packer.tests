@@ -1,5 +1,4 @@
 import random
-import ./controller
 import ./fixtures { image_of, states_of, tables_of }
 import ./image
 import ./lexicon { Lexicon }
@@ -11,6 +10,7 @@ import ./plain_tables
 import ./random_grammars
 import ./sections
 import ./tables { Action, Tables }
+import ./token_parser { Mode }
 import ./transcripts { all_traced, checked_answer, printed_in_pieces }
 
 data Parse { steps: List<Step>, outcome: plain_parser.Outcome, expected: List<u32> }
@@ -64,7 +64,7 @@ test "an image gives the same parses as the full tables, and stops at the same t
 fn answers_from(bytes: [u8], job: Str) -> List<Text> {
   opened = image.open(bytes)
   [(false, false), (false, true), (true, false), (true, true)].map(((is_traced, finds_all)) => {
-    mode = controller.Mode { is_traced, finds_all }
+    mode = Mode { is_traced, finds_all }
     printed_in_pieces(opened, opened.lexicon, job, mode)
   })
 }

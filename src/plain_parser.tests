@@ -1,12 +1,12 @@
 // Parses a whole job a token at a time, and parses it again to explain a mistake. It's what
 // controller.stet has to agree with.
-import ./controller { Rejection }
 import ./lexicon { Lexicon }
 import ./parser { Fate, LoopWatch }
 import ./recovery { Mistakes }
 import ./sections { Malformed }
 import ./tables { Tables }
 import ./terminals { Builtin }
+import ./token_parser { Rejection }
 import ./tokeniser { Token, Tokeniser }
 import ./wording { one_of, title }
 

@@ -1,5 +1,4 @@
 import random
-import ./controller { Mode }
 import ./fixtures { image_of, tables_of }
 import ./forgeries { forged_tables, lines_for_forged_tables }
 import ./full { FullTables }
@@ -9,6 +8,7 @@ import ./notation
 import ./packer
 import ./random_grammars { any_job, good_grammar, job_text }
 import ./random_jobs { spread_out }
+import ./token_parser { Mode }
 import ./transcripts { all_traced, checked_answer, printed_in_pieces }
 
 // Checks the rules that always hold, and returns the last line that's printed.

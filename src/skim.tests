@@ -1,10 +1,11 @@
 import random
 import system { FakeDisk }
-import ./controller { Controller, Mode }
+import ./controller { Controller }
 import ./fixtures { image_of }
 import ./forgeries { forged_tables, lines_for_forged_tables, with_forged_words }
 import ./image
 import ./random_jobs { any_block_job, blocks }
+import ./token_parser { Mode }
 import ./transcripts { printed, printed_plainly }
 
 with Fs, Disk, FileInfo, FileControl = FakeDisk.new()

@@ -1,10 +1,11 @@
 // Collects what the controller prints for a job, and compares that with the plain parser.
-import ./controller { Controller, Mode, Rejection }
+import ./controller { Controller }
 import ./lexicon { Lexicon }
 import ./plain_parser
 import ./recovery { Mistakes }
 import ./sections { Malformed }
 import ./tables { Tables }
+import ./token_parser { Mode, Rejection }
 
 pub const all_traced = Mode { is_traced: true, finds_all: true }
 
