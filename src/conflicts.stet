@@ -81,7 +81,7 @@ fn dilemmas(grammar: Grammar, conflict: Conflict) -> List<Dilemma> {
 
 fn explain_shift(finder: Finder, state: Int, terminal: Symbol, rule: Int) -> Text {
   grammar = finder.grammar
-  var text = situation(grammar, context_of(finder, state, terminal, rule), terminal)
+  var text = situation(grammar, finder.context(state, terminal, rule), terminal)
   for item in finder.states[state].items {
     if item.next_symbol(grammar) == terminal {
       text.add("    shift for rule {item.rule}, {item_text(grammar, item)}\n")
@@ -100,7 +100,7 @@ fn explain_reductions(
   finder: Finder,
   state: Int,
   terminals: [Symbol],
-  rules: [Int],
+  rules: [Int; 2],
   edit budget: Int,
 ) -> Text {
   grammar = finder.grammar
@@ -120,15 +120,10 @@ fn explain_reductions(
 
   terminal = terminals[0]
   cases = rules.map(rule => {
-    situation(grammar, context_of(finder, state, terminal, rule), terminal)
-      + reduction(grammar, rule)
+    situation(grammar, finder.context(state, terminal, rule), terminal) + reduction(grammar, rule)
   })
 
   cases.join("") + conclusion
-}
-
-fn context_of(finder: Finder, state: Int, terminal: Symbol, rule: Int) -> List<Symbol> {
-  finder.context(state, terminal, [rule]) else panic("every lookahead comes from some context")
 }
 
 fn situation(grammar: Grammar, context: [Symbol], terminal: Symbol) -> Text {

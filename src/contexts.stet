@@ -89,30 +89,44 @@ fn spot_of(grammar: Grammar, state: Int, item: Item) -> Spot {
 // What the parser has read, and the token that's next.
 pub data Example { symbols: List<Symbol>, terminal: Symbol }
 
-// The spots, both in one state, that the token still has to be able to follow.
+// One spot, or two in one state, that the token still has to be able to follow.
 data Need { spot: Int, other: Int? }
 
-// Returns symbols that lead to the state, and after which it's right to reduce any of the one or
-// two rules when the terminal is next. It returns none if no symbols suit all of the rules at once.
-pub fn Finder.context(self, state: Int, terminal: Symbol, rules: [Int]) -> List<Symbol>? {
-  (try @search_fully(@need_of(state, rules), terminal)).symbols
+// Returns symbols that lead to the state, and after which it's right to reduce by the rule when the
+// terminal is next. The terminal has to be one of the rule's lookaheads there.
+pub fn Finder.context(self, state: Int, terminal: Symbol, rule: Int) -> List<Symbol> {
+  @context_of_spot(@finished_spot(state, rule), terminal)
+}
+
+// This needs no budget, since it looks for one spot and not for a pair.
+fn Finder.context_of_spot(self, spot: Int, terminal: Symbol) -> List<Symbol> {
+  var search = @new_search([terminal])
+  search.start_from(Need { spot, other: none })
+  loop {
+    goal = search.goals.pop_front() else panic("every lookahead comes from some context")
+    if @pursue(goal, edit search) is some(example) { return example.symbols }
+  }
 }
 
 // Whether some input leaves two rules possible.
 pub type Doubt = shown(Example) | ruled_out | undecided
 
 // Looks for input after which it's right to reduce by either rule, with one of the terminals next.
-// It prefers the first terminal, and then the earliest state. Each spot or pair that it looks at
-// costs 1 from the budget, and it stops soon after that has run out.
-pub fn Finder.doubt(self, terminals: [Symbol], rules: [Int], edit budget: Int) -> Doubt {
+// It prefers the first terminal, and then the earliest state. Each search's cost is taken from the
+// budget, and it stops soon after that has run out.
+pub fn Finder.doubt(self, terminals: [Symbol], rules: [Int; 2], edit budget: Int) -> Doubt {
   needs = @states_that_finish(rules).map(state => @need_of(state, rules))
-  if @search(needs, terminals[..1], edit budget) is some(example) { return :shown(example) }
-  for others in terminals[1..].chunks(64) {
-    if budget <= 0 { break }
-    if @search(needs, others, edit budget) is some(example) { return :shown(example) }
+  var batches = [terminals[..1]].list()
+  for others in terminals[1..].chunks(max_search_terminals) { batches.push(others) }
+  for batch in batches {
+    var search = @new_search(batch)
+    example = @meet_first(needs, edit search, max_cost: budget)
+    budget -= search.cost
+    if example is some(found) { return :shown(found) }
+    if budget <= 0 { return :undecided }
   }
 
-  if budget > 0 { :ruled_out } else { :undecided }
+  :ruled_out
 }
 
 fn Finder.states_that_finish(self, rules: [Int]) -> List<Int> {
@@ -127,12 +141,28 @@ fn Finder.states_that_finish(self, rules: [Int]) -> List<Int> {
 
 fn Finder.finished(self, rule: Int) -> Item { Item { rule, dot: @grammar.rules[rule].right.size } }
 
-fn Finder.need_of(self, state: Int, rules: [Int]) -> Need {
-  require 1 <= rules.size <= 2
-
-  spots = rules.map(rule => @numbers[spot_of(@grammar, state, @finished(rule))])
-  Need { spot: spots[0], other: spots.get(1) }
+fn Finder.finished_spot(self, state: Int, rule: Int) -> Int {
+  @numbers[spot_of(@grammar, state, @finished(rule))]
 }
+
+fn Finder.need_of(self, state: Int, rules: [Int; 2]) -> Need {
+  Need { spot: @finished_spot(state, rules[0]), other: @finished_spot(state, rules[1]) }
+}
+
+// Returns an example for the first of the needs that any of the search's terminals can meet.
+fn Finder.meet_first(self, needs: [Need], edit search: Search, max_cost: Int) -> Example? {
+  for need in needs {
+    search.start_from(need)
+    while search.cost < max_cost and search.goals.pop_front() is some(goal) {
+      if @pursue(goal, edit search) is some(example) { return example }
+    }
+  }
+
+  none
+}
+
+// A mask has one bit for each of them.
+const max_search_terminals = 64
 
 // Each mask is by spot, with a bit for each of `terminals`. A terminal is `supplied` if it can come
 // next in an enclosing item, and `possible` if it can follow after some input that leads there.
@@ -141,16 +171,20 @@ data Search {
   supplied: List<u64>,
   possible: List<u64>,
   seen: List<BitSet>,  // by spot, its partners so far, counted from its state's first spot
-  budget: Int,
+  cost: Int,           // 1 for each spot's masks, and 1 for each need that has been looked at
+  goals: Deque<Goal> = Deque(),
+  steps: List<Step> = [],
 }
 
-fn Finder.search_fully(self, need: Need, terminal: Symbol) -> Example? {
-  var budget = Int.max_value()
-  @search([need], [terminal], edit budget)
-}
+// The needs that one path leads back to, and that path's first step. Meeting any of them will do.
+data Goal { needs: List<Need>, next: Int? }
 
-// Returns an example for the first of the needs that any of the terminals can meet.
-fn Finder.search(self, needs: [Need], terminals: [Symbol], edit budget: Int) -> Example? {
+// The symbols that lie between a state and the conflict: this one, and then those of another step.
+data Step { symbol: Symbol, next: Int? }
+
+fn Finder.new_search(self, terminals: [Symbol]) -> Search {
+  from terminals
+
   firsts = analysis.first_terminals(@grammar, @nullable, terminals)
   supplied = @next_symbols.map(symbols => {
     var bits = u64(0)
@@ -158,51 +192,44 @@ fn Finder.search(self, needs: [Need], terminals: [Symbol], edit budget: Int) -> 
     bits
   })
 
-  var search = Search {
+  Search {
     terminals,
     supplied,
     possible: @sources.gather_bits(@components, supplied),
     seen: List.filled(@spots.size, BitSet()),
-    budget: budget - @spots.size,
+    cost: @spots.size,
   }
-
-  var example: Example? = none
-  for need in needs {
-    if example is none { example = @search_from(need, edit search) }
-  }
-
-  budget = search.budget
-  example
 }
 
-// The symbols that lie between a state and the conflict: this one, and then those of another step.
-data Step { symbol: Symbol, next: Int? }
+// What has been `seen` is kept, since none of it led to an example.
+fn Search.start_from(edit self, need: Need) {
+  @goals.clear()
+  @steps.clear()
+  @goals.push_back(Goal { needs: [need], next: none })
+}
 
-fn Finder.search_from(self, start: Need, edit search: Search) -> Example? {
-  // Each goal has the needs that one path leads back to. It's enough to meet any of them.
-  var goals = Deque<(List<Need>, Int?)>(), steps = List<Step>()
-  goals.push_back(([start], none))
-  while search.budget > 0 and goals.pop_front() is some((needs, next)) {
-    match @look_within_state(needs, edit search) {
-      :met(example) => return Example {
-        ..example,
-        symbols: example.symbols + symbols_from(steps, next),
-      }
-      :unmet(unmet) => {
-        state = @spots[(unmet.first() else continue).spot].state
-        steps.push(Step { symbol: @symbol_into(state), next })
-        for at in 0..@predecessors[state].size {
-          earlier = unmet.map(need => {
-            Need { spot: @source(need.spot, at), other: need.other.map(spot => @source(spot, at)) }
-          })
+// Returns an example if the goal is met in its own state. Otherwise it adds a goal for each of the
+// state's predecessors, unless no need is left.
+fn Finder.pursue(self, take goal: Goal, edit search: Search) -> Example? {
+  Goal { needs, next } = take goal
+  match @look_within_state(needs, edit search) {
+    :met(example) => {
+      Example { ..example, symbols: example.symbols + symbols_from(search.steps, next) }
+    }
+    :unmet(unmet) => {
+      state = @spots[(try unmet.first()).spot].state
+      search.steps.push(Step { symbol: @symbol_into(state), next })
+      for at in 0..@predecessors[state].size {
+        earlier = unmet.map(need => {
+          Need { spot: @source(need.spot, at), other: need.other.map(spot => @source(spot, at)) }
+        })
 
-          goals.push_back((earlier, steps.size - 1))
-        }
+        search.goals.push_back(Goal { needs: earlier, next: search.steps.size - 1 })
       }
+
+      none
     }
   }
-
-  none
 }
 
 fn Finder.source(self, spot: Int, at: Int) -> Int { @sources.successors(spot)[at] }
@@ -225,7 +252,7 @@ type Finding = met(Example) | unmet(List<Need>)
 fn Finder.look_within_state(self, take pending: List<Need>, edit search: Search) -> Finding {
   var unmet = List<Need>()
   while pending.pop() is some(need) {
-    search.budget -= 1
+    search.cost += 1
     Need { spot, other } = need
     partner = other else spot
     wanted = search.possible[spot] & search.possible[partner]
@@ -239,6 +266,9 @@ fn Finder.look_within_state(self, take pending: List<Need>, edit search: Search)
     } else if @spots[spot].dot == 0 {
       for source in @sources.successors(spot) { pending.push(Need { spot: source, other }) }
     } else if other is some(beginning) and @spots[beginning].dot == 0 {
+      // Only a need's first spot is ever replaced, so they change places to give the other its
+      // turn. Both have to be past their rules' starts before they can step back to an earlier
+      // state.
       pending.push(Need { spot: beginning, other: spot })
     } else {
       unmet.push(need)
@@ -250,10 +280,12 @@ fn Finder.look_within_state(self, take pending: List<Need>, edit search: Search)
 
 // The terminal follows the first spot whatever came before, so only the other limits the input.
 fn Finder.example_of(self, need: Need, terminal: Symbol) -> Example {
-  spot = need.other
-    else return Example { symbols: @shortest_path(@spots[need.spot].state), terminal }
+  symbols = match need.other {
+    some(other) => @context_of_spot(other, terminal)
+    none => @shortest_path(@spots[need.spot].state)
+  }
 
-  @search_fully(Need { spot, other: none }, terminal) else panic("the terminal is possible there")
+  Example { symbols, terminal }
 }
 
 // The states are in breadth-first order, so a state's first predecessor is nearest to the start.
