@@ -14,11 +14,7 @@ import ./parser { Stack }
 import ./progress { Progress }
 import ./shortcut { Shortcut }
 import ./tables { Tables }
-
-// One core writes, and the others can keep it busy.
-const max_cores = 4
-
-type Core = Int where 0 <= it < max_cores
+import ./workers { Core, IdleWorkers, max_cores }
 
 // A trace is printed in whole blocks, since a file is written fastest that way.
 pub data Sizes { piece: Size = 128 << 10, block: Block = 64 << 10 }
@@ -43,7 +39,7 @@ pub fn print_trace<T: Tables>(
   }
 
   cores.at_most(max_cores)
-  with Idle = Spares {} {
+  with Idle = IdleWorkers<Shortcut>(), Buffers = SpareBuffers {} {
     (unprinted, source) = cores.fold_stream(
       Source { job },
       (edit source) => source.next(tables, lexicon, sizes.piece),
@@ -52,7 +48,7 @@ pub fn print_trace<T: Tables>(
       (take piece) => trace_of(tables, lexicon, piece),
       (edit unprinted, take trace) => {
         unprinted.add(trace)
-        Idle.give_back_buffer(trace)
+        Buffers.give_back(trace)
       },
     )
 
@@ -74,7 +70,7 @@ fn Source.next<T: Tables>(edit self, tables: T, lexicon: Lexicon, size: Size) ->
   core = try Core.of(ThisCore.me())
   if @progress.stack.states.size > max_depth or not arrival.wait_for_line(edit @job) { return none }
   lines = @job.buffered()[..try @job.buffered().first_items(size).find_last('\n') + 1].list()
-  var worker = match take Idle.borrow_worker(core) {
+  var worker = match take Idle.borrow(core) {
     some(idle) if idle.is_for(lexicon) and idle.is_traced() => idle
     else => Shortcut(lexicon, is_traced: true)
   }
@@ -91,7 +87,7 @@ fn Source.next<T: Tables>(edit self, tables: T, lexicon: Lexicon, size: Size) ->
 
 fn trace_of<T: Tables>(tables: T, lexicon: Lexicon, take piece: Piece) -> List<u8> {
   if not piece.worker.is_for(lexicon) { panic("a job has one lexicon") }
-  var trace = Idle.borrow_buffer()
+  var trace = Buffers.borrow()
   _ = piece.worker.trace(
     tables,
     lexicon,
@@ -99,7 +95,7 @@ fn trace_of<T: Tables>(tables: T, lexicon: Lexicon, take piece: Piece) -> List<u
     edit piece.stack,
     bytes => trace.extend(bytes),
   )
-  Idle.give_back_worker(piece.core, piece.worker)
+  Idle.give_back(piece.core, piece.worker)
   trace
 }
 
@@ -123,18 +119,16 @@ fn Unprinted.add(edit self, trace: [u8]) {
   @bytes = buffer
 }
 
-locked port Idle = Spares { borrow_worker, give_back_worker, borrow_buffer, give_back_buffer }
+locked port Idle = IdleWorkers<Shortcut> { borrow, give_back }
 
-// Each core keeps to its own worker, which is then in its caches.
-type Spares { workers: [Shortcut?; max_cores] = [none; max_cores], buffers: List<List<u8>> = [] }
+locked port Buffers = SpareBuffers { borrow, give_back }
 
-fn Spares.borrow_worker(edit self, core: Core) -> Shortcut? { @workers[core].take() }
+// These have held traces that are now printed.
+type SpareBuffers { buffers: List<List<u8>> = [] }
 
-fn Spares.give_back_worker(edit self, core: Core, take worker: Shortcut) { @workers[core] = worker }
+fn SpareBuffers.borrow(edit self) -> List<u8> { @buffers.pop() else [] }
 
-fn Spares.borrow_buffer(edit self) -> List<u8> { @buffers.pop() else [] }
-
-fn Spares.give_back_buffer(edit self, take buffer: List<u8>) {
+fn SpareBuffers.give_back(edit self, take buffer: List<u8>) {
   buffer.clear()
   @buffers.push(buffer)
 }

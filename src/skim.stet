@@ -13,15 +13,12 @@ import ./memo { Memo }
 import ./phrasebook { Phrase, Phrasebook }
 import ./phrases { Found, Splitter }
 import ./progress { Progress }
+import ./shortcut
 import ./tables { Tables }
+import ./workers { Core, IdleWorkers, max_cores }
 
 // `offset` is the start of the line that `progress` has reached.
 pub data Reached { offset: Size = 0, progress: Progress = Progress {} }
-
-// The memo's turns keep about this many cores busy. Their phrases all have to fit in one book.
-const max_cores = 4
-
-type Core = Int where 0 <= it < max_cores
 
 // A piece has the lines that begin in one stretch of the file. Its last may run on by `overhang`.
 pub data Sizes { piece: u32 = 124 << 10, overhang: u32 = 4 << 10 }
@@ -35,9 +32,9 @@ pub fn skim<T: Tables>(
 ) -> Reached {
   claim never panics except [counts.total]
 
-  if lexicon.terminal_count() > phrasebook.max_terminals { return Reached {} }
+  if not shortcut.suits(lexicon) { return Reached {} }
   cores.at_most(max_cores)
-  with Idle = IdleWorkers {} {
+  with Idle = IdleWorkers<Worker>() {
     (parsing, _) = cores.fold_stream(
       Dealer { file_size, sizes },
       Dealer.next,
@@ -65,16 +62,7 @@ fn Dealer.next(edit self) -> Size? {
 type Worker { core: Core, splitter: Splitter, buffer: List<u8>, told: Size = 0 }
   claim @told <= @splitter.book.size()
 
-locked port Idle = IdleWorkers { borrow, give_back }
-
-type IdleWorkers { by_core: [Worker?; max_cores] = [none; max_cores] }
-
-fn IdleWorkers.borrow(edit self, core: Core) -> Worker? { @by_core[core].take() }
-
-fn IdleWorkers.give_back(edit self, take worker: Worker) {
-  core = worker.core
-  @by_core[core] = worker
-}
+locked port Idle = IdleWorkers<Worker> { borrow, give_back }
 
 // `phrases` are by the worker's own numbers, and `new_phrases` have those from `first_new` on.
 type Piece {
@@ -90,7 +78,7 @@ type Piece {
 
 // Returns none if the piece's first or last line break is too far off.
 fn split_piece(lexicon: Lexicon, file: io.File, sizes: Sizes, offset: Size) -> Piece? {
-  require lexicon.terminal_count() <= phrasebook.max_terminals
+  require shortcut.suits(lexicon)
 
   core = try Core.of(ThisCore.me())
   var worker = match take Idle.borrow(core) {
@@ -103,7 +91,7 @@ fn split_piece(lexicon: Lexicon, file: io.File, sizes: Sizes, offset: Size) -> P
   }
 
   piece = worker.split(lexicon, file, sizes, offset)
-  Idle.give_back(worker)
+  Idle.give_back(core, worker)
   piece
 }
 
