@@ -11,7 +11,7 @@ import masks
 import ./lexicon { Lexicon }
 import ./phrasebook { Phrase, Phrasebook, max_terminals }
 import ./shapes
-import ./terminals { Builtin, first_literal }
+import ./terminals { Builtin, first_literal, is_spelled_out }
 import ./token_rules
 import ./tokeniser { Token, Tokeniser }
 
@@ -436,11 +436,6 @@ fn read_phrase(
       spellings.ends |= u64(2) <<% (token.end - 1)
     }
   }
-}
-
-// Whether a trace shows how the job spells this terminal.
-pub fn is_spelled_out(terminal: u32) -> Bool {
-  Builtin.all.get(terminal) is some(:name | :number | :string)
 }
 
 // Whether every text with this token's shape has the same token there, and can be shown as it is.

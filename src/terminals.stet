@@ -23,6 +23,11 @@ pub inline fn can_be_shifted(terminal: u32) -> Bool {
   terminal != Int(Builtin.end) and terminal != Int(Builtin.invalid)
 }
 
+// Whether traces and messages show how the job spells this terminal, after its title.
+pub inline fn is_spelled_out(terminal: u32) -> Bool {
+  Builtin.all.get(terminal) is some(:name | :number | :string)
+}
+
 pub const word_starts = ascii_set_where(c => c is 'a'..='z' | 'A'..='Z' | '_')
 pub const word_bytes = ascii_set_where(c => c is 'a'..='z' | 'A'..='Z' | '_' | '0'..='9')
 

@@ -8,9 +8,10 @@ import ./lexicon { Lexicon }
 import ./memo { Event, Memo, Parsed }
 import ./parser { Stack }
 import ./phrasebook { Phrasebook, is_phrase }
-import ./phrases { Found, Place, Spellings, Splitter, is_spelled_out, lone_token, width }
+import ./phrases { Found, Place, Spellings, Splitter, lone_token, width }
 import ./sections { Malformed }
 import ./tables { Tables }
+import ./terminals { is_spelled_out }
 import ./wording { Lines, flush_size }
 
 // Some lines, as the splitter found them.

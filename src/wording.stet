@@ -4,7 +4,7 @@ must not panic
 import codec
 import printf
 import ./lexicon { Lexicon }
-import ./terminals { Builtin, error_title, first_literal }
+import ./terminals { Builtin, error_title, first_literal, is_spelled_out }
 
 // A trace is passed on once there's this much of it, while it's still in the nearest cache.
 pub const flush_size = 16 << 10
@@ -18,7 +18,9 @@ pub fn Lines.reduce(edit self, rule: u32) {
   @bytes.push('\n')
 }
 
-// Shows the token as `describe` does.
+// Shows the token as `describe` does. That makes a new Text, which is too slow for every line of a
+// trace, so the tokens that are always safe to show are written here directly. The plain parser
+// uses `describe` for all of them, so the tests compare the two.
 pub fn Lines.shift(edit self, lexicon: Lexicon, terminal: u32, spelling: [u8]) {
   proved require terminal < lexicon.terminal_count()
   claim @bytes.size > 0
@@ -30,13 +32,14 @@ pub fn Lines.shift(edit self, lexicon: Lexicon, terminal: u32, spelling: [u8]) {
       @bytes.extend(literal(lexicon, terminal))
       @bytes.push('"')
     }
-    some(:newline) => @bytes.extend(Builtin.newline.title)
-    some(builtin) if builtin is :name | :number => {
+    some(:string | :invalid) => @bytes.extend(describe(lexicon, terminal, spelling))
+    some(builtin) => {
       @bytes.extend(builtin.title)
-      @bytes.push(' ')
-      @bytes.extend(spelling)
+      if is_spelled_out(terminal) {
+        @bytes.push(' ')
+        @bytes.extend(spelling)
+      }
     }
-    some(_) => @bytes.extend(describe(lexicon, terminal, spelling))
   }
 
   @bytes.push('\n')
@@ -64,14 +67,12 @@ pub fn Lines.flush<E>(edit self, add: fn([u8]) fails E) fails E {
 pub fn describe(lexicon: Lexicon, terminal: u32, bytes: [u8]) -> Text {
   proved require terminal < lexicon.terminal_count()
 
-  match Builtin.all.get(terminal) {
-    some(:name | :number | :string) => { "{title(lexicon, terminal)} {safe_to_show(bytes)}" }
-    some(:invalid) => match bytes {
-      ['"'] => "a string with no closing quote"
-      ['!'..='~'] => "the stray character {bytes.utf8_lossy()}"
-      else => "the stray byte 0x{codec.hex(bytes)}"
-    }
-    some(:end | :newline) | none => title(lexicon, terminal)
+  if is_spelled_out(terminal) { return "{title(lexicon, terminal)} {safe_to_show(bytes)}" }
+  if terminal != Int(Builtin.invalid) { return title(lexicon, terminal) }
+  match bytes {
+    ['"'] => "a string with no closing quote"
+    ['!'..='~'] => "the stray character {bytes.utf8_lossy()}"
+    else => "the stray byte 0x{codec.hex(bytes)}"
   }
 }
 
