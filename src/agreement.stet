@@ -236,7 +236,7 @@ pub spec fn knows_error(grammar: Grammar, lexicon: Lexicon) -> Bool {
   }
 }
 
-pub fn check_literals(grammar: Grammar, lexicon: Lexicon) -> Bool {
+pub fn check_lexicon(grammar: Grammar, lexicon: Lexicon) -> Bool {
   claim if result {
     knows_literals(grammar, lexicon)
       and knows_newline(grammar, lexicon)
@@ -254,5 +254,5 @@ pub fn check_literals(grammar: Grammar, lexicon: Lexicon) -> Bool {
     if terminal != first_literal + at { return false }
   }
 
-  lexicon.terminal_count() == first_literal + grammar.literals.size
+  lexicon.job_terminal_count() == first_literal + grammar.literals.size
 }

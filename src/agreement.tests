@@ -35,10 +35,10 @@ test "an image doesn't agree with tables that differ from its own in one way" {
   expect not check(tables, packed)
 }
 
-test "an image doesn't know the literals of another grammar" {
+test "an image doesn't know the tokens of another grammar" {
   text = `e : "cut" "<=" ;`
   words = image.open(image_of(text)).lexicon
-  expect check_literals(notation.read(text), words)
+  expect check_lexicon(notation.read(text), words)
 
   other = each(
     `e : "cut" ;`,
@@ -48,5 +48,5 @@ test "an image doesn't know the literals of another grammar" {
     `e : "cut" "<=" NEWLINE ;`,
     `e : "cut" "<=" %error ;`,
   )
-  expect not check_literals(notation.read(other), words)
+  expect not check_lexicon(notation.read(other), words)
 }

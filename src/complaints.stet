@@ -15,7 +15,7 @@ pub fn complaint_about<T: Tables>(
   states: [u32],
 ) -> Text {
   require states.size >= 1
-  proved require terminal < lexicon.terminal_count()
+  proved require terminal < lexicon.job_terminal_count()
 
   "found {describe(lexicon, terminal, spelling)}, but expected {wanted(tables, lexicon, states)}"
 }
@@ -23,7 +23,7 @@ pub fn complaint_about<T: Tables>(
 fn wanted<T: Tables>(tables: T, lexicon: Lexicon, states: [u32]) -> Text {
   require states.size >= 1
 
-  possible = trials.expected(tables, states, lexicon.terminal_count())
+  possible = trials.expected(tables, states, lexicon.job_terminal_count())
   if not possible.is_empty() { return one_of(possible.map(each => title(lexicon, each))) }
 
   // No job contains `%error`, so it's never listed.

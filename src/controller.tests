@@ -84,7 +84,7 @@ test "a phrase with more reductions than a move can count" {
 test "forged tables get the plain parser's trace and verdict too" (seed: u64) {
   var rng = random.new(seed)
   with_forged_words(words => {
-    tables = forged_tables(edit rng, words.terminal_count())
+    tables = forged_tables(edit rng, words.job_terminal_count())
     _ = checked_answer(tables, words, lines_for_forged_tables(edit rng), piece_size: rng.below(400))
   })
 }

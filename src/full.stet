@@ -97,7 +97,12 @@ spec fn have_precedences(grammar: Grammar, rule: Int, terminal: Int) -> Bool {
     and grammar.precedences[terminal] is not none
 }
 
-spec fn is_settled(grammar: Grammar, machine: Automaton, found: Lookaheads, state: Int) -> Bool {
+spec fn has_no_conflict(
+  grammar: Grammar,
+  machine: Automaton,
+  found: Lookaheads,
+  state: Int,
+) -> Bool {
   every terminal: u32 { not has_conflict(grammar, machine, found, state, terminal) }
 }
 
@@ -106,7 +111,7 @@ pub fn build(grammar: Grammar, machine: Automaton) -> FullTables fails Conflicts
   // No conflict is settled silently, whichever way a state's row is made.
   claim if succeeds {
     every state in 0..machine.state_count() {
-      is_settled(grammar, machine, lookaheads.find(grammar, machine), state)
+      has_no_conflict(grammar, machine, lookaheads.find(grammar, machine), state)
     }
   }
 
@@ -118,7 +123,7 @@ pub fn build(grammar: Grammar, machine: Automaton) -> FullTables fails Conflicts
   for state in 0..machine.state_count() {
     // Until a conflict is listed, no state so far has had one.
     invariant if conflicts.is_empty() {
-      every done in 0..state { is_settled(grammar, machine, found, done) }
+      every done in 0..state { has_no_conflict(grammar, machine, found, done) }
     }
 
     sole = sole_reduction(machine, found, state)
@@ -194,7 +199,7 @@ fn Chooser.add_row(
 ) {
   require 0 <= state < min(machine.finished.size(), machine.shifts.size())
   claim if conflicts.is_empty() {
-    (old conflicts).is_empty() and is_settled(grammar, machine, found, state)
+    (old conflicts).is_empty() and has_no_conflict(grammar, machine, found, state)
   }
 
   shifts = machine.shifts.at(state)

@@ -24,6 +24,7 @@ pub data Grammar {
 
 pub fn Grammar.symbol_count(self) -> Size { @names.size }
 
+// This includes `%error`, if a rule uses it.
 pub fn Grammar.terminal_count(self) -> Size { @precedences.size }
 
 pub fn Grammar.is_terminal(self, symbol: Symbol) -> Bool { symbol < @terminal_count() }

@@ -56,19 +56,19 @@ pub fn open(bytes: [u8]) -> Lexicon fails Malformed {
 }
 
 // Counts the terminals that a job's tokens can be, which leaves out `%error`.
-pub fn Lexicon.terminal_count(self) -> Size { first_literal + Int(@ends.size) - 1 }
+pub fn Lexicon.job_terminal_count(self) -> Size { first_literal + Int(@ends.size) - 1 }
 
 // Returns none unless the grammar uses `%error`.
 pub fn Lexicon.error_terminal(self) -> u32? {
   // So the tokeniser never finds it, and it's never among the terminals that are expected.
-  claim if result is some(terminal) { terminal >= @terminal_count() }
+  claim if result is some(terminal) { terminal >= @job_terminal_count() }
 
-  if @has_error { u32.of(@terminal_count()) } else { none }
+  if @has_error { u32.of(@job_terminal_count()) } else { none }
 }
 
 // Returns none unless the terminal is a literal.
 pub inline fn Lexicon.spelling(self, terminal: Size) -> [u8]? {
-  claim (result is not none) == (first_literal <= terminal < @terminal_count())
+  claim (result is not none) == (first_literal <= terminal < @job_terminal_count())
 
   if terminal < first_literal {
     none
@@ -93,7 +93,7 @@ pub inline fn home_slot(spelling: [u8], slot_count: u32) -> Size {
 // Returns the terminal of the literal that's spelled this way.
 pub inline fn Lexicon.find(self, spelling: [u8]) -> u32? {
   claim if result is some(terminal) {
-    first_literal <= terminal < @terminal_count() and @spelling(terminal) == spelling
+    first_literal <= terminal < @job_terminal_count() and @spelling(terminal) == spelling
   }
 
   claim if spelling.size > @longest_punctuation and punctuation.has(spelling[0]) { result is none }

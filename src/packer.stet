@@ -28,7 +28,7 @@ pub fn pack(grammar: Grammar, tables: FullTables, page: PageSize = 1) -> List<u8
   bytes = seal_in_pages(sections_of(grammar, tables), page)
   packed = image.open(bytes) catch _ { panic("a new image can be opened") }
   if not agreement.check(tables, packed) { panic("a new image agrees with its tables") }
-  if not agreement.check_literals(grammar, packed.lexicon) { panic("a new image has its literals") }
+  if not agreement.check_lexicon(grammar, packed.lexicon) { panic("a new image has its tokens") }
   bytes
 }
 

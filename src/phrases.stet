@@ -85,22 +85,22 @@ pub type Splitter {
   claim every slot in @slots { slot.shape < @shapes.size and slot.phrase < @book.size() }
 
 pub fn Splitter.new(lexicon: Lexicon) -> Splitter {
-  require lexicon.terminal_count() <= max_terminals
+  require lexicon.job_terminal_count() <= max_terminals
   claim result.is_for(lexicon) and result.is_right(lexicon)
 
   var has_digits_in_keywords = false
-  for terminal in first_literal..lexicon.terminal_count() {
+  for terminal in first_literal..lexicon.job_terminal_count() {
     if lexicon.spelling(terminal) is some(spelling) and has_digit(spelling) {
       has_digits_in_keywords = true
     }
   }
 
-  Splitter { book: Phrasebook(lexicon.terminal_count()), has_digits_in_keywords }
+  Splitter { book: Phrasebook(lexicon.job_terminal_count()), has_digits_in_keywords }
 }
 
 // Whether its book has the lexicon's terminals.
 pub fn Splitter.is_for(self, lexicon: Lexicon) -> Bool {
-  @book.terminal_count == lexicon.terminal_count()
+  @book.terminal_count == lexicon.job_terminal_count()
 }
 
 // Each shape that it knows has a phrase that's right for any job which begins with that shape.
@@ -373,7 +373,7 @@ fn Splitter.learn(edit self, lexicon: Lexicon, text: [u8], shape: Shape, at: u16
   claim @grew_from(old self, lexicon)
   claim if result is some(slot) { slot.shape < @spellings.size and slot.phrase < @book.size() }
 
-  if @shapes.size == max_shapes or @book.size() == lexicon.terminal_count() + max_new_phrases {
+  if @shapes.size == max_shapes or @book.size() == lexicon.job_terminal_count() + max_new_phrases {
     return none
   }
 
@@ -425,7 +425,7 @@ fn read_phrase(
       return spellings
     }
 
-    if not is_settled_by_shape(token, text[token.start..token.end], has_digits_in_keywords) {
+    if not is_token_fixed_by_shape(token, text[token.start..token.end], has_digits_in_keywords) {
       return none
     }
 
@@ -440,7 +440,7 @@ fn read_phrase(
 
 // Whether every text with this token's shape has the same token there, and can be shown as it is.
 // An invalid token may be the start of a string that has the shape's last blank or `#` inside it.
-fn is_settled_by_shape(token: Token, spelling: [u8], has_digits_in_keywords: Bool) -> Bool {
+fn is_token_fixed_by_shape(token: Token, spelling: [u8], has_digits_in_keywords: Bool) -> Bool {
   match Builtin.all.get(token.terminal) {
     some(:invalid) => false
     some(:string) => spelling.all(byte => byte is ' '..='~')

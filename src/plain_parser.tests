@@ -170,7 +170,7 @@ fn Stack.possible<T: Tables>(self, tables: T, lexicon: Lexicon) -> List<u32> {
 }
 
 fn Stack.possible_in_job<T: Tables>(self, tables: T, lexicon: Lexicon) -> List<u32> {
-  terminals = List.filled_by(lexicon.terminal_count(), number => u32(number))
+  terminals = List.filled_by(lexicon.job_terminal_count(), number => u32(number))
   terminals.filter(terminal => @takes(tables, terminal))
 }
 

@@ -46,7 +46,7 @@ pub fn Recovery.begin<T: Tables, E>(
   on_step(:pop(pops))
   _ = stack.feed(tables, error, rule => on_step(:reduce(rule)))
   on_step(:shift_error)
-  @awaited = trials.expected(tables, stack.states, lexicon.terminal_count())
+  @awaited = trials.expected(tables, stack.states, lexicon.job_terminal_count())
 }
 
 pub inline fn Recovery.is_skipping(self) -> Bool { @awaited is not none }

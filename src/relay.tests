@@ -54,7 +54,7 @@ test "relaying stops at a long line, a deep stack or a piece with a huge trace" 
 test "forged tables give the plain parser's trace too" (seed: u64) {
   var rng = random.new(seed)
   with_forged_words(words => {
-    tables = forged_tables(edit rng, words.terminal_count())
+    tables = forged_tables(edit rng, words.job_terminal_count())
     _ = relayed_by(tables, words, lines_for_forged_tables(edit rng), small)
   })
 }

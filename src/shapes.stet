@@ -22,7 +22,7 @@ pub spec fn resumption(text: [u8]) -> Int {
 }
 
 pub spec fn has_no_digits_in_literals(lexicon: Lexicon) -> Bool {
-  every terminal in 0..lexicon.terminal_count() {
+  every terminal in 0..lexicon.job_terminal_count() {
     if lexicon.spelling(terminal) is some(spelling) {
       every byte in spelling { not byte.is_digit() }
     }
@@ -30,7 +30,7 @@ pub spec fn has_no_digits_in_literals(lexicon: Lexicon) -> Bool {
 }
 
 // The token here is valid, and if it's a word, no choice of digits could make it another keyword.
-pub spec fn is_settled(lexicon: Lexicon, text: [u8], start: Int) -> Bool {
+pub spec fn is_fixed_by_shape(lexicon: Lexicon, text: [u8], start: Int) -> Bool {
   require 0 <= start < text.size <= 1 << 48
 
   found = match_at(lexicon, text, start)
@@ -72,7 +72,7 @@ pub proof fn one_more_token(lexicon: Lexicon, text: [u8], end: Int, terminals: [
   require 0 <= end <= text.size <= 1 << 48,
     is_cut_cleanly(text),
     all_begin_with(lexicon, text, end, terminals)
-  require start < text.size, is_settled(lexicon, text, start)
+  require start < text.size, is_fixed_by_shape(lexicon, text, start)
 
   claim all_begin_with(lexicon, text, found.end, terminals + [found.terminal])
 
@@ -118,7 +118,7 @@ proof fn literals_are_alike(lexicon: Lexicon, job: [u8], text: [u8], start: Int,
 
 proof fn tokens_are_alike(lexicon: Lexicon, job: [u8], text: [u8], start: Int) {
   require begins_like(job, text), 0 <= start < text.size, text[start] is not ' ' | '#'
-  require is_settled(lexicon, text, start)
+  require is_fixed_by_shape(lexicon, text, start)
   claim match_at(lexicon, job, start) == match_at(lexicon, text, start)
   claim match_at(lexicon, text, start).end <= resumption(text)
 

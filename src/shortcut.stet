@@ -23,7 +23,7 @@ pub type Shortcut {
   claim @found.has_places == (@tracer is not none)
 
 // Whether a job with these terminals can be parsed by phrases at all.
-pub fn suits(lexicon: Lexicon) -> Bool { lexicon.terminal_count() <= phrasebook.max_terminals }
+pub fn suits(lexicon: Lexicon) -> Bool { lexicon.job_terminal_count() <= phrasebook.max_terminals }
 
 pub fn Shortcut.new(lexicon: Lexicon, is_traced: Bool) -> Shortcut {
   require suits(lexicon)

@@ -39,7 +39,7 @@ pub fn skim<T: Tables>(
       Dealer { file_size, sizes },
       Dealer.next,
       :in_order,
-      Parsing { book: Phrasebook(lexicon.terminal_count()) },
+      Parsing { book: Phrasebook(lexicon.job_terminal_count()) },
       (take offset) => split_piece(lexicon, file, sizes, offset),
       (edit parsing, take piece) => parsing.add(tables, piece),
     ) catch Reached(reached) {

@@ -46,7 +46,7 @@ test "skimming stops at a line that's too long, wherever it is" {
 test "forged tables give the plain parser's verdict too" (seed: u64) {
   var rng = random.new(seed)
   with_forged_words(words => {
-    tables = forged_tables(edit rng, words.terminal_count())
+    tables = forged_tables(edit rng, words.job_terminal_count())
     _ = skimmed_by(tables, words, lines_for_forged_tables(edit rng))
   })
 }

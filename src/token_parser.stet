@@ -81,7 +81,7 @@ inline fn TokenParser.parse_token<T: Tables, E>(
   add: fn([u8]) fails E,
   report: fn(Str),
 ) fails E | Malformed | Rejection | Mistakes {
-  proved require token.terminal < lexicon.terminal_count()
+  proved require token.terminal < lexicon.job_terminal_count()
   proved require locator.offset <= token.start <= locator.text.size
   claim locator.text == old locator.text and locator.offset <= token.start
 
@@ -137,7 +137,7 @@ fn TokenParser.resume_or_skip<T: Tables, E>(
   edit trace: Lines,
   add: fn([u8]) fails E,
 ) fails E | Malformed | Mistakes {
-  proved require terminal < lexicon.terminal_count()
+  proved require terminal < lexicon.job_terminal_count()
 
   if @recovery.awaits(terminal) and @offer(tables, lexicon, terminal, spelling, edit trace, add) {
     @recovery.stop_skipping()
@@ -159,7 +159,7 @@ inline fn TokenParser.offer<T: Tables, E>(
   edit trace: Lines,
   add: fn([u8]) fails E,
 ) -> Bool fails E | Malformed {
-  proved require terminal < lexicon.terminal_count()
+  proved require terminal < lexicon.job_terminal_count()
   claim if succeeds and not result { @progress.stack.states == old @progress.stack.states }
 
   edit stack = @progress.stack

@@ -32,7 +32,7 @@ pub fn Tokeniser.new(lexicon: Lexicon, job: [u8]) -> Tokeniser {
 pub inline fn Tokeniser.next(edit self) -> Token {
   claim @job == old @job and identical(@lexicon, old @lexicon)
   claim old @offset <= result.start <= result.end <= @job.size and @offset == result.end
-  claim result.terminal < @lexicon.terminal_count()
+  claim result.terminal < @lexicon.job_terminal_count()
   claim result.start == next_start(@job, old @offset, @lexicon.has_newline)
   claim if result.start < @job.size {
     result.as_match() == match_at(@lexicon, @job, result.start)
@@ -79,7 +79,7 @@ inline fn token_at(lexicon: Lexicon, job: [u8], start: Size) -> Token {
 
   // A token is never empty, so a job always comes to its end.
   claim result.start == start and start < result.end <= job.size
-  claim Int(Builtin.end) < result.terminal < lexicon.terminal_count()
+  claim Int(Builtin.end) < result.terminal < lexicon.job_terminal_count()
   claim result.as_match() == match_at(lexicon, job, start)
 
   first = job[start]
@@ -107,7 +107,7 @@ inline fn token_at(lexicon: Lexicon, job: [u8], start: Size) -> Token {
 inline fn punctuation_at(lexicon: Lexicon, job: [u8], start: Size) -> Token {
   spec run_end = Run.punctuation.end(job, start)
   require start < job.size
-  claim result.start == start and Int(Builtin.end) < result.terminal < lexicon.terminal_count()
+  claim result.start == start and Int(Builtin.end) < result.terminal < lexicon.job_terminal_count()
   claim result.as_match() == longest_literal(lexicon, job, start, run_end)
 
   var token = token_of(:invalid, start, start + 1)

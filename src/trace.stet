@@ -144,7 +144,7 @@ fn Writer.add_template<T: Tables>(
   terminals: [u32],
   slot: u16,
 ) {
-  proved require is_phrase(terminals, lexicon.terminal_count())
+  proved require is_phrase(terminals, lexicon.job_terminal_count())
 
   @stack.rewind_from(moved)
   first = @templates.cuts.size - 1
@@ -263,7 +263,7 @@ fn Writer.write_steps<T: Tables, E>(
   place: Place,
   add: fn([u8]) fails E,
 ) fails E | Malformed {
-  proved require is_phrase(terminals, lexicon.terminal_count())
+  proved require is_phrase(terminals, lexicon.job_terminal_count())
   proved require place.is_within(piece.splitter.spellings.size, piece.text.size)
 
   @stack.rewind_from(moved)

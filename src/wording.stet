@@ -22,7 +22,7 @@ pub fn Lines.reduce(edit self, rule: u32) {
 // trace, so the tokens that are always safe to show are written here directly. The plain parser
 // uses `describe` for all of them, so the tests compare the two.
 pub fn Lines.shift(edit self, lexicon: Lexicon, terminal: u32, spelling: [u8]) {
-  proved require terminal < lexicon.terminal_count()
+  proved require terminal < lexicon.job_terminal_count()
   claim @bytes.size > 0
 
   @bytes.extend("shift ")
@@ -50,7 +50,7 @@ pub fn Lines.pop(edit self, count: Size) { @bytes.extend("pop {count}\n") }
 pub fn Lines.shift_error(edit self) { @bytes.extend("shift {error_title}\n") }
 
 pub fn Lines.skip(edit self, lexicon: Lexicon, terminal: u32, spelling: [u8]) {
-  proved require terminal < lexicon.terminal_count()
+  proved require terminal < lexicon.job_terminal_count()
 
   @bytes.extend("skip {describe(lexicon, terminal, spelling)}\n")
 }
@@ -65,7 +65,7 @@ pub fn Lines.flush<E>(edit self, add: fn([u8]) fails E) fails E {
 }
 
 pub fn describe(lexicon: Lexicon, terminal: u32, bytes: [u8]) -> Text {
-  proved require terminal < lexicon.terminal_count()
+  proved require terminal < lexicon.job_terminal_count()
 
   if is_spelled_out(terminal) { return "{title(lexicon, terminal)} {safe_to_show(bytes)}" }
   if terminal != Int(Builtin.invalid) { return title(lexicon, terminal) }
@@ -80,14 +80,14 @@ pub fn safe_to_show(spelling: [u8]) -> Text { printf.replace_control_chars(spell
 
 // Returns a terminal as a grammar writes it.
 pub fn title(lexicon: Lexicon, terminal: u32) -> Text {
-  proved require terminal < lexicon.terminal_count()
+  proved require terminal < lexicon.job_terminal_count()
 
   if Builtin.all.get(terminal) is some(builtin) { return builtin.title }
   "\"{literal(lexicon, terminal).utf8_lossy()}\""
 }
 
 fn literal(lexicon: Lexicon, terminal: u32) -> [u8] {
-  proved require first_literal <= terminal < lexicon.terminal_count()
+  proved require first_literal <= terminal < lexicon.job_terminal_count()
 
   lexicon.spelling(terminal) else never
 }
