@@ -14,6 +14,8 @@ data Slot { hash: u32, number: u32 }
 spec fn Slot.is_below(self, count: Int) -> Bool { @number == no_number or @number < count }
 
 const no_number = u32.max_value()
+
+// 2^64 divided by the golden ratio, which spreads nearby numbers far apart.
 const multiplier: u64 = 0x9e37_79b9_7f4a_7c15
 
 fn free_slots(count: Size) -> List<Slot> {
@@ -45,9 +47,7 @@ pub inline fn Interner.number<T: Plain + Equal>(edit self, list: [T], bits: fn(T
     == old @lists.items.size + if result < old @size() { 0 } else { list.size }
 
   var mixed = u64(list.size)
-  for item in list {
-    mixed = (mixed.rotate_left(23) ^ bits(item)) *% 0x9e37_79b9_7f4a_7c15
-  }
+  for item in list { mixed = (mixed.rotate_left(23) ^ bits(item)) *% multiplier }
 
   hash = u32((mixed *% multiplier) >> 32)
 

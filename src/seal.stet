@@ -60,7 +60,6 @@ pub fn unseal(image: [u8]) -> [u8] fails Damage {
 
 // Whether `unseal` refuses all that begins with these bytes, and for the same reason.
 pub fn is_hopeless(start: [u8]) -> Bool {
-  claim if result { not is_intact(start) }
   claim if result {
     every image: List<u8> {
       if image.size >= start.size and image[..start.size] == start { not is_intact(image) }

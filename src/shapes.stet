@@ -1,7 +1,9 @@
 // Why a job that begins like some text, apart from its digits, begins with that text's tokens.
 import ./lexicon { Lexicon }
 import ./terminals { Builtin }
-import ./token_rules { Run, longest_literal, match_at, next_start, terminal_of, terminals_from }
+import ./token_rules {
+  Run, longest_literal, match_at, max_job_size, next_start, terminal_of, terminals_from,
+}
 
 // It ends with a line break, a blank or its first `#`.
 pub spec fn is_cut_cleanly(text: [u8]) -> Bool {
@@ -11,7 +13,7 @@ pub spec fn is_cut_cleanly(text: [u8]) -> Bool {
 }
 
 pub spec fn begins_like(job: [u8], text: [u8]) -> Bool {
-  text.size <= job.size <= 1 << 48 and is_cut_cleanly(text) and every at in 0..text.size {
+  text.size <= job.size <= max_job_size and is_cut_cleanly(text) and every at in 0..text.size {
     job[at] == text[at] or job[at].is_digit() and text[at].is_digit()
   }
 }
@@ -31,7 +33,7 @@ pub spec fn has_no_digits_in_literals(lexicon: Lexicon) -> Bool {
 
 // The token here is valid, and if it's a word, no choice of digits could make it another keyword.
 pub spec fn is_fixed_by_shape(lexicon: Lexicon, text: [u8], start: Int) -> Bool {
-  require 0 <= start < text.size <= 1 << 48
+  require 0 <= start < text.size <= max_job_size
 
   found = match_at(lexicon, text, start)
   is_word = text[start] is 'a'..='z' | 'A'..='Z' | '_'
@@ -44,7 +46,7 @@ pub spec fn is_fixed_by_shape(lexicon: Lexicon, text: [u8], start: Int) -> Bool 
 // The tokeniser reads the job's first `size` bytes as the phrase, and then goes on after them. If
 // they end where a comment begins, the phrase also has the NEWLINE that comes after that.
 pub spec fn reads_as(lexicon: Lexicon, job: [u8], size: Int, phrase: [u32]) -> Bool {
-  require 1 <= size <= job.size <= 1 << 48
+  require 1 <= size <= job.size <= max_job_size
 
   all = terminals_from(lexicon, job, 0)
   rest = terminals_from(lexicon, job, resumption(job[..size]))
@@ -69,7 +71,7 @@ pub proof fn one_more_token(lexicon: Lexicon, text: [u8], end: Int, terminals: [
   spec start = next_start(text, end, lexicon.has_newline)
   spec found = match_at(lexicon, text, start)
 
-  require 0 <= end <= text.size <= 1 << 48,
+  require 0 <= end <= text.size <= max_job_size,
     is_cut_cleanly(text),
     all_begin_with(lexicon, text, end, terminals)
   require start < text.size, is_fixed_by_shape(lexicon, text, start)

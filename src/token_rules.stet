@@ -3,6 +3,11 @@
 import ./lexicon { Lexicon }
 import ./terminals { Builtin }
 
+// The most items that any list in a Stet program can have, so no job in memory is left out. A
+// proof's lists have no such limit, and need one before they're passed to real code, such as
+// `Lexicon.find`.
+pub const max_job_size = 1 << 48
+
 pub spec data Match { terminal: u32, end: Int }
 
 pub spec fn terminal_of(builtin: Builtin) -> u32 { u32(Int(builtin)) }
@@ -48,7 +53,7 @@ pub spec fn next_start(job: [u8], from: Int, has_newline: Bool) -> Int {
 }
 
 pub spec fn match_at(lexicon: Lexicon, job: [u8], start: Int) -> Match {
-  require 0 <= start < job.size <= 1 << 48
+  require 0 <= start < job.size <= max_job_size
   claim start < result.end <= job.size
 
   match job[start] {
@@ -85,7 +90,7 @@ pub spec fn number_end(job: [u8], start: Int) -> Int {
 
 // The longest literal that begins at `start`, and goes no further than `end`.
 pub spec fn longest_literal(lexicon: Lexicon, job: [u8], start: Int, end: Int) -> Match {
-  require 0 <= start <= end <= job.size <= 1 << 48
+  require 0 <= start <= end <= job.size <= max_job_size
   decreases end
   claim start < result.end <= max(end, start + 1)
 
@@ -100,7 +105,7 @@ spec fn invalid_at(start: Int) -> Match {
 
 // The terminals from some point on, without a NEWLINE that's supplied for an unfinished last line.
 pub spec fn terminals_from(lexicon: Lexicon, job: [u8], from: Int) -> [u32] {
-  require 0 <= from <= job.size <= 1 << 48
+  require 0 <= from <= job.size <= max_job_size
   decreases job.size - from
 
   start = next_start(job, from, lexicon.has_newline)
